@@ -1,0 +1,36 @@
+# Notes
+
+## Open questions
+
+The brief is silent on these. Each says what the app does until the owner decides otherwise.
+
+- **What counts as one clash?** One thing that a party brings and a party next door minds. So two neighbors can have several clashes, in both directions, and all weigh the same.
+- **Who makes a booking?** The farm. A camper can ask for a weekend, but holds no place until the farm accepts, so a stranger can't fill the field.
+- **What about a party that hasn't answered?** It's taken to bring nothing and mind nothing. The farmer is warned, and can still confirm.
+- **What if answers change after a plan is confirmed?** Everyone keeps their pitch. The farmer is asked to look again, and nobody moves until another plan is confirmed.
+- **Does the farmer work alone?** Helpers may do all that the farmer does with bookings and plans. Only the farmer changes the field or gives out roles.
+
+## Rules that must always hold
+
+Who may see and do what ("the farm" is the farmer and any helpers):
+
+- A visitor can only join, sign in or reset a password.
+- A camper sees only their own bookings, their own answers and their own confirmed pitch. They never see a suggestion, a pin, or anything about another party.
+- A camper can ask for a weekend, answer the questionnaire, and cancel their own booking.
+- Only the farm accepts a booking, pins a party or confirms a plan. It sees everyone's answers.
+- Nobody changes a camper's answers but that camper. The farm answers only for a party with no account.
+- Only the farmer names the pitches and records which ones adjoin.
+
+Plans:
+
+- A weekend never has more than five parties booked.
+- No two parties share a pitch, or are pinned to the same one.
+- A suggestion never moves a pinned party.
+- No arrangement that keeps the pins has fewer clashes than the suggestion.
+- A plan can't be confirmed if someone's answers changed after it was shown, even if they were changed back. Nor can it if a party has come or gone, if different pitches now adjoin, or if it goes against a pin.
+- A party's confirmed pitch changes only when the farm confirms another plan.
+- Nothing about a weekend changes once it's over.
+
+## Other rules
+
+- A weekend runs from Friday to Sunday, and is over at midnight on Sunday in Wales. It can be booked up to 52 weekends ahead.

@@ -1,7 +1,11 @@
 // Who may see and do what. Queries and mutations get their rows from these functions, and don't
 // test the user themselves.
 import server/backend { User }
+import ./roles { Role }
 import ./state { Booking, State }
+
+pub fn is_staff(user: User) -> Bool { user.role >= Role.helper.rank() }
+pub fn is_farmer(user: User) -> Bool { user.role >= Role.farmer.rank() }
 
 // The user's own bookings, each with its id.
 pub fn own_bookings(db: State, user: User) -> List<(Text, Booking)> {

@@ -47,7 +47,7 @@ fn set_up_users(name: Str) -> Customer {
     people: [user],
     staff: [copy farmer, copy clerk],  // They may see every user's data.
     staff_only: ["/_calls/people/*"],
-    refused: [(signed_out, "/_calls/account/my_name"), (clerk, only_for_farmers)],
+    refused: [(signed_out, "/_calls/account/me"), (clerk, only_for_farmers)],
     leavers: [(leaver, farmer.new_call(Server.people.set_disabled(leaver_id, true)))],
   }
 }

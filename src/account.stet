@@ -2,18 +2,24 @@
 import calls
 import server/backend { Password, Session, User }
 import ../share/joining { anyone_may_join }
+import ./access
 import ./account_mail
-import ./roles { Role }
 import ./state { database, State }
 
 pub type UserName = state.UserName
 
 pub fn name_of(db: State, user_id: Str) -> Text { db.names.get(user_id) else "" }
 
-export query my_name(user: User, db: State) -> Text { name_of(db, user.id) }
+// `is_staff` is true of the farmer and their helpers.
+pub data Me { name: Text, is_staff: Bool, is_farmer: Bool }
 
-export query is_staff(user: User) -> Bool { user.role >= Role.helper.rank() }
-export query is_farmer(user: User) -> Bool { user.role >= Role.farmer.rank() }
+export query me(user: User, db: State) -> Me {
+  Me {
+    name: name_of(db, user.id),
+    is_staff: access.is_staff(user),
+    is_farmer: access.is_farmer(user),
+  }
+}
 
 // The page calls this twice: the first call mails a code, and the second brings it. Without that, a
 // stranger could take someone's address, and be given their records by staff who go by it. The

@@ -2,7 +2,7 @@
 // import that file here.
 import calls { CallError }
 import site
-import ./layout { Layout }
+import ./layout { Landscape, Layout }
 import ./account_screen
 import ./home_screen
 import ./people_screen
@@ -16,10 +16,18 @@ const config = site.Config {}
 // refused.
 view ErrorPage(error: CallError) at else in Layout {
   // If a session has just ended, the layout is already offering a sign-in.
-  if error.kind is :signed_out and not Server.session_ended {
-    <SignInForm/>
-  } else {
-    <h1>{error.message}</h1>
-    <a href="/">"Back to the start"</a>
-  }
+  <Landscape>
+    if error.kind is :signed_out and not Server.session_ended {
+      <hgroup>
+        <h1>"Five Pitches, Good Neighbors"</h1>
+        <p>
+          "Tell us what you bring and what you mind, and we'll find you the right spot in the field."
+        </p>
+      </hgroup>
+      <SignInForm/>
+    } else {
+      <h1>{error.message}</h1>
+      <a href="/">"Back to the start"</a>
+    }
+  </Landscape>
 }

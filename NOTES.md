@@ -34,3 +34,4 @@ Plans:
 ## Other rules
 
 - A weekend runs from Friday to Sunday, and is over at midnight on Sunday in Wales. It can be booked up to 52 weekends ahead.
+- A camper can ask for each weekend once, even if it's full. When they cancel, the booking and its answers are deleted.

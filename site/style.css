@@ -16,6 +16,23 @@ h2 { font-family: var(--font-heading); font-size: 1.4rem }
 a:has(> .avatar) { text-decoration: none }
 .short { max-width: 30rem }
 
+/* A tile's heading is a link, which is stretched over the whole tile. */
+.tiles { display: grid; grid-template-columns: repeat(auto-fill, minmax(17rem, 1fr)); gap: 1rem; padding: 0; list-style: none }
+.tile { --gap: 0.6rem; position: relative; margin: 0; align-content: start }
+.tile:hover { outline: 2px solid var(--primary) }
+.tile a { color: inherit; text-decoration: none }
+.tile a::after { content: ""; position: absolute; inset: 0 }
+
+.banner {
+  padding: 1.75rem 1rem max(19%, 7.5rem);
+  border-radius: calc(var(--radius) * 1.5);
+  background: url(./hills.svg) bottom / max(100%, 30rem) auto no-repeat, linear-gradient(#cde4ea, #fdf3d8 70%);
+  text-align: center;
+  overflow-wrap: anywhere;
+}
+.banner h2 { font-size: clamp(1.6rem, 4vw, 2.2rem) }
+.banner p { max-width: 32rem; margin-inline: auto; color: #27332a }
+
 .landscape {
   min-height: 100dvh;
   padding: 7vh 1rem 15rem;

@@ -4,6 +4,8 @@ import server/two_worlds
 import ./account { joined, signed_in }
 import ./main { play }
 import ./people { invited }
+import ./season { march_5 }
+import ./stays
 
 // This fails if a camper can see or change what's another's, or use what's only for the farm. It
 // finds each export by itself.
@@ -43,6 +45,7 @@ fn set_up_users(name: Str) -> Customer {
   expect signed_out.post("/_calls/sign_out", "").status() == 204
   ((clerk, _), (leaver, leaver_id)) =
     (invited("clerk-{name}", :helper), invited("left-{name}", :helper))
+  _ = user.send(Server.stays.ask(march_5, "The {name}s"))
   Customer {
     people: [user],
     staff: [copy farmer, copy clerk],  // They may see every user's data.

@@ -5,6 +5,7 @@ import server/saved_state
 import server/store
 import ../share/calendar { Friday }
 import ./roles { Role }
+import ./rules
 
 // A form shows the message that follows each `where`.
 pub type UserName = Text
@@ -57,15 +58,34 @@ pub State is saved_state.Stored {
   staff_role = Role.helper.rank()  // The lowest rank for an export that takes `Staff`.
 
   // This runs after every change, whichever mutation, job or sign-up made it. If a rule is broken,
-  // nothing is saved.
+  // nothing is saved, and `stet prove` shows that none ever is.
   fn rules(before: State, after: State, edit tx: saved_state.Tx) {
-    // A new table won't compile until it's listed here. Give it a rule, or write `name: _`.
-    State { names, bookings: _ } = after
+    // A new table won't compile until it's listed here. Give it a rule too.
+    State { names: _, bookings: _ } = after
 
-    only_own_name = names.all_changes(before.names, (member_id, _, _) => member_id == tx.user_id)
-    tx.guard_rule(
+    own_name = tx.keeps_rule(
       "only staff can set someone else's name",
-      only_own_name or tx.role >= Role.helper.rank(),
+      rules.only_own_name(before, after, tx),
     )
+    proved require own_name
+
+    own_bookings = tx.keeps_rule(
+      "a camper touches only their own bookings",
+      rules.only_own_bookings(before, after, tx),
+    )
+    proved require own_bookings
+
+    staff_decide =
+      tx.keeps_rule("only the farm decides", rules.only_staff_decide(before, after, tx))
+    proved require staff_decide
+
+    stay_put = tx.keeps_rule(
+      "a booking keeps its weekend and its camper",
+      rules.bookings_stay_put(before, after),
+    )
+    proved require stay_put
+
+    past_is_fixed = tx.keeps_rule("a past weekend is fixed", rules.past_is_fixed(before, after, tx))
+    proved require past_is_fixed
   }
 }

@@ -1,13 +1,55 @@
-// A booking as its camper sees it.
-import server/backend { User }
+// A booking as its camper sees it. Nothing here depends on the other parties.
+import calls { Seen }
+import server/backend { Now, Tx, User }
 import ../share/calendar { Friday }
 import ./access
-import ./state { State, Status }
+import ./season
+import ./state { Booking, PartyName, State, Status }
 
-pub data Stay { key id: Text, friday: Friday, name: Text, status: Status }
+pub data Stay { key id: Text, friday: Friday, name: Text, status: Status, is_over: Bool }
 
-export query mine(user: User, db: State) -> List<Stay> {
-  access.own_bookings(db, user).map(((id, booking)) => {
-    Stay { id, friday: booking.friday, name: booking.name, status: booking.status }
-  })
+fn describe(id: Str, booking: Booking, now: Moment) -> Stay {
+  Booking { friday, name, status, .. } = booking
+  Stay { id, friday, name, status, is_over: season.is_over(friday, now) }
+}
+
+// The soonest comes first, and those that are over come last.
+export query mine(user: User, db: State, now: Now) -> List<Stay> {
+  access.own_bookings(db, user)
+    .map(((id, booking)) => describe(id, booking, now))
+    .sorted_by(stay => (stay.is_over, stay.friday))
+}
+
+export query one(user: User, db: State, now: Now, id: Text) -> Stay {
+  describe(id, access.own_booking(db, user, id), now)
+}
+
+export query open_weekends(_user: User, now: Now) -> List<Friday> { season.open_weekends(now) }
+
+// A camper may ask for a weekend that's full, and so wait for a place. Returns the booking's id.
+export mutation ask(
+  user: User,
+  edit db: State,
+  edit tx: Tx,
+  friday: Friday,
+  name: PartyName,
+) -> Text {
+  season.check_open(friday, tx.now)
+  has_asked = access.own_bookings(db, user)
+    .any(((_, other)) => { other.friday == friday and other.status != :canceled })
+  if has_asked {
+    fail calls.invalid("That weekend is already among your stays.", field: "friday")
+  }
+
+  id = tx.new_id()
+  db.bookings.insert(id, Booking { friday, name, camper_id: user.id, status: :asked })
+  id
+}
+
+export mutation withdraw(user: User, edit db: State, edit tx: Tx, seen: Seen<Stay>) {
+  id = seen.value.id
+  booking = access.own_booking(db, user, id)
+  season.check_not_over(booking.friday, tx.now)
+  seen.check_unchanged(describe(id, booking, tx.now))
+  db.bookings.remove(id)
 }

@@ -1,7 +1,8 @@
-import test_tabs { open_tab }
-import server/scenarios
-import ./account { join_by_form }
+import test_tabs { css, open_tab }
+import server/scenarios { wait }
+import ./account { join_by_form, joined }
 import ./main { play }
+import ./season { friday_on, march_12, march_5 }
 
 with scenarios
 
@@ -12,5 +13,56 @@ test "a new camper has no stays, and a sign-out clears every tab" with test_tabs
     expect tab.is_visible("You have no stays coming up.")
     open_tab("/").click("Sign out")
     expect tab.is_visible("Sign in") and not tab.is_visible("Your stays")
+  })
+}
+
+test "a camper asks for two weekends, but not for one twice, and withdraws one" with test_tabs {
+  play(() => {
+    tab = joined("ann").open_tab("/")
+    for weekend in ["19–21 March 2027", "5–7 March 2027", "5–7 March 2027"] {
+      tab.visit("/")
+      tab.type("Weekend", weekend)
+      tab.click("Ask for a pitch")
+    }
+
+    expect tab.is_visible("That weekend is already among your stays.")
+    expect tab.texts(css(".tile h2")) == ["5–7 March 2027", "19–21 March 2027"]
+    tab.click("5–7 March 2027")
+    expect tab.is_visible("Waiting for the farm")
+    tab.click("Cancel this stay")
+    tab.click("Yes, cancel it")
+    expect tab.texts(css(".tile h2")) == ["19–21 March 2027"]
+  })
+}
+
+test "a weekend that's over or too far off can't be asked for" {
+  play(() => {
+    ann = joined("ann")
+    expect ann.send(Server.stays.ask(friday_on("2027-02-26"), "Ann")) fails e
+      and e.message.contains("is over")
+    expect ann.send(Server.stays.ask(friday_on("2028-03-03"), "Ann")) fails e
+      and e.message == "Bookings only open a year ahead."
+  })
+}
+
+test "a stay that's over is listed last, and can't be withdrawn" {
+  play(() => {
+    ann = joined("ann")
+    for friday in [march_5, march_12] { _ = ann.send(Server.stays.ask(friday, "Ann")) }
+    wait(168h)
+    listed = ann.send(Server.stays.mine())
+    expect listed.map(stay => (stay.friday, stay.is_over)) == [(march_12, false), (march_5, true)]
+    expect ann.send(Server.stays.withdraw(Seen.of(listed[1]))) fails e
+      and e.message.contains("is over")
+  })
+}
+
+test "a camper can't open or withdraw someone else's stay" {
+  play(() => {
+    (ann, bo) = (joined("ann"), joined("bo"))
+    stay = ann.send(Server.stays.one(ann.send(Server.stays.ask(march_5, "Ann"))))
+    expect bo.send(Server.stays.one(stay.id)) fails e and e.kind is :not_found
+    expect bo.send(Server.stays.withdraw(Seen.of(stay))) fails e and e.kind is :not_found
+    expect bo.send(Server.stays.mine()).is_empty()
   })
 }

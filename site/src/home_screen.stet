@@ -1,14 +1,60 @@
-// A camper's stays.
-import ../../share/calendar { weekend_name }
-import ../../src/stays
-import ./layout { Shell }
+// A camper's stays, and the form that asks for another.
+import router
+import ../../share/calendar { Friday, weekend_name }
+import ../../src/account
+import ../../src/stays { Stay }
+import ./layout { Field, Shell }
+import ./stay_stage
 
 view HomeScreen() at "/" in Shell {
+  live me = await Server.account.me()
   live my_stays = await Server.stays.mine()
+  live fridays = await Server.stays.open_weekends()
 
-  <h1>"Your stays"</h1>
-  if @my_stays.is_empty() { <p class="empty">"You have no stays coming up."</p> }
-  <ul class="list">
-    for stay in @my_stays { <li>{weekend_name(stay.friday)}</li> }
-  </ul>
+  <hgroup class="banner light">
+    <h1>"Your stays"</h1>
+    <p>"Five pitches, one field, and neighbors who suit you."</p>
+  </hgroup>
+  if @my_stays.all(stay => stay.is_over) { <p class="muted">"You have no stays coming up."</p> }
+  if not @my_stays.is_empty() {
+    <ul class="tiles">
+      for stay in @my_stays { <StayTile stay={stay}/> }
+    </ul>
+  }
+  <AskForm fridays={@fridays} usual_name={@me.name}/>
+}
+
+view StayTile(stay: Stay) {
+  live stage = stay_stage.of(stay)
+
+  <li class="card stack tile">
+    <h2><a href="/stays/{stay.id}">{weekend_name(stay.friday)}</a></h2>
+    <p class="muted">{stay.name}</p>
+    <p class="row"><span class="badge {@stage.tone}">{@stage.title}</span></p>
+  </li>
+}
+
+view AskForm(fridays: [Friday], usual_name: Str) {
+  <form
+    class="card short"
+    on.submit={
+      // allow(unchecked-edit): The name is only a suggestion for a new booking.
+      id = await Server.stays.ask(form)
+      router.push("/stays/{id}")
+    }
+  >
+    <h2>"Come for a weekend"</h2>
+    <div>
+      <label>
+        "Weekend"
+        <select name="friday">
+          for friday in fridays key friday {
+            <option value="{friday}">{weekend_name(friday)}</option>
+          }
+        </select>
+      </label>
+    </div>
+    <Field label="Your party's name" name="name" value={usual_name} required/>
+    <button class="primary">"Ask for a pitch"</button>
+  </form>
 }

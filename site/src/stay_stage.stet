@@ -1,0 +1,18 @@
+// How far along a stay is, in a camper's words.
+import ../../src/stays { Stay }
+
+pub table Stage | tone: Literal | title: Str             | detail: Str {
+  asked         | "warning"     | "Waiting for the farm" | "The farm will let you know if there's room."
+  booked        | "success"     | "You're booked"        | "Your pitch will show here once it's confirmed."
+  canceled      | "danger"      | "Canceled by the farm" | "Sorry, the farm can't have you that weekend."
+  over          | ""            | "This weekend is over" | "We hope to see you another time."
+}
+
+pub fn of(stay: Stay) -> Stage {
+  match stay.status {
+    :canceled => :canceled
+    _ if stay.is_over => :over
+    :asked => :asked
+    :booked => :booked
+  }
+}

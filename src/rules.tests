@@ -1,0 +1,62 @@
+// These tests break each rule on purpose. The mutations never do, so nothing else would notice if
+// a rule were weakened or removed.
+import ./season { march_12, march_5 }
+import ./state { Booking, Status }
+
+fn booking_for(camper_id: Text?, status: Status = :asked) -> Booking {
+  Booking { friday: march_5, name: "A party", camper_id, status }
+}
+
+// Ann is booked, and Bo has asked. Each booking has its camper's name as its id.
+fn sample_state() -> State {
+  var db = State {}
+  db.bookings.insert("ann", booking_for("ann", :booked))
+  db.bookings.insert("bo", booking_for("bo"))
+  db
+}
+
+// Returns the rule that this edit of the sample breaks, if any. "farmer" and "helper" have those
+// roles, and everyone else is a camper.
+fn broken_by(
+  user_id: Str,
+  now: Moment = march_5.start_of_day(),
+  make_edit: fn(edit State),
+) -> Text? {
+  before = sample_state()
+  role = Role.from_name(user_id) else :camper
+  var after = copy before, tx = saved_state.fake_tx(user_id, now, role.rank())
+  make_edit(edit after)
+  saved_state.run_rules(before, after, edit tx)
+  tx.broken_rule.map(rule => "{rule.text()}")
+}
+
+test "only staff can set someone else's name" {
+  expect broken_by(each("ann", "helper"), db => db.names.put("ann", "Ann")) is none
+  expect broken_by("bo", db => db.names.put("ann", "Ann")) is not none
+}
+
+test "a camper touches only their own bookings" {
+  rule = "a camper touches only their own bookings"
+  expect broken_by("ann", db => db.bookings.remove("ann")) is none
+  expect broken_by("bo", db => db.bookings.remove("ann")) == rule
+  expect broken_by("bo", db => db.bookings.put("new", booking_for("ann"))) == rule
+  expect broken_by("bo", db => db.bookings.put("new", booking_for(none))) == rule
+}
+
+test "only the farm accepts a booking" {
+  (id, accepted) = (each("bo", "new"), booking_for("bo", :booked))
+  expect broken_by("helper", db => db.bookings.put(id, accepted)) is none
+  expect broken_by("bo", db => db.bookings.put(id, accepted)) == "only the farm decides"
+}
+
+test "a booking keeps its weekend and its camper" {
+  moved = each(booking_for("ann"), Booking { ..booking_for("bo"), friday: march_12 })
+  expect broken_by("farmer", db => db.bookings.put("bo", moved))
+    == "a booking keeps its weekend and its camper"
+}
+
+test "a past weekend is fixed" {
+  (later, rule) = (march_12.start_of_day(), "a past weekend is fixed")
+  expect broken_by("farmer", later, db => db.bookings.remove("bo")) == rule
+  expect broken_by("farmer", later, db => db.bookings.put("new", booking_for(none))) == rule
+}

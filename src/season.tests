@@ -1,0 +1,21 @@
+// The first two weekends after a scene starts.
+pub const march_5 = friday_on("2027-03-05")
+pub const march_12 = friday_on("2027-03-12")
+
+pub fn friday_on(text: Str) -> Friday {
+  Friday.of(time.Date.parse(text) else panic("not a date")) else panic("not a Friday")
+}
+
+fn moment(text: Str) -> Moment { time.parse(text) else panic("not a time") }
+
+test "a weekend is over at midnight on Sunday in Wales, in winter and in summer" {
+  expect not is_over(march_5, moment("2027-03-07T23:59:59Z"))
+  expect is_over(march_5, moment("2027-03-08T00:00:00Z"))
+  expect not is_over(friday_on("2027-07-02"), moment("2027-07-04T22:59:59Z"))
+  expect is_over(friday_on("2027-07-02"), moment("2027-07-04T23:00:00Z"))
+}
+
+test "52 weekends are open, starting with the one in this week" {
+  open = open_weekends(moment(each("2027-03-01T00:00:00Z", "2027-03-07T23:00:00Z")))
+  expect open.size == 52 and open[0] == march_5 and open[51] == friday_on("2028-02-25")
+}

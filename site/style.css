@@ -7,6 +7,7 @@
   --font-size: 1rem;
   --font-heading: "Iowan Old Style", "Palatino Linotype", Palatino, Georgia, serif;
   --background: light-dark(#faf7ef, #161914);
+  --clash: light-dark(#b03a1e, #ff9a7d);
   --grass: light-dark(#dbe9bd, #24341f);
 }
 
@@ -14,6 +15,7 @@ h1 { font-size: clamp(1.7rem, 4vw, 2.3rem) }
 h2 { font-family: var(--font-heading); font-size: 1.4rem }
 .brand { font-family: var(--font-heading); font-size: 1.25rem }
 a:has(> .avatar) { text-decoration: none }
+.letter { --gap: 1.75rem; width: 100%; max-width: 48rem; margin-inline: auto }
 .short { max-width: 30rem }
 
 /* A tile's heading is a link, which is stretched over the whole tile. */

@@ -2,6 +2,8 @@
 // test the user themselves.
 import calls
 import server/backend { User }
+import server/private_rows
+import ../share/answers { Answers }
 import ./roles { Role }
 import ./state { Booking, State }
 
@@ -20,4 +22,23 @@ pub fn own_booking(db: State, user: User, id: Str) -> Booking {
 
   if db.bookings.get(id) is some(booking) and booking.camper_id == user.id { return booking }
   fail calls.not_found("That booking isn't among your stays.")
+}
+
+pub fn booking_to_answer(db: State, user: User, id: Str) -> Booking {
+  if is_staff(user) and db.bookings.get(id) is some(booking) and booking.camper_id != user.id {
+    if booking.camper_id is none { return booking }
+    fail calls.forbidden("Only {booking.name} can change their answers.")
+  }
+
+  own_booking(db, user, id)
+}
+
+// Gives none if the party hasn't answered, or if its answers aren't for this user to see.
+pub fn answers_of(db: State, user: User, id: Str) -> Answers? {
+  claim if result is not none {
+    user.role >= Role.helper.rank() or db.answers.row(id)?.owner == user.id
+  }
+
+  stored = try db.answers.get(id)
+  stored.read(private_rows.read_as(if is_staff(user) { stored.owner } else { user.id }))
 }

@@ -4,6 +4,7 @@ import server/two_worlds
 import ./account { joined, signed_in }
 import ./main { play }
 import ./people { invited }
+import ./questionnaire { answer }
 import ./season { march_5 }
 import ./stays
 
@@ -45,7 +46,8 @@ fn set_up_users(name: Str) -> Customer {
   expect signed_out.post("/_calls/sign_out", "").status() == 204
   ((clerk, _), (leaver, leaver_id)) =
     (invited("clerk-{name}", :helper), invited("left-{name}", :helper))
-  _ = user.send(Server.stays.ask(march_5, "The {name}s"))
+  id = user.send(Server.stays.ask(march_5, "The {name}s"))
+  answer(user, id, Answers { brings: [:dog], note: "From {name}" })
   Customer {
     people: [user],
     staff: [copy farmer, copy clerk],  // They may see every user's data.

@@ -29,6 +29,40 @@ pub fn bookings_stay_put(before: State, after: State) -> Bool {
   })
 }
 
+pub fn only_own_answers(before: State, after: State, tx: Tx) -> Bool {
+  after.answers.all_changes(before.answers, (id, _, _) => {
+    booking = before.bookings.get(id) else return false
+    if booking.camper_id is none { is_by_staff(tx) } else { booking.camper_id == tx.user_id }
+  })
+}
+
+// Answers have the same owner as their booking, and don't outlast it.
+pub fn answers_follow_bookings(before: State, after: State) -> Bool {
+  after.answers.all_changes(
+    before.answers,
+    (id, _, now) => now is none or now?.owner == after.bookings.get(id)?.owner(),
+  )
+    and after.bookings.all_changes(
+      before.bookings,
+      (id, _, now) => now is not none or not after.answers.has(id),
+    )
+}
+
+// A revision goes up when the answers change and never goes down, so two that are equal mean that
+// nothing changed in between.
+pub fn answers_are_revised(before: State, after: State) -> Bool {
+  goes_up = after.answers.all_changes(before.answers, (id, _, _) => {
+    booking = after.bookings.get(id) else return true
+    booking.revision > (before.bookings.get(id)?.revision else 0)
+  })
+
+  goes_up and after.bookings.all_changes(before.bookings, (_, was, now) => {
+    booking = now else return true
+    booking.revision >= (was?.revision else 0)
+  })
+}
+
+// This covers answers too, since they can't change without their booking's revision.
 pub fn past_is_fixed(before: State, after: State, tx: Tx) -> Bool {
   after.bookings.all_changes(before.bookings, (_, was, now) => {
     friday = was?.friday else now?.friday else return true

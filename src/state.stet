@@ -1,8 +1,10 @@
 // What the server saves, and the rules that it follows. Rows are held in memory, and each change is
 // synced to a log on disk before the reply is sent.
 import server/members
+import server/private_rows { Private }
 import server/saved_state
 import server/store
+import ../share/answers { Answers }
 import ../share/calendar { Friday }
 import ./roles { Role }
 import ./rules
@@ -22,7 +24,11 @@ pub data Booking {
   name: PartyName,
   camper_id: Text?,  // This is none for a party with no account, which the farm answers for.
   status: Status,
+  revision: Size = 0,  // This goes up each time that the party's answers change.
 }
+
+// Whom the booking's answers belong to. Those of a party with no account belong to no user.
+pub fn Booking.owner(self) -> Text { @camper_id else "" }
 
 pub data BookingIndexes { camper: store.Index<Text> }
 
@@ -35,9 +41,15 @@ pub BookingIndexes is store.Indexes<Text, Booking> {
 pub type State {
   pub names: store.Table<Text, UserName> = store.Table(),  // by user id
   pub bookings: store.Table<Text, Booking, store.InMemory, BookingIndexes> = store.Table(),
+  pub answers: store.Table<Text, Private<Answers>> = store.Table(),  // by booking id
 }
 
 pub State is store.Tables
+
+pub fn State.remove_booking(edit self, id: Str) {
+  @bookings.remove(id)
+  @answers.remove(id)
+}
 
 pub const database = saved_state.Database<State>.new()
 
@@ -61,7 +73,7 @@ pub State is saved_state.Stored {
   // nothing is saved, and `stet prove` shows that none ever is.
   fn rules(before: State, after: State, edit tx: saved_state.Tx) {
     // A new table won't compile until it's listed here. Give it a rule too.
-    State { names: _, bookings: _ } = after
+    State { names: _, bookings: _, answers: _ } = after
 
     own_name = tx.keeps_rule(
       "only staff can set someone else's name",
@@ -84,6 +96,20 @@ pub State is saved_state.Stored {
       rules.bookings_stay_put(before, after),
     )
     proved require stay_put
+
+    own_answers =
+      tx.keeps_rule("nobody answers for a camper", rules.only_own_answers(before, after, tx))
+    proved require own_answers
+
+    answers_follow = tx.keeps_rule(
+      "answers belong with their booking",
+      rules.answers_follow_bookings(before, after),
+    )
+    proved require answers_follow
+
+    revised =
+      tx.keeps_rule("new answers get a new revision", rules.answers_are_revised(before, after))
+    proved require revised
 
     past_is_fixed = tx.keeps_rule("a past weekend is fixed", rules.past_is_fixed(before, after, tx))
     proved require past_is_fixed

@@ -6,11 +6,25 @@ import ./access
 import ./season
 import ./state { Booking, PartyName, State, Status }
 
-pub data Stay { key id: Text, friday: Friday, name: Text, status: Status, is_over: Bool }
+pub data Stay {
+  key id: Text,
+  friday: Friday,
+  name: Text,
+  status: Status,
+  has_answered: Bool,
+  is_over: Bool,
+}
 
 fn describe(id: Str, booking: Booking, now: Moment) -> Stay {
-  Booking { friday, name, status, .. } = booking
-  Stay { id, friday, name, status, is_over: season.is_over(friday, now) }
+  Booking { friday, name, status, revision, .. } = booking
+  Stay {
+    id,
+    friday,
+    name,
+    status,
+    has_answered: revision > 0,
+    is_over: season.is_over(friday, now),
+  }
 }
 
 // The soonest comes first, and those that are over come last.
@@ -51,5 +65,5 @@ export mutation withdraw(user: User, edit db: State, edit tx: Tx, seen: Seen<Sta
   booking = access.own_booking(db, user, id)
   season.check_not_over(booking.friday, tx.now)
   seen.check_unchanged(describe(id, booking, tx.now))
-  db.bookings.remove(id)
+  db.remove_booking(id)
 }

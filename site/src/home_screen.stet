@@ -30,7 +30,12 @@ view StayTile(stay: Stay) {
   <li class="card stack tile">
     <h2><a href="/stays/{stay.id}">{weekend_name(stay.friday)}</a></h2>
     <p class="muted">{stay.name}</p>
-    <p class="row"><span class="badge {@stage.tone}">{@stage.title}</span></p>
+    <p class="row">
+      <span class="badge {@stage.tone}">{@stage.title}</span>
+      if not stay.has_answered and @stage is not (:over | :canceled) {
+        <span class="badge">"Questions to answer"</span>
+      }
+    </p>
   </li>
 }
 

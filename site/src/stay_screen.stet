@@ -3,20 +3,28 @@ import calls
 import router
 import widgets/dialog
 import ../../share/calendar { weekend_name }
+import ../../src/questionnaire
 import ../../src/stays { Stay }
+import ./answers_form { AnswersForm }
 import ./layout { Shell }
 import ./stay_stage
 
 view StayScreen(id: Text) at "/stays/{id}" in Shell {
   live stay = await Server.stays.one(id)
+  live saved = await Server.questionnaire.saved(id)
 
   <title>"Your stay"</title>
-  <header>
-    <hgroup><h1>{weekend_name(@stay.friday)}</h1><p>{@stay.name}</p></hgroup>
-    <a class="button ghost" href="/">"All your stays"</a>
-    if not @stay.is_over { <WithdrawButton stay={@stay}/> }
-  </header>
-  <Signpost stay={@stay}/>
+  <div class="stack letter">
+    <header class="row">
+      <hgroup><h1>{weekend_name(@stay.friday)}</h1><p>{@stay.name}</p></hgroup>
+      <div class="row end">
+        <a class="button ghost" href="/">"All your stays"</a>
+        if not @stay.is_over { <WithdrawButton stay={@stay}/> }
+      </div>
+    </header>
+    <Signpost stay={@stay}/>
+    <AnswersForm id={id} saved={@saved} is_closed={@stay.is_over or @stay.status is :canceled}/>
+  </div>
 }
 
 view Signpost(stay: Stay) {

@@ -1,0 +1,83 @@
+import calls { ExportCall, Seen }
+import test_tabs
+import server/scenarios { TestClient, wait }
+import ./account { joined, signed_in }
+import ./main { play }
+import ./season { march_5 }
+import ./stays
+
+with scenarios
+
+// Replaces a party's answers, as their form would.
+pub fn answer(client: TestClient, id: Str, latest: Answers) {
+  earlier = client.send(Server.questionnaire.saved(id)) else Answers {}
+  _ = client.send(Server.questionnaire.save(id, Edit.of(earlier, latest)))
+}
+
+pub fn ticking_dog(id: Str) -> ExportCall<Answers> {
+  Server.questionnaire.save(id, Edit.of(Answers {}, Answers { brings: [:dog] }))
+}
+
+test "a camper ticks what they bring and mind, and later changes it" with test_tabs {
+  play(() => {
+    ann = joined("ann")
+    id = ann.send(Server.stays.ask(march_5, "Ann"))
+    tab = ann.open_tab("/stays/{id}")
+    for box in ["Bring music", "Bring a dog", "Mind an early start"] { tab.click(box) }
+    tab.type("Anything else the farm should know?", "Near the tap, please.")
+    tab.click("Save answers")
+    expect ann.send(Server.questionnaire.saved(id))
+      == Answers { brings: [:dog, :music], minds: [:early_start], note: "Near the tap, please." }
+
+    tab.reload()
+    expect tab.is_checked("Bring a dog") and not tab.is_checked("Mind a dog")
+    tab.click("Bring a dog")
+    tab.click("Save answers")
+    expect ann.send(Server.questionnaire.saved(id))?.brings == [:music]
+  })
+}
+
+test "ticking nothing counts as an answer" with test_tabs {
+  play(() => {
+    ann = joined("ann")
+    id = ann.send(Server.stays.ask(march_5, "Ann"))
+    tab = ann.open_tab("/")
+    expect tab.is_visible("Questions to answer")
+    tab.visit("/stays/{id}")
+    tab.click("Save answers")
+    tab.click("All your stays")
+    expect not tab.is_visible("Questions to answer")
+  })
+}
+
+test "answers from a form that's out of date don't replace newer ones" {
+  play(() => {
+    ann = joined("ann")
+    id = ann.send(Server.stays.ask(march_5, "Ann"))
+    answer(ann, id, Answers { minds: [:music] })
+    expect ann.send(ticking_dog(id)) fails e and e.code == "changed_elsewhere"
+  })
+}
+
+test "nobody answers for a camper, not even the farmer" {
+  play(() => {
+    (id, bo) = (joined("ann").send(Server.stays.ask(march_5, "Ann")), joined("bo"))
+    expect bo.send(Server.questionnaire.saved(id)) fails e and e.kind is :not_found
+    expect bo.send(ticking_dog(id)) fails e and e.kind is :not_found
+    expect signed_in("farmer").send(ticking_dog(id)) fails e and e.kind is :forbidden
+  })
+}
+
+test "answers can't be saved once the weekend is over, or the stay is withdrawn" {
+  play(() => {
+    ann = joined("ann")
+    withdrawn = ann.send(Server.stays.ask(march_5, "Ann"))
+    _ = ann.send(ticking_dog(withdrawn))
+    ann.send(Server.stays.withdraw(Seen.of(ann.send(Server.stays.one(withdrawn)))))
+    expect ann.send(ticking_dog(withdrawn)) fails e and e.kind is :not_found
+
+    id = ann.send(Server.stays.ask(march_5, "Ann"))
+    wait(168h)
+    expect ann.send(ticking_dog(id)) fails e and e.message.contains("is over")
+  })
+}

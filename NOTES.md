@@ -36,3 +36,4 @@ Plans:
 - A weekend runs from Friday to Sunday, and is over at midnight on Sunday in Wales. It can be booked up to 52 weekends ahead.
 - A camper can ask for each weekend once, even if it's full. When they cancel, the booking and its answers are deleted.
 - Saving with nothing ticked counts as answering. Saving the same answers again isn't a change, but editing the note is.
+- A new field has five Welsh names and no pitches that adjoin.

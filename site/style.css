@@ -8,7 +8,6 @@
   --font-heading: "Iowan Old Style", "Palatino Linotype", Palatino, Georgia, serif;
   --background: light-dark(#faf7ef, #161914);
   --clash: light-dark(#b03a1e, #ff9a7d);
-  --grass: light-dark(#dbe9bd, #24341f);
 }
 
 h1 { font-size: clamp(1.7rem, 4vw, 2.3rem) }
@@ -18,6 +17,9 @@ a:has(> .avatar) { text-decoration: none }
 .letter { --gap: 1.75rem; width: 100%; max-width: 48rem; margin-inline: auto }
 .short { max-width: 30rem }
 
+.beside-map { display: grid; grid-template-columns: minmax(0, 1fr); gap: 1.75rem; align-items: start }
+@media (width > 56rem) { .beside-map { grid-template-columns: minmax(0, 8fr) minmax(0, 5fr) } }
+
 /* A tile's heading is a link, which is stretched over the whole tile. */
 .tiles { display: grid; grid-template-columns: repeat(auto-fill, minmax(17rem, 1fr)); gap: 1rem; padding: 0; list-style: none }
 .tile { --gap: 0.6rem; position: relative; margin: 0; align-content: start }
@@ -26,7 +28,7 @@ a:has(> .avatar) { text-decoration: none }
 .tile a::after { content: ""; position: absolute; inset: 0 }
 
 .banner {
-  padding: 1.75rem 1rem max(19%, 7.5rem);
+  padding: 1.75rem 1rem max(23%, 7.5rem);
   border-radius: calc(var(--radius) * 1.5);
   background: url(./hills.svg) bottom / max(100%, 30rem) auto no-repeat, linear-gradient(#cde4ea, #fdf3d8 70%);
   text-align: center;

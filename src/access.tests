@@ -1,7 +1,9 @@
+import calls { Edit }
 import server/access_test { Customer }
 import server/scenarios { anonymous }
 import server/two_worlds
 import ./account { joined, signed_in }
+import ./field { Sign, farmer_with_row }
 import ./main { play }
 import ./people { invited }
 import ./questionnaire { answer }
@@ -33,25 +35,29 @@ test "only staff can tell what a member's email address is" with scenarios {
   })
 }
 
+const only_for_staff = "/_calls/people/* /_calls/field/*"
+
 // List what a lower role may use after `except`, so that a route that's added later is refused too.
 const only_for_farmers = """
-  /_calls/people/* except /_calls/people/list /_calls/people/invite /_calls/people/withdraw
-  /_calls/people/set_disabled
+  /_calls/people/* /_calls/field/* except /_calls/people/list /_calls/people/invite
+  /_calls/people/withdraw /_calls/people/set_disabled /_calls/field/ground
   """
 
 // This is called for each of two users, on one server. If the test can't make an export work, it
 // prints a line to add here, and a release waits for that.
 fn set_up_users(name: Str) -> Customer {
-  (user, signed_out, farmer) = (joined(name), joined("old-{name}"), signed_in("farmer"))
+  (user, signed_out, farmer) = (joined(name), joined("old-{name}"), farmer_with_row())
   expect signed_out.post("/_calls/sign_out", "").status() == 204
   ((clerk, _), (leaver, leaver_id)) =
     (invited("clerk-{name}", :helper), invited("left-{name}", :helper))
   id = user.send(Server.stays.ask(march_5, "The {name}s"))
   answer(user, id, Answers { brings: [:dog], note: "From {name}" })
+  sign = farmer.send(Server.field.ground()).signs[0]
+  _ = farmer.send(Server.field.set_sign(1, Edit.of(sign, Sign { name: "Oak" })))
   Customer {
     people: [user],
     staff: [copy farmer, copy clerk],  // They may see every user's data.
-    staff_only: ["/_calls/people/*"],
+    staff_only: [only_for_staff],
     refused: [(signed_out, "/_calls/account/me"), (clerk, only_for_farmers)],
     leavers: [(leaver, farmer.new_call(Server.people.set_disabled(leaver_id, true)))],
   }

@@ -10,6 +10,12 @@ pub fn only_own_name(before: State, after: State, tx: Tx) -> Bool {
   is_by_staff(tx) or after.names.all_changes(before.names, (id, _, _) => id == tx.user_id)
 }
 
+pub fn only_farmers_field(before: State, after: State, tx: Tx) -> Bool {
+  is_unchanged =
+    after.borders == before.borders and after.signs.all_changes(before.signs, (_, _, _) => false)
+  is_unchanged or tx.role >= Role.farmer.rank()
+}
+
 pub fn only_own_bookings(before: State, after: State, tx: Tx) -> Bool {
   is_by_staff(tx) or after.bookings.all_changes(before.bookings, (_, was, now) => {
     (was is none or was?.camper_id == tx.user_id) and (now is none or now?.camper_id == tx.user_id)

@@ -1,7 +1,8 @@
 // These tests break each rule on purpose. The mutations never do, so nothing else would notice if
 // a rule were weakened or removed.
+import ../share/pitches { Border }
 import ./season { march_12, march_5 }
-import ./state { Booking, Status }
+import ./state { Booking, Sign, Status }
 
 fn booking_for(camper_id: Text?, status: Status = :asked) -> Booking {
   Booking { friday: march_5, name: "A party", camper_id, status }
@@ -33,6 +34,13 @@ fn broken_by(
 test "only staff can set someone else's name" {
   expect broken_by(each("ann", "helper"), db => db.names.put("ann", "Ann")) is none
   expect broken_by("bo", db => db.names.put("ann", "Ann")) is not none
+}
+
+test "only the farmer changes the field" {
+  user_id = each("farmer", "helper", "ann")
+  renaming = broken_by(user_id, db => db.signs.put(1, Sign { name: "Oak", directions: "" }))
+  joining = broken_by(user_id, db => db.borders.push(Border { low: 1, high: 2 }))
+  expect [renaming, joining].all(broken => (broken is none) == (user_id == "farmer"))
 }
 
 test "a camper touches only their own bookings" {

@@ -6,6 +6,7 @@ import server/saved_state
 import server/store
 import ../share/answers { Answers }
 import ../share/calendar { Friday }
+import ../share/pitches { Border, Pitch }
 import ./roles { Role }
 import ./rules
 
@@ -15,6 +16,13 @@ pub type UserName = Text
 
 pub type PartyName = Text
   where not it.is_blank() and it.char_count() <= 40, "Enter a name of up to 40 characters."
+
+pub type PitchName = Text
+  where not it.is_blank() and it.char_count() <= 20, "Enter a name of up to 20 characters."
+
+pub type Directions = Text where it.char_count() <= 200, "Keep the directions to 200 characters."
+
+pub data Sign { name: PitchName, directions: Directions }
 
 // Only a party that's booked holds one of its weekend's five places.
 pub type Status = asked | booked | canceled
@@ -40,6 +48,8 @@ pub BookingIndexes is store.Indexes<Text, Booking> {
 
 pub type State {
   pub names: store.Table<Text, UserName> = store.Table(),  // by user id
+  pub signs: store.Table<Pitch, Sign> = store.Table(),
+  pub borders: List<Border> = [],
   pub bookings: store.Table<Text, Booking, store.InMemory, BookingIndexes> = store.Table(),
   pub answers: store.Table<Text, Private<Answers>> = store.Table(),  // by booking id
 }
@@ -73,13 +83,19 @@ pub State is saved_state.Stored {
   // nothing is saved, and `stet prove` shows that none ever is.
   fn rules(before: State, after: State, edit tx: saved_state.Tx) {
     // A new table won't compile until it's listed here. Give it a rule too.
-    State { names: _, bookings: _, answers: _ } = after
+    State { names: _, signs: _, borders: _, bookings: _, answers: _ } = after
 
     own_name = tx.keeps_rule(
       "only staff can set someone else's name",
       rules.only_own_name(before, after, tx),
     )
     proved require own_name
+
+    farmers_field = tx.keeps_rule(
+      "only the farmer changes the field",
+      rules.only_farmers_field(before, after, tx),
+    )
+    proved require farmers_field
 
     own_bookings = tx.keeps_rule(
       "a camper touches only their own bookings",

@@ -1,0 +1,44 @@
+// The field: what each pitch is called, and which ones adjoin.
+import calls { Edit }
+import server/backend { Staff }
+import ../share/pitches { Border, Pitch, all_borders, all_pitches, pitch_count }
+import ./roles
+import ./state { Directions, PitchName, State }
+
+pub data Sign { name: PitchName, directions: Directions = "" }
+
+// `signs` has one for each pitch, in order.
+pub data Ground { signs: List<Sign>, borders: List<Border> } where signs.size == pitch_count
+
+// These are Welsh for oak, stream, hill, meadow and orchard.
+table first_name(pitch: Pitch) -> PitchName {
+  1 => "Derwen"
+  2 => "Nant"
+  3 => "Bryn"
+  4 => "Dôl"
+  5 => "Perllan"
+}
+
+pub fn sign_of(db: State, pitch: Pitch) -> Sign {
+  saved = db.signs.get(pitch) else return Sign { name: first_name(pitch) }
+  Sign { name: saved.name, directions: saved.directions }
+}
+
+export query ground(_staff: Staff, db: State) -> Ground {
+  Ground { signs: all_pitches.map(pitch => sign_of(db, pitch)), borders: db.borders }
+}
+
+export mutation set_sign(staff: Staff, edit db: State, pitch: Pitch, change: Edit<Sign>) -> Sign {
+  roles.check_at_least(staff.role, :farmer)
+  sign = change.over(sign_of(db, pitch))
+  db.signs.put(pitch, state.Sign { name: sign.name, directions: sign.directions })
+  sign
+}
+
+// The borders are kept in one order, so that two lists of the same ones are equal.
+// allow(mass-assignment): A border is only its two pitches.
+export mutation set_adjoining(staff: Staff, edit db: State, border: Border, adjoins: Bool) {
+  roles.check_at_least(staff.role, :farmer)
+  db.borders =
+    all_borders.filter(other => if other == border { adjoins } else { db.borders.has(other) })
+}

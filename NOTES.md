@@ -37,3 +37,4 @@ Plans:
 - A camper can ask for each weekend once, even if it's full. When they cancel, the booking and its answers are deleted.
 - Saving with nothing ticked counts as answering. Saving the same answers again isn't a change, but editing the note is.
 - A new field has five Welsh names and no pitches that adjoin.
+- Among arrangements with equally few clashes, the suggestion moves the fewest parties from a confirmed pitch, and then leaves the fewest side by side.

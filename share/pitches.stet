@@ -17,5 +17,9 @@ pub const all_borders: List<Border> = all_pitches.flat_map(low => {
 })
 
 pub fn adjoin(borders: [Border], a: Pitch, b: Pitch) -> Bool {
+  claim result == any border in borders {
+    (border.low, border.high) == (a, b) or (border.low, border.high) == (b, a)
+  }
+
   borders.any(border => border.low == min(a, b) and border.high == max(a, b))
 }

@@ -1,0 +1,79 @@
+import ../share/pitches { all_borders, pitch_count }
+
+const row = all_borders.filter(border => border.high == border.low + 1)
+const with_dog = Party { answers: Answers { brings: [:dog] } }
+const minds_dogs = Party { answers: Answers { minds: [:dog] } }
+
+test "a dog is kept from those who mind it by the one party that doesn't" {
+  expect suggest(row, [minds_dogs, with_dog, minds_dogs, Party {}, minds_dogs]) == [1, 5, 2, 4, 3]
+}
+
+test "pins are kept even where they make a clash" {
+  parties = [Party { ..with_dog, pin: 3 }, Party { ..minds_dogs, pin: 2 }]
+  expect suggest(row, parties) == [3, 2]
+  expect clashes(row, parties, [3, 2]) == [Clash { bringer: 0, minder: 1, thing: :dog }]
+}
+
+test "each thing clashes once in each direction, and nobody clashes with themselves" {
+  fussy = Party { answers: Answers { brings: [:dog, :dog, :music], minds: [:dog, :music] } }
+  expect clashes(row, [fussy, fussy], [2, 1]).size == 4
+  expect clashes(row, [fussy, fussy], [1, 3]).is_empty()
+}
+
+test "parties are spread out, but aren't moved from a confirmed pitch except to avoid a clash" {
+  expect suggest(row, [Party {}, Party {}, Party {}]) == [1, 3, 5]
+  expect suggest(row, [Party { confirmed: 4 }, Party { confirmed: 3 }]) == [4, 3]
+  expect suggest(row, [Party { ..with_dog, confirmed: 4 }, Party { ..minds_dogs, confirmed: 3 }])
+    == [1, 3]
+}
+
+test "no parties need no pitches, and six can't be placed" {
+  expect suggest(row, [])?.size == 0
+  expect suggest(row, List.filled(6, Party {})) is none
+}
+
+// Every list of `size` numbers from `low` to 5.
+fn every_list(size: Int, low: Int) -> List<List<Int>> {
+  base = pitch_count - low + 1
+  List.filled_by(base.pow(size), code => List.filled_by(size, i => code / base.pow(i) % base + low))
+}
+
+test "however up to five parties are pinned, they can be placed unless two pins share a pitch" {
+  for pins in every_list(each(0..6), 0) {
+    parties = pins.map(pin => Party { pin: Pitch.of(pin) })
+    is_shared = all_pitches.any(pitch => pins.count(pin => pin == pitch) > 1)
+    expect allowed_arrangements(parties).is_empty() == is_shared
+  }
+}
+
+// Counts border by border, where the code goes party by party.
+fn plain_count(borders: [Border], parties: [Party], arrangement: [Int]) -> Int {
+  borders.sum(border => {
+    (some(i), some(j)) = (arrangement.find(border.low), arrangement.find(border.high)) else return 0
+    (a, b) = (parties[i].answers, parties[j].answers)
+    Thing.all.count(it => a.brings.has(it) and b.minds.has(it))
+      + Thing.all.count(it => b.brings.has(it) and a.minds.has(it))
+  })
+}
+
+test "the fewest clashes are those that a plain search finds" (
+  drawn: List<Party>,
+  border_bits: u16,
+) {
+  borders =
+    all_borders.filter(border => (border_bits >> (all_borders.find(border) else never)) & 1 == 1)
+  parties = drawn.first_items(pitch_count)
+  counts = every_list(parties.size, 1).filter_map(arrangement => {
+    for i, party in parties {
+      if party.pin is some(pin) and pin != arrangement[i] { return none }
+    }
+
+    if Set.of(arrangement).size == parties.size {
+      plain_count(borders, parties, arrangement)
+    } else {
+      none
+    }
+  })
+
+  expect suggest(borders, parties).map(best => clashes(borders, parties, best).size) == counts.min()
+}

@@ -38,3 +38,5 @@ Plans:
 - Saving with nothing ticked counts as answering. Saving the same answers again isn't a change, but editing the note is.
 - A new field has five Welsh names and no pitches that adjoin.
 - Among arrangements with equally few clashes, the suggestion moves the fewest parties from a confirmed pitch, and then leaves the fewest side by side.
+- A booking that the farm makes with an email address belongs to that person, who is invited if they have no account. The address can't be changed afterward: cancel and book again.
+- A booking that the farm declines or cancels stays on the camper's list, marked as canceled, and can't be reopened.

@@ -1,9 +1,10 @@
 // Who may see and do what. Queries and mutations get their rows from these functions, and don't
 // test the user themselves.
 import calls
-import server/backend { User }
+import server/backend { Staff, User }
 import server/private_rows
 import ../share/answers { Answers }
+import ../share/calendar { Friday }
 import ./roles { Role }
 import ./state { Booking, State }
 
@@ -22,6 +23,14 @@ pub fn own_booking(db: State, user: User, id: Str) -> Booking {
 
   if db.bookings.get(id) is some(booking) and booking.camper_id == user.id { return booking }
   fail calls.not_found("That booking isn't among your stays.")
+}
+
+pub fn booking(db: State, _staff: Staff, id: Str) -> Booking {
+  db.bookings.get(id) else fail calls.not_found("That party has canceled.")
+}
+
+pub fn bookings_on(db: State, _staff: Staff, friday: Friday) -> List<(Text, Booking)> {
+  db.bookings.all_with_key(it => it.weekend, friday).to_list()
 }
 
 pub fn booking_to_answer(db: State, user: User, id: Str) -> Booking {

@@ -7,8 +7,10 @@ import ./field { Sign, farmer_with_row }
 import ./main { play }
 import ./people { invited }
 import ./questionnaire { answer }
-import ./season { march_5 }
+import ./season { march_12, march_5 }
 import ./stays
+import ./bookings
+import ./weekends
 
 // This fails if a camper can see or change what's another's, or use what's only for the farm. It
 // finds each export by itself.
@@ -35,7 +37,7 @@ test "only staff can tell what a member's email address is" with scenarios {
   })
 }
 
-const only_for_staff = "/_calls/people/* /_calls/field/*"
+const only_for_staff = "/_calls/people/* /_calls/field/* /_calls/bookings/* /_calls/weekends/*"
 
 // List what a lower role may use after `except`, so that a route that's added later is refused too.
 const only_for_farmers = """
@@ -52,6 +54,9 @@ fn set_up_users(name: Str) -> Customer {
     (invited("clerk-{name}", :helper), invited("left-{name}", :helper))
   id = user.send(Server.stays.ask(march_5, "The {name}s"))
   answer(user, id, Answers { brings: [:dog], note: "From {name}" })
+  farmer.send(Server.bookings.accept(id))
+  _ = farmer.send(Server.bookings.add(march_12, "The {name}s", "left-{name}@example.com"))
+  _ = farmer.send(Server.weekends.one(march_5))
   sign = farmer.send(Server.field.ground()).signs[0]
   _ = farmer.send(Server.field.set_sign(1, Edit.of(sign, Sign { name: "Oak" })))
   Customer {

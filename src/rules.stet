@@ -1,5 +1,6 @@
 // What each rule in `State.rules` means. They compare the State before and after one change.
 import server/saved_state { Tx }
+import ../share/pitches { pitch_count }
 import ./roles { Role }
 import ./season
 import ./state { State }
@@ -74,4 +75,14 @@ pub fn past_is_fixed(before: State, after: State, tx: Tx) -> Bool {
     friday = was?.friday else now?.friday else return true
     not season.is_over(friday, tx.now)
   })
+}
+
+pub fn never_overbooked(before: State, after: State) -> Bool {
+  after.bookings.all_new_values(
+    before.bookings,
+    booking => (booking.friday, booking.status),
+    ((friday, status)) => {
+      status is not :booked or after.booked_count(friday) <= pitch_count
+    },
+  )
 }

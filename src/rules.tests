@@ -68,3 +68,12 @@ test "a past weekend is fixed" {
   expect broken_by("farmer", later, db => db.bookings.remove("bo")) == rule
   expect broken_by("farmer", later, db => db.bookings.put("new", booking_for(none))) == rule
 }
+
+test "no weekend is overbooked" {
+  more = each(4, 5)
+  broken = broken_by("farmer", db => {
+    for i in 0..more { db.bookings.put("{i}", booking_for(none, :booked)) }
+  })
+
+  expect (broken is none) == (more == 4)
+}

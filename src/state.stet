@@ -38,11 +38,17 @@ pub data Booking {
 // Whom the booking's answers belong to. Those of a party with no account belong to no user.
 pub fn Booking.owner(self) -> Text { @camper_id else "" }
 
-pub data BookingIndexes { camper: store.Index<Text> }
+pub data BookingIndexes {
+  camper: store.Index<Text>,
+  weekend: store.Index<Friday>,
+  booked: store.Index<Friday>,
+}
 
 pub BookingIndexes is store.Indexes<Text, Booking> {
   fn add_keys(edit self, _id: Text, booking: Booking) {
     if booking.camper_id is some(camper_id) { @camper.add(camper_id) }
+    @weekend.add(booking.friday)
+    if booking.status is :booked { @booked.add(booking.friday) }
   }
 }
 
@@ -55,6 +61,10 @@ pub type State {
 }
 
 pub State is store.Tables
+
+pub fn State.booked_count(self, friday: Friday) -> Int {
+  @bookings.count_by(it => it.booked, friday)
+}
 
 pub fn State.remove_booking(edit self, id: Str) {
   @bookings.remove(id)
@@ -129,5 +139,11 @@ pub State is saved_state.Stored {
 
     past_is_fixed = tx.keeps_rule("a past weekend is fixed", rules.past_is_fixed(before, after, tx))
     proved require past_is_fixed
+  }
+
+  // These are proved too, and a new release tests them on the rows that it starts with.
+  fn invariants(before: State, after: State, edit checks: saved_state.Checks) {
+    has_room = checks.keeps_rule("no weekend is overbooked", rules.never_overbooked(before, after))
+    proved require has_room
   }
 }

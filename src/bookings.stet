@@ -1,0 +1,82 @@
+// How the farm books a party in, and cancels.
+import calls { Seen }
+import server/backend { After, Staff, Tx }
+import server/members
+import server/password_reset
+import ../share/calendar { Friday }
+import ../share/pitches { pitch_count }
+import ./access
+import ./account_mail
+import ./roles { Role }
+import ./season
+import ./state { Booking, PartyName, State, Status, database }
+
+// With an address, the booking is that person's, and they're invited if they have no account.
+// Checking the mail settings needs a port, so the transaction is NewBooking's `save`.
+export mutation add(
+  _: Staff,
+  friday: Friday,
+  name: PartyName,
+  email: Text?,
+) -> After<NewBooking, Text> {
+  if email is not none { account_mail.check_can_send() }
+  After(NewBooking { friday, name, email })
+}
+
+data NewBooking { friday: Friday, name: PartyName, email: Text? }
+
+NewBooking is backend.Change {
+  fn save(self, staff: Staff, edit db: State, edit tx: Tx) -> Text {
+    season.check_open(@friday, tx.now)
+    check_has_room(db, @friday)
+    camper_id = if @email is some(email) {
+      account_for(staff, edit db, edit tx, email.trim(), @name)
+    } else {
+      none
+    }
+
+    id = tx.new_id()
+    db.bookings.insert(id, Booking { friday: @friday, name: @name, camper_id, status: :booked })
+    id
+  }
+}
+
+// A camper who has yet to accept an invitation is sent another, since theirs may have expired.
+fn account_for(staff: Staff, edit db: State, edit tx: Tx, email: Str, name: PartyName) -> Text {
+  if tx.members.by_name(email) is some(known) {
+    if known.disabled {
+      fail calls.invalid("That person's account is disabled.", field: "email")
+    }
+
+    if not known.invited or known.role != Role.camper.rank() { return known.id }
+  }
+
+  member = password_reset.invite(edit tx, email, members.as_staff(staff), database)
+  if not db.names.has(member.id) { db.names.insert(member.id, name) }
+  member.id
+}
+
+fn check_has_room(db: State, friday: Friday) {
+  if db.booked_count(friday) >= pitch_count {
+    fail calls.invalid("All five pitches are booked for that weekend.")
+  }
+}
+
+export mutation accept(staff: Staff, edit db: State, edit tx: Tx, id: Text) {
+  booking = access.booking(db, staff, id)
+  season.check_not_over(booking.friday, tx.now)
+  if booking.status is not :asked {
+    fail calls.invalid("That request has already been answered.")
+  }
+
+  check_has_room(db, booking.friday)
+  db.bookings.put(id, Booking { ..booking, status: :booked })
+}
+
+// This also declines a request. `seen` stops that if someone else has accepted it meanwhile.
+export mutation cancel(staff: Staff, edit db: State, edit tx: Tx, id: Text, seen: Seen<Status>) {
+  booking = access.booking(db, staff, id)
+  season.check_not_over(booking.friday, tx.now)
+  seen.check_unchanged(booking.status)
+  db.bookings.put(id, Booking { ..booking, status: :canceled })
+}

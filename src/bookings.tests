@@ -1,0 +1,99 @@
+import tasks
+import server/scenarios { anonymous, checkpoint, wait }
+import ../share/answers { Answers }
+import ./account { joined, mailed_code, signed_in }
+import ./main { play }
+import ./people { invited }
+import ./questionnaire { answer, ticking_dog }
+import ./reset
+import ./season { march_12, march_5 }
+import ./stays
+import ./weekends
+
+with scenarios
+
+test "a booking goes to the account with that address, or else invites its owner" {
+  play(() => {
+    (farmer, ann, since) = (signed_in("farmer"), joined("ann"), checkpoint())
+    _ = farmer.send(Server.bookings.add(march_5, "Ann's lot", "Ann@Example.com"))
+    _ = farmer.send(Server.bookings.add(march_5, "Bo's lot", "bo@example.com"))
+    anonymous().send(Server.reset.set_password(mailed_code("bo", since), "a-password"))
+    expect ann.send(Server.stays.mine()).map(stay => stay.name) == ["Ann's lot"]
+    expect signed_in("bo").send(Server.stays.mine()).map(stay => stay.name) == ["Bo's lot"]
+  })
+}
+
+test "a booking is refused for a bad address, or for an account that's disabled" {
+  play(() => {
+    (farmer, (_, id)) = (signed_in("farmer"), invited("ann"))
+    farmer.send(Server.people.set_disabled(id, true))
+    expect farmer.send(Server.bookings.add(march_5, "Ann", "ann@example.com")) fails e
+      and e.message == "That person's account is disabled."
+    expect farmer.send(Server.bookings.add(march_5, "Bo", "bo")) fails e
+      and e.message.contains("email address")
+  })
+}
+
+test "the farm answers for a party with no account" {
+  play(() => {
+    farmer = signed_in("farmer")
+    id = farmer.send(Server.bookings.add(march_5, "By phone", none))
+    expect joined("ann").send(ticking_dog(id)) fails e and e.kind is :not_found
+    answer(farmer, id, Answers { minds: [:music] })
+    expect farmer.send(Server.weekends.one(march_5)).parties[0].answers?.minds == [:music]
+  })
+}
+
+test "of seven requests that two people accept at once, five are booked" {
+  play(() => {
+    staff = [signed_in("farmer"), invited("huw", :helper).0]
+    ids = List.filled_by(7, i => joined("camper{i}").send(Server.stays.ask(march_5, "Party")))
+    replies = simulate(
+      only: [],
+      () => tasks.map_index(ids.size, i => staff[i % 2].post_call(Server.bookings.accept(ids[i]))),
+    )
+    expect replies.count(reply => reply.contains("All five pitches are booked")) == 2
+    weekend = staff[0].send(Server.weekends.one(march_5))
+    expect weekend.parties.size == 5 and weekend.requests.size == 2
+  })
+}
+
+test "a sixth party has to wait until another is canceled, or come another weekend" {
+  play(() => {
+    farmer = signed_in("farmer")
+    adding = Server.bookings.add(march_5, "Party", none)
+    ids = List.filled_by(5, _ => farmer.send(adding))
+    expect farmer.send(adding) fails e
+      and e.message == "All five pitches are booked for that weekend."
+    _ = farmer.send(Server.bookings.add(march_12, "Party", none))
+    farmer.send(Server.bookings.cancel(ids[0], Seen.of(:booked)))
+    _ = farmer.send(adding)
+  })
+}
+
+test "a request is answered once, and a canceled booking stays so" {
+  play(() => {
+    (farmer, ann) = (signed_in("farmer"), joined("ann"))
+    id = ann.send(Server.stays.ask(march_5, "Ann"))
+    expect ann.send(Server.bookings.accept(id)) fails e and e.kind is :forbidden
+    farmer.send(Server.bookings.accept(id))
+    expect farmer.send(Server.bookings.cancel(id, Seen.of(:asked))) fails e
+      and e.code == "changed_elsewhere"
+
+    farmer.send(Server.bookings.cancel(id, Seen.of(:booked)))
+    expect farmer.send(Server.bookings.accept(id)) fails e and e.message.contains("already")
+    expect ann.send(ticking_dog(id)) fails e and e.message == "The farm has canceled this booking."
+    expect ann.send(Server.stays.one(id)).status is :canceled
+  })
+}
+
+test "a past weekend's bookings can't be added to, accepted or canceled" {
+  play(() => {
+    id = joined("ann").send(Server.stays.ask(march_5, "Ann"))
+    wait(168h)
+    farmer = signed_in("farmer")
+    expect farmer.post_call(Server.bookings.add(march_5, "Late", none)).contains("is over")
+    expect farmer.post_call(Server.bookings.accept(id)).contains("is over")
+    expect farmer.post_call(Server.bookings.cancel(id, Seen.of(:asked))).contains("is over")
+  })
+}

@@ -15,6 +15,8 @@ h2 { font-family: var(--font-heading); font-size: 1.4rem }
 .brand { font-family: var(--font-heading); font-size: 1.25rem }
 a:has(> .avatar) { text-decoration: none }
 .letter { --gap: 1.75rem; width: 100%; max-width: 48rem; margin-inline: auto }
+.roomy { width: 42rem }
+.things { --gap: 0.3rem; margin: 0 }
 .short { max-width: 30rem }
 
 .beside-map { display: grid; grid-template-columns: minmax(0, 1fr); gap: 1.75rem; align-items: start }

@@ -10,6 +10,8 @@ import ./people_screen
 import ./reset_screens
 import ./sign_in { SignInForm }
 import ./stay_screen
+import ./weekend_screen
+import ./weekends_screen
 
 // The page's settings, which an ordinary app leaves as they are.
 const config = site.Config {}

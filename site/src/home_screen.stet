@@ -3,6 +3,7 @@ import router
 import ../../share/calendar { Friday, weekend_name }
 import ../../src/account
 import ../../src/stays { Stay }
+import ./booking_form { WeekendSelect }
 import ./layout { Field, Shell }
 import ./stay_stage
 
@@ -11,6 +12,12 @@ view HomeScreen() at "/" in Shell {
   live my_stays = await Server.stays.mine()
   live fridays = await Server.stays.open_weekends()
 
+  // The farm starts at its weekends instead.
+  task redirect {
+    if @me.is_staff { router.replace("/weekends") }
+  }
+
+  if @me.is_staff { return }
   <hgroup class="banner light">
     <h1>"Your stays"</h1>
     <p>"Five pitches, one field, and neighbors who suit you."</p>
@@ -49,16 +56,7 @@ view AskForm(fridays: [Friday], usual_name: Str) {
     }
   >
     <h2>"Come for a weekend"</h2>
-    <div>
-      <label>
-        "Weekend"
-        <select name="friday">
-          for friday in fridays key friday {
-            <option value="{friday}">{weekend_name(friday)}</option>
-          }
-        </select>
-      </label>
-    </div>
+    <WeekendSelect fridays={fridays}/>
     <Field label="Your party's name" name="name" value={usual_name} required/>
     <button class="primary">"Ask for a pitch"</button>
   </form>

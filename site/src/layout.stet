@@ -34,6 +34,7 @@ pub view Shell(children: view()) in Layout {
       <a class="brand" href="/"><Icon name={icons.tent_tree}/>"Five Pitches"</a>
       if @me.is_staff {
         <nav>
+          <NavLink section="weekends"><Icon name={icons.calendar_days}/>"Weekends"</NavLink>
           <NavLink section="field"><Icon name={icons.fence}/>"Field"</NavLink>
           <NavLink section="people"><Icon name={icons.users}/>"People"</NavLink>
         </nav>

@@ -14,3 +14,12 @@ pub view ThingIcon(thing: Thing) {
     :generator => <Icon name={icons.plug_zap}/>
   }
 }
+
+pub view ThingList(things: [Thing], tone: Literal) {
+  <dd class="row things">
+    for thing in things {
+      <span class="badge {tone}"><ThingIcon thing={thing}/>{thing.label}</span>
+    }
+    if things.is_empty() { <span class="badge">"Nothing"</span> }
+  </dd>
+}

@@ -1,0 +1,49 @@
+// A button that opens the farm's form for a new booking.
+import icons { Icon }
+import widgets/dialog
+import widgets/toasts
+import ../../share/calendar { Friday, weekend_name }
+import ../../src/bookings
+import ./layout { Field }
+
+pub view AddBooking(fridays: [Friday], ...button) {
+  var is_open = false
+
+  <button on.click={@is_open = true} ...><Icon name={icons.plus}/>"Add a booking"</button>
+  if @is_open {
+    <dialog.Dialog aria-label="New booking" on.close={@is_open = false}>
+      <form
+        on.submit={
+          _ = await Server.bookings.add(form)
+          @is_open = false
+          toasts.show("They're booked in.", kind: :success)
+        }
+      >
+        <h2>"New booking"</h2>
+        <WeekendSelect fridays={fridays}/>
+        <Field label="Party's name" name="name" required autocomplete="off" autofocus/>
+        <Field label="Email (optional)" name="email" type="email" autocomplete="off"/>
+        <p class="muted">
+          "With an address, they sign in and answer for themselves. Without one, you answer for them."
+        </p>
+        <footer>
+          <button class="primary">"Book them in"</button>
+          <button type="button" on.click={@is_open = false}>"Cancel"</button>
+        </footer>
+      </form>
+    </dialog.Dialog>
+  }
+}
+
+pub view WeekendSelect(fridays: [Friday]) {
+  <div>
+    <label>
+      "Weekend"
+      <select name="friday">
+        for friday in fridays key friday {
+          <option value="{friday}">{weekend_name(friday)}</option>
+        }
+      </select>
+    </label>
+  </div>
+}

@@ -1,0 +1,80 @@
+// A party's answers, and what the farm can do about its booking.
+import calls
+import widgets/dialog
+import ../../src/bookings
+import ../../src/weekends { Party }
+import ./answers_form { AnswersForm }
+import ./things { ThingList }
+
+// Its children go before the party's name.
+pub view PartyRow(party: Party, is_over: Bool = false, may_accept: Bool = false, children: view()) {
+  <li class="party">
+    <h3>children() {party.name}</h3>
+    <div class="answers">
+      if party.answers is some(answers) {
+        <dl class="brings"><dt>"Brings"</dt><ThingList things={answers.brings} tone="success"/></dl>
+        <dl class="minds"><dt>"Minds"</dt><ThingList things={answers.minds} tone="danger"/></dl>
+        if not answers.note.is_blank() { <q>{answers.note}</q> }
+      } else {
+        <p class="status warning">"Hasn't answered"</p>
+      }
+    </div>
+    if not is_over {
+      <div class="row buttons">
+        if may_accept {
+          <button
+            class="small"
+            aria-label="Accept {party.name}"
+            on.click={await Server.bookings.accept(party.id)}
+          >
+            "Accept"
+          </button>
+        }
+        if not party.has_account { <AnswerButton party={party}/> }
+        <CancelButton party={party}/>
+      </div>
+    }
+  </li>
+}
+
+view AnswerButton(party: Party) {
+  var is_open = false
+
+  <button class="small" aria-label="Answer for {party.name}" on.click={@is_open = true}>
+    "Answers"
+  </button>
+  if @is_open {
+    <dialog.Dialog class="roomy" aria-label="Their answers" on.close={@is_open = false}>
+      <div class="stack">
+        <div class="row">
+          <p class="muted">"Answering for {party.name}"</p>
+          <button class="ghost end" on.click={@is_open = false}>"Close"</button>
+        </div>
+        <AnswersForm id={party.id} saved={party.answers} on.saved={@is_open = false}/>
+      </div>
+    </dialog.Dialog>
+  }
+}
+
+view CancelButton(party: Party) {
+  live decision = calls.deciding_on(party.status)
+  live verb = if party.status is :asked { "Decline" } else { "Cancel" }
+
+  fn is_sure() -> Bool {
+    await dialog.confirm(
+      "{@verb} {party.name}?",
+      detail: "This can't be undone, though you can book them afresh.",
+      accept: "Yes, {@verb.lower_ascii()}",
+      decline: "Keep them",
+      is_destructive: true,
+    )
+  }
+
+  <button
+    class="small ghost"
+    aria-label="{@verb} {party.name}"
+    on.click={if await is_sure() { await Server.bookings.cancel(party.id, @decision.seen) }}
+  >
+    {@verb}
+  </button>
+}

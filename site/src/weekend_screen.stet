@@ -1,0 +1,47 @@
+// One weekend, as the farm sees it.
+import ../../share/calendar { Friday, weekend_name }
+import ../../share/pitches { pitch_count }
+import ../../src/weekends
+import ./booking_form { AddBooking }
+import ./field_map { Tent }
+import ./layout { Shell }
+import ./party_row { PartyRow }
+
+view WeekendScreen(friday: Friday) at "/weekends/{friday}" in Shell {
+  live weekend = await Server.weekends.one(friday)
+  live has_room = @weekend.parties.size < pitch_count
+
+  <title>{weekend_name(friday)}</title>
+  <header>
+    <hgroup>
+      <h1>{weekend_name(friday)}</h1>
+      <p>"{@weekend.parties.size} of {pitch_count} pitches booked"</p>
+    </hgroup>
+    if @has_room and not @weekend.is_over { <AddBooking fridays={[friday]}/> }
+  </header>
+  if @weekend.is_over {
+    <p class="alert">"This weekend is over, so it can't be changed."</p>
+  }
+  if @weekend.parties.is_empty() {
+    <p class="empty">"Nobody is booked. The sheep have the field to themselves."</p>
+  } else {
+    <section class="booked">
+      <h2>"Parties"</h2>
+      <ul class="list">
+        for place, party in @weekend.parties {
+          <PartyRow party={party} is_over={@weekend.is_over}><Tent color={place}/></PartyRow>
+        }
+      </ul>
+    </section>
+  }
+  if not @weekend.requests.is_empty() and not @weekend.is_over {
+    <section class="asking">
+      <h2>
+        if @has_room { "Asking to come" } else { "Waiting for a cancellation" }
+      </h2>
+      <ul class="list">
+        for party in @weekend.requests { <PartyRow party={party} may_accept={@has_room}/> }
+      </ul>
+    </section>
+  }
+}

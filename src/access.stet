@@ -29,8 +29,12 @@ pub fn booking(db: State, _staff: Staff, id: Str) -> Booking {
   db.bookings.get(id) else fail calls.not_found("That party has canceled.")
 }
 
-pub fn bookings_on(db: State, _staff: Staff, friday: Friday) -> List<(Text, Booking)> {
-  db.bookings.all_with_key(it => it.weekend, friday).to_list()
+pub fn requests_on(db: State, _staff: Staff, friday: Friday) -> List<(Text, Booking)> {
+  db.bookings.all_with_key(it => it.asked, friday).to_list()
+}
+
+pub fn booked_on(db: State, _staff: Staff, friday: Friday) -> List<(Text, Booking)> {
+  db.bookings.all_with_key(it => it.booked, friday).to_list()
 }
 
 pub fn booking_to_answer(db: State, user: User, id: Str) -> Booking {

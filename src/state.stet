@@ -40,14 +40,14 @@ pub fn Booking.owner(self) -> Text { @camper_id else "" }
 
 pub data BookingIndexes {
   camper: store.Index<Text>,
-  weekend: store.Index<Friday>,
+  asked: store.Index<Friday>,
   booked: store.Index<Friday>,
 }
 
 pub BookingIndexes is store.Indexes<Text, Booking> {
   fn add_keys(edit self, _id: Text, booking: Booking) {
     if booking.camper_id is some(camper_id) { @camper.add(camper_id) }
-    @weekend.add(booking.friday)
+    if booking.status is :asked { @asked.add(booking.friday) }
     if booking.status is :booked { @booked.add(booking.friday) }
   }
 }

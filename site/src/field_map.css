@@ -9,6 +9,7 @@
 }
 .map > svg { position: absolute; width: 100%; height: 100% }
 .border { stroke: #f3e6c0; stroke-width: 11; stroke-linecap: round }
+.troubled { stroke: #cf5b3c }
 
 .pitch, .halfway { position: absolute; display: grid; place-items: center; translate: -50% -50% }
 .pitch {

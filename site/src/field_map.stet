@@ -16,13 +16,21 @@ table center(pitch: Pitch) -> Point {
 
 pub fn pitch_name(ground: Ground, pitch: Pitch) -> Text { ground.signs[pitch - 1].name }
 
-// Draws a path for each border. Its children are each an `OnPitch` or an `OnBorder`.
-pub view FieldMap(borders: [Border], children: view()) {
+// Draws a path for each border, in red if it's `troubled`.
+// Its children are each an `OnPitch` or an `OnBorder`.
+pub view FieldMap(borders: [Border], troubled: [Border] = [], children: view()) {
   <div class="map light">
     <svg aria-hidden="true">
       for border in borders key (border.low, border.high) {
         (from, to) = (center(border.low), center(border.high))
-        <line class="border" x1="{from.x}%" y1="{from.y}%" x2="{to.x}%" y2="{to.y}%"/>
+        <line
+          class="border"
+          class.troubled={troubled.has(border)}
+          x1="{from.x}%"
+          y1="{from.y}%"
+          x2="{to.x}%"
+          y2="{to.y}%"
+        />
       }
     </svg>
     children()

@@ -1,11 +1,13 @@
 // One weekend, as the farm sees it.
 import ../../share/calendar { Friday, weekend_name }
 import ../../share/pitches { pitch_count }
-import ../../src/weekends
+import ../../src/weekends { Weekend }
 import ./booking_form { AddBooking }
 import ./field_map { Tent }
 import ./layout { Shell }
 import ./party_row { PartyRow }
+import ./plan_map { PlanMap }
+import ./plan_summary { PlanSummary }
 
 view WeekendScreen(friday: Friday) at "/weekends/{friday}" in Shell {
   live weekend = await Server.weekends.one(friday)
@@ -22,10 +24,19 @@ view WeekendScreen(friday: Friday) at "/weekends/{friday}" in Shell {
   if @weekend.is_over {
     <p class="alert">"This weekend is over, so it can't be changed."</p>
   }
+  if @weekend.ground.borders.is_empty() {
+    <p class="alert warning">
+      <span>
+        "No pitches adjoin yet, so nothing counts as a clash. "
+        <a href="/field">"Set up the field"</a>
+      </span>
+    </p>
+  }
   if @weekend.parties.is_empty() {
     <p class="empty">"Nobody is booked. The sheep have the field to themselves."</p>
   } else {
-    <section class="booked">
+    if not @weekend.is_over { <Planner weekend={@weekend}/> }
+    <section>
       <h2>"Parties"</h2>
       <ul class="list">
         for place, party in @weekend.parties {
@@ -35,7 +46,7 @@ view WeekendScreen(friday: Friday) at "/weekends/{friday}" in Shell {
     </section>
   }
   if not @weekend.requests.is_empty() and not @weekend.is_over {
-    <section class="asking">
+    <section>
       <h2>
         if @has_room { "Asking to come" } else { "Waiting for a cancellation" }
       </h2>
@@ -44,4 +55,11 @@ view WeekendScreen(friday: Friday) at "/weekends/{friday}" in Shell {
       </ul>
     </section>
   }
+}
+
+view Planner(weekend: Weekend) {
+  <div class="beside-map">
+    <PlanMap ground={weekend.ground} suggestion={weekend.suggestion}/>
+    <PlanSummary suggestion={weekend.suggestion}/>
+  </div>
 }

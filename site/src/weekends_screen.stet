@@ -2,7 +2,7 @@
 import ../../share/calendar { weekend_name }
 import ../../share/pitches { pitch_count }
 import ../../src/stays
-import ../../src/weekends { Weekend }
+import ../../src/weekends { Overview }
 import ./booking_form { AddBooking }
 import ./field_map { Tent }
 import ./layout { Shell }
@@ -21,27 +21,24 @@ view WeekendsScreen() at "/weekends" in Shell {
   </ul>
 }
 
-view WeekendTile(weekend: Weekend) {
-  live booked = weekend.parties.size
-  live answered = weekend.parties.count(party => party.answers is not none)
-
+view WeekendTile(weekend: Overview) {
   <li class="card stack tile">
     <h2><a href="/weekends/{weekend.friday}">{weekend_name(weekend.friday)}</a></h2>
     <div class="tents">
       for place in 0..pitch_count {
-        <span class.vacant={place >= @booked}><Tent color={place}/></span>
+        <span class.vacant={place >= weekend.booked}><Tent color={place}/></span>
       }
     </div>
     <p class="muted">
-      if @booked == 0 {
+      if weekend.booked == 0 {
         "Nobody booked yet"
       } else {
-        "{@booked} of {pitch_count} booked · {@answered} answered"
+        "{weekend.booked} of {pitch_count} booked · {weekend.answered} answered"
       }
     </p>
     <p class="row">
-      if not weekend.requests.is_empty() {
-        <span class="badge warning">{weekend.requests.size.with_noun("request", "requests")}</span>
+      if weekend.requests > 0 {
+        <span class="badge warning">{weekend.requests.with_noun("request", "requests")}</span>
       }
     </p>
   </li>

@@ -1,0 +1,47 @@
+// A suggestion, drawn on the field.
+import icons { Icon }
+import ../../share/pitches { Border, adjoin, all_pitches }
+import ../../src/field { Ground }
+import ../../src/planning { Suggestion }
+import ./field_map { FieldMap, OnBorder, OnPitch, Tent, pitch_name }
+
+pub fn count_of_clashes(count: Int) -> Text {
+  if count == 0 { "No clashes" } else { count.with_noun("clash", "clashes") }
+}
+
+fn clashes_across(suggestion: Suggestion, border: Border) -> Int {
+  spots = suggestion.spots
+  suggestion.clashes.count(
+    clash => adjoin([border], spots[clash.bringer].pitch, spots[clash.minder].pitch)
+  )
+}
+
+pub view PlanMap(ground: Ground, suggestion: Suggestion) {
+  live troubled = ground.borders.filter(border => clashes_across(suggestion, border) > 0)
+
+  <FieldMap borders={ground.borders} troubled={@troubled}>
+    for pitch in all_pitches {
+      <OnPitch ground={ground} pitch={pitch}>
+        if suggestion.spots.find_where(spot => spot.pitch == pitch) is some(place) {
+          <Tent color={place}/>
+          <strong class="occupant">{suggestion.spots[place].name}</strong>
+        } else {
+          <span class="occupant muted">"Empty"</span>
+        }
+      </OnPitch>
+    }
+    for border in @troubled key (border.low, border.high) {
+      <ClashMarker ground={ground} border={border} count={clashes_across(suggestion, border)}/>
+    }
+  </FieldMap>
+}
+
+view ClashMarker(ground: Ground, border: Border, count: Int) {
+  live between = "{pitch_name(ground, border.low)} and {pitch_name(ground, border.high)}"
+
+  <OnBorder border={border}>
+    <span class="marker" role="img" aria-label="{count_of_clashes(count)} between {@between}">
+      <Icon name={icons.zap}/>"{count}"
+    </span>
+  </OnBorder>
+}

@@ -1,0 +1,90 @@
+import test_tabs { BrowserTab, css }
+import server/scenarios { TestClient, becomes_true }
+import ./account { joined, signed_in }
+import ./bookings
+import ./field { farmer_with_row }
+import ./main { play }
+import ./questionnaire { answer }
+import ./season { march_5 }
+import ./state { PartyName }
+import ./stays
+
+with scenarios
+
+// `ids` are those of Ann, Bo, Cy, Di and Ed. Only Ann has an account.
+pub data FullField { farmer: TestClient, ann: TestClient, ids: List<Text> }
+
+// The pitches are in a row. Side by side, these pairs have this many clashes, and the rest none:
+//
+//     Ann–Bo 3   Ann–Cy 1   Ann–Di 1   Bo–Di 1   Bo–Ed 1   Cy–Ed 1
+//
+// So the only peaceful row is Ann, Ed, Di, Cy, Bo, from either end.
+pub fn full_field() -> FullField {
+  (farmer, ann) = (farmer_with_row(), joined("ann"))
+  anns_id = farmer.send(Server.bookings.add(march_5, "Ann", "ann@example.com"))
+  answer(ann, anns_id, anns_answers)
+  ids: List<Text> = [
+    anns_id,
+    book(farmer, "Bo", Answers {
+      brings: [:early_start],
+      minds: [:dog, :campfire, :music, :children],
+    }),
+    book(farmer, "Cy", Answers { minds: [:dog, :children] }),
+    book(farmer, "Di", Answers { brings: [:music], minds: [:campfire] }),
+    book(farmer, "Ed", Answers { brings: [:children] }),
+  ]
+
+  FullField { farmer, ann, ids }
+}
+
+pub const anns_answers = Answers { brings: [:dog, :campfire], minds: [:early_start] }
+
+pub fn book(farmer: TestClient, name: PartyName, theirs: Answers) -> Text {
+  id = farmer.send(Server.bookings.add(march_5, name, none))
+  answer(farmer, id, theirs)
+  id
+}
+
+pub fn open_plan(staff: TestClient) -> BrowserTab { staff.open_tab("/weekends/{march_5}") }
+
+// Who the map has on each pitch, from 1 to 5.
+pub fn on_the_map(tab: BrowserTab) -> List<Text> { tab.texts(css(".occupant")) }
+
+test "the map shows the one peaceful row" with test_tabs {
+  play(() => {
+    tab = open_plan(full_field().farmer)
+    expect on_the_map(tab) == ["Ann", "Ed", "Di", "Cy", "Bo"]
+    expect tab.is_visible("No clashes") and tab.count(css(".marker")) == 0
+    expect tab.is_visible("None of the 120 possible arrangements does better.")
+  })
+}
+
+test "a clash that can't be avoided is named and marked, as soon as it arises" with test_tabs {
+  play(() => {
+    FullField { farmer, ann, ids } = full_field()
+    tab = open_plan(farmer)
+    answer(ann, ids[0], Answers { ..anns_answers, minds: [:children] })
+    expect becomes_true(15s, () => tab.is_visible("1 clash"))
+    expect on_the_map(tab) == ["Ann", "Ed", "Di", "Cy", "Bo"]
+    expect tab.texts(css(".clashes li")) == ["Ann would mind young children from Ed"]
+    expect tab.attribute(css(".marker"), "aria-label") == "1 clash between Derwen and Nant"
+  })
+}
+
+test "a party that has only asked gets no pitch" with test_tabs {
+  play(() => {
+    farmer = farmer_with_row()
+    _ = joined("ann").send(Server.stays.ask(march_5, "Ann"))
+    _ = (book(farmer, "Bo", Answers {}), book(farmer, "Cy", Answers {}))
+    tab = open_plan(farmer)
+    expect on_the_map(tab) == ["Bo", "Empty", "Cy", "Empty", "Empty"]
+    expect tab.is_visible("None of the 20 possible arrangements does better.")
+    expect not tab.is_visible("Set up the field")
+  })
+}
+
+test "the farmer is told if no pitches adjoin yet" with test_tabs {
+  play(() => {
+    expect open_plan(signed_in("farmer")).is_visible("Set up the field")
+  })
+}

@@ -11,6 +11,7 @@ import ./season { march_12, march_5 }
 import ./stays
 import ./bookings
 import ./weekends
+import ./plans
 
 // This fails if a camper can see or change what's another's, or use what's only for the farm. It
 // finds each export by itself.
@@ -37,7 +38,9 @@ test "only staff can tell what a member's email address is" with scenarios {
   })
 }
 
-const only_for_staff = "/_calls/people/* /_calls/field/* /_calls/bookings/* /_calls/weekends/*"
+const only_for_staff = """
+  /_calls/people/* /_calls/field/* /_calls/bookings/* /_calls/weekends/* /_calls/plans/*
+  """
 
 // List what a lower role may use after `except`, so that a route that's added later is refused too.
 const only_for_farmers = """
@@ -55,6 +58,7 @@ fn set_up_users(name: Str) -> Customer {
   id = user.send(Server.stays.ask(march_5, "The {name}s"))
   answer(user, id, Answers { brings: [:dog], note: "From {name}" })
   farmer.send(Server.bookings.accept(id))
+  farmer.send(Server.plans.set_pin(id, none))
   _ = farmer.send(Server.bookings.add(march_12, "The {name}s", "left-{name}@example.com"))
   _ = farmer.send(Server.weekends.one(march_5))
   sign = farmer.send(Server.field.ground()).signs[0]

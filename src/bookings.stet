@@ -78,5 +78,5 @@ export mutation cancel(staff: Staff, edit db: State, edit tx: Tx, id: Text, seen
   booking = access.booking(db, staff, id)
   season.check_not_over(booking.friday, tx.now)
   seen.check_unchanged(booking.status)
-  db.bookings.put(id, Booking { ..booking, status: :canceled })
+  db.bookings.put(id, Booking { ..booking, status: :canceled, pin: none })
 }

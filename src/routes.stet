@@ -6,6 +6,7 @@ import ./account_mail
 import ./bookings
 import ./field
 import ./people
+import ./plans
 import ./questionnaire
 import ./reset
 import ./state { database }
@@ -25,6 +26,7 @@ pub fn add(edit router: backend.Router) {
   bookings.add_routes(edit router)
   field.add_routes(edit router)
   people.add_routes(edit router)
+  plans.add_routes(edit router)
   questionnaire.add_routes(edit router)
   reset.add_routes(edit router)
   stays.add_routes(edit router)

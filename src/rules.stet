@@ -26,7 +26,7 @@ pub fn only_own_bookings(before: State, after: State, tx: Tx) -> Bool {
 pub fn only_staff_decide(before: State, after: State, tx: Tx) -> Bool {
   is_by_staff(tx) or after.bookings.all_changes(before.bookings, (_, was, now) => {
     booking = now else return true
-    booking.status == (was?.status else :asked)
+    booking.status == (was?.status else :asked) and booking.pin == was?.pin
   })
 }
 

@@ -57,6 +57,12 @@ test "only the farm accepts a booking" {
   expect broken_by("bo", db => db.bookings.put(id, accepted)) == "only the farm decides"
 }
 
+test "only the farm pins a party" {
+  pinned = Booking { ..booking_for("ann", :booked), pin: 2 }
+  expect broken_by("helper", db => db.bookings.put("ann", pinned)) is none
+  expect broken_by("ann", db => db.bookings.put("ann", pinned)) == "only the farm decides"
+}
+
 test "a booking keeps its weekend and its camper" {
   moved = each(booking_for("ann"), Booking { ..booking_for("bo"), friday: march_12 })
   expect broken_by("farmer", db => db.bookings.put("bo", moved))

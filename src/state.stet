@@ -33,7 +33,8 @@ pub data Booking {
   camper_id: Text?,  // This is none for a party with no account, which the farm answers for.
   status: Status,
   revision: Size = 0,  // This goes up each time that the party's answers change.
-}
+  pin: Pitch? = none,
+} where pin is none or status is :booked
 
 // Whom the booking's answers belong to. Those of a party with no account belong to no user.
 pub fn Booking.owner(self) -> Text { @camper_id else "" }
@@ -42,6 +43,7 @@ pub data BookingIndexes {
   camper: store.Index<Text>,
   asked: store.Index<Friday>,
   booked: store.Index<Friday>,
+  pinned: store.Index<(Friday, Pitch)>,
 }
 
 pub BookingIndexes is store.Indexes<Text, Booking> {
@@ -49,6 +51,7 @@ pub BookingIndexes is store.Indexes<Text, Booking> {
     if booking.camper_id is some(camper_id) { @camper.add(camper_id) }
     if booking.status is :asked { @asked.add(booking.friday) }
     if booking.status is :booked { @booked.add(booking.friday) }
+    if booking.pin is some(pitch) { @pinned.add_unique((booking.friday, pitch)) }
   }
 }
 

@@ -4,6 +4,7 @@ import ../../share/pitches { Border, adjoin, all_pitches }
 import ../../src/field { Ground }
 import ../../src/planning { Suggestion }
 import ./field_map { FieldMap, OnBorder, OnPitch, Tent, pitch_name }
+import ./pin_menu { PinMenu }
 
 pub fn count_of_clashes(count: Int) -> Text {
   if count == 0 { "No clashes" } else { count.with_noun("clash", "clashes") }
@@ -25,6 +26,7 @@ pub view PlanMap(ground: Ground, suggestion: Suggestion) {
         if suggestion.spots.find_where(spot => spot.pitch == pitch) is some(place) {
           <Tent color={place}/>
           <strong class="occupant">{suggestion.spots[place].name}</strong>
+          <PinMenu ground={ground} spot={suggestion.spots[place]} key={suggestion.spots[place].id}/>
         } else {
           <span class="occupant muted">"Empty"</span>
         }

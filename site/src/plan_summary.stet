@@ -10,12 +10,23 @@ pub view PlanSummary(suggestion: Suggestion, children: view()) {
       <p>{explanation(suggestion)}</p>
     </hgroup>
     if not suggestion.clashes.is_empty() { <ClashList suggestion={suggestion}/> }
+    if suggestion.fewest_if_unpinned is some(fewest) and fewest < suggestion.clashes.size {
+      <p class="muted">
+        "With nobody pinned, there would be {count_of_clashes(fewest).lower_ascii()}."
+      </p>
+    }
     children()
   </aside>
 }
 
 fn explanation(suggestion: Suggestion) -> Text {
-  "None of the {suggestion.arrangements_tried} possible arrangements does better."
+  tried = suggestion.arrangements_tried
+  if tried == 1 { return "Your pins leave only this arrangement." }
+  if suggestion.spots.any(spot => spot.is_pinned) {
+    "None of the {tried} arrangements that keep your pins does better."
+  } else {
+    "None of the {tried} possible arrangements does better."
+  }
 }
 
 view ClashList(suggestion: Suggestion) {

@@ -27,7 +27,7 @@ Plans:
 - No two parties share a pitch, or are pinned to the same one.
 - A suggestion never moves a pinned party.
 - No arrangement that keeps the pins has fewer clashes than the suggestion.
-- A plan can't be confirmed if someone's answers changed after it was shown, even if they were changed back. Nor can it if a party has come or gone, if different pitches now adjoin, or if it goes against a pin.
+- A plan can't be confirmed if someone's answers changed after it was shown, even if they were changed back. Nor can it if different parties are now booked, if different pitches now adjoin, or if it goes against a pin.
 - A party's confirmed pitch changes only when the farm confirms another plan.
 - Nothing about a weekend changes once it's over.
 

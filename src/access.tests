@@ -1,6 +1,6 @@
-import calls { Edit }
+import calls { Edit, Seen }
 import server/access_test { Customer }
-import server/scenarios { anonymous }
+import server/scenarios { TestClient, anonymous }
 import server/two_worlds
 import ./account { joined, signed_in }
 import ./field { Sign, farmer_with_row }
@@ -9,8 +9,8 @@ import ./people { invited }
 import ./questionnaire { answer }
 import ./season { march_12, march_5 }
 import ./stays
-import ./bookings
 import ./weekends
+import ./bookings
 import ./plans
 
 // This fails if a camper can see or change what's another's, or use what's only for the farm. It
@@ -55,14 +55,7 @@ fn set_up_users(name: Str) -> Customer {
   expect signed_out.post("/_calls/sign_out", "").status() == 204
   ((clerk, _), (leaver, leaver_id)) =
     (invited("clerk-{name}", :helper), invited("left-{name}", :helper))
-  id = user.send(Server.stays.ask(march_5, "The {name}s"))
-  answer(user, id, Answers { brings: [:dog], note: "From {name}" })
-  farmer.send(Server.bookings.accept(id))
-  farmer.send(Server.plans.set_pin(id, none))
-  _ = farmer.send(Server.bookings.add(march_12, "The {name}s", "left-{name}@example.com"))
-  _ = farmer.send(Server.weekends.one(march_5))
-  sign = farmer.send(Server.field.ground()).signs[0]
-  _ = farmer.send(Server.field.set_sign(1, Edit.of(sign, Sign { name: "Oak" })))
+  plan_a_stay(farmer, user, name)
   Customer {
     people: [user],
     staff: [copy farmer, copy clerk],  // They may see every user's data.
@@ -70,4 +63,18 @@ fn set_up_users(name: Str) -> Customer {
     refused: [(signed_out, "/_calls/account/me"), (clerk, only_for_farmers)],
     leavers: [(leaver, farmer.new_call(Server.people.set_disabled(leaver_id, true)))],
   }
+}
+
+// Each camper has a weekend to themselves, so that the two set-ups send the same requests.
+fn plan_a_stay(farmer: TestClient, camper: TestClient, name: Str) {
+  friday = if name == access_test.names[0] { march_5 } else { march_12 }
+  id = camper.send(Server.stays.ask(friday, "The {name}s"))
+  answer(camper, id, Answers { brings: [:dog], note: "From {name}" })
+  farmer.send(Server.bookings.accept(id))
+  _ = farmer.send(Server.bookings.add(friday, "More {name}s", "left-{name}@example.com"))
+  farmer.send(Server.plans.set_pin(id, 2))
+
+  weekend = farmer.send(Server.weekends.one(friday))
+  farmer.send(Server.plans.confirm(friday, Seen.of(weekend.suggestion.plan)))
+  _ = farmer.send(Server.field.set_sign(1, Edit.of(weekend.ground.signs[0], Sign { name: "Oak" })))
 }

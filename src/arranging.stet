@@ -43,6 +43,7 @@ pub fn suggest(borders: [Border], parties: [Party]) -> List<Pitch>? {
 }
 
 pub fn allowed_arrangements(parties: [Party]) -> List<List<Pitch>> {
+  claim terminates
   claim every arrangement in result { is_allowed(parties, arrangement) }
   claim every arrangement: List<Pitch> {
     if is_allowed(parties, arrangement) { result.has(arrangement) }

@@ -5,42 +5,96 @@ import ../share/calendar { Friday }
 import ../share/pitches { Border, Pitch, all_pitches }
 import ./access
 import ./arranging { Clash, Party }
-import ./state { Booking, State }
+import ./rules
+import ./state { Booking, Place, Plan, State }
 
 // What pinning a party to `pitch` would lead to. That's none if another party is pinned there.
 pub data Choice { key pitch: Pitch, fewest_clashes: Int? }
 
-// A party on the pitch that's suggested for it.
-pub data Spot { key id: Text, name: Text, pitch: Pitch, is_pinned: Bool, choices: List<Choice> }
+// A party on the pitch that's suggested for it. `confirmed` is the one that it has been told of.
+pub data Spot {
+  key id: Text,
+  name: Text,
+  pitch: Pitch,
+  is_pinned: Bool,
+  choices: List<Choice>,
+  confirmed: Pitch?,
+  has_new_answers: Bool,
+}
+
+// `outdated` means that a plan was confirmed, but is no longer the one that's suggested.
+pub type Progress = unconfirmed | confirmed | outdated
 
 // A clash's parties go by their place in `spots`.
 pub data Suggestion {
+  plan: Plan,
+  progress: Progress,
   spots: List<Spot>,
   clashes: List<Clash>,
   arrangements_tried: Int,
   fewest_if_unpinned: Int?,
+  has_new_borders: Bool,
+}
+
+pub fn suggested_plan(db: State, staff: Staff, friday: Friday) -> Plan {
+  claim result.borders == db.borders and result.places.size == db.booked_count(friday)
+  claim rules.are_one_to_one(result.places)
+  claim every place in result.places {
+    db.bookings.row(place.booking_id) is some(booking) and rules.is_current(place, booking, friday)
+  }
+
+  booked = access.booked_on(db, staff, friday)
+  best = best_arrangement(db.borders, parties_for(db, staff, booked))
+  places = List.filled_by(booked.size, i => {
+    (booking_id, booking) = booked[i]
+    Place { booking_id, revision: booking.revision, pitch: best[i] }
+  })
+
+  Plan { borders: db.borders, places }
+}
+
+pub fn progress(db: State, friday: Friday, suggested: Plan) -> Progress {
+  saved = db.plans.get(friday) else return :unconfirmed
+  still_stands =
+    saved.borders == suggested.borders and suggested.places.all(it => saved.places.has(it))
+  if still_stands { :confirmed } else { :outdated }
 }
 
 pub fn suggestion(db: State, staff: Staff, friday: Friday) -> Suggestion {
   booked = access.booked_on(db, staff, friday)
-  parties = booked.map(((id, booking)) => party_for(db, staff, id, booking))
-  best = best_arrangement(db.borders, parties)
+  parties = parties_for(db, staff, booked)
+  plan = suggested_plan(db, staff, friday)
   Suggestion {
+    plan,
+    progress: progress(db, friday, plan),
     spots: List.filled_by(booked.size, i => {
-      (id, booking) = booked[i]
-      choices = pin_choices(db.borders, parties, i)
-      Spot { id, name: booking.name, pitch: best[i], is_pinned: booking.pin is not none, choices }
+      spot_for(db, booked[i].1, plan.places[i], pin_choices(db.borders, parties, i))
     }),
-    clashes: arranging.clashes(db.borders, parties, best),
+    clashes: arranging.clashes(db.borders, parties, plan.places.map(place => place.pitch)),
     arrangements_tried: arranging.allowed_arrangements(parties).size,
     fewest_if_unpinned: fewest_clashes(db.borders, parties.map(it => Party { ..it, pin: none })),
+    has_new_borders: db.plans.get(friday) is some(saved) and saved.borders != db.borders,
   }
 }
 
-fn party_for(db: State, staff: Staff, id: Str, booking: Booking) -> Party {
-  Party {
+fn parties_for(db: State, staff: Staff, booked: [(Text, Booking)]) -> List<Party> {
+  booked.map(((id, booking)) => Party {
     answers: access.answers_of(db, User.of_staff(staff), id) else Answers {},
     pin: booking.pin,
+    confirmed: db.confirmed_place(id, booking)?.pitch,
+  })
+}
+
+fn spot_for(db: State, booking: Booking, place: Place, take choices: List<Choice>) -> Spot {
+  confirmed = db.confirmed_place(place.booking_id, booking)
+  Spot {
+    id: place.booking_id,
+    name: booking.name,
+    pitch: place.pitch,
+    is_pinned: booking.pin is not none,
+    choices,
+    confirmed: confirmed?.pitch,
+    has_new_answers: confirmed is some(earlier) and earlier.revision != booking.revision,
   }
 }
 

@@ -1,10 +1,12 @@
 // What the farm decides about a weekend's plan.
-import calls
+import calls { Seen }
 import server/backend { Staff, Tx }
+import ../share/calendar { Friday }
 import ../share/pitches { Pitch }
 import ./access
+import ./planning
 import ./season
-import ./state { Booking, State }
+import ./state { Booking, Plan, State }
 
 // A `pin` of none unpins the party.
 export mutation set_pin(staff: Staff, edit db: State, edit tx: Tx, id: Text, pin: Pitch?) {
@@ -21,4 +23,44 @@ export mutation set_pin(staff: Staff, edit db: State, edit tx: Tx, id: Text, pin
   }
 
   db.bookings.put(id, Booking { ..booking, pin })
+}
+
+// allow(mass-assignment): `seen` is only compared with the server's own suggestion.
+export mutation confirm(
+  staff: Staff,
+  edit db: State,
+  edit tx: Tx,
+  friday: Friday,
+  seen: Seen<Plan>,
+) {
+  // What's saved is what was shown, and nobody's answers have changed since.
+  claim if succeeds { db.plans.row(friday) == seen.value }
+  claim if succeeds {
+    every place in seen.value.places {
+      db.bookings.row(place.booking_id)?.revision == place.revision
+    }
+  }
+
+  season.check_not_over(friday, tx.now)
+  plan = planning.suggested_plan(db, staff, friday)
+  seen.check_unchanged(
+    plan,
+    message: "{what_changed(db, seen.value, plan)} after this plan was shown. Look it over again.",
+  )
+  if plan.places.is_empty() { fail calls.invalid("Nobody is booked for that weekend.") }
+  db.plans.put(friday, plan)
+}
+
+fn what_changed(db: State, shown: Plan, current: Plan) -> Text {
+  for place in shown.places {
+    if db.bookings.get(place.booking_id) is some(booking) and booking.revision != place.revision {
+      return "{booking.name} changed their answers"
+    }
+  }
+
+  if shown.places.map(it => it.booking_id) != current.places.map(it => it.booking_id) {
+    return "The bookings changed"
+  }
+
+  if shown.borders != current.borders { "The field changed" } else { "The suggestion changed" }
 }

@@ -1,9 +1,10 @@
 // What each rule in `State.rules` means. They compare the State before and after one change.
 import server/saved_state { Tx }
+import ../share/calendar { Friday }
 import ../share/pitches { pitch_count }
 import ./roles { Role }
 import ./season
-import ./state { State }
+import ./state { Booking, Place, State }
 
 fn is_by_staff(tx: Tx) -> Bool { tx.role >= Role.helper.rank() }
 
@@ -24,10 +25,12 @@ pub fn only_own_bookings(before: State, after: State, tx: Tx) -> Bool {
 }
 
 pub fn only_staff_decide(before: State, after: State, tx: Tx) -> Bool {
-  is_by_staff(tx) or after.bookings.all_changes(before.bookings, (_, was, now) => {
-    booking = now else return true
-    booking.status == (was?.status else :asked) and booking.pin == was?.pin
-  })
+  if is_by_staff(tx) { return true }
+  after.plans.all_changes(before.plans, (_, _, _) => false)
+    and after.bookings.all_changes(before.bookings, (_, was, now) => {
+      booking = now else return true
+      booking.status == (was?.status else :asked) and booking.pin == was?.pin
+    })
 }
 
 pub fn bookings_stay_put(before: State, after: State) -> Bool {
@@ -69,12 +72,54 @@ pub fn answers_are_revised(before: State, after: State) -> Bool {
   })
 }
 
+// A plan that's saved has a place for each party that's booked, and rests on the present borders.
+// None is ever removed, which would take campers' pitches away.
+pub fn plans_are_current(before: State, after: State) -> Bool {
+  after.plans.all_changes(before.plans, (friday, _, now) => {
+    plan = now else return false
+    plan.borders == after.borders
+      and plan.places.size == after.booked_count(friday)
+      and are_one_to_one(plan.places)
+      and plan.places.all(
+        place => after.bookings.get(place.booking_id) is some(booking)
+          and is_current(place, booking, friday)
+      )
+  })
+}
+
+// No pitch is given twice, and no party is placed twice.
+pub fn are_one_to_one(places: [Place]) -> Bool {
+  claim result == every i in 0..places.size {
+    every j in 0..i {
+      places[i].pitch != places[j].pitch and places[i].booking_id != places[j].booking_id
+    }
+  }
+
+  for i, place in places {
+    if places[..i].any(
+      other => other.pitch == place.pitch or other.booking_id == place.booking_id
+    ) {
+      return false
+    }
+  }
+
+  true
+}
+
+pub fn is_current(place: Place, booking: Booking, friday: Friday) -> Bool {
+  booking.friday == friday
+    and booking.status is :booked
+    and booking.revision == place.revision
+    and (booking.pin is none or booking.pin == place.pitch)
+}
+
 // This covers answers too, since they can't change without their booking's revision.
 pub fn past_is_fixed(before: State, after: State, tx: Tx) -> Bool {
-  after.bookings.all_changes(before.bookings, (_, was, now) => {
-    friday = was?.friday else now?.friday else return true
-    not season.is_over(friday, tx.now)
-  })
+  after.plans.all_changes(before.plans, (friday, _, _) => not season.is_over(friday, tx.now))
+    and after.bookings.all_changes(before.bookings, (_, was, now) => {
+      friday = was?.friday else now?.friday else return true
+      not season.is_over(friday, tx.now)
+    })
 }
 
 pub fn never_overbooked(before: State, after: State) -> Bool {

@@ -1,8 +1,10 @@
 // These tests break each rule on purpose. The mutations never do, so nothing else would notice if
 // a rule were weakened or removed.
+import server/private_rows { Private }
+import ../share/answers { Answers }
 import ../share/pitches { Border }
 import ./season { march_12, march_5 }
-import ./state { Booking, Sign, Status }
+import ./state { Plan, Sign, Status }
 
 fn booking_for(camper_id: Text?, status: Status = :asked) -> Booking {
   Booking { friday: march_5, name: "A party", camper_id, status }
@@ -82,4 +84,62 @@ test "no weekend is overbooked" {
   })
 
   expect (broken is none) == (more == 4)
+}
+
+const anns_place = Place { booking_id: "ann", revision: 0, pitch: 1 }
+
+fn save_plan(edit db: State, places: [Place]) {
+  db.plans.put(march_5, Plan { borders: [], places: places.list() })
+}
+
+test "only the farm confirms a plan, and only until the weekend is over" {
+  expect broken_by("helper", db => save_plan(edit db, [anns_place])) is none
+  expect broken_by("ann", db => save_plan(edit db, [anns_place])) == "only the farm decides"
+  expect broken_by("helper", march_12.start_of_day(), db => save_plan(edit db, [anns_place]))
+    == "a past weekend is fixed"
+}
+
+type Slip =
+  | old_answers
+  | old_borders
+  | ignored_pin
+  | left_out
+  | not_booked
+  | shared_pitch
+  | placed_twice
+
+test "only a current plan is confirmed" {
+  for slip in Slip.all {
+    broken = broken_by("farmer", db => {
+      db.bookings.put("cy", booking_for(none, :booked))
+      var cys_place = Place { booking_id: "cy", revision: 0, pitch: 2 }
+      match slip {
+        :old_answers => db.bookings.put("cy", Booking { ..booking_for(none, :booked), revision: 1 })
+        :old_borders => db.borders.push(Border { low: 1, high: 2 })
+        :ignored_pin => db.bookings.put("cy", Booking { ..booking_for(none, :booked), pin: 3 })
+        :left_out => db.bookings.put("di", booking_for(none, :booked))
+        :not_booked => cys_place.booking_id = "bo"
+        :shared_pitch => cys_place.pitch = 1
+        :placed_twice => cys_place.booking_id = "ann"
+      }
+
+      save_plan(edit db, [anns_place, cys_place])
+    })
+
+    expect broken == "only a current plan is confirmed"
+  }
+}
+
+fn answer_for_bo(edit db: State, owner: Str = "bo", revision: Size = 1) {
+  db.answers.put("bo", Private(owner, Answers {}))
+  db.bookings.put("bo", Booking { ..booking_for("bo"), revision })
+}
+
+test "only a camper answers for themselves, in their own name and with a new revision" {
+  expect broken_by("bo", db => answer_for_bo(edit db)) is none
+  expect broken_by("farmer", db => answer_for_bo(edit db)) == "nobody answers for a camper"
+  expect broken_by("bo", db => answer_for_bo(edit db, owner: "ann"))
+    == "answers belong with their booking"
+  expect broken_by("bo", db => answer_for_bo(edit db, revision: 0))
+    == "new answers get a new revision"
 }

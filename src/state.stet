@@ -1,5 +1,6 @@
 // What the server saves, and the rules that it follows. Rows are held in memory, and each change is
 // synced to a log on disk before the reply is sent.
+import json { Json }
 import server/members
 import server/private_rows { Private }
 import server/saved_state
@@ -55,18 +56,38 @@ pub BookingIndexes is store.Indexes<Text, Booking> {
   }
 }
 
+// A party's pitch, and the revision of its answers that this was chosen for.
+pub data Place { booking_id: Text, revision: Size, pitch: Pitch }
+
+// A plan records all that it rests on, so it's equal to a later one only if none of that changed.
+pub data Plan { borders: List<Border>, places: List<Place> }
+
+// The farm's page is sent each plan whole, and sends back the one that it showed.
+pub Place is Json
+pub Plan is Json
+
 pub type State {
   pub names: store.Table<Text, UserName> = store.Table(),  // by user id
   pub signs: store.Table<Pitch, Sign> = store.Table(),
   pub borders: List<Border> = [],
   pub bookings: store.Table<Text, Booking, store.InMemory, BookingIndexes> = store.Table(),
   pub answers: store.Table<Text, Private<Answers>> = store.Table(),  // by booking id
+  pub plans: store.Table<Friday, Plan> = store.Table(),              // the one last confirmed
 }
 
 pub State is store.Tables
 
 pub fn State.booked_count(self, friday: Friday) -> Int {
   @bookings.count_by(it => it.booked, friday)
+}
+
+// A plan keeps the place of a party that has since been canceled, but that no longer counts.
+pub fn State.confirmed_place(self, id: Str, booking: Booking) -> Place? {
+  claim if result is some(place) { place.booking_id == id }
+
+  if booking.status is not :booked { return none }
+  plan = try @plans.get(booking.friday)
+  plan.places.first_where(place => place.booking_id == id)
 }
 
 pub fn State.remove_booking(edit self, id: Str) {
@@ -96,7 +117,7 @@ pub State is saved_state.Stored {
   // nothing is saved, and `stet prove` shows that none ever is.
   fn rules(before: State, after: State, edit tx: saved_state.Tx) {
     // A new table won't compile until it's listed here. Give it a rule too.
-    State { names: _, signs: _, borders: _, bookings: _, answers: _ } = after
+    State { names: _, signs: _, borders: _, bookings: _, answers: _, plans: _ } = after
 
     own_name = tx.keeps_rule(
       "only staff can set someone else's name",
@@ -139,6 +160,10 @@ pub State is saved_state.Stored {
     revised =
       tx.keeps_rule("new answers get a new revision", rules.answers_are_revised(before, after))
     proved require revised
+
+    up_to_date =
+      tx.keeps_rule("only a current plan is confirmed", rules.plans_are_current(before, after))
+    proved require up_to_date
 
     past_is_fixed = tx.keeps_rule("a past weekend is fixed", rules.past_is_fixed(before, after, tx))
     proved require past_is_fixed

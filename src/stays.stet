@@ -1,11 +1,16 @@
-// A booking as its camper sees it. Nothing here depends on the other parties.
+// A booking as its camper sees it. Nothing here tells them about another party.
 import calls { Seen }
 import server/backend { Now, Tx, User }
 import ../share/calendar { Friday }
+import ../share/pitches { Pitch }
 import ./access
+import ./field { Sign }
 import ./season
 import ./state { Booking, PartyName, State, Status }
 
+pub data OwnPitch { number: Pitch, sign: Sign }
+
+// `pitch` is none until the farm has confirmed one.
 pub data Stay {
   key id: Text,
   friday: Friday,
@@ -13,29 +18,35 @@ pub data Stay {
   status: Status,
   has_answered: Bool,
   is_over: Bool,
+  pitch: OwnPitch?,
 }
 
-fn describe(id: Str, booking: Booking, now: Moment) -> Stay {
-  Booking { friday, name, status, revision, .. } = booking
+fn describe(db: State, id: Str, booking: Booking, now: Moment) -> Stay {
   Stay {
     id,
-    friday,
-    name,
-    status,
-    has_answered: revision > 0,
-    is_over: season.is_over(friday, now),
+    friday: booking.friday,
+    name: booking.name,
+    status: booking.status,
+    has_answered: booking.revision > 0,
+    is_over: season.is_over(booking.friday, now),
+    pitch: own_pitch(db, id, booking),
   }
+}
+
+pub fn own_pitch(db: State, id: Str, booking: Booking) -> OwnPitch? {
+  place = try db.confirmed_place(id, booking)
+  OwnPitch { number: place.pitch, sign: field.sign_of(db, place.pitch) }
 }
 
 // The soonest comes first, and those that are over come last.
 export query mine(user: User, db: State, now: Now) -> List<Stay> {
   access.own_bookings(db, user)
-    .map(((id, booking)) => describe(id, booking, now))
+    .map(((id, booking)) => describe(db, id, booking, now))
     .sorted_by(stay => (stay.is_over, stay.friday))
 }
 
 export query one(user: User, db: State, now: Now, id: Text) -> Stay {
-  describe(id, access.own_booking(db, user, id), now)
+  describe(db, id, access.own_booking(db, user, id), now)
 }
 
 export query open_weekends(_user: User, now: Now) -> List<Friday> { season.open_weekends(now) }
@@ -64,6 +75,6 @@ export mutation withdraw(user: User, edit db: State, edit tx: Tx, seen: Seen<Sta
   id = seen.value.id
   booking = access.own_booking(db, user, id)
   season.check_not_over(booking.friday, tx.now)
-  seen.check_unchanged(describe(id, booking, tx.now))
+  seen.check_unchanged(describe(db, id, booking, tx.now))
   db.remove_booking(id)
 }

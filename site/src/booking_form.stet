@@ -14,6 +14,7 @@ pub view AddBooking(fridays: [Friday], ...button) {
     <dialog.Dialog aria-label="New booking" on.close={@is_open = false}>
       <form
         on.submit={
+          // allow(unchecked-edit): This only adds a booking, and replaces nothing.
           _ = await Server.bookings.add(form)
           @is_open = false
           toasts.show("They're booked in.", kind: :success)

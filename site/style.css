@@ -14,6 +14,7 @@ h1 { font-size: clamp(1.7rem, 4vw, 2.3rem) }
 h2 { font-family: var(--font-heading); font-size: 1.4rem }
 .brand { font-family: var(--font-heading); font-size: 1.25rem }
 a:has(> .avatar) { text-decoration: none }
+.flow > section { border-top: 1px solid var(--border) }
 .letter { --gap: 1.75rem; width: 100%; max-width: 48rem; margin-inline: auto }
 .roomy { width: 42rem }
 .things { --gap: 0.3rem; margin: 0 }
@@ -23,7 +24,7 @@ a:has(> .avatar) { text-decoration: none }
 @media (width > 56rem) { .beside-map { grid-template-columns: minmax(0, 8fr) minmax(0, 5fr) } }
 
 /* A tile's heading is a link, which is stretched over the whole tile. */
-.tiles { display: grid; grid-template-columns: repeat(auto-fill, minmax(17rem, 1fr)); gap: 1rem; padding: 0; list-style: none }
+.tiles { display: grid; grid-template-columns: repeat(auto-fill, minmax(min(20rem, 100%), 1fr)); gap: 1rem; padding: 0; list-style: none }
 .tile { --gap: 0.6rem; position: relative; margin: 0; align-content: start }
 .tile:hover { outline: 2px solid var(--primary) }
 .tile a { color: inherit; text-decoration: none }
@@ -37,6 +38,15 @@ a:has(> .avatar) { text-decoration: none }
   overflow-wrap: anywhere;
 }
 .banner h2 { font-size: clamp(1.6rem, 4vw, 2.2rem) }
+.banner .signpost {
+  width: fit-content;
+  margin: 0 auto 0.5rem;
+  padding: 0.4rem 1.4rem;
+  border-radius: 0.6rem;
+  background: #5d4630;
+  box-shadow: 0 4px 0 #3f2f20;
+  color: #fff8e7;
+}
 .banner p { max-width: 32rem; margin-inline: auto; color: #27332a }
 
 .landscape {

@@ -28,6 +28,7 @@ test "the others are arranged around each pin, and the farmer is told its cost" 
     tab = open_plan(full_field().farmer)
     pick(tab, "Ann", "Pin to Bryn")
     expect on_the_map(tab) == ["Bo", "Cy", "Ann", "Ed", "Di"] and tab.is_visible("1 clash")
+    expect tab.is_focused("Pin Ann")
     expect tab.is_visible("None of the 24 arrangements that keep your pins does better.")
     expect tab.is_visible("With nobody pinned, there would be no clashes.")
 

@@ -4,11 +4,19 @@ import ../share/answers { Answers }
 import ../share/calendar { Friday }
 import ./access
 import ./field { Ground }
-import ./planning { Suggestion }
+import ./planning { Progress, Suggestion }
 import ./season
 import ./state { Booking, State, Status }
+import ./stays
 
-pub data Party { key id: Text, name: Text, status: Status, has_account: Bool, answers: Answers? }
+pub data Party {
+  key id: Text,
+  name: Text,
+  status: Status,
+  has_account: Bool,
+  answers: Answers?,
+  confirmed_pitch: Text?,
+}
 
 // `parties` are booked, and `requests` have only asked. Both are in the order that they came.
 pub data Weekend {
@@ -39,10 +47,17 @@ fn describe(db: State, staff: Staff, id: Str, booking: Booking) -> Party {
     status: booking.status,
     has_account: booking.camper_id is not none,
     answers: access.answers_of(db, User.of_staff(staff), id),
+    confirmed_pitch: stays.own_pitch(db, id, booking)?.sign.name,
   }
 }
 
-pub data Overview { key friday: Friday, booked: Int, answered: Int, requests: Int }
+pub data Overview {
+  key friday: Friday,
+  booked: Int,
+  answered: Int,
+  requests: Int,
+  progress: Progress,
+}
 
 const always_listed = 6
 
@@ -64,5 +79,6 @@ fn overview(db: State, staff: Staff, friday: Friday) -> Overview {
     booked: booked.size,
     answered: booked.count(((id, _)) => db.answers.has(id)),
     requests: access.requests_on(db, staff, friday).size,
+    progress: planning.progress(db, friday, planning.suggested_plan(db, staff, friday)),
   }
 }

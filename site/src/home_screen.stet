@@ -36,7 +36,10 @@ view StayTile(stay: Stay) {
 
   <li class="card stack tile">
     <h2><a href="/stays/{stay.id}">{weekend_name(stay.friday)}</a></h2>
-    <p class="muted">{stay.name}</p>
+    <p class="muted">
+      {stay.name}
+      if stay.pitch is some(pitch) { " · Pitch {pitch.number}, {pitch.sign.name}" }
+    </p>
     <p class="row">
       <span class="badge {@stage.tone}">{@stage.title}</span>
       if not stay.has_answered and @stage is not (:over | :canceled) {

@@ -9,7 +9,15 @@ import ./things { ThingList }
 // Its children go before the party's name.
 pub view PartyRow(party: Party, is_over: Bool = false, may_accept: Bool = false, children: view()) {
   <li class="party">
-    <h3>children() {party.name}</h3>
+    <div class="who">
+      children()
+      <div>
+        <h3>{party.name}</h3>
+        if party.confirmed_pitch is some(pitch) {
+          <p class="confirmed muted">"Confirmed: {pitch}"</p>
+        }
+      </div>
+    </div>
     <div class="answers">
       if party.answers is some(answers) {
         <dl class="brings"><dt>"Brings"</dt><ThingList things={answers.brings} tone="success"/></dl>

@@ -1,6 +1,6 @@
 // A suggestion, drawn on the field.
 import icons { Icon }
-import ../../share/pitches { Border, adjoin, all_pitches }
+import ../../share/pitches { Border, Pitch, adjoin, all_pitches }
 import ../../src/field { Ground }
 import ../../src/planning { Suggestion }
 import ./field_map { FieldMap, OnBorder, OnPitch, Tent, pitch_name }
@@ -17,16 +17,21 @@ fn clashes_across(suggestion: Suggestion, border: Border) -> Int {
   )
 }
 
+fn key_for(suggestion: Suggestion, pitch: Pitch) -> Text {
+  suggestion.spots.first_where(spot => spot.pitch == pitch)?.id else "empty {pitch}"
+}
+
 pub view PlanMap(ground: Ground, suggestion: Suggestion) {
   live troubled = ground.borders.filter(border => clashes_across(suggestion, border) > 0)
 
   <FieldMap borders={ground.borders} troubled={@troubled}>
-    for pitch in all_pitches {
+    // Going by the party keeps the focus on its menu when a pin moves it.
+    for pitch in all_pitches key key_for(suggestion, pitch) {
       <OnPitch ground={ground} pitch={pitch}>
         if suggestion.spots.find_where(spot => spot.pitch == pitch) is some(place) {
           <Tent color={place}/>
           <strong class="occupant">{suggestion.spots[place].name}</strong>
-          <PinMenu ground={ground} spot={suggestion.spots[place]} key={suggestion.spots[place].id}/>
+          <PinMenu ground={ground} spot={suggestion.spots[place]}/>
         } else {
           <span class="occupant muted">"Empty"</span>
         }

@@ -31,8 +31,13 @@ view Signpost(stay: Stay) {
   live stage = stay_stage.of(stay)
 
   <hgroup class="banner light" aria-live="polite">
-    <h2>{@stage.title}</h2>
-    <p>{@stage.detail}</p>
+    if @stage is :pitched and stay.pitch is some(pitch) {
+      <h2 class="signpost">"Pitch {pitch.number} · {pitch.sign.name}"</h2>
+      <p>{@stage.detail} <br/> {pitch.sign.directions}</p>
+    } else {
+      <h2>{@stage.title}</h2>
+      <p>{@stage.detail}</p>
+    }
   </hgroup>
 }
 

@@ -1,11 +1,12 @@
 // How far along a stay is, in a camper's words.
 import ../../src/stays { Stay }
 
-pub table Stage | tone: Literal | title: Str             | detail: Str {
-  asked         | "warning"     | "Waiting for the farm" | "The farm will let you know if there's room."
-  booked        | "success"     | "You're booked"        | "Your pitch will show here once it's confirmed."
-  canceled      | "danger"      | "Canceled by the farm" | "Sorry, the farm can't have you that weekend."
-  over          | ""            | "This weekend is over" | "We hope to see you another time."
+pub table Stage | tone: Literal | title: Str                | detail: Str {
+  asked         | "warning"     | "Waiting for the farm"    | "The farm will let you know if there's room."
+  booked        | "success"     | "You're booked"           | "Your pitch will show here once it's confirmed."
+  pitched       | "success"     | "Your pitch is confirmed" | "Your pitch is confirmed. See you soon!"
+  canceled      | "danger"      | "Canceled by the farm"    | "Sorry, the farm can't have you that weekend."
+  over          | ""            | "This weekend is over"    | "We hope to see you another time."
 }
 
 pub fn of(stay: Stay) -> Stage {
@@ -13,6 +14,6 @@ pub fn of(stay: Stay) -> Stage {
     :canceled => :canceled
     _ if stay.is_over => :over
     :asked => :asked
-    :booked => :booked
+    :booked => if stay.pitch is none { :booked } else { :pitched }
   }
 }

@@ -3,6 +3,7 @@ import ../../share/calendar { Friday, weekend_name }
 import ../../share/pitches { pitch_count }
 import ../../src/weekends { Weekend }
 import ./booking_form { AddBooking }
+import ./confirming { Confirmation }
 import ./field_map { Tent }
 import ./layout { Shell }
 import ./party_row { PartyRow }
@@ -60,6 +61,6 @@ view WeekendScreen(friday: Friday) at "/weekends/{friday}" in Shell {
 view Planner(weekend: Weekend) {
   <div class="beside-map">
     <PlanMap ground={weekend.ground} suggestion={weekend.suggestion}/>
-    <PlanSummary suggestion={weekend.suggestion}/>
+    <PlanSummary suggestion={weekend.suggestion}><Confirmation weekend={weekend}/></PlanSummary>
   </div>
 }

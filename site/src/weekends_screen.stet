@@ -37,6 +37,12 @@ view WeekendTile(weekend: Overview) {
       }
     </p>
     <p class="row">
+      match weekend.progress {
+        _ if weekend.booked == 0 => {}
+        :unconfirmed => <span class="badge">"To confirm"</span>
+        :confirmed => <span class="badge success">"Confirmed"</span>
+        :outdated => <span class="badge danger">"Needs another look"</span>
+      }
       if weekend.requests > 0 {
         <span class="badge warning">{weekend.requests.with_noun("request", "requests")}</span>
       }

@@ -40,3 +40,4 @@ Plans:
 - Among arrangements with equally few clashes, the suggestion moves the fewest parties from a confirmed pitch, and then leaves the fewest side by side.
 - A booking that the farm makes with an email address belongs to that person, who is invited if they have no account. The address can't be changed afterward: cancel and book again.
 - A booking that the farm declines or cancels stays on the camper's list, marked as canceled, and can't be reopened.
+- A camper is mailed when they're booked, declined or canceled, and when a confirmed plan gives them a new pitch. The farm is mailed nothing: requests and changes show on its Weekends screen.

@@ -19,13 +19,18 @@ fn post_join(name: Str, code: Text?) -> Reply {
   anonymous().post_call(Server.account.join(name, "{name}@example.com", "a-password", code))
 }
 
-// Returns the code in the newest mail to them, which starts with that or with a link that ends in
-// it.
+// Returns the code in the newest mail about their account, which starts with that or with a link
+// that ends in it.
 pub fn mailed_code(name: Str, since: Checkpoint) -> Text {
-  to_them: Text = "MAIL {name.lower_ascii()}@example.com"
-  expect becomes_true(20s, () => not since.outgoing_calls(to_them).is_empty())
-  line = copy last_as_reply(since.outgoing_calls(to_them)).body.lines()[0]
+  expect becomes_true(20s, () => newest_account_mail(name, since) is not none)
+  body = newest_account_mail(name, since) else never
+  line = body.lines()[0]
   Text(line.cut('#').1 else line)
+}
+
+fn newest_account_mail(name: Str, since: Checkpoint) -> Text? {
+  sent = since.outgoing_calls("MAIL {name.lower_ascii()}@example.com")
+  sent.map(it => last_as_reply([it]).body).last_where(body => not body.contains("/stays/"))
 }
 
 // The settings in `play` add a farmer, who is `signed_in("farmer")`.

@@ -51,6 +51,8 @@ pub fn allowed_arrangements(parties: [Party]) -> List<List<Pitch>> {
 
   last = parties.last() else return [[]]
   rest = parties[..parties.size - 1]
+
+  // allow(deep-input): It goes one level down for each of at most five parties.
   starts = allowed_arrangements(rest)
   prove every arrangement: List<Pitch> {
     if is_allowed(parties, arrangement) {

@@ -10,6 +10,7 @@ import ./account_mail
 import ./roles { Role }
 import ./season
 import ./state { Booking, PartyName, State, Status, database }
+import ./stay_mail
 
 // With an address, the booking is that person's, and they're invited if they have no account.
 // Checking the mail settings needs a port, so the transaction is NewBooking's `save`.
@@ -36,7 +37,9 @@ NewBooking is backend.Change {
     }
 
     id = tx.new_id()
-    db.bookings.insert(id, Booking { friday: @friday, name: @name, camper_id, status: :booked })
+    booking = Booking { friday: @friday, name: @name, camper_id, status: :booked }
+    db.bookings.insert(id, booking)
+    stay_mail.queue(edit tx, id, booking)
     id
   }
 }
@@ -71,6 +74,7 @@ export mutation accept(staff: Staff, edit db: State, edit tx: Tx, id: Text) {
 
   check_has_room(db, booking.friday)
   db.bookings.put(id, Booking { ..booking, status: :booked })
+  stay_mail.queue(edit tx, id, booking)
 }
 
 // This also declines a request. `seen` stops that if someone else has accepted it meanwhile.
@@ -79,4 +83,5 @@ export mutation cancel(staff: Staff, edit db: State, edit tx: Tx, id: Text, seen
   season.check_not_over(booking.friday, tx.now)
   seen.check_unchanged(booking.status)
   db.bookings.put(id, Booking { ..booking, status: :canceled, pin: none })
+  stay_mail.queue(edit tx, id, booking)
 }

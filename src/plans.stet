@@ -7,6 +7,7 @@ import ./access
 import ./planning
 import ./season
 import ./state { Booking, Plan, State }
+import ./stay_mail
 
 // A `pin` of none unpins the party.
 export mutation set_pin(staff: Staff, edit db: State, edit tx: Tx, id: Text, pin: Pitch?) {
@@ -48,7 +49,18 @@ export mutation confirm(
     message: "{what_changed(db, seen.value, plan)} after this plan was shown. Look it over again.",
   )
   if plan.places.is_empty() { fail calls.invalid("Nobody is booked for that weekend.") }
+  mail_new_pitches(db, edit tx, plan)
   db.plans.put(friday, plan)
+}
+
+fn mail_new_pitches(db: State, edit tx: Tx, plan: Plan) {
+  for place in plan.places {
+    id = place.booking_id
+    if db.bookings.get(id) is some(booking)
+        and db.confirmed_place(id, booking)?.pitch != place.pitch {
+      stay_mail.queue(edit tx, id, booking)
+    }
+  }
 }
 
 fn what_changed(db: State, shown: Plan, current: Plan) -> Text {

@@ -10,6 +10,7 @@ import ./plans
 import ./questionnaire
 import ./reset
 import ./state { database }
+import ./stay_mail
 import ./stays
 import ./weekends
 
@@ -34,6 +35,7 @@ pub fn add(edit router: backend.Router) {
   backend.add_sign_out(edit router, database)
   router.background(() => account_mail.send_codes(database))
   router.background(() => account_mail.send_links(database))
+  router.background(() => stay_mail.send_queued())
 }
 
 // Says who sent each request.

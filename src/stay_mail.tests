@@ -1,0 +1,59 @@
+import calls { Seen }
+import server/scenarios { Checkpoint, checkpoint, kill, last_as_reply, start, wait }
+import ./account { joined, signed_in }
+import ./bookings
+import ./main { play }
+import ./planning { FullField, full_field }
+import ./plans { confirming }
+import ./season { march_12, march_5 }
+
+with scenarios
+
+// The first line of each mail that Ann has been sent.
+fn anns_mail(since: Checkpoint) -> List<Text> {
+  wait(1m)
+  since.outgoing_calls("MAIL ann@example.com")
+    .map(sent => Text(last_as_reply([sent]).body.lines()[0]))
+}
+
+test "a camper is mailed when they're accepted, booked in or canceled" {
+  play(() => {
+    (farmer, id) = (signed_in("farmer"), joined("ann").send(Server.stays.ask(march_5, "Ann")))
+    since = checkpoint()
+    farmer.send(Server.bookings.accept(id))
+    _ = farmer.send(Server.bookings.add(march_12, "Ann", "ann@example.com"))
+    expect anns_mail(since).map(line => line.starts_with("You're booked!")) == [true, true]
+    farmer.send(Server.bookings.cancel(id, Seen.of(:booked)))
+    expect anns_mail(since)[2..] == ["Sorry, we can't have you that weekend."]
+  })
+}
+
+test "a camper is mailed their pitch, and again only if it changes" {
+  play(() => {
+    FullField { farmer, ids, .. } = full_field()
+    wait(1m)
+    since = checkpoint()
+    for pin in [1, 1, 3] {
+      farmer.send(Server.plans.set_pin(ids[0], pin))
+      farmer.send(confirming(farmer))
+      wait(1m)
+    }
+
+    expect anns_mail(since) == ["You're on pitch 1, Derwen.", "You're on pitch 3, Bryn."]
+  })
+}
+
+test "a plan and its mail survive a crash or a failing disk while it's being confirmed" {
+  set_time_limit(5m)
+  play(() => {
+    farmer = full_field().farmer
+    (call, since) = (confirming(farmer), checkpoint())
+    same_press = farmer.with_header("idempotency-key", "one-press")
+    _ = simulate(() => same_press.post_call(call))
+    same_press.send(call)
+    kill()
+    start([])
+    wait(20m)
+    expect anns_mail(since).has("You're on pitch 1, Derwen.")
+  })
+}

@@ -29,6 +29,10 @@ pub fn booking(db: State, _staff: Staff, id: Str) -> Booking {
   db.bookings.get(id) else fail calls.not_found("That party has canceled.")
 }
 
+pub fn all_bookings(db: State, _staff: Staff) -> List<(Text, Booking)> {
+  db.bookings.all().to_list()
+}
+
 pub fn requests_on(db: State, _staff: Staff, friday: Friday) -> List<(Text, Booking)> {
   db.bookings.all_with_key(it => it.asked, friday).to_list()
 }

@@ -40,6 +40,7 @@ test "only staff can tell what a member's email address is" with scenarios {
 
 const only_for_staff = """
   /_calls/people/* /_calls/field/* /_calls/bookings/* /_calls/weekends/* /_calls/plans/*
+  /_calls/guest_book/*
   """
 
 // List what a lower role may use after `except`, so that a route that's added later is refused too.

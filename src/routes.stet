@@ -5,6 +5,7 @@ import ./account
 import ./account_mail
 import ./bookings
 import ./field
+import ./guest_book
 import ./people
 import ./plans
 import ./questionnaire
@@ -26,6 +27,7 @@ pub fn add(edit router: backend.Router) {
   account.add_routes(edit router)
   bookings.add_routes(edit router)
   field.add_routes(edit router)
+  guest_book.add_routes(edit router)
   people.add_routes(edit router)
   plans.add_routes(edit router)
   questionnaire.add_routes(edit router)

@@ -5,6 +5,7 @@ import site
 import ./layout { Landscape, Layout }
 import ./account_screen
 import ./field_screen
+import ./guest_book_screen
 import ./home_screen
 import ./people_screen
 import ./reset_screens

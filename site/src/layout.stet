@@ -35,6 +35,7 @@ pub view Shell(children: view()) in Layout {
       if @me.is_staff {
         <nav>
           <NavLink section="weekends"><Icon name={icons.calendar_days}/>"Weekends"</NavLink>
+          <NavLink section="guest-book"><Icon name={icons.book_open}/>"Guest book"</NavLink>
           <NavLink section="field"><Icon name={icons.fence}/>"Field"</NavLink>
           <NavLink section="people"><Icon name={icons.users}/>"People"</NavLink>
         </nav>

@@ -1,17 +1,20 @@
 import calls { Edit, Seen }
 import server/access_test { Customer }
-import server/scenarios { TestClient, anonymous }
+import server/scenarios { Reply, TestClient, anonymous }
 import server/two_worlds
+import ../share/pitches { Pitch }
 import ./account { joined, signed_in }
 import ./field { Sign, farmer_with_row }
 import ./main { play }
 import ./people { invited }
 import ./questionnaire { answer }
+import ./reset
 import ./season { march_12, march_5 }
 import ./stays
 import ./weekends
 import ./bookings
-import ./plans
+import ./planning { FullField, full_field }
+import ./plans { confirming }
 
 // This fails if a camper can see or change what's another's, or use what's only for the farm. It
 // finds each export by itself.
@@ -35,7 +38,52 @@ test "only staff can tell what a member's email address is" with scenarios {
       () => farmer.post_call(Server.people.invite("Ann", "ann@example.com", :camper)),
       () => farmer.post_call(Server.people.invite("Ann", "amy@example.com", :camper)),
     )
+    try_remaining_calls([bo, anonymous()])
   })
+}
+
+test "a camper can't tell what another party answered, or who is pinned where" with scenarios {
+  set_time_limit(5m)
+  two_worlds.run(play, worlds => {
+    FullField { farmer, ann, ids } = full_field()
+    _ = worlds.secretly(owner: farmer, outsiders: [ann, anonymous()], () => {
+      answer(farmer, ids[1], Answers { minds: [:generator], note: "We don't like Ann." })
+      farmer.post_call(Server.plans.set_pin(ids[0], 3))
+    })
+
+    answer(ann, ids[0], Answers { brings: [:generator] })
+    try_remaining_calls([ann, anonymous()])
+  })
+}
+
+test "a confirmed plan tells a camper nothing of where the others are" with scenarios {
+  set_time_limit(5m)
+  two_worlds.run(play, worlds => {
+    FullField { farmer, ann, ids } = full_field()
+    farmer.send(Server.plans.set_pin(ids[0], 1))
+    _ = worlds.secretly_either(
+      owner: farmer,
+      outsiders: [ann, anonymous()],
+      () => pin_and_confirm(farmer, ids[1], 2),
+      () => pin_and_confirm(farmer, ids[1], 5),
+    )
+    try_remaining_calls([ann, anonymous()])
+  })
+}
+
+fn pin_and_confirm(farmer: TestClient, id: Str, pitch: Pitch) -> Reply {
+  farmer.send(Server.plans.set_pin(id, pitch))
+  farmer.post_call(confirming(farmer))
+}
+
+// `two_worlds` can't make up the arguments for these.
+fn try_remaining_calls(outsiders: [TestClient]) {
+  renaming = Server.field.set_sign(3, Edit.of(Sign { name: "Bryn" }, Sign { name: "Mine" }))
+  for outsider in outsiders {
+    expect outsider.send(renaming) fails e and e.kind is :forbidden | :signed_out
+    expect outsider.send(Server.reset.set_password("a-guess", "a-password")) fails _
+    _ = outsider.post_call(Server.stays.ask(march_12, "Again"))
+  }
 }
 
 const only_for_staff = """

@@ -10,11 +10,14 @@ fn booking_for(camper_id: Text?, status: Status = :asked) -> Booking {
   Booking { friday: march_5, name: "A party", camper_id, status }
 }
 
-// Ann is booked, and Bo has asked. Each booking has its camper's name as its id.
+// Ann is booked, Bo has asked, and Flo has asked and answered. Each booking has its camper's name
+// as its id.
 fn sample_state() -> State {
   var db = State {}
   db.bookings.insert("ann", booking_for("ann", :booked))
   db.bookings.insert("bo", booking_for("bo"))
+  db.bookings.insert("flo", Booking { ..booking_for("flo"), revision: 1 })
+  db.answers.insert("flo", Private("flo", Answers {}))
   db
 }
 
@@ -141,5 +144,12 @@ test "only a camper answers for themselves, in their own name and with a new rev
   expect broken_by("bo", db => answer_for_bo(edit db, owner: "ann"))
     == "answers belong with their booking"
   expect broken_by("bo", db => answer_for_bo(edit db, revision: 0))
+    == "new answers get a new revision"
+}
+
+test "answers don't outlast their booking, and a revision isn't wound back" {
+  expect broken_by("flo", db => db.remove_booking("flo")) is none
+  expect broken_by("flo", db => db.bookings.remove("flo")) == "answers belong with their booking"
+  expect broken_by("flo", db => db.bookings.put("flo", booking_for("flo")))
     == "new answers get a new revision"
 }

@@ -41,3 +41,5 @@ Plans:
 - A booking that the farm makes with an email address belongs to that person, who is invited if they have no account. The address can't be changed afterward: cancel and book again.
 - A booking that the farm declines or cancels stays on the camper's list, marked as canceled, and can't be reopened.
 - A camper is mailed when they're booked, declined or canceled, and when a confirmed plan gives them a new pitch. The farm is mailed nothing: requests and changes show on its Weekends screen.
+- An invitation lasts a week, and the farm can send another from People. It can't be deleted while its camper is booked for a weekend to come. Disabling an account leaves its bookings as they are.
+- Renaming a pitch renames it everywhere, even in past weekends.

@@ -20,8 +20,8 @@ a:has(> .avatar) { text-decoration: none }
 .things { --gap: 0.3rem; margin: 0 }
 .short { max-width: 30rem }
 
-.beside-map { display: grid; grid-template-columns: minmax(0, 1fr); gap: 1.75rem; align-items: start }
-@media (width > 56rem) { .beside-map { grid-template-columns: minmax(0, 8fr) minmax(0, 5fr) } }
+.with-aside { display: grid; grid-template-columns: minmax(0, 1fr); gap: 1.75rem; align-items: start }
+@media (width > 56rem) { .with-aside { grid-template-columns: minmax(0, 8fr) minmax(0, 5fr) } }
 
 /* A tile's heading is a link, which is stretched over the whole tile. */
 .tiles { display: grid; grid-template-columns: repeat(auto-fill, minmax(min(20rem, 100%), 1fr)); gap: 1rem; padding: 0; list-style: none }

@@ -1,17 +1,20 @@
-// What staff and farmers do to other people's accounts. Each can change those of a lower rank, and
-// farmers can also demote or disable each other. Nobody can change their own, so a farmer is always
-// left.
+// What helpers and farmers do to other people's accounts. Each can change those of a lower rank,
+// and farmers can also demote or disable each other. Nobody can change their own, so a farmer is
+// always left.
 //
 // Nothing here sets a password or an address, since whoever can do that can sign in as anyone, and
 // read what's private to them. People choose their own passwords, by a link that's mailed to them.
+import calls
 import server/backend { After, Staff, Tx }
 import server/members
 import server/password_reset
+import ./access
 import ./account
 import ./account { UserName }
 import ./account_mail
 import ./roles
 import ./roles { Role }
+import ./season
 import ./state { database, State }
 
 // If the role went to whoever joined first, a stranger could take over a new server. If no farmer
@@ -70,8 +73,21 @@ Invitation is backend.Change {
 
 // Removes someone who hasn't accepted, which ends their link and frees their address.
 export mutation withdraw(staff: Staff, edit db: State, edit tx: Tx, id: Text) {
+  // Otherwise the booking would hold a place that nobody could answer for.
+  if has_coming_booking(db, staff, id, tx.now) {
+    fail calls.invalid("They have a booking. Cancel that first.")
+  }
+
   members.withdraw_invitation(edit tx, id, members.as_staff(staff), database)
   db.names.remove(id)
+}
+
+fn has_coming_booking(db: State, staff: Staff, camper_id: Str, now: Moment) -> Bool {
+  access.all_bookings(db, staff).any(((_, booking)) => {
+    booking.camper_id == camper_id
+      and booking.status is :booked
+      and not season.is_over(booking.friday, now)
+  })
 }
 
 export mutation set_role(staff: Staff, edit _db: State, edit tx: Tx, id: Text, role: Role) {

@@ -1,10 +1,12 @@
 import test_tabs { open_tab }
-import server/scenarios { TestClient, anonymous, checkpoint }
+import server/scenarios { TestClient, anonymous, checkpoint, wait }
 import ./account { mailed_code, signed_in }
+import ./bookings
 import ./main { play }
 import ./people
 import ./reset
 import ./roles { Role }
+import ./season { march_5 }
 
 // Returns someone whom the farmer has invited, and their account's id.
 pub fn invited(name: Str, role: Role = :camper) -> (TestClient, Text) {
@@ -32,9 +34,12 @@ test "a farmer invites someone as a helper, demotes them, and disables them"
 
     ann = signed_in("ann")
     expect ann.send(Server.people.list()).size == 2
-    office.click("Make ann@example.com camper")
+    office.click("Change ann@example.com")
+    office.click("Make camper")
+    office.click("Change their role")
     expect ann.send(Server.people.list()) fails e and e.kind is :forbidden
-    office.click("Disable ann@example.com")
+    office.click("Change ann@example.com")
+    office.click("Disable")
     expect ann.send(Server.people.list()) fails e and e.kind is :signed_out
   })
 }
@@ -56,5 +61,29 @@ test "a farmer can disable another, even the first, but not themselves" with sce
     ann.send(Server.people.set_disabled(id_of(ann, "farmer"), true))
     expect first.send(Server.people.list()) fails e and e.kind is :signed_out
     expect ann.send(Server.people.set_disabled(ann_id, true)) fails e and e.kind is :forbidden
+  })
+}
+
+test "a camper whose invitation has expired is sent another" with scenarios, test_tabs {
+  play(() => {
+    _ = signed_in("farmer").send(Server.bookings.add(march_5, "Ann", "ann@example.com"))
+    wait(200h)
+    since = checkpoint()
+    office = signed_in("farmer").open_tab("/people")
+    office.click("Change ann@example.com")
+    office.click("Invite again")
+    anonymous().send(Server.reset.set_password(mailed_code("ann", since), "a-password"))
+    expect signed_in("ann").open_tab("/").is_visible("5–7 March 2027")
+  })
+}
+
+test "an invitation can't be deleted while its booking stands" with scenarios {
+  play(() => {
+    farmer = signed_in("farmer")
+    booking_id = farmer.send(Server.bookings.add(march_5, "Ann", "ann@example.com"))
+    deleting = Server.people.withdraw(id_of(farmer, "ann"))
+    expect farmer.send(deleting) fails e and e.message == "They have a booking. Cancel that first."
+    farmer.send(Server.bookings.cancel(booking_id, calls.Seen.of(:booked)))
+    farmer.send(deleting)
   })
 }

@@ -23,7 +23,7 @@ view FieldScreen() at "/field" in Shell {
       }
     </p>
   </hgroup>
-  <div class="beside-map">
+  <div class="with-aside">
     <FieldMap borders={@ground.borders}>
       for pitch in all_pitches {
         <OnPitch ground={@ground} pitch={pitch}><Tent color={pitch - 1}/></OnPitch>

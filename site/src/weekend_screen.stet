@@ -59,7 +59,7 @@ view WeekendScreen(friday: Friday) at "/weekends/{friday}" in Shell {
 }
 
 view Planner(weekend: Weekend) {
-  <div class="beside-map">
+  <div class="with-aside">
     <PlanMap ground={weekend.ground} suggestion={weekend.suggestion}/>
     <PlanSummary suggestion={weekend.suggestion}><Confirmation weekend={weekend}/></PlanSummary>
   </div>

@@ -7,6 +7,7 @@
   --font-size: 1rem;
   --font-heading: "Iowan Old Style", "Palatino Linotype", Palatino, Georgia, serif;
   --background: light-dark(#faf7ef, #161914);
+  --card: light-dark(#ffffff, #1d211a);
   --clash: light-dark(#b03a1e, #ff9a7d);
 }
 
@@ -18,9 +19,11 @@ a:has(> .avatar) { text-decoration: none }
 .letter { --gap: 1.75rem; width: 100%; max-width: 48rem; margin-inline: auto }
 .roomy { width: 42rem }
 .things { --gap: 0.3rem; margin: 0 }
+.spread { justify-content: space-between }
 .short { max-width: 30rem }
 
-.with-aside { display: grid; grid-template-columns: minmax(0, 1fr); gap: 1.75rem; align-items: start }
+.halves, .with-aside { display: grid; grid-template-columns: minmax(0, 1fr); gap: 1.75rem; align-items: start }
+@media (width > 44rem) { .halves { grid-template-columns: repeat(2, minmax(0, 1fr)) } }
 @media (width > 56rem) { .with-aside { grid-template-columns: minmax(0, 8fr) minmax(0, 5fr) } }
 
 /* A tile's heading is a link, which is stretched over the whole tile. */
@@ -33,7 +36,7 @@ a:has(> .avatar) { text-decoration: none }
 .banner {
   padding: 1.75rem 1rem max(23%, 7.5rem);
   border-radius: calc(var(--radius) * 1.5);
-  background: url(./hills.svg) bottom / max(100%, 30rem) auto no-repeat, linear-gradient(#cde4ea, #fdf3d8 70%);
+  background: url(./hills.svg) center bottom -1px / max(100%, 30rem) auto no-repeat, linear-gradient(#cde4ea, #fdf3d8 70%);
   text-align: center;
   overflow-wrap: anywhere;
 }

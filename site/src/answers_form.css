@@ -19,7 +19,7 @@ legend { margin-bottom: 0.75rem; padding: 0; font: 600 1.4rem var(--font-heading
   background: var(--card);
   cursor: pointer;
 }
-.tick input { --primary: var(--tone); position: absolute; inset: 0.6rem auto auto 0.6rem; margin: 0; accent-color: var(--tone) }
+.tick input { position: absolute; inset: 0.6rem auto auto 0.6rem; margin: 0 }
 .tick :global(svg) { width: 2rem; height: 2rem; stroke-width: 1.5 }
 .tick:hover { border-color: var(--tone) }
 .tick:has(:disabled) { pointer-events: none }

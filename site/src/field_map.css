@@ -15,7 +15,7 @@
 .pitch {
   grid-template: auto 1fr / minmax(0, 1fr);
   gap: 0.3rem;
-  width: clamp(6.1rem, 22%, 10rem);
+  width: clamp(5.7rem, 22%, 10rem);
   min-height: 5.5rem;
   padding: 0 0.25rem 0.4rem;
   border-radius: 1.1rem;

@@ -18,17 +18,21 @@ view HomeScreen() at "/" in Shell {
   }
 
   if @me.is_staff { return }
-  <hgroup class="banner light">
-    <h1>"Your stays"</h1>
-    <p>"Five pitches, one field, and neighbors who suit you."</p>
-  </hgroup>
-  if @my_stays.all(stay => stay.is_over) { <p class="muted">"You have no stays coming up."</p> }
-  if not @my_stays.is_empty() {
-    <ul class="tiles">
-      for stay in @my_stays { <StayTile stay={stay}/> }
-    </ul>
-  }
-  <AskForm fridays={@fridays} usual_name={@me.name}/>
+  <div class="stack letter">
+    <hgroup class="banner light">
+      <h1>"Your stays"</h1>
+      <p>"Five pitches, one field, and neighbors who suit you."</p>
+    </hgroup>
+    <div class="halves">
+      <ul class="tiles">
+        if @my_stays.all(stay => stay.is_over) {
+          <li class="empty">"You have no stays coming up."</li>
+        }
+        for stay in @my_stays { <StayTile stay={stay}/> }
+      </ul>
+      <AskForm fridays={@fridays} usual_name={@me.name}/>
+    </div>
+  </div>
 }
 
 view StayTile(stay: Stay) {
@@ -51,7 +55,7 @@ view StayTile(stay: Stay) {
 
 view AskForm(fridays: [Friday], usual_name: Str) {
   <form
-    class="card short"
+    class="card"
     on.submit={
       // allow(unchecked-edit): The name is only a suggestion for a new booking.
       id = await Server.stays.ask(form)

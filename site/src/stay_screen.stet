@@ -15,10 +15,10 @@ view StayScreen(id: Text) at "/stays/{id}" in Shell {
 
   <title>"Your stay"</title>
   <div class="stack letter">
-    <header class="row">
+    <header class="row spread">
       <hgroup><h1>{weekend_name(@stay.friday)}</h1><p>{@stay.name}</p></hgroup>
-      <div class="row end">
-        <a class="button ghost" href="/">"All your stays"</a>
+      <div class="row">
+        <a class="button" href="/">"All your stays"</a>
         if not @stay.is_over { <WithdrawButton stay={@stay}/> }
       </div>
     </header>

@@ -3,7 +3,7 @@ import ../../src/stays { Stay }
 
 pub table Stage | tone: Literal | title: Str                | detail: Str {
   asked         | "warning"     | "Waiting for the farm"    | "The farm will let you know if there's room."
-  booked        | "success"     | "You're booked"           | "Your pitch will show here once it's confirmed."
+  booked        | "success"     | "You're booked"           | "Your answers help the farm to choose your pitch."
   pitched       | "success"     | "Your pitch is confirmed" | "Your pitch is confirmed. See you soon!"
   canceled      | "danger"      | "Canceled by the farm"    | "Sorry, the farm can't have you that weekend."
   over          | ""            | "This weekend is over"    | "We hope to see you another time."

@@ -52,9 +52,9 @@ pub fn booking_to_answer(db: State, user: User, id: Str) -> Booking {
 
 // Gives none if the party hasn't answered, or if its answers aren't for this user to see.
 pub fn answers_of(db: State, user: User, id: Str) -> Answers? {
-  claim if result is not none {
-    user.role >= Role.helper.rank() or db.answers.row(id)?.owner == user.id
-  }
+  claim (result is not none)
+    == (db.answers.row(id) is some(row)
+      and (row.owner == user.id or user.role >= Role.helper.rank()))
 
   stored = try db.answers.get(id)
   stored.read(private_rows.read_as(if is_staff(user) { stored.owner } else { user.id }))

@@ -22,15 +22,21 @@ spec fn shares_no_pitch(arrangement: [Pitch]) -> Bool {
   }
 }
 
+// It's allowed, and no other that's allowed has fewer clashes.
+pub spec fn is_best(borders: [Border], parties: [Party], arrangement: [Pitch]) -> Bool {
+  is_allowed(parties, arrangement) and every other: List<Pitch> {
+    if is_allowed(parties, other) {
+      clashes(borders, parties, arrangement).size <= clashes(borders, parties, other).size
+    }
+  }
+}
+
 // Gives none only if no arrangement is allowed. Of those with the fewest clashes, it prefers the
 // one that moves the fewest parties from a confirmed pitch, and then the one with the most room.
 pub fn suggest(borders: [Border], parties: [Party]) -> List<Pitch>? {
-  claim if result is some(best) { is_allowed(parties, best) }
+  claim if result is some(best) { is_best(borders, parties, best) }
   claim every other: List<Pitch> {
-    if is_allowed(parties, other) {
-      result is some(best)
-        and clashes(borders, parties, best).size <= clashes(borders, parties, other).size
-    }
+    if is_allowed(parties, other) { result is not none }
   }
 
   allowed_arrangements(parties).min_by(

@@ -43,6 +43,12 @@ pub fn suggested_plan(db: State, staff: Staff, friday: Friday) -> Plan {
     db.bookings.row(place.booking_id) is some(booking) and rules.is_current(place, booking, friday)
   }
 
+  claim arranging.is_best(
+    db.borders,
+    parties_for(db, staff, access.booked_on(db, staff, friday)),
+    result.places.map(place => place.pitch),
+  )
+
   booked = access.booked_on(db, staff, friday)
   best = best_arrangement(db.borders, parties_for(db, staff, booked))
   places = List.filled_by(booked.size, i => {
@@ -50,6 +56,7 @@ pub fn suggested_plan(db: State, staff: Staff, friday: Friday) -> Plan {
     Place { booking_id, revision: booking.revision, pitch: best[i] }
   })
 
+  prove places.map(place => place.pitch) == best
   Plan { borders: db.borders, places }
 }
 

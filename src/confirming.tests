@@ -1,11 +1,12 @@
 // Confirming a plan through the page.
+import calls { Edit }
 import test_tabs { css }
 import server/scenarios { becomes_true, wait }
 import ../share/answers { Answers }
 import ../share/pitches { Border }
 import ./account { signed_in }
 import ./bookings
-import ./field { farmer_with_row }
+import ./field { Sign, farmer_with_row }
 import ./main { play }
 import ./planning { FullField, anns_answers, book, full_field, on_the_map, open_plan }
 import ./plans { confirming, pitch_of }
@@ -18,6 +19,8 @@ test "a camper's page shows their pitch once it's confirmed, and nothing of the 
   play(() => {
     FullField { farmer, ann, ids } = full_field()
     farmer.send(Server.plans.set_pin(ids[0], 4))
+    sign = Sign { name: "Dôl", directions: "Left at the barn." }
+    _ = farmer.send(Server.field.set_sign(4, Edit.of(Sign { name: "Dôl" }, sign)))
     (office, phone) = (open_plan(farmer), ann.open_tab("/stays/{ids[0]}"))
     expect phone.is_visible("You're booked") and not phone.screen().contains("Dôl")
     office.set_network(each(:ok, :lost_request(1), :lost_reply(1)))
@@ -25,6 +28,9 @@ test "a camper's page shows their pitch once it's confirmed, and nothing of the 
     wait(45s)
     expect office.is_visible("Confirmed. Campers can see their pitches.")
     expect phone.is_visible("Pitch 4 · Dôl") and not phone.screen().contains("Cy")
+    expect phone.screen().contains("Left at the barn.")
+    phone.click("All your stays")
+    expect phone.is_visible("Ann · Pitch 4, Dôl")
     phone.visit("/weekends/{march_5}")
     expect phone.is_visible("You don't have permission to do that.")
   })

@@ -68,6 +68,9 @@ test "a clash that can't be avoided is named and marked, as soon as it arises" w
     expect on_the_map(tab) == ["Ann", "Ed", "Di", "Cy", "Bo"]
     expect tab.texts(css(".clashes li")) == ["Ann would mind young children from Ed"]
     expect tab.attribute(css(".marker"), "aria-label") == "1 clash between Derwen and Nant"
+    ends = ["x1", "y1", "x2", "y2"].map(name => tab.attribute(css(".troubled"), name) else "")
+    expect ends == ["28%", "81%", "15%", "42%"]  // from the lower left to the far left
+    expect not tab.screen().contains("With nobody pinned")
   })
 }
 

@@ -1,4 +1,5 @@
 // What each rule in `State.rules` means. They compare the State before and after one change.
+// `old_row` is none for a row that's being added, and `new_row` for one that's being removed.
 import server/saved_state { Tx }
 import ../share/calendar { Friday }
 import ../share/pitches { pitch_count }
@@ -19,23 +20,26 @@ pub fn only_farmers_field(before: State, after: State, tx: Tx) -> Bool {
 }
 
 pub fn only_own_bookings(before: State, after: State, tx: Tx) -> Bool {
-  is_by_staff(tx) or after.bookings.all_changes(before.bookings, (_, was, now) => {
-    (was is none or was?.camper_id == tx.user_id) and (now is none or now?.camper_id == tx.user_id)
+  is_by_staff(tx) or after.bookings.all_changes(before.bookings, (_, old_row, new_row) => {
+    (old_row is none or old_row?.camper_id == tx.user_id)
+      and (new_row is none or new_row?.camper_id == tx.user_id)
   })
 }
 
 pub fn only_staff_decide(before: State, after: State, tx: Tx) -> Bool {
   if is_by_staff(tx) { return true }
   after.plans.all_changes(before.plans, (_, _, _) => false)
-    and after.bookings.all_changes(before.bookings, (_, was, now) => {
-      booking = now else return true
-      booking.status == (was?.status else :asked) and booking.pin == was?.pin
+    and after.bookings.all_changes(before.bookings, (_, old_row, new_row) => {
+      booking = new_row else return true
+      booking.status == (old_row?.status else :asked) and booking.pin == old_row?.pin
     })
 }
 
 pub fn bookings_stay_put(before: State, after: State) -> Bool {
-  after.bookings.all_changes(before.bookings, (_, was, now) => {
-    was is none or now is none or (was?.friday == now?.friday and was?.camper_id == now?.camper_id)
+  after.bookings.all_changes(before.bookings, (_, old_row, new_row) => {
+    old_row is none
+      or new_row is none
+      or (old_row?.friday == new_row?.friday and old_row?.camper_id == new_row?.camper_id)
   })
 }
 
@@ -48,14 +52,13 @@ pub fn only_own_answers(before: State, after: State, tx: Tx) -> Bool {
 
 // Answers have the same owner as their booking, and don't outlast it.
 pub fn answers_follow_bookings(before: State, after: State) -> Bool {
-  after.answers.all_changes(
-    before.answers,
-    (id, _, now) => now is none or now?.owner == after.bookings.get(id)?.owner(),
-  )
-    and after.bookings.all_changes(
-      before.bookings,
-      (id, _, now) => now is not none or not after.answers.has(id),
-    )
+  same_owner = after.answers.all_changes(before.answers, (id, _, new_row) => {
+    new_row is none or new_row?.owner == after.bookings.get(id)?.owner()
+  })
+
+  same_owner and after.bookings.all_changes(before.bookings, (id, _, new_row) => {
+    new_row is not none or not after.answers.has(id)
+  })
 }
 
 // A revision goes up when the answers change and never goes down, so two that are equal mean that
@@ -66,17 +69,17 @@ pub fn answers_are_revised(before: State, after: State) -> Bool {
     booking.revision > (before.bookings.get(id)?.revision else 0)
   })
 
-  goes_up and after.bookings.all_changes(before.bookings, (_, was, now) => {
-    booking = now else return true
-    booking.revision >= (was?.revision else 0)
+  goes_up and after.bookings.all_changes(before.bookings, (_, old_row, new_row) => {
+    booking = new_row else return true
+    booking.revision >= (old_row?.revision else 0)
   })
 }
 
 // A plan that's saved has a place for each party that's booked, and rests on the present borders.
 // None is ever removed, which would take campers' pitches away.
 pub fn plans_are_current(before: State, after: State) -> Bool {
-  after.plans.all_changes(before.plans, (friday, _, now) => {
-    plan = now else return false
+  after.plans.all_changes(before.plans, (friday, _, new_row) => {
+    plan = new_row else return false
     plan.borders == after.borders
       and plan.places.size == after.booked_count(friday)
       and are_one_to_one(plan.places)
@@ -116,8 +119,8 @@ pub fn is_current(place: Place, booking: Booking, friday: Friday) -> Bool {
 // This covers answers too, since they can't change without their booking's revision.
 pub fn past_is_fixed(before: State, after: State, tx: Tx) -> Bool {
   after.plans.all_changes(before.plans, (friday, _, _) => not season.is_over(friday, tx.now))
-    and after.bookings.all_changes(before.bookings, (_, was, now) => {
-      friday = was?.friday else now?.friday else return true
+    and after.bookings.all_changes(before.bookings, (_, old_row, new_row) => {
+      friday = old_row?.friday else new_row?.friday else return true
       not season.is_over(friday, tx.now)
     })
 }

@@ -38,6 +38,17 @@ pub fn requests_on(db: State, _staff: Staff, friday: Friday) -> List<(Text, Book
 }
 
 pub fn booked_on(db: State, _staff: Staff, friday: Friday) -> List<(Text, Booking)> {
+  claim result.all_distinct(row => row.0)
+  claim every (id, booking) in result {
+    db.bookings.row(id) == booking and db.is_booked(id, friday)
+  }
+
+  claim every id: Text {
+    if db.is_booked(id, friday) {
+      any row in result { row.0 == id }
+    }
+  }
+
   db.bookings.all_with_key(it => it.booked, friday).to_list()
 }
 
@@ -55,6 +66,7 @@ pub fn answers_of(db: State, user: User, id: Str) -> Answers? {
   claim (result is not none)
     == (db.answers.row(id) is some(row)
       and (row.owner == user.id or user.role >= Role.helper.rank()))
+  claim result is none or result == db.saved_answers(id)
 
   stored = try db.answers.get(id)
   stored.read(private_rows.read_as(if is_staff(user) { stored.owner } else { user.id }))

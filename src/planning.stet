@@ -36,6 +36,20 @@ pub data Suggestion {
   has_new_borders: Bool,
 }
 
+// A party as the tables have it. One that hasn't answered brings nothing and minds nothing.
+spec fn saved_party(db: State, id: Str) -> Party {
+  booking = db.bookings.row(id) else return Party {}
+  Party {
+    answers: db.saved_answers(id) else Answers {},
+    pin: booking.pin,
+    confirmed: db.confirmed_place(id, booking)?.pitch,
+  }
+}
+
+spec fn parties_in(db: State, plan: Plan) -> [Party] {
+  plan.places.map(place => saved_party(db, place.booking_id))
+}
+
 pub fn suggested_plan(db: State, staff: Staff, friday: Friday) -> Plan {
   claim result.borders == db.borders and result.places.size == db.booked_count(friday)
   claim rules.are_one_to_one(result.places)
@@ -43,20 +57,29 @@ pub fn suggested_plan(db: State, staff: Staff, friday: Friday) -> Plan {
     db.bookings.row(place.booking_id) is some(booking) and rules.is_current(place, booking, friday)
   }
 
+  // Nobody who is booked is left without a pitch.
+  claim every id: Text {
+    if db.is_booked(id, friday) {
+      any place in result.places { place.booking_id == id }
+    }
+  }
+
   claim arranging.is_best(
     db.borders,
-    parties_for(db, staff, access.booked_on(db, staff, friday)),
+    parties_in(db, result),
     result.places.map(place => place.pitch),
   )
 
   booked = access.booked_on(db, staff, friday)
-  best = best_arrangement(db.borders, parties_for(db, staff, booked))
+  parties = parties_for(db, staff, booked)
+  best = best_arrangement(db.borders, parties)
   places = List.filled_by(booked.size, i => {
     (booking_id, booking) = booked[i]
     Place { booking_id, revision: booking.revision, pitch: best[i] }
   })
 
   prove places.map(place => place.pitch) == best
+  prove places.map(place => saved_party(db, place.booking_id)) == parties
   Plan { borders: db.borders, places }
 }
 
@@ -85,6 +108,13 @@ pub fn suggestion(db: State, staff: Staff, friday: Friday) -> Suggestion {
 }
 
 fn parties_for(db: State, staff: Staff, booked: [(Text, Booking)]) -> List<Party> {
+  // For anyone else, the other parties would seem not to have answered.
+  require access.is_staff(User.of_staff(staff))
+  claim result.size == booked.size
+  claim every i, (id, booking) in booked {
+    if db.bookings.row(id) == booking { result[i] == saved_party(db, id) }
+  }
+
   booked.map(((id, booking)) => Party {
     answers: access.answers_of(db, User.of_staff(staff), id) else Answers {},
     pin: booking.pin,

@@ -81,6 +81,16 @@ pub fn State.booked_count(self, friday: Friday) -> Int {
   @bookings.count_by(it => it.booked, friday)
 }
 
+pub spec fn State.is_booked(self, id: Str, friday: Friday) -> Bool {
+  @bookings.row(id) is some(booking) and booking.friday == friday and booking.status is :booked
+}
+
+// What this booking's party last saved. Only claims can use it, and code asks `access.answers_of`.
+pub spec fn State.saved_answers(self, id: Str) -> Answers? {
+  stored = try @answers.row(id)
+  stored.read(private_rows.read_as(stored.owner))
+}
+
 // A plan keeps the place of a party that has since been canceled, but that no longer counts.
 pub fn State.confirmed_place(self, id: Str, booking: Booking) -> Place? {
   claim if result is some(place) { place.booking_id == id }

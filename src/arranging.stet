@@ -128,7 +128,12 @@ fn bothersome(bringer: Answers, minder: Answers) -> List<Thing> {
   Thing.all.filter(thing => bringer.brings.has(thing) and minder.minds.has(thing))
 }
 
-spec fn is_clash(borders: [Border], parties: [Party], arrangement: [Pitch], clash: Clash) -> Bool {
+pub spec fn is_clash(
+  borders: [Border],
+  parties: [Party],
+  arrangement: [Pitch],
+  clash: Clash,
+) -> Bool {
   Clash { bringer, minder, thing } = clash
   bringer < parties.size
     and minder < parties.size

@@ -50,6 +50,8 @@ spec fn parties_in(db: State, plan: Plan) -> [Party] {
   plan.places.map(place => saved_party(db, place.booking_id))
 }
 
+spec fn pitches_in(plan: Plan) -> [Pitch] { plan.places.map(place => place.pitch) }
+
 pub fn suggested_plan(db: State, staff: Staff, friday: Friday) -> Plan {
   claim result.borders == db.borders and result.places.size == db.booked_count(friday)
   claim rules.are_one_to_one(result.places)
@@ -64,11 +66,11 @@ pub fn suggested_plan(db: State, staff: Staff, friday: Friday) -> Plan {
     }
   }
 
-  claim arranging.is_best(
-    db.borders,
-    parties_in(db, result),
-    result.places.map(place => place.pitch),
-  )
+  claim every i, (id, _) in access.booked_on(db, staff, friday) {
+    result.places[i].booking_id == id
+  }
+
+  claim arranging.is_best(db.borders, parties_in(db, result), pitches_in(result))
 
   booked = access.booked_on(db, staff, friday)
   parties = parties_for(db, staff, booked)
@@ -90,10 +92,30 @@ pub fn progress(db: State, friday: Friday, suggested: Plan) -> Progress {
   if still_stands { :confirmed } else { :outdated }
 }
 
+spec fn shows(db: State, spot: Spot, place: Place) -> Bool {
+  booking = db.bookings.row(place.booking_id) else return false
+  spot.id == place.booking_id
+    and spot.pitch == place.pitch
+    and spot.name == booking.name
+    and spot.is_pinned == (booking.pin is not none)
+}
+
 pub fn suggestion(db: State, staff: Staff, friday: Friday) -> Suggestion {
+  claim result.plan == suggested_plan(db, staff, friday)
+
+  // The farmer reads the spots and the clashes, but confirms the plan, so they have to agree.
+  claim result.spots.size == result.plan.places.size
+  claim every i, spot in result.spots { shows(db, spot, result.plan.places[i]) }
+  claim result.clashes.all_distinct(clash => clash)
+  claim every clash: Clash {
+    result.clashes.has(clash)
+      == arranging.is_clash(db.borders, parties_in(db, result.plan), pitches_in(result.plan), clash)
+  }
+
   booked = access.booked_on(db, staff, friday)
   parties = parties_for(db, staff, booked)
   plan = suggested_plan(db, staff, friday)
+  prove parties_in(db, plan) == parties
   Suggestion {
     plan,
     progress: progress(db, friday, plan),

@@ -30,6 +30,13 @@ pub data Weekend {
 
 // This is one query so that the answers on the screen are always those behind its suggestion.
 export query one(staff: Staff, db: State, now: Now, friday: Friday) -> Weekend {
+  claim succeeds and result.friday == friday and result.ground.borders == db.borders
+  claim succeeds and result.suggestion == planning.suggestion(db, staff, friday)
+  claim succeeds and result.parties.size == result.suggestion.spots.size
+  claim succeeds and every i, party in result.parties {
+    party.id == result.suggestion.spots[i].id and party.answers == db.saved_answers(party.id)
+  }
+
   Weekend {
     friday,
     is_over: season.is_over(friday, now),

@@ -14,6 +14,12 @@ pub fn is_farmer(user: User) -> Bool { user.role >= Role.farmer.rank() }
 // The user's own bookings, each with its id.
 pub fn own_bookings(db: State, user: User) -> List<(Text, Booking)> {
   claim every row in result { row.1.camper_id == user.id }
+  claim every (id, booking) in result { db.bookings.row(id) == booking }
+  claim every id: Text {
+    if db.bookings.row(id)?.camper_id == user.id {
+      any row in result { row.0 == id }
+    }
+  }
 
   db.bookings.all_with_key(it => it.camper, user.id).to_list()
 }

@@ -20,6 +20,10 @@ table first_name(pitch: Pitch) -> PitchName {
 }
 
 pub fn sign_of(db: State, pitch: Pitch) -> Sign {
+  claim if db.signs.row(pitch) is some(row) {
+    result.name == row.name and result.directions == row.directions
+  }
+
   saved = db.signs.get(pitch) else return Sign { name: first_name(pitch) }
   Sign { name: saved.name, directions: saved.directions }
 }

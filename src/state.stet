@@ -91,9 +91,25 @@ pub spec fn State.saved_answers(self, id: Str) -> Answers? {
   stored.read(private_rows.read_as(stored.owner))
 }
 
+// The party is booked, and the plan that was last confirmed for its weekend has it on this pitch.
+pub spec fn State.is_confirmed_on(self, id: Str, pitch: Pitch) -> Bool {
+  booking = @bookings.row(id) else return false
+  plan = @plans.row(booking.friday) else return false
+  booking.status is :booked
+    and any place in plan.places { place.booking_id == id and place.pitch == pitch }
+}
+
 // A plan keeps the place of a party that has since been canceled, but that no longer counts.
 pub fn State.confirmed_place(self, id: Str, booking: Booking) -> Place? {
   claim if result is some(place) { place.booking_id == id }
+  claim if result is some(place) {
+    @plans.row(booking.friday) is some(plan) and plan.places.has(place)
+  }
+
+  claim (result is not none)
+    == (booking.status is :booked
+      and @plans.row(booking.friday) is some(plan)
+      and any place in plan.places { place.booking_id == id })
 
   if booking.status is not :booked { return none }
   plan = try @plans.get(booking.friday)

@@ -21,6 +21,24 @@ pub data Stay {
   pitch: OwnPitch?,
 }
 
+// The stay is one of this user's bookings, just as it's saved.
+spec fn is_own_stay(db: State, user: User, stay: Stay) -> Bool {
+  booking = db.bookings.row(stay.id) else return false
+  booking.camper_id == user.id
+    and stay.friday == booking.friday
+    and stay.name == booking.name
+    and stay.status == booking.status
+    and is_confirmed_pitch(db, stay.id, stay.pitch)
+}
+
+// It's the pitch that the confirmed plan gives this party, and is none only if that gives it none.
+spec fn is_confirmed_pitch(db: State, id: Str, shown: OwnPitch?) -> Bool {
+  match shown {
+    some(own) => db.is_confirmed_on(id, own.number) and own.sign == field.sign_of(db, own.number)
+    none => every pitch: Pitch { not db.is_confirmed_on(id, pitch) }
+  }
+}
+
 fn describe(db: State, id: Str, booking: Booking, now: Moment) -> Stay {
   Stay {
     id,
@@ -34,18 +52,30 @@ fn describe(db: State, id: Str, booking: Booking, now: Moment) -> Stay {
 }
 
 pub fn own_pitch(db: State, id: Str, booking: Booking) -> OwnPitch? {
+  claim if db.bookings.row(id) == booking { is_confirmed_pitch(db, id, result) }
+
   place = try db.confirmed_place(id, booking)
   OwnPitch { number: place.pitch, sign: field.sign_of(db, place.pitch) }
 }
 
 // The soonest comes first, and those that are over come last.
 export query mine(user: User, db: State, now: Now) -> List<Stay> {
+  claim succeeds and every stay in result { is_own_stay(db, user, stay) }
+  claim succeeds and every id: Text {
+    if db.bookings.row(id)?.camper_id == user.id {
+      any stay in result { stay.id == id }
+    }
+  }
+
   access.own_bookings(db, user)
     .map(((id, booking)) => describe(db, id, booking, now))
     .sorted_by(stay => (stay.is_over, stay.friday))
 }
 
 export query one(user: User, db: State, now: Now, id: Text) -> Stay {
+  claim succeeds == (db.bookings.row(id)?.camper_id == user.id)
+  claim if succeeds { result.id == id and is_own_stay(db, user, result) }
+
   describe(db, id, access.own_booking(db, user, id), now)
 }
 

@@ -2,13 +2,38 @@
 import calls { Edit }
 import server/backend { Tx, User }
 import server/private_rows { Private }
-import ../share/answers { Answers }
+import ../share/answers { Answers, Thing }
 import ./access
+import ./roles { Role }
 import ./season
 import ./state { State }
 
+// A camper answers for themselves, and the farm for a party with no account.
+spec fn answers_for(db: State, user: User, id: Str) -> Bool {
+  booking = db.bookings.row(id) else return false
+  if booking.camper_id is none {
+    user.role >= Role.helper.rank()
+  } else {
+    booking.camper_id == user.id
+  }
+}
+
+spec fn is_open(db: State, id: Str, now: Moment) -> Bool {
+  booking = db.bookings.row(id) else return false
+  booking.status is not :canceled and not season.is_over(booking.friday, now)
+}
+
+spec fn say_the_same(a: Answers, b: Answers) -> Bool {
+  a.note == b.note and every thing: Thing {
+    a.brings.has(thing) == b.brings.has(thing) and a.minds.has(thing) == b.minds.has(thing)
+  }
+}
+
 // Gives none if the party hasn't answered yet.
 export query saved(user: User, db: State, id: Text) -> Answers? {
+  claim succeeds == answers_for(db, user, id)
+  claim if succeeds { result == access.answers_of(db, user, id) }
+
   _ = access.booking_to_answer(db, user, id)
   access.answers_of(db, user, id)
 }
@@ -21,6 +46,25 @@ export mutation save(
   id: Text,
   change: Edit<Answers>,
 ) -> Answers {
+  spec shown = access.answers_of(old db, user, id) else Answers {}
+
+  // `over` gives what was sent, unless the form was out of date.
+  claim succeeds
+    == (answers_for(old db, user, id)
+      and is_open(old db, id, old tx.now)
+      and change.over(shown) returns _)
+  claim if succeeds { say_the_same(result, change.over(shown)) }
+  claim if succeeds {
+    db.saved_answers(id) == result and saved(user, db, id) == result
+  }
+
+  claim if succeeds and access.answers_of(old db, user, id) == result { identical(db, old db) }
+  claim every other: Text {
+    other == id
+      or (db.saved_answers(other) == (old db).saved_answers(other)
+        and db.bookings.row(other) == (old db).bookings.row(other))
+  }
+
   var booking = access.booking_to_answer(db, user, id)
   season.check_not_over(booking.friday, tx.now)
   if booking.status is :canceled { fail calls.invalid("The farm has canceled this booking.") }

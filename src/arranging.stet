@@ -10,7 +10,7 @@ pub data Party { answers: Answers = Answers {}, pin: Pitch? = none, confirmed: P
 pub data Clash { bringer: Size, minder: Size, thing: Thing }
 
 // Every party has a pitch to itself, and each one that's pinned is where it's pinned.
-spec fn is_allowed(parties: [Party], arrangement: [Pitch]) -> Bool {
+pub spec fn is_allowed(parties: [Party], arrangement: [Pitch]) -> Bool {
   arrangement.size == parties.size
     and shares_no_pitch(arrangement)
     and every i in 0..parties.size { parties[i].pin is none or parties[i].pin == arrangement[i] }
@@ -34,6 +34,8 @@ pub spec fn is_best(borders: [Border], parties: [Party], arrangement: [Pitch]) -
 // Gives none only if no arrangement is allowed. Of those with the fewest clashes, it prefers the
 // one that moves the fewest parties from a confirmed pitch, and then the one with the most room.
 pub fn suggest(borders: [Border], parties: [Party]) -> List<Pitch>? {
+  claim terminates
+  claim never panics except ["deep recursion"]
   claim if result is some(best) { is_best(borders, parties, best) }
   claim every other: List<Pitch> {
     if is_allowed(parties, other) { result is not none }

@@ -60,6 +60,8 @@ fn account_for(staff: Staff, edit db: State, edit tx: Tx, email: Str, name: Part
 }
 
 fn check_has_room(db: State, friday: Friday) {
+  claim succeeds == (db.booked_ids(friday).size < pitch_count)
+
   if db.booked_count(friday) >= pitch_count {
     fail calls.invalid("All five pitches are booked for that weekend.")
   }

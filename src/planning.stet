@@ -5,8 +5,10 @@ import ../share/calendar { Friday }
 import ../share/pitches { Border, Pitch, all_pitches }
 import ./access
 import ./arranging { Clash, Party }
+import ./placing
 import ./rules
 import ./state { Booking, Place, Plan, State }
+import ./validity { is_valid }
 
 // What pinning a party to `pitch` would lead to. That's none if another party is pinned there.
 pub data Choice { key pitch: Pitch, fewest_clashes: Int? }
@@ -74,7 +76,8 @@ pub fn suggested_plan(db: State, staff: Staff, friday: Friday) -> Plan {
 
   booked = access.booked_on(db, staff, friday)
   parties = parties_for(db, staff, booked)
-  best = best_arrangement(db.borders, parties)
+  proof placing.booked_can_be_placed(db, friday, booked, parties)
+  best = arranging.suggest(db.borders, parties) else no_arrangement(db)
   places = List.filled_by(booked.size, i => {
     (booking_id, booking) = booked[i]
     Place { booking_id, revision: booking.revision, pitch: best[i] }
@@ -169,7 +172,9 @@ fn fewest_clashes(borders: [Border], parties: [Party]) -> Int? {
   arranging.suggest(borders, parties).map(best => arranging.clashes(borders, parties, best).size)
 }
 
-fn best_arrangement(borders: [Border], parties: [Party]) -> List<Pitch> {
-  arranging.suggest(borders, parties)
-    else panic("at most five are booked, and no two pins share a pitch")
+// The tables are always valid, so a caller has to prove that it never gets here.
+fn no_arrangement(db: State) -> never {
+  proved require not is_valid(db)
+
+  panic("at most five are booked, and no two pins share a pitch")
 }

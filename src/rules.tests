@@ -2,9 +2,10 @@
 // a rule were weakened or removed.
 import server/private_rows { Private }
 import ../share/answers { Answers }
-import ../share/pitches { Border }
+import ../share/pitches { Border, all_pitches }
 import ./season { march_12, march_5 }
 import ./state { Plan, Sign, Status }
+import ./validity
 
 fn booking_for(camper_id: Text?, status: Status = :asked) -> Booking {
   Booking { friday: march_5, name: "A party", camper_id, status }
@@ -87,6 +88,24 @@ test "no weekend is overbooked" {
   })
 
   expect (broken is none) == (more == 4)
+}
+
+type Misfit = sixth_party | shared_pin
+
+test "a release only starts on rows that can all be placed" {
+  misfit: Misfit? = each(none, :sixth_party, :shared_pin)
+  pinned = Booking { ..booking_for(none, :booked), pin: 1 }
+  empty = State {}
+  var saved = copy empty
+  var tx = saved_state.fake_tx("farmer", march_5.start_of_day(), Role.farmer.rank())
+  for pin in all_pitches { saved.bookings.put("{pin}", Booking { ..pinned, pin }) }
+  saved.bookings.put("next week", Booking { ..pinned, friday: march_12 })
+  if misfit == :sixth_party { saved.bookings.put("6", booking_for(none, :booked)) }
+  if misfit == :shared_pin { saved.bookings.put("5", pinned) }
+
+  expect validity.all_rows_are_valid(saved) == (misfit is none)
+  saved_state.run_rules(empty, saved, edit tx)
+  expect (tx.broken_rule is none) == (misfit is none)
 }
 
 const anns_place = Place { booking_id: "ann", revision: 0, pitch: 1 }

@@ -10,6 +10,7 @@ import ../share/calendar { Friday }
 import ../share/pitches { Border, Pitch }
 import ./roles { Role }
 import ./rules
+import ./validity { is_valid }
 
 // A form shows the message that follows each `where`.
 pub type UserName = Text
@@ -78,7 +79,22 @@ pub type State {
 pub State is store.Tables
 
 pub fn State.booked_count(self, friday: Friday) -> Int {
-  @bookings.count_by(it => it.booked, friday)
+  claim result == min(@booked_ids(friday).size, 1 << 50)
+
+  count = @bookings.count_by(it => it.booked, friday)
+  spec indexed = @bookings.rows_with(it => it.booked, friday).keys()
+  proof pigeonhole(indexed, id => id, @booked_ids(friday))
+  proof pigeonhole(@booked_ids(friday), id => id, indexed)
+  count
+}
+
+pub spec fn State.booked_ids(self, friday: Friday) -> [Text] {
+  opaque
+
+  claim result.all_distinct(id => id)
+  claim every id: Text { result.has(id) == @is_booked(id, friday) }
+
+  @bookings.contents().filter((_, row) => row.friday == friday and row.status is :booked).keys()
 }
 
 pub spec fn State.is_booked(self, id: Str, friday: Friday) -> Bool {
@@ -199,5 +215,12 @@ pub State is saved_state.Stored {
   fn invariants(before: State, after: State, edit checks: saved_state.Checks) {
     has_room = checks.keeps_rule("no weekend is overbooked", rules.never_overbooked(before, after))
     proved require has_room
+
+    // `before` is empty at a start, so that's when all the rows are tested. From there on, each
+    // change is proved to keep them valid.
+    starts_valid = before.bookings.size() > 0 or validity.all_rows_are_valid(after)
+    checks.guard_rule("the saved rows are valid", starts_valid)
+    proof validity.weekends_still_fit(before, after)
+    proved require if is_valid(before) and starts_valid and checks.have_passed() { is_valid(after) }
   }
 }

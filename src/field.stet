@@ -2,7 +2,7 @@
 import calls { Edit }
 import server/backend { Staff }
 import ../share/pitches { Border, Pitch, all_borders, all_pitches, pitch_count }
-import ./roles
+import ./roles { Role }
 import ./state { Directions, PitchName, State }
 
 pub data Sign { name: PitchName, directions: Directions = "" }
@@ -42,6 +42,13 @@ export mutation set_sign(staff: Staff, edit db: State, pitch: Pitch, change: Edi
 // The borders are kept in one order, so that two lists of the same ones are equal.
 // allow(mass-assignment): A border is only its two pitches.
 export mutation set_adjoining(staff: Staff, edit db: State, border: Border, adjoins: Bool) {
+  claim succeeds == (staff.role >= Role.farmer.rank())
+  claim if succeeds {
+    every other: Border {
+      db.borders.has(other) == if other == border { adjoins } else { (old db).borders.has(other) }
+    }
+  }
+
   roles.check_at_least(staff.role, :farmer)
   db.borders =
     all_borders.filter(other => if other == border { adjoins } else { db.borders.has(other) })

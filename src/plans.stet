@@ -11,6 +11,12 @@ import ./stay_mail
 
 // A `pin` of none unpins the party.
 export mutation set_pin(staff: Staff, edit db: State, edit tx: Tx, id: Text, pin: Pitch?) {
+  claim if succeeds {
+    (old db).bookings.row(id) is some(was) and db.bookings.row(id) == Booking { ..was, pin }
+  }
+
+  claim if succeeds { db.bookings.differs_only_at((old db).bookings, id) }
+
   booking = access.booking(db, staff, id)
   season.check_not_over(booking.friday, tx.now)
   if booking.status is not :booked {
@@ -41,6 +47,27 @@ export mutation confirm(
       db.bookings.row(place.booking_id)?.revision == place.revision
     }
   }
+
+  // The plan that's shown now is always accepted, unless it's empty or its weekend is over.
+  claim succeeds
+    == (not season.is_over(friday, old tx.now)
+      and not seen.value.places.is_empty()
+      and seen.value == planning.suggested_plan(old db, staff, friday))
+
+  // Each party gets the pitch that the farmer saw it on, and no other weekend is touched.
+  claim if succeeds {
+    every place in seen.value.places {
+      every pitch: Pitch {
+        db.is_confirmed_on(place.booking_id, pitch) == (pitch == place.pitch)
+      }
+    }
+  }
+
+  claim every other: Friday {
+    other == friday or db.plans.row(other) == (old db).plans.row(other)
+  }
+
+  claim identical(db, State { ..old db, plans: db.plans })
 
   season.check_not_over(friday, tx.now)
   plan = planning.suggested_plan(db, staff, friday)

@@ -46,13 +46,14 @@ test "a camper can't tell what another party answered, or who is pinned where" w
   set_time_limit(5m)
   two_worlds.run(play, worlds => {
     FullField { farmer, ann, ids } = full_field()
-    _ = worlds.secretly(owner: farmer, outsiders: [ann, anonymous()], () => {
+    (flo, _) = invited("flo")
+    _ = worlds.secretly(owner: farmer, outsiders: [ann, flo, anonymous()], () => {
       answer(farmer, ids[1], Answers { minds: [:generator], note: "We don't like Ann." })
       farmer.post_call(Server.plans.set_pin(ids[0], 3))
     })
 
     answer(ann, ids[0], Answers { brings: [:generator] })
-    try_remaining_calls([ann, anonymous()])
+    try_remaining_calls([ann, flo, anonymous()])
   })
 }
 
@@ -60,20 +61,65 @@ test "a confirmed plan tells a camper nothing of where the others are" with scen
   set_time_limit(5m)
   two_worlds.run(play, worlds => {
     FullField { farmer, ann, ids } = full_field()
+    (flo, _) = invited("flo")
     farmer.send(Server.plans.set_pin(ids[0], 1))
     _ = worlds.secretly_either(
       owner: farmer,
-      outsiders: [ann, anonymous()],
+      outsiders: [ann, flo, anonymous()],
       () => pin_and_confirm(farmer, ids[1], 2),
       () => pin_and_confirm(farmer, ids[1], 5),
     )
-    try_remaining_calls([ann, anonymous()])
+    try_remaining_calls([ann, flo, anonymous()])
   })
 }
 
 fn pin_and_confirm(farmer: TestClient, id: Str, pitch: Pitch) -> Reply {
   farmer.send(Server.plans.set_pin(id, pitch))
   farmer.post_call(confirming(farmer))
+}
+
+type News = asks | is_accepted | is_declined | is_canceled | withdraws | fills_the_field
+
+// Ann has a pitch for the weekend, and Cy asks for one afterward.
+test "a camper can't tell if another party has asked, is booked or was canceled" with scenarios {
+  set_time_limit(10m)
+  news: News = each(:asks, :is_accepted, :is_declined, :is_canceled, :withdraws, :fills_the_field)
+  two_worlds.run(play, worlds => {
+    (farmer, ann, bo, (cy, _)) = (signed_in("farmer"), joined("ann"), joined("bo"), invited("cy"))
+    anns_id = farmer.send(Server.bookings.add(march_5, "Ann", "ann@example.com"))
+    bos_id = match news {
+      :is_accepted | :is_declined => bo.send(Server.stays.ask(march_5, "Bo"))
+      :is_canceled | :withdraws => farmer.send(Server.bookings.add(march_5, "Bo", "bo@example.com"))
+      :asks | :fills_the_field => ""
+    }
+
+    farmer.send(confirming(farmer))
+    _ = worlds.secretly(
+      owner: farmer,
+      outsiders: [ann, cy, anonymous()],
+      () => make_news(news, farmer, bo, bos_id),
+    )
+    _ = cy.send(Server.stays.ask(march_5, "Bo"))
+    answer(ann, anns_id, Answers { brings: [:dog] })
+    try_remaining_calls([ann, cy, anonymous()])
+  })
+}
+
+fn make_news(news: News, farmer: TestClient, bo: TestClient, id: Str) -> Reply {
+  match news {
+    :asks => bo.post_call(Server.stays.ask(march_5, "Bo"))
+    :is_accepted => farmer.post_call(Server.bookings.accept(id))
+    :is_declined => farmer.post_call(Server.bookings.cancel(id, Seen.of(:asked)))
+    :is_canceled => farmer.post_call(Server.bookings.cancel(id, Seen.of(:booked)))
+    :withdraws => bo.post_call(Server.stays.withdraw(Seen.of(bo.send(Server.stays.one(id)))))
+    :fills_the_field => {
+      for _ in 0..3 {
+        _ = farmer.send(Server.bookings.add(march_5, "By phone", none))
+      }
+
+      farmer.post_call(Server.bookings.add(march_5, "Bo", "bo@example.com"))
+    }
+  }
 }
 
 // `two_worlds` can't make up the arguments for these.

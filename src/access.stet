@@ -14,6 +14,7 @@ pub fn is_farmer(user: User) -> Bool { user.role >= Role.farmer.rank() }
 // The user's own bookings, each with its id.
 pub fn own_bookings(db: State, user: User) -> List<(Text, Booking)> {
   claim every row in result { row.1.camper_id == user.id }
+  claim result.all_distinct(row => row.0)
   claim every (id, booking) in result { db.bookings.row(id) == booking }
   claim every id: Text {
     if db.bookings.row(id)?.camper_id == user.id {

@@ -7,6 +7,7 @@ import ./access
 import ./roles { Role }
 import ./season
 import ./state { State }
+import ./validity { is_valid }
 
 // A camper answers for themselves, and the farm for a party with no account.
 spec fn answers_for(db: State, user: User, id: Str) -> Bool {
@@ -33,6 +34,7 @@ spec fn say_the_same(a: Answers, b: Answers) -> Bool {
 export query saved(user: User, db: State, id: Text) -> Answers? {
   claim succeeds == answers_for(db, user, id)
   claim if succeeds { result == access.answers_of(db, user, id) }
+  claim if succeeds and is_valid(db) { result == db.saved_answers(id) }
 
   _ = access.booking_to_answer(db, user, id)
   access.answers_of(db, user, id)

@@ -90,10 +90,10 @@ test "no weekend is overbooked" {
   expect (broken is none) == (more == 4)
 }
 
-type Misfit = sixth_party | shared_pin
+type Misfit = sixth_party | shared_pin | stray_answers | wrong_owner
 
-test "a release only starts on rows that can all be placed" {
-  misfit: Misfit? = each(none, :sixth_party, :shared_pin)
+test "a release only starts on valid rows" {
+  misfit: Misfit? = each(none, :sixth_party, :shared_pin, :stray_answers, :wrong_owner)
   pinned = Booking { ..booking_for(none, :booked), pin: 1 }
   empty = State {}
   var saved = copy empty
@@ -102,6 +102,8 @@ test "a release only starts on rows that can all be placed" {
   saved.bookings.put("next week", Booking { ..pinned, friday: march_12 })
   if misfit == :sixth_party { saved.bookings.put("6", booking_for(none, :booked)) }
   if misfit == :shared_pin { saved.bookings.put("5", pinned) }
+  if misfit == :stray_answers { saved.answers.put("6", Private("", Answers {})) }
+  if misfit == :wrong_owner { saved.answers.put("5", Private("ann", Answers {})) }
 
   expect validity.all_rows_are_valid(saved) == (misfit is none)
   saved_state.run_rules(empty, saved, edit tx)

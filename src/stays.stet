@@ -22,12 +22,15 @@ pub data Stay {
 }
 
 // The stay is one of this user's bookings, just as it's saved.
-spec fn is_own_stay(db: State, user: User, stay: Stay) -> Bool {
+spec fn is_own_stay(db: State, user: User, now: Moment, stay: Stay) -> Bool {
   booking = db.bookings.row(stay.id) else return false
   booking.camper_id == user.id
     and stay.friday == booking.friday
     and stay.name == booking.name
     and stay.status == booking.status
+    and stay.has_answered == (booking.revision > 0)
+    and stay.is_over == season.is_over(booking.friday, now)
+    and stay.pitch == own_pitch(db, stay.id, booking)
     and is_confirmed_pitch(db, stay.id, stay.pitch)
 }
 
@@ -59,8 +62,13 @@ pub fn own_pitch(db: State, id: Str, booking: Booking) -> OwnPitch? {
 }
 
 // The soonest comes first, and those that are over come last.
+pub spec fn comes_before(a: Stay, b: Stay) -> Bool {
+  (a.is_over, a.friday, a.id) < (b.is_over, b.friday, b.id)
+}
+
 export query mine(user: User, db: State, now: Now) -> List<Stay> {
-  claim succeeds and every stay in result { is_own_stay(db, user, stay) }
+  claim succeeds and every stay in result { is_own_stay(db, user, now, stay) }
+  claim succeeds and result.strictly_sorted(comes_before)
   claim succeeds and every id: Text {
     if db.bookings.row(id)?.camper_id == user.id {
       any stay in result { stay.id == id }
@@ -69,12 +77,12 @@ export query mine(user: User, db: State, now: Now) -> List<Stay> {
 
   access.own_bookings(db, user)
     .map(((id, booking)) => describe(db, id, booking, now))
-    .sorted_by(stay => (stay.is_over, stay.friday))
+    .sorted_by(stay => (stay.is_over, stay.friday, stay.id[..]))
 }
 
 export query one(user: User, db: State, now: Now, id: Text) -> Stay {
   claim succeeds == (db.bookings.row(id)?.camper_id == user.id)
-  claim if succeeds { result.id == id and is_own_stay(db, user, result) }
+  claim if succeeds { result.id == id and is_own_stay(db, user, now, result) }
 
   describe(db, id, access.own_booking(db, user, id), now)
 }

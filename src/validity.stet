@@ -4,7 +4,9 @@ import ../share/calendar { Friday }
 import ../share/pitches { pitch_count }
 import ./state { Booking, State }
 
-pub spec fn is_valid(db: State) -> Bool { all_weekends_fit(db) and pins_are_apart(db) }
+pub spec fn is_valid(db: State) -> Bool {
+  all_weekends_fit(db) and pins_are_apart(db) and answers_have_bookings(db)
+}
 
 spec fn all_weekends_fit(db: State) -> Bool {
   opaque
@@ -28,6 +30,15 @@ spec fn has_pin_to_itself(db: State, id: Str, booking: Booking) -> Bool {
   }
 }
 
+pub spec fn answers_have_bookings(db: State) -> Bool {
+  opaque
+  every id: Text {
+    if db.answers.row(id) is some(row) {
+      db.bookings.row(id) is some(booking) and row.owner == (booking.camper_id else "")
+    }
+  }
+}
+
 // ## At a start
 
 pub proof fn new_state_is_valid() { claim is_valid(State {}) }
@@ -35,9 +46,10 @@ pub proof fn new_state_is_valid() { claim is_valid(State {}) }
 pub fn all_rows_are_valid(db: State) -> Bool {
   claim if result { is_valid(db) }
 
-  if not db.bookings.all().to_list().all(((id, booking)) => fits_in(db, id, booking)) {
-    return false
-  }
+  bookings_fit = db.bookings.all().to_list().all(((id, booking)) => fits_in(db, id, booking))
+  answers_belong =
+    db.answers.all().to_list().all(((id, row)) => db.bookings.get(id)?.owner() == row.owner)
+  if not (bookings_fit and answers_belong) { return false }
 
   // A weekend that has any booking was tested along with its first.
   prove every friday: Friday { db.booked_ids(friday).size <= pitch_count } by {

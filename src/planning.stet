@@ -89,6 +89,14 @@ pub fn suggested_plan(db: State, staff: Staff, friday: Friday) -> Plan {
 }
 
 pub fn progress(db: State, friday: Friday, suggested: Plan) -> Progress {
+  claim (result is :unconfirmed) == (db.plans.row(friday) is none)
+  claim if db.plans.row(friday) == suggested { result is :confirmed }
+  claim every place in suggested.places {
+    if result is :confirmed and db.is_booked(place.booking_id, friday) {
+      db.is_confirmed_on(place.booking_id, place.pitch)
+    }
+  }
+
   saved = db.plans.get(friday) else return :unconfirmed
   still_stands =
     saved.borders == suggested.borders and suggested.places.all(it => saved.places.has(it))
@@ -113,6 +121,11 @@ pub fn suggestion(db: State, staff: Staff, friday: Friday) -> Suggestion {
   claim every clash: Clash {
     result.clashes.has(clash)
       == arranging.is_clash(db.borders, parties_in(db, result.plan), pitches_in(result.plan), clash)
+  }
+
+  // It's only called confirmed if each party has been given the pitch that the map shows.
+  claim if result.progress is :confirmed {
+    every spot in result.spots { db.is_confirmed_on(spot.id, spot.pitch) }
   }
 
   booked = access.booked_on(db, staff, friday)

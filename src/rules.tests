@@ -90,10 +90,10 @@ test "no weekend is overbooked" {
   expect (broken is none) == (more == 4)
 }
 
-type Misfit = sixth_party | shared_pin | stray_answers | wrong_owner
+type Misfit = sixth_party | shared_pin | stray_answers | wrong_owner | bad_plan
 
 test "a release only starts on valid rows" {
-  misfit: Misfit? = each(none, :sixth_party, :shared_pin, :stray_answers, :wrong_owner)
+  misfit: Misfit? = each(none, :sixth_party, :shared_pin, :stray_answers, :wrong_owner, :bad_plan)
   pinned = Booking { ..booking_for(none, :booked), pin: 1 }
   empty = State {}
   var saved = copy empty
@@ -104,6 +104,9 @@ test "a release only starts on valid rows" {
   if misfit == :shared_pin { saved.bookings.put("5", pinned) }
   if misfit == :stray_answers { saved.answers.put("6", Private("", Answers {})) }
   if misfit == :wrong_owner { saved.answers.put("5", Private("ann", Answers {})) }
+  if misfit == :bad_plan {
+    save_plan(edit saved, [anns_place, Place { ..anns_place, booking_id: "bo" }])
+  }
 
   expect validity.all_rows_are_valid(saved) == (misfit is none)
   saved_state.run_rules(empty, saved, edit tx)

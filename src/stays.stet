@@ -7,6 +7,7 @@ import ./access
 import ./field { Sign }
 import ./season
 import ./state { Booking, PartyName, State, Status }
+import ./validity { is_valid }
 
 pub data OwnPitch { number: Pitch, sign: Sign }
 
@@ -85,6 +86,21 @@ export query one(user: User, db: State, now: Now, id: Text) -> Stay {
   claim if succeeds { result.id == id and is_own_stay(db, user, now, result) }
 
   describe(db, id, access.own_booking(db, user, id), now)
+}
+
+// Whatever has happened since a plan was confirmed, nobody arrives to find their pitch taken.
+pub proof fn no_pitch_is_promised_twice(
+  db: State,
+  now: Now,
+  ann: User,
+  anns_id: Text,
+  bo: User,
+  bos_id: Text,
+) {
+  require is_valid(db) and anns_id != bos_id
+  claim if one(ann, db, now, anns_id) returns anns and one(bo, db, now, bos_id) returns bos {
+    anns.friday != bos.friday or anns.pitch is none or anns.pitch?.number != bos.pitch?.number
+  }
 }
 
 export query open_weekends(_user: User, now: Now) -> List<Friday> { season.open_weekends(now) }

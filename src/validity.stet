@@ -2,10 +2,14 @@
 // proves that each change keeps it true, and tests the rows that a release starts with.
 import ../share/calendar { Friday }
 import ../share/pitches { pitch_count }
+import ./rules
 import ./state { Booking, State }
 
 pub spec fn is_valid(db: State) -> Bool {
-  all_weekends_fit(db) and pins_are_apart(db) and answers_have_bookings(db)
+  all_weekends_fit(db)
+    and pins_are_apart(db)
+    and answers_have_bookings(db)
+    and plans_are_one_to_one(db)
 }
 
 spec fn all_weekends_fit(db: State) -> Bool {
@@ -39,6 +43,16 @@ pub spec fn answers_have_bookings(db: State) -> Bool {
   }
 }
 
+spec fn plans_are_one_to_one(db: State) -> Bool {
+  opaque
+  every friday: Friday {
+    if db.plans.row(friday) is some(plan) {
+      plan.places.all_distinct(place => place.pitch)
+        and plan.places.all_distinct(place => place.booking_id)
+    }
+  }
+}
+
 // ## At a start
 
 pub proof fn new_state_is_valid() { claim is_valid(State {}) }
@@ -49,7 +63,8 @@ pub fn all_rows_are_valid(db: State) -> Bool {
   bookings_fit = db.bookings.all().to_list().all(((id, booking)) => fits_in(db, id, booking))
   answers_belong =
     db.answers.all().to_list().all(((id, row)) => db.bookings.get(id)?.owner() == row.owner)
-  if not (bookings_fit and answers_belong) { return false }
+  plans_are_sound = db.plans.all().to_list().all(((_, plan)) => rules.are_one_to_one(plan.places))
+  if not (bookings_fit and answers_belong and plans_are_sound) { return false }
 
   // A weekend that has any booking was tested along with its first.
   prove every friday: Friday { db.booked_ids(friday).size <= pitch_count } by {

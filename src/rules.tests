@@ -113,6 +113,13 @@ test "a release only starts on valid rows" {
   expect (tx.broken_rule is none) == (misfit is none)
 }
 
+test "saved answers and a plan that still lists a canceled party don't stop a release" {
+  var saved = sample_state()
+  save_plan(edit saved, [anns_place])
+  saved.bookings.put("ann", booking_for("ann", each(:booked, :canceled)))
+  expect validity.all_rows_are_valid(saved)
+}
+
 const anns_place = Place { booking_id: "ann", revision: 0, pitch: 1 }
 
 fn save_plan(edit db: State, places: [Place]) {

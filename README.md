@@ -10,19 +10,32 @@ That needs Node 22.15 or later. Open http://127.0.0.1:8081 and sign in with thos
 
 ## What's proved
 
-- A suggestion gives each booked party a pitch to itself, and never moves a pinned one.
-- No arrangement that keeps the pins has fewer clashes, and each clash is counted once. Handing each party's saved answers to the search is only tested.
-- A plan that's confirmed is the one that the page sent back, and nobody's answers have changed since it was drawn up. That the page sends the plan that it showed, and that a current plan is accepted, are only tested.
-- Saved answers can be opened only for their camper or the farm.
-- No mutation breaks the rules in src/rules.stet. A camper touches only their own bookings, and nobody else answers for them. Only the farm accepts, pins and confirms, and only the farmer changes the field. No weekend has more than five parties, and a past one's bookings, answers and plan can't change. Working out when a weekend is over is only tested.
+- **The suggestion is the best one.** It gives each booked party a pitch to itself, and never moves a pinned one. No arrangement that keeps the pins has fewer clashes, going by each party's own saved answers and the saved borders.
+- **There always is one,** however a weekend's parties are pinned.
+- **The farmer is sent one consistent picture.** The parties on the map are on the plan's pitches. The clashes listed are exactly the plan's, each once, and the answers listed are the saved ones. It's only marked as confirmed if every party has been given the pitch shown.
+- **Confirming is accepted exactly when** the plan that's sent back is the current suggestion, has a party in it, and its weekend isn't over. So nobody's answers have changed since it was drawn up. Each party then has its pitch in that plan, and no other weekend is touched.
+- **A camper is sent all of their own stays, and no others.** Each has the pitch that the confirmed plan gives it, and has none only if it isn't booked or isn't in that plan. No two stays on one weekend have the same pitch.
+- **Saving answers keeps the ticks and the note that were sent,** and changes nobody else's. It's accepted exactly when it comes from whoever answers for that party, the booking isn't canceled or over, and the form is up to date. A pin or a border that's accepted is saved as it was sent too.
+- **A camper learns nothing of another party** from listing, opening, asking for or withdrawing a stay, or from reading or saving answers. Each reply and refusal is the same whoever else has asked, is booked or was canceled, whatever they answered, wherever they're pitched, and whoever is pinned. Saved answers can be opened only for their camper or the farm.
+- **No mutation breaks the rules in src/rules.stet.** A camper touches only their own bookings, and nobody else answers for them. Only the farm accepts, pins and confirms, and only the farmer changes the field. No weekend has more than five parties, and a past one's bookings, answers and plan can't change.
+- **Every change leaves the tables valid,** as src/validity.stet defines. No weekend is overbooked, no two pins share a pitch, answers belong to their booking's camper, and no plan gives a pitch twice. Several of the proofs above rest on this.
 
-The proofs trust Stet's store and its sign-in.
+The proofs stop at the server's queries and mutations. They trust Stet's store, its sign-in and how it carries calls to and from the page. They say nothing of a call that panics, as when the store fails, or of how long a reply takes. The proof of privacy covers only the exports that src/privacy.stet lists.
+
+## What's checked at run time
+
+- That the rows which a new release starts with are valid. It doesn't start if they aren't.
+- That whoever a suggestion is worked out for may read everyone's answers.
 
 ## What's only tested
 
-- That there always is a suggestion, which is tried for every way of pinning up to five parties, and how ties are broken. The store refuses two pins on one pitch.
-- That no reply tells a camper another party's answers, pin or pitch.
-- All of the page, the mail and the accounts, including stale screens, people acting at once, lost replies and crashes.
+- How ties are broken, what each pin would cost, how many arrangements were tried, and the list of what has changed since a plan was confirmed.
+- When a weekend is over, and which ones are open. The proofs take that as given.
+- That a valid request, booking, cancellation or pin is accepted, and that the same ticks in another order aren't a change.
+- That the other routes, such as those for accounts and the farm's own, tell a camper nothing about another party.
+- The list of weekends and the guest book.
+- All of the page, including that it draws what it's sent and sends back the plan that it showed.
+- The mail and the accounts, and stale screens, people acting at once, lost replies and crashes.
 
 Run `stet prove --thorough`, and then `stet test --thorough --scripts`, whose scripts need Python 3 and Chromium. After changing a saved type, run `stet accept`.
 
@@ -30,7 +43,7 @@ Run `stet prove --thorough`, and then `stet test --thorough --scripts`, whose sc
 
 NOTES.md has the rules in plain words, and the questions that the brief leaves open.
 
-- src/ is the server. Start with state.stet and rules.stet for the data, access.stet for who sees what, and arranging.stet for the search. planning.stet joins the search to the bookings, and plans.stet pins and confirms.
+- src/ is the server. Start with state.stet and rules.stet for the data, access.stet for who sees what, and arranging.stet for the search. planning.stet joins the search to the bookings, and plans.stet pins and confirms. Most claims are on the functions that they describe, and the longer proofs are in validity.stet, placing.stet and privacy.stet.
 - site/src/ is the page, which starts in app.stet. share/ has the types that both sides use.
 - The page uses Stet's look, data table, dialogs, menus, toasts and icons. It leaves out extra/sortable, since a pin isn't a reordering and a menu can show each choice's clashes. Weekends are picked from a plain select and not a combobox, since they're in order and nobody types one. The map fits a phone, so it doesn't need extra/zoomable.
 

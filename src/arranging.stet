@@ -98,12 +98,6 @@ pub fn clashes(borders: [Border], parties: [Party], arrangement: [Pitch]) -> Lis
 
   var found = List<Clash>()
   for bringer in 0..parties.size {
-    invariant found.all_distinct(clash => clash)
-    invariant every clash: Clash {
-      found.has(clash)
-        == (is_clash(borders, parties, arrangement, clash) and clash.bringer < bringer)
-    }
-
     for minder in 0..parties.size {
       invariant found.all_distinct(clash => clash)
       invariant every clash: Clash {

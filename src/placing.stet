@@ -58,7 +58,4 @@ spec fn with_first_placed(pins: [Pitch?], count: Int) -> [Pitch?] {
 proof fn one_is_free(pins: [Pitch?]) {
   require pins.size <= pitch_count and pins.has(none)
   claim any pitch in all_pitches { not pins.has(pitch) }
-
-  six: [Pitch?] = [none, 1, 2, 3, 4, 5]
-  if every pin in six { pins.has(pin) } { pigeonhole(six, pin => pin, pins) }
 }

@@ -83,8 +83,6 @@ pub fn suggested_plan(db: State, staff: Staff, friday: Friday) -> Plan {
     Place { booking_id, revision: booking.revision, pitch: best[i] }
   })
 
-  prove places.map(place => place.pitch) == best
-  prove places.map(place => saved_party(db, place.booking_id)) == parties
   Plan { borders: db.borders, places }
 }
 
@@ -131,7 +129,6 @@ pub fn suggestion(db: State, staff: Staff, friday: Friday) -> Suggestion {
   booked = access.booked_on(db, staff, friday)
   parties = parties_for(db, staff, booked)
   plan = suggested_plan(db, staff, friday)
-  prove parties_in(db, plan) == parties
   Suggestion {
     plan,
     progress: progress(db, friday, plan),

@@ -16,7 +16,7 @@ That needs Node 22.15 or later. Open http://127.0.0.1:8081 and sign in with thos
 - **Confirming is accepted exactly when** the plan that's sent back is the current suggestion, has a party in it, and its weekend isn't over. So nobody's answers have changed since it was drawn up. Each party then has its pitch in that plan, and no other weekend is touched.
 - **A camper is sent all of their own stays, and no others.** Each has the pitch that the confirmed plan gives it, and has none only if it isn't booked or isn't in that plan. No two stays on one weekend have the same pitch.
 - **Saving answers keeps the ticks and the note that were sent,** and changes nobody else's. It's accepted exactly when it comes from whoever answers for that party, the booking isn't canceled or over, and the form is up to date. A pin or a border that's accepted is saved as it was sent too.
-- **A camper learns nothing of another party** from listing, opening, asking for or withdrawing a stay, or from reading or saving answers. Each reply and refusal is the same whoever else has asked, is booked or was canceled, whatever they answered, wherever they're pitched, and whoever is pinned. Saved answers can be opened only for their camper or the farm.
+- **A camper learns nothing of another party** from listing, opening, asking for or withdrawing a stay, or from reading or saving answers. As long as their own bookings and confirmed pitches are the same, each reply and refusal is the same whoever else has asked, is booked or was canceled, whatever they answered, wherever they're pitched, and whoever is pinned. Saved answers can be opened only for their camper or the farm.
 - **No mutation breaks the rules in src/rules.stet.** A camper touches only their own bookings, and nobody else answers for them. Only the farm accepts, pins and confirms, and only the farmer changes the field. No weekend has more than five parties, and a past one's bookings, answers and plan can't change.
 - **Every change leaves the tables valid,** as src/validity.stet defines. No weekend is overbooked, no two pins share a pitch, answers belong to their booking's camper, and no plan gives a pitch twice. Several of the proofs above rest on this.
 

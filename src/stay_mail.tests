@@ -57,3 +57,20 @@ test "a plan and its mail survive a crash or a failing disk while it's being con
     expect anns_mail(since).has("You're on pitch 1, Derwen.")
   })
 }
+
+test "a mail with the old pitch that's held up doesn't arrive after the one with the new" {
+  play(() => {
+    (farmer, _) = (signed_in("farmer"), joined("ann"))
+    id = farmer.send(Server.bookings.add(march_5, "Ann", "ann@example.com"))
+    wait(1m)
+    since = checkpoint()
+    simulate(replay: "slow(smtp_request, 1)", () => {
+      farmer.send(confirming(farmer))
+      farmer.send(Server.plans.set_pin(id, 3))
+      farmer.send(confirming(farmer))
+      wait(2s)
+    })
+
+    expect anns_mail(since) == ["You're on pitch 1, Derwen.", "You're on pitch 3, Bryn."]
+  })
+}

@@ -1,5 +1,6 @@
 import calls { Seen }
-import server/scenarios { Checkpoint, checkpoint, kill, last_as_reply, start, wait }
+import server/scenarios { Checkpoint, TestClient, checkpoint, kill, last_as_reply, start, wait }
+import ../share/pitches { Pitch }
 import ./account { joined, signed_in }
 import ./bookings
 import ./main { play }
@@ -72,5 +73,46 @@ test "a mail with the old pitch that's held up doesn't arrive after the one with
     })
 
     expect anns_mail(since) == ["You're on pitch 1, Derwen.", "You're on pitch 3, Bryn."]
+  })
+}
+
+type Decision = accept | put_on(Pitch) | cancel
+
+fn decide(farmer: TestClient, id: Str, decision: Decision) {
+  match decision {
+    :accept => farmer.send(Server.bookings.accept(id))
+    :cancel => farmer.send(Server.bookings.cancel(id, Seen.of(:booked)))
+    :put_on(pitch) => {
+      farmer.send(Server.plans.set_pin(id, pitch))
+      farmer.send(confirming(farmer))
+    }
+  }
+}
+
+test "whatever is held up or fails, a camper's newest mail agrees with their page" {
+  set_time_limit(10m)
+  (first, last): (Decision, Decision) = (each(:accept, :put_on(1)), each(:put_on(3), :cancel))
+  play(() => {
+    (farmer, ann) = (signed_in("farmer"), joined("ann"))
+    (id, since) = (ann.send(Server.stays.ask(march_5, "Ann")), checkpoint())
+    if first is not :accept { decide(farmer, id, :accept) }
+    wait(1m)
+    simulate(() => {
+      // A fault may cut a decision off, whether or not it has been saved.
+      for decision in [first, last] {
+        decide(farmer, id, decision) catch _ { break }
+      }
+
+      wait(2s)
+    })
+
+    wait(20m)
+    (stay, newest) = (ann.send(Server.stays.one(id)), anns_mail(since).last() else "")
+    expect match (stay.status, stay.pitch) {
+      (_, some(pitch)) => newest == "You're on pitch {pitch.number}, {pitch.sign.name}."
+      (:booked, _) => newest.starts_with("You're booked!")
+      (:canceled, _) => newest == "Sorry, we can't have you that weekend."
+      (:asked, _) => newest == ""
+    }
   })
 }

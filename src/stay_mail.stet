@@ -23,7 +23,10 @@ pub fn queue(edit tx: Tx, booking_id: Str, booking: Booking) {
 // Sends the mail until the server stops. `account_mail.send_links` logs any bad setting.
 pub fn send_queued() {
   (mailer, site_url) = account_mail.read_settings() catch _ { return }
-  News {}.run_calls(database, :one_peer, job => send(mailer, site_url, job.value))
+
+  // A camper goes by their newest mail, so a slow one mustn't be overtaken by the next.
+  options = jobs.Options { max_concurrent_per_owner: 1 }
+  News {}.run_calls(database, :one_peer, job => send(mailer, site_url, job.value), options: options)
 }
 
 fn send(mailer: Mailer, site_url: Href, id: Str) {

@@ -2,7 +2,9 @@ import calls { ExportCall, Seen }
 import test_tabs
 import server/scenarios { TestClient, wait }
 import ./account { joined, signed_in }
+import ./bookings
 import ./main { play }
+import ./people { invited }
 import ./season { march_5 }
 import ./stays
 
@@ -79,5 +81,18 @@ test "answers can't be saved once the weekend is over, or the stay is withdrawn"
     id = ann.send(Server.stays.ask(march_5, "Ann"))
     wait(168h)
     expect ann.send(ticking_dog(id)) fails e and e.message.contains("is over")
+  })
+}
+
+test "a helper who is booked can get to their own questionnaire" with test_tabs {
+  play(() => {
+    (farmer, (huw, _)) = (signed_in("farmer"), invited("huw", :helper))
+    _ = farmer.send(Server.bookings.add(march_5, "Huw", "huw@example.com"))
+    tab = huw.open_tab("/")
+    expect tab.address() == "/weekends"
+    for link in ["Your stays", "5–7 March 2027"] { tab.click(link) }
+    expect tab.is_visible("Save answers")
+    tab.click("All your stays")
+    expect tab.is_visible("Questions to answer")
   })
 }

@@ -1,5 +1,5 @@
 import calls { ExportCall, Seen }
-import test_tabs
+import test_tabs { css }
 import server/scenarios { TestClient, wait }
 import ./account { joined, signed_in }
 import ./bookings
@@ -7,6 +7,7 @@ import ./main { play }
 import ./people { invited }
 import ./season { march_5 }
 import ./stays
+import ./weekends
 
 with scenarios
 
@@ -94,5 +95,23 @@ test "a helper who is booked can get to their own questionnaire" with test_tabs 
     expect tab.is_visible("Save answers")
     tab.click("All your stays")
     expect tab.is_visible("Questions to answer")
+  })
+}
+
+test "someone can answer for every booked party, by links from their first screen" with test_tabs {
+  role: Role? = Role.all.get(each(0..Role.all.size + 1))  // The last has no account.
+  play(() => {
+    (farmer, (ann, anns_id)) = (signed_in("farmer"), invited("ann"))
+    email: Text? = if role is none { none } else { "ann@example.com" }
+    _ = farmer.send(Server.bookings.add(march_5, "Ann", email))
+    if role is some(hers) { farmer.send(Server.people.set_role(anns_id, hers)) }
+
+    tab = if role is none { farmer.open_tab("/") } else { ann.open_tab("/") }
+    for way_in in [css("a", text: "Your stays"), "5–7 March 2027", "Answer for Ann"] {
+      if tab.is_visible(way_in) { tab.click(way_in) }
+    }
+
+    for control in ["Bring a dog", "Save answers"] { tab.click(control) }
+    expect farmer.send(Server.weekends.one(march_5)).parties[0].answers?.brings == [:dog]
   })
 }

@@ -17,7 +17,20 @@ view HomeScreen() at "/" in Shell {
     if @me.is_staff { router.replace("/weekends") }
   }
 
-  if @me.is_staff { return }
+  if not @me.is_staff { <Stays my_stays={@my_stays} fridays={@fridays} usual_name={@me.name}/> }
+}
+
+// A helper or a farmer can be booked too, and then only they can answer for their party.
+view StaysScreen() at "/stays" in Shell {
+  live me = await Server.account.me()
+  live my_stays = await Server.stays.mine()
+  live fridays = await Server.stays.open_weekends()
+
+  <title>"Your stays"</title>
+  <Stays my_stays={@my_stays} fridays={@fridays} usual_name={@me.name}/>
+}
+
+view Stays(my_stays: [Stay], fridays: [Friday], usual_name: Str) {
   <div class="stack letter">
     <hgroup class="banner light">
       <h1>"Your stays"</h1>
@@ -25,12 +38,12 @@ view HomeScreen() at "/" in Shell {
     </hgroup>
     <div class="halves">
       <ul class="tiles">
-        if @my_stays.all(stay => stay.is_over) {
+        if my_stays.all(stay => stay.is_over) {
           <li class="empty">"You have no stays coming up."</li>
         }
-        for stay in @my_stays { <StayTile stay={stay}/> }
+        for stay in my_stays { <StayTile stay={stay}/> }
       </ul>
-      <AskForm fridays={@fridays} usual_name={@me.name}/>
+      <AskForm fridays={fridays} usual_name={usual_name}/>
     </div>
   </div>
 }

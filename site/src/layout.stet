@@ -5,6 +5,7 @@ import router
 import widgets/dialog
 import widgets/toasts
 import ../../src/account
+import ../../src/stays
 import ./sign_in { SignInAgain }
 
 // Goes around every screen.
@@ -26,6 +27,7 @@ pub view Layout(children: view()) {
 // Goes around the screens that need an account.
 pub view Shell(children: view()) in Layout {
   live me = await Server.account.me()
+  live my_stays = await Server.stays.mine()
 
   task live { await Server.follow_changes() }
 
@@ -38,6 +40,9 @@ pub view Shell(children: view()) in Layout {
           <NavLink section="guest-book"><Icon name={icons.book_open}/>"Guest book"</NavLink>
           <NavLink section="field"><Icon name={icons.fence}/>"Field"</NavLink>
           <NavLink section="people"><Icon name={icons.users}/>"People"</NavLink>
+          if not @my_stays.is_empty() {
+            <NavLink section="stays"><Icon name={icons.tent}/>"Your stays"</NavLink>
+          }
         </nav>
       }
       <div class="row end">

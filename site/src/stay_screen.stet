@@ -18,7 +18,7 @@ view StayScreen(id: Text) at "/stays/{id}" in Shell {
     <header class="row spread">
       <hgroup><h1>{weekend_name(@stay.friday)}</h1><p>{@stay.name}</p></hgroup>
       <div class="row">
-        <a class="button" href="/">"All your stays"</a>
+        <a class="button" href="/stays">"All your stays"</a>
         if not @stay.is_over { <WithdrawButton stay={@stay}/> }
       </div>
     </header>
@@ -60,7 +60,7 @@ view WithdrawButton(stay: Stay) {
     on.click={
       if @is_canceled or await is_sure() {
         await Server.stays.withdraw(@decision.seen)
-        router.push("/")
+        router.push("/stays")
       }
     }
   >

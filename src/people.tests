@@ -87,3 +87,18 @@ test "an invitation can't be deleted while its booking stands" with scenarios {
     farmer.send(deleting)
   })
 }
+
+test "inviting someone again doesn't give back a role that was taken away"
+    with scenarios, test_tabs {
+  play(() => {
+    (farmer, (fay, _)) = (signed_in("farmer"), invited("fay", :farmer))
+    farmer.send(Server.people.invite("Bo", "bo@example.com", :farmer))
+    office = farmer.open_tab("/people")
+    office.click("Change bo@example.com")
+    office.set_network(:late_request(3s))
+    office.click("Invite again")
+    fay.send(Server.people.set_role(id_of(fay, "bo"), :camper))
+    wait(20s)
+    expect fay.send(Server.people.list()).last()?.role == :camper
+  })
+}

@@ -102,3 +102,36 @@ test "inviting someone again doesn't give back a role that was taken away"
     expect fay.send(Server.people.list()).last()?.role == :camper
   })
 }
+
+type Meanwhile = new_role | new_name | disabled | deleted
+
+test "a press in a person's menu does only what it says, whatever has happened to them meanwhile"
+    with scenarios, test_tabs {
+  set_time_limit(5m)
+  press = each("Invite again", "Make camper", "Disable")
+  meanwhile: Meanwhile = each(:new_role, :new_name, :disabled, :deleted)
+  play(() => {
+    farmer = signed_in("farmer")
+    farmer.send(Server.people.invite("Bo", "bo@example.com", :farmer))
+    (id, office) = (id_of(farmer, "bo"), farmer.open_tab("/people"))
+    office.click("Change bo@example.com")
+    office.set_network(:late_request(3s))
+    office.click(press)
+    if press == "Make camper" { office.click("Change their role") }
+    farmer.send(match meanwhile {
+      :new_role => Server.people.set_role(id, :helper)
+      :new_name => Server.people.invite("Bob", "bo@example.com", :farmer)
+      :disabled => Server.people.set_disabled(id, true)
+      :deleted => Server.people.withdraw(id)
+    })
+
+    var expected = farmer.send(Server.people.list())
+    for edit person in expected {
+      if person.id == id and press == "Make camper" { person.role = :camper }
+      if person.id == id and press == "Disable" { person.is_disabled = true }
+    }
+
+    wait(20s)
+    expect farmer.send(Server.people.list()) == expected
+  })
+}

@@ -127,6 +127,8 @@ fn try_remaining_calls(outsiders: [TestClient]) {
   renaming = Server.field.set_sign(3, Edit.of(Sign { name: "Bryn" }, Sign { name: "Mine" }))
   for outsider in outsiders {
     expect outsider.send(renaming) fails e and e.kind is :forbidden | :signed_out
+    expect outsider.send(Server.people.invite_again("a-guess")) fails e
+      and e.kind is :forbidden | :signed_out
     expect outsider.send(Server.reset.set_password("a-guess", "a-password")) fails _
     _ = outsider.post_call(Server.stays.ask(march_12, "Again"))
   }
@@ -140,7 +142,8 @@ const only_for_staff = """
 // List what a lower role may use after `except`, so that a route that's added later is refused too.
 const only_for_farmers = """
   /_calls/people/* /_calls/field/* except /_calls/people/list /_calls/people/invite
-  /_calls/people/withdraw /_calls/people/set_disabled /_calls/field/ground
+  /_calls/people/invite_again /_calls/people/withdraw /_calls/people/set_disabled
+  /_calls/field/ground
   """
 
 // This is called for each of two users, on one server. If the test can't make an export work, it

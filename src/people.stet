@@ -71,6 +71,22 @@ Invitation is backend.Change {
   }
 }
 
+// Sends a new link, and changes nothing else. It takes only an id, so that a screen that's out of
+// date can't bring back an old role or name, or someone who has been deleted.
+export mutation invite_again(_: Staff, id: Text) -> After<Reminder, ()> {
+  account_mail.check_can_send()
+  After(Reminder { id })
+}
+
+data Reminder { id: Text }
+
+Reminder is backend.Change {
+  fn save(self, staff: Staff, edit _db: State, edit tx: Tx) {
+    member = tx.members.get(@id) else fail calls.not_found("That invitation has been deleted.")
+    _ = password_reset.invite(edit tx, member.name, members.as_staff(staff), database)
+  }
+}
+
 // Removes someone who hasn't accepted, which ends their link and frees their address.
 export mutation withdraw(staff: Staff, edit db: State, edit tx: Tx, id: Text) {
   // Otherwise the booking would hold a place that nobody could answer for.

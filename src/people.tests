@@ -135,3 +135,16 @@ test "a press in a person's menu does only what it says, whatever has happened t
     expect farmer.send(Server.people.list()) == expected
   })
 }
+
+test "a helper can invite a camper again, but not a farmer, or someone who has accepted"
+    with scenarios {
+  play(() => {
+    (farmer, (huw, _), (_, anns_id)) =
+      (signed_in("farmer"), invited("huw", :helper), invited("ann"))
+    farmer.send(Server.people.invite("Bo", "bo@example.com", :camper))
+    farmer.send(Server.people.invite("Fay", "fay@example.com", :farmer))
+    huw.send(Server.people.invite_again(id_of(huw, "bo")))
+    expect huw.send(Server.people.invite_again(id_of(huw, "fay"))) fails e and e.kind is :forbidden
+    expect huw.send(Server.people.invite_again(anns_id)) fails e and e.code == "taken"
+  })
+}

@@ -69,7 +69,7 @@ view PersonMenu(person: Person, is_farmer: Bool) {
   }
 
   fn invite_again() {
-    await Server.people.invite(person.name, person.email, person.role)
+    await Server.people.invite_again(person.id)
     toasts.show("A new link is on its way.", kind: :success)
   }
 

@@ -115,3 +115,12 @@ test "someone can answer for every booked party, by links from their first scree
     expect farmer.send(Server.weekends.one(march_5)).parties[0].answers?.brings == [:dog]
   })
 }
+
+test "ticks that aren't saved yet are still there after a look at the other stays" with test_tabs {
+  play(() => {
+    ann = joined("ann")
+    tab = ann.open_tab("/stays/{ann.send(Server.stays.ask(march_5, "Ann"))}")
+    for control in ["Bring a dog", "All your stays", "5–7 March 2027"] { tab.click(control) }
+    expect tab.is_checked("Bring a dog")
+  })
+}

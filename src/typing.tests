@@ -1,0 +1,81 @@
+// What someone has entered survives a slip, whichever form it's in.
+import test_tabs { BrowserTab, css }
+import server/scenarios
+import ./account { joined, signed_in }
+import ./bookings
+import ./main { play }
+import ./questionnaire
+import ./season { march_5 }
+import ./stays
+
+with scenarios, test_tabs
+
+type Slip = link | back | reload | escape | click_outside
+
+fn make_slip(tab: BrowserTab, slip: Slip) {
+  match slip {
+    :link => for link in ["Five Pitches", "5–7 March 2027"] { tab.click(link) }
+    :back => {
+      tab.back()
+      tab.forward()
+    }
+    :reload => tab.reload()
+    :escape => tab.press("escape")
+    :click_outside => {
+      tab.point_at(css("dialog"), -20.0, 20.0)
+      tab.pointer_down()
+      tab.pointer_up()
+    }
+  }
+}
+
+fn open_dialog(tab: BrowserTab, button: Str) {
+  if not tab.is_visible(css("dialog")) { tab.click(button) }
+}
+
+test "a questionnaire's ticks can still be saved after any way of leaving it" {
+  set_time_limit(5m)
+  is_by_farm = each(false, true)
+  slip: Slip = if is_by_farm {
+    each(:back, :reload, :escape, :click_outside)
+  } else {
+    each(:link, :back, :reload)
+  }
+
+  play(() => {
+    client = if is_by_farm { signed_in("farmer") } else { joined("ann") }
+    id = client.send(
+      if is_by_farm {
+        Server.bookings.add(march_5, "Ann", none)
+      } else {
+        Server.stays.ask(march_5, "Ann")
+      }
+    )
+    tab = client.open_tab("/")
+    tab.click("5–7 March 2027")
+    if is_by_farm { open_dialog(tab, "Answer for Ann") }
+    tab.click("Bring a dog")
+    make_slip(tab, slip)
+    if is_by_farm { open_dialog(tab, "Answer for Ann") }
+    tab.click("Save answers")
+    expect client.send(Server.questionnaire.saved(id))?.brings == [:dog]
+  })
+}
+
+test "a click beside a dialog loses nothing that was typed in it" {
+  (address, button, label) = each(
+    ("/weekends", "Add a booking", "Party's name"),
+    ("/weekends/2027-03-05", "Answer for Ann", "Anything else the farm should know?"),
+    ("/field", "Edit Bryn", "How to find it"),
+  )
+  play(() => {
+    farmer = signed_in("farmer")
+    _ = farmer.send(Server.bookings.add(march_5, "Ann", none))
+    tab = farmer.open_tab(address)
+    open_dialog(tab, button)
+    tab.type(label, "Half typed")
+    make_slip(tab, :click_outside)
+    open_dialog(tab, button)
+    expect tab.value(label) == "Half typed"
+  })
+}

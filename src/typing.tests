@@ -1,10 +1,11 @@
 // What someone has entered survives a slip, whichever form it's in.
 import test_tabs { BrowserTab, css }
 import server/scenarios
-import ./account { joined, signed_in }
+import ../share/answers { Answers }
+import ./account { joined, sign_in_by_form, signed_in }
 import ./bookings
 import ./main { play }
-import ./questionnaire
+import ./questionnaire { answer }
 import ./season { march_5 }
 import ./stays
 
@@ -59,6 +60,24 @@ test "a questionnaire's ticks can still be saved after any way of leaving it" {
     if is_by_farm { open_dialog(tab, "Answer for Ann") }
     tab.click("Save answers")
     expect client.send(Server.questionnaire.saved(id))?.brings == [:dog]
+  })
+}
+
+test "ticks that were kept are marked as unsaved, don't replace newer ones, and go at a sign-out" {
+  play(() => {
+    ann = joined("ann")
+    id = ann.send(Server.stays.ask(march_5, "Ann"))
+    tab = ann.open_tab("/stays/{id}")
+    for control in ["Bring a dog", "All your stays"] { tab.click(control) }
+    answer(ann, id, Answers { brings: [:music] })
+    for control in ["5–7 March 2027", "Save answers"] { tab.click(control) }
+    expect tab.is_checked("Bring a dog") and tab.screen().contains("it hasn't been saved")
+    expect ann.send(Server.questionnaire.saved(id))?.brings == [:music]
+
+    tab.click("Sign out")
+    sign_in_by_form(tab, "ann", "a-password")
+    tab.click("5–7 March 2027")
+    expect not tab.is_checked("Bring a dog")
   })
 }
 

@@ -1,4 +1,5 @@
 // The questionnaire.
+import drafts
 import editing { Draft }
 import widgets/toasts
 import ../../share/answers { Answers, Thing }
@@ -32,6 +33,7 @@ pub view AnswersForm(id: Str, saved: Answers?, is_closed: Bool = false, on.saved
         <textarea value={edit @draft.note} disabled={is_closed}></textarea>
       </label>
     </div>
+    <drafts.Autosave name="answers {id}"/>
     if not is_closed {
       <div class="row">
         <button class="primary">"Save answers"</button>

@@ -14,8 +14,8 @@ import ./stay_screen
 import ./weekend_screen
 import ./weekends_screen
 
-// The page's settings, which an ordinary app leaves as they are.
-const config = site.Config {}
+// Answers are private, so a draft of them doesn't stay on the device after a sign-out.
+const config = site.Config { erase_unsent_at_sign_out: true }
 
 // This takes a screen's place if there's no such address, or if a query that the screen awaits is
 // refused.

@@ -11,7 +11,7 @@ pub view AddBooking(fridays: [Friday], ...button) {
 
   <button on.click={@is_open = true} ...><Icon name={icons.plus}/>"Add a booking"</button>
   if @is_open {
-    <dialog.Dialog aria-label="New booking" on.close={@is_open = false}>
+    <dialog.AlertDialog aria-label="New booking" on.close={@is_open = false}>
       <form
         on.submit={
           // allow(unchecked-edit): This only adds a booking, and replaces nothing.
@@ -32,7 +32,7 @@ pub view AddBooking(fridays: [Friday], ...button) {
           <button type="button" on.click={@is_open = false}>"Cancel"</button>
         </footer>
       </form>
-    </dialog.Dialog>
+    </dialog.AlertDialog>
   }
 }
 

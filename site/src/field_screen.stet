@@ -87,7 +87,7 @@ view PitchRow(ground: Ground, pitch: Pitch, may_edit: Bool) {
 view SignEditor(pitch: Pitch, sign: Sign, on.close) {
   var draft = Draft.of(sign)
 
-  <dialog.Dialog aria-label="Pitch {pitch}" on.close={on.close()}>
+  <dialog.AlertDialog aria-label="Pitch {pitch}" on.close={on.close()}>
     <form
       edits={edit @draft}
       key={pitch}
@@ -107,5 +107,5 @@ view SignEditor(pitch: Pitch, sign: Sign, on.close) {
         <button type="button" on.click={on.close()}>"Cancel"</button>
       </footer>
     </form>
-  </dialog.Dialog>
+  </dialog.AlertDialog>
 }

@@ -17,7 +17,9 @@ view HomeScreen() at "/" in Shell {
     if @me.is_staff { router.replace("/weekends") }
   }
 
-  if not @me.is_staff { <Stays my_stays={@my_stays} fridays={@fridays} usual_name={@me.name}/> }
+  if not @me.is_staff {
+    <Stays my_stays={@my_stays} fridays={@fridays} usual_name={@me.name}/>
+  }
 }
 
 // A helper or a farmer can be booked too, and then only they can answer for their party.

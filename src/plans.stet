@@ -23,13 +23,23 @@ export mutation set_pin(staff: Staff, edit db: State, edit tx: Tx, id: Text, pin
     fail calls.invalid("{booking.name} isn't booked, so can't be pinned.")
   }
 
-  if pin is some(pitch)
-      and db.bookings.find(it => it.pinned, (booking.friday, pitch)) is some((other_id, other))
+  if pin is some(pitch) { check_free_to_pin(db, id, booking.friday, pitch) }
+  db.bookings.put(id, Booking { ..booking, pin })
+}
+
+fn check_free_to_pin(db: State, id: Str, friday: Friday, pitch: Pitch) {
+  claim if succeeds {
+    every other_id: Text {
+      if db.bookings.row(other_id) is some(other) and other.friday == friday {
+        other_id == id or other.pin != pitch
+      }
+    }
+  }
+
+  if db.bookings.find(it => it.pinned, (friday, pitch)) is some((other_id, other))
       and other_id != id {
     fail calls.invalid("That pitch is pinned for {other.name}. Unpin them first.")
   }
-
-  db.bookings.put(id, Booking { ..booking, pin })
 }
 
 // allow(mass-assignment): `seen` is only compared with the server's own suggestion.

@@ -43,6 +43,15 @@ pub fn bookings_stay_put(before: State, after: State) -> Bool {
   })
 }
 
+// A canceled party may still be in its weekend's plan, so reopening its booking would give it a
+// pitch that nobody had looked at again.
+pub fn decisions_stand(before: State, after: State) -> Bool {
+  after.bookings.all_changes(before.bookings, (_, old_row, new_row) => {
+    (some(earlier), some(later)) = (old_row, new_row) else return true
+    earlier.status == later.status or earlier.status is :asked or later.status is :canceled
+  })
+}
+
 pub fn only_own_answers(before: State, after: State, tx: Tx) -> Bool {
   after.answers.all_changes(before.answers, (id, _, _) => {
     booking = before.bookings.get(id) else return false
@@ -88,6 +97,13 @@ pub fn plans_are_current(before: State, after: State) -> Bool {
           and is_current(place, booking, friday)
       )
   })
+}
+
+// If the change that saves a plan also altered what it rests on, nobody could have been shown it.
+pub fn plans_are_saved_alone(before: State, after: State) -> Bool {
+  after.plans.all_changes(before.plans, (_, _, _) => false)
+    or (after.borders == before.borders
+      and after.bookings.all_changes(before.bookings, (_, _, _) => false))
 }
 
 // No pitch is given twice, and no party is placed twice.

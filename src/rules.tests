@@ -75,6 +75,18 @@ test "a booking keeps its weekend and its camper" {
     == "a booking keeps its weekend and its camper"
 }
 
+test "a booking only goes from asked to booked, or from either to canceled" {
+  steps: List<Status> = [:asked, :booked, :canceled]
+  (from, to) = (each(0..steps.size), each(0..steps.size))
+  var before = State {}
+  var tx = saved_state.fake_tx("farmer", march_5.start_of_day(), Role.farmer.rank())
+  before.bookings.put("ann", booking_for("ann", steps[from]))
+  var after = copy before
+  after.bookings.put("ann", booking_for("ann", steps[to]))
+  saved_state.run_rules(before, after, edit tx)
+  expect (tx.broken_rule is none) == (from <= to)
+}
+
 test "a past weekend is fixed" {
   (later, rule) = (march_12.start_of_day(), "a past weekend is fixed")
   expect broken_by("farmer", later, db => db.bookings.remove("bo")) == rule
@@ -162,6 +174,21 @@ test "only a current plan is confirmed" {
 
     expect broken == "only a current plan is confirmed"
   }
+}
+
+test "a plan isn't confirmed along with a new pin or border" {
+  is_pin = each(true, false)
+  broken = broken_by("farmer", db => {
+    if is_pin {
+      db.bookings.put("ann", Booking { ..booking_for("ann", :booked), pin: 1 })
+    } else {
+      db.borders.push(Border { low: 1, high: 2 })
+    }
+
+    db.plans.put(march_5, Plan { borders: db.borders, places: [anns_place] })
+  })
+
+  expect broken == "a plan is confirmed by itself"
 }
 
 fn answer_for_bo(edit db: State, owner: Str = "bo", revision: Size = 1) {

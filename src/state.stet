@@ -189,6 +189,10 @@ pub State is saved_state.Stored {
     )
     proved require stay_put
 
+    decisions_stand =
+      tx.keeps_rule("a booking isn't reopened", rules.decisions_stand(before, after))
+    proved require decisions_stand
+
     own_answers =
       tx.keeps_rule("nobody answers for a camper", rules.only_own_answers(before, after, tx))
     proved require own_answers
@@ -206,6 +210,10 @@ pub State is saved_state.Stored {
     up_to_date =
       tx.keeps_rule("only a current plan is confirmed", rules.plans_are_current(before, after))
     proved require up_to_date
+
+    saved_alone =
+      tx.keeps_rule("a plan is confirmed by itself", rules.plans_are_saved_alone(before, after))
+    proved require saved_alone
 
     past_is_fixed = tx.keeps_rule("a past weekend is fixed", rules.past_is_fixed(before, after, tx))
     proved require past_is_fixed

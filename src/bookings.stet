@@ -28,6 +28,10 @@ data NewBooking { friday: Friday, name: PartyName, email: Text? }
 
 NewBooking is backend.Change {
   fn save(self, staff: Staff, edit db: State, edit tx: Tx) -> Text {
+    claim every other: Text {
+      if succeeds and (old db).bookings.row(other) is some(was) { db.bookings.row(other) == was }
+    }
+
     season.check_open(@friday, tx.now)
     check_has_room(db, @friday)
     camper_id = if @email is some(email) {
@@ -68,6 +72,13 @@ fn check_has_room(db: State, friday: Friday) {
 }
 
 export mutation accept(staff: Staff, edit db: State, edit tx: Tx, id: Text) {
+  claim if succeeds {
+    (old db).bookings.row(id) is some(was)
+      and db.bookings.row(id) == Booking { ..was, status: :booked }
+  }
+
+  claim if succeeds { db.bookings.differs_only_at((old db).bookings, id) }
+
   booking = access.booking(db, staff, id)
   season.check_not_over(booking.friday, tx.now)
   if booking.status is not :asked {
@@ -81,6 +92,12 @@ export mutation accept(staff: Staff, edit db: State, edit tx: Tx, id: Text) {
 
 // This also declines a request. `seen` stops that if someone else has accepted it meanwhile.
 export mutation cancel(staff: Staff, edit db: State, edit tx: Tx, id: Text, seen: Seen<Status>) {
+  claim if succeeds {
+    (old db).bookings.row(id)?.status == seen.value and db.bookings.row(id)?.status == :canceled
+  }
+
+  claim if succeeds { db.bookings.differs_only_at((old db).bookings, id) }
+
   booking = access.booking(db, staff, id)
   season.check_not_over(booking.friday, tx.now)
   seen.check_unchanged(booking.status)

@@ -89,6 +89,12 @@ pub fn suggested_plan(db: State, staff: Staff, friday: Friday) -> Plan {
 pub fn progress(db: State, friday: Friday, suggested: Plan) -> Progress {
   claim (result is :unconfirmed) == (db.plans.row(friday) is none)
   claim if db.plans.row(friday) == suggested { result is :confirmed }
+  claim if result is :confirmed {
+    db.plans.row(friday) is some(plan)
+      and plan.borders == suggested.borders
+      and every place in suggested.places { plan.places.has(place) }
+  }
+
   claim every place in suggested.places {
     if result is :confirmed and db.is_booked(place.booking_id, friday) {
       db.is_confirmed_on(place.booking_id, place.pitch)
@@ -124,6 +130,17 @@ pub fn suggestion(db: State, staff: Staff, friday: Friday) -> Suggestion {
   // It's only called confirmed if each party has been given the pitch that the map shows.
   claim if result.progress is :confirmed {
     every spot in result.spots { db.is_confirmed_on(spot.id, spot.pitch) }
+  }
+
+  // Nor is it if the borders or anyone's answers have changed since, even if nobody would move.
+  claim if result.progress is :confirmed {
+    db.plans.row(friday) is some(saved)
+      and saved.borders == db.borders
+      and every spot in result.spots {
+        any place in saved.places {
+          place.booking_id == spot.id and place.revision == db.bookings.row(spot.id)?.revision
+        }
+      }
   }
 
   booked = access.booked_on(db, staff, friday)

@@ -11,6 +11,10 @@ pub table Role.rank(self) -> Int {
   :farmer => 5
 }
 
+// Whoever joins has rank 0. The claims about who may do what go by these ranks, so if a stranger
+// ranked as a helper, they would all still be true.
+claim 0 == Role.camper.rank() and Role.camper.rank() < Role.helper.rank() < Role.farmer.rank()
+
 pub fn with_rank(rank: Int) -> Role {
   Role.all.filter(role => role.rank() <= rank).max_by(role => role.rank()) else :camper
 }

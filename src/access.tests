@@ -1,6 +1,6 @@
 import calls { Edit, Seen }
 import server/access_test { Customer }
-import server/scenarios { Reply, TestClient, anonymous }
+import server/scenarios { Reply, TestClient, anonymous, served_routes }
 import server/two_worlds
 import ../share/pitches { Pitch }
 import ./account { joined, signed_in }
@@ -138,6 +138,29 @@ const only_for_staff = """
   /_calls/people/* /_calls/field/* /_calls/bookings/* /_calls/weekends/* /_calls/plans/*
   /_calls/guest_book/*
   """
+
+// Each of these has a proof in privacy.stet. Write one before you add an export here.
+const proved_private = """
+  account/me stays/mine stays/one stays/ask stays/withdraw questionnaire/saved questionnaire/save
+  """
+
+// `live` only runs the other queries again.
+const reading_no_bookings = """
+  account/join account/sign_in account/change_password reset/send_link reset/set_password
+  stays/open_weekends session sign_out live
+  """
+
+test "no export that a camper can call is left out of the proof of privacy" with scenarios {
+  play(() => {
+    for_campers = served_routes().filter_map(((_, path)) => {
+      if only_for_staff.words().list().any(it => path.starts_with(it.cut('*').0)) { return none }
+      Text(try path.strip_prefix("/_calls/"))
+    })
+
+    listed = "{proved_private} {reading_no_bookings}"
+    expect for_campers.sorted() == listed.words().list().map(it => Text(it)).sorted()
+  })
+}
 
 // List what a lower role may use after `except`, so that a route that's added later is refused too.
 const only_for_farmers = """

@@ -1,6 +1,7 @@
 // Proves that no reply tells a camper about another party. Each function makes one call on any two
 // States that hold the same for that camper, however else they differ, and compares the outcomes.
 // Nothing runs this code. If you add an export that a camper can call, add a function for it here.
+// A test in access.tests fails until the export is listed there.
 import calls { CallError, Edit, Seen }
 import error
 import server/backend { Now, Tx, User }

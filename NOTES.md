@@ -9,6 +9,11 @@ The brief is silent on these. Each says what the app does until the owner decide
 - **What about a party that hasn't answered?** It's taken to bring nothing and mind nothing. The farmer is warned, and can still confirm.
 - **What if answers change after a plan is confirmed?** Everyone keeps their pitch. The farmer is asked to look again, and nobody moves until another plan is confirmed.
 - **Does the farmer work alone?** Helpers may do all that the farmer does with bookings and plans. Only the farmer changes the field or gives out roles.
+- **May one camper hold two pitches on a weekend?** They can't ask twice, but the farm can book their address again, with no warning. So if it adds a booking for someone who has already asked, their answers stay with the request and aren't counted, and accepting that too takes a second pitch. The app could instead accept the request, or refuse the booking.
+- **Should the guest book keep everyone who came?** A camper who cancels is deleted from it, even on the Sunday of their stay, and the farm isn't told. Deleting an unused invitation takes its address off past bookings. The app could keep both.
+- **Should pitches be fixed once a weekend has begun?** They aren't, so a suggestion on Saturday can move a party whose tent is up, unless the farmer pins it.
+- **May a camper guess at others from their own pitch?** It's chosen from everyone's answers, so a move can hint that someone minds what they bring. They aren't told who or why. Only never moving a confirmed party would hide that.
+- **What if two people at the farm pin one party at once?** The later pin or unpin stands, with no warning. It could be refused, as a plan that's out of date is.
 
 ## Rules that must always hold
 
@@ -34,12 +39,14 @@ Plans:
 ## Other rules
 
 - A weekend runs from Friday to Sunday, and is over at midnight on Sunday in Wales. It can be booked up to 52 weekends ahead.
-- A camper can ask for each weekend once, even if it's full. When they cancel, the booking and its answers are deleted.
+- A camper can ask for a weekend even if it's full, or if they were declined before, but not while they have a request or a booking for it. When they cancel, the booking and its answers are deleted.
 - Saving with nothing ticked counts as answering. Saving the same answers again isn't a change, but editing the note is.
+- Answers that haven't been saved stay on the device, marked as unsaved, until they're saved or discarded, or that person signs out. The farm doesn't see a camper's until they're saved.
+- A helper or a farmer who is booked answers for themselves, under Your stays.
 - A new field has five Welsh names and no pitches that adjoin.
 - Among arrangements with equally few clashes, the suggestion moves the fewest parties from a confirmed pitch, and then leaves the fewest side by side.
 - A booking that the farm makes with an email address belongs to that person, who is invited if they have no account. The address can't be changed afterward: cancel and book again.
-- A booking that the farm declines or cancels stays on the camper's list, marked as canceled, and can't be reopened.
-- A camper is mailed when they're booked, declined or canceled, and when a confirmed plan gives them a new pitch. The farm is mailed nothing: requests and changes show on its Weekends screen.
-- An invitation lasts a week, and the farm can send another from People. It can't be deleted while its camper is booked for a weekend to come. Disabling an account leaves its bookings as they are.
+- A booking that the farm declines or cancels stays on the camper's list, marked as canceled, until they remove it. It can't be reopened.
+- A camper is mailed when they're booked, declined or canceled, and when a confirmed plan gives them a new pitch. Each camper's mails are sent one at a time, so the newest about a stay says how it stands. The farm is mailed nothing: requests and changes show on its Weekends screen.
+- An invitation lasts a week, and the farm can send another from People, which ends the old link and changes nothing else. It can't be deleted while its camper is booked for a weekend to come. Disabling an account leaves its bookings as they are.
 - Renaming a pitch renames it everywhere, even in past weekends.

@@ -12,15 +12,16 @@ That needs Node 22.15 or later. Open http://127.0.0.1:8081 and sign in with thos
 
 - **The suggestion is the best one.** It gives each booked party a pitch to itself, and never moves a pinned one. No arrangement that keeps the pins has fewer clashes, going by each party's own saved answers and the saved borders.
 - **There always is one,** however a weekend's parties are pinned.
-- **The farmer is sent one consistent picture.** The parties on the map are on the plan's pitches. The clashes listed are exactly the plan's, each once, and the answers listed are the saved ones. It's only marked as confirmed if every party has been given the pitch shown.
+- **The farmer is sent one consistent picture.** The parties on the map are on the plan's pitches. The clashes listed are exactly the plan's, each once, and the answers listed are the saved ones. It's only marked as confirmed if every party has been given the pitch shown, and the borders and their answers are still those that it was confirmed for.
 - **Confirming is accepted exactly when** the plan that's sent back is the current suggestion, has a party in it, and its weekend isn't over. So nobody's answers have changed since it was drawn up. Each party then has its pitch in that plan, and no other weekend is touched.
 - **A camper is sent all of their own stays, and no others.** Each has the pitch that the confirmed plan gives it, and has none only if it isn't booked or isn't in that plan. No two stays on one weekend have the same pitch.
 - **Saving answers keeps the ticks and the note that were sent,** and changes nobody else's. It's accepted exactly when it comes from whoever answers for that party, the booking isn't canceled or over, and the form is up to date. A pin or a border that's accepted is saved as it was sent too.
+- **Adding, accepting, canceling or pinning one party** leaves every other party's booking and pin as they were.
 - **A camper learns nothing of another party** from listing, opening, asking for or withdrawing a stay, or from reading or saving answers. As long as their own bookings and confirmed pitches are the same, each reply and refusal is the same whoever else has asked, is booked or was canceled, whatever they answered, wherever they're pitched, and whoever is pinned. Saved answers can be opened only for their camper or the farm.
-- **No mutation breaks the rules in src/rules.stet.** A camper touches only their own bookings, and nobody else answers for them. Only the farm accepts, pins and confirms, and only the farmer changes the field. No weekend has more than five parties, and a past one's bookings, answers and plan can't change.
+- **No mutation breaks the rules in src/rules.stet.** A camper touches only their own bookings, and nobody else answers for them. Only the farm accepts, pins and confirms, and only the farmer changes the field. No change that saves a plan also alters a booking, a pin, answers or a border, and a canceled booking is never reopened. No weekend has more than five parties, and a past one's bookings, answers and plan can't change.
 - **Every change leaves the tables valid,** as src/validity.stet defines. No weekend is overbooked, no two pins share a pitch, answers belong to their booking's camper, and no plan gives a pitch twice. Several of the proofs above rest on this.
 
-The proofs stop at the server's queries and mutations. They trust Stet's store, its sign-in and how it carries calls to and from the page. They say nothing of a call that panics, as when the store fails, or of how long a reply takes. The proof of privacy covers only the exports that src/privacy.stet lists.
+The proofs stop at the server's queries and mutations. They trust Stet's store, its sign-in and how it carries calls to and from the page. They say nothing of a call that panics, as when the store fails, or of how long a reply takes. The proof of privacy covers only the exports that src/privacy.stet lists, and a test fails at any new one outside the farm's own files.
 
 ## What's checked at run time
 
@@ -33,11 +34,12 @@ The proofs stop at the server's queries and mutations. They trust Stet's store, 
 - When a weekend is over, and which ones are open. The proofs take that as given.
 - That a valid request, booking, cancellation or pin is accepted, and that the same ticks in another order aren't a change.
 - That the other routes, such as those for accounts and the farm's own, tell a camper nothing about another party.
+- That nothing but Confirm saves a plan. The rules would allow another mutation for the farm that did only that.
 - The list of weekends and the guest book.
 - All of the page, including that it draws what it's sent and sends back the plan that it showed.
 - The mail and the accounts, and stale screens, people acting at once, lost replies and crashes.
 
-Run `stet prove --thorough`, and then `stet test --thorough --scripts`, whose scripts need Python 3 and Chromium. After changing a saved type, run `stet accept`.
+Run `stet prove --thorough`, and then `stet test --thorough --scripts`, which needs Python 3 and Chromium. After changing a saved type, run `stet accept`.
 
 ## Reading the code
 

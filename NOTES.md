@@ -4,27 +4,20 @@
 
 The brief is silent on these. Each says what the app does until the owner decides otherwise.
 
-- **What counts as one clash?** One thing that a party brings and a party next door minds. So two neighbors can have several clashes, in both directions, and all weigh the same.
-- **Who makes a booking?** The farm. A camper can ask for a weekend, but holds no place until the farm accepts, so a stranger can't fill the field.
-- **What about a party that hasn't answered?** It's taken to bring nothing and mind nothing. The farmer is warned, and can still confirm.
-- **What if answers change after a plan is confirmed?** Everyone keeps their pitch. The farmer is asked to look again, and nobody moves until another plan is confirmed.
-- **Does the farmer work alone?** Helpers may do all that the farmer does with bookings and plans. Only the farmer changes the field or gives out roles.
 - **May one camper hold two pitches on a weekend?** They can't ask twice, but the farm can book their address again, with no warning. So if it adds a booking for someone who has already asked, their answers stay with the request and aren't counted, and accepting that too takes a second pitch. The app could instead accept the request, or refuse the booking.
-- **Should the guest book keep everyone who came?** A camper who cancels is deleted from it, even on the Sunday of their stay, and the farm isn't told. Deleting an unused invitation takes its address off past bookings. The app could keep both.
-- **Should pitches be fixed once a weekend has begun?** They aren't, so a suggestion on Saturday can move a party whose tent is up, unless the farmer pins it.
-- **May a camper guess at others from their own pitch?** It's chosen from everyone's answers, so a move can hint that someone minds what they bring. They aren't told who or why. Only never moving a confirmed party would hide that.
-- **What if two people at the farm pin one party at once?** The later pin or unpin stands, with no warning. It could be refused, as a plan that's out of date is.
+- **Should the guest book keep everyone who came?** A camper who cancels is deleted from it, even on the Sunday of their stay, and the farm isn't told.
 
 ## Rules that must always hold
 
 Who may see and do what ("the farm" is the farmer and any helpers):
 
 - A visitor can only join, sign in or reset a password.
-- A camper sees only their own bookings, their own answers and their own confirmed pitch. They never see a suggestion, a pin, or anything about another party.
+- A camper sees only their own bookings, their own answers and their own confirmed pitch. They never see a suggestion, a pin, or anything about another party. Their pitch is chosen from everyone's answers, so it may hint at those, but they aren't told who or why.
 - A camper can ask for a weekend, answer the questionnaire, and cancel their own booking.
-- Only the farm accepts a booking, pins a party or confirms a plan. It sees everyone's answers.
+- Only the farm makes or accepts a booking, pins a party or confirms a plan, and a helper may do all of that. It sees everyone's answers.
+- A request holds no place until the farm accepts it, so a stranger can't fill the field.
 - Nobody changes a camper's answers but that camper. The farm answers only for a party with no account.
-- Only the farmer names the pitches and records which ones adjoin.
+- Only the farmer names the pitches, records which ones adjoin, and gives out roles.
 
 Plans:
 
@@ -44,9 +37,14 @@ Plans:
 - Answers that haven't been saved stay on the device, marked as unsaved, until they're saved or discarded, or that person signs out. The farm doesn't see a camper's until they're saved.
 - A helper or a farmer who is booked answers for themselves, under Your stays.
 - A new field has five Welsh names and no pitches that adjoin.
+- A clash is one thing that a party brings and a party next door minds. So two neighbors can have several, in both directions, and all weigh the same.
+- A party that hasn't answered is taken to bring nothing and mind nothing. The farmer is warned, and can still confirm.
+- If answers change after a plan is confirmed, everyone keeps their pitch, and the farmer is asked to look again.
+- Only a pin holds a party in place, even once its weekend has begun. So a suggestion on Saturday can move a party whose tent is up.
+- If two people pin or unpin one party at once, the later stands, with no warning.
 - Among arrangements with equally few clashes, the suggestion moves the fewest parties from a confirmed pitch, and then leaves the fewest side by side.
 - A booking that the farm makes with an email address belongs to that person, who is invited if they have no account. The address can't be changed afterward: cancel and book again.
 - A booking that the farm declines or cancels stays on the camper's list, marked as canceled, until they remove it. It can't be reopened.
 - A camper is mailed when they're booked, declined or canceled, and when a confirmed plan gives them a new pitch. Each camper's mails are sent one at a time, so the newest about a stay says how it stands. The farm is mailed nothing: requests and changes show on its Weekends screen.
-- An invitation lasts a week, and the farm can send another from People, which ends the old link and changes nothing else. It can't be deleted while its camper is booked for a weekend to come. Disabling an account leaves its bookings as they are.
+- An invitation lasts a week, and the farm can send another from People, which ends the old link and changes nothing else. It can't be deleted while its camper is booked for a weekend to come, and deleting it takes its address off their other bookings. Disabling an account leaves its bookings as they are.
 - Renaming a pitch renames it everywhere, even in past weekends.

@@ -2,11 +2,15 @@ import tasks
 import server/scenarios { anonymous, checkpoint, wait }
 import ../share/answers { Answers }
 import ./account { joined, mailed_code, signed_in }
+import ./field { farmer_with_row }
 import ./main { play }
 import ./people { invited }
+import ./planning { book }
+import ./plans
 import ./questionnaire { answer, ticking_dog }
 import ./reset
 import ./season { march_12, march_5 }
+import ./stay_mail { mail_to }
 import ./stays
 import ./weekends
 
@@ -95,5 +99,28 @@ test "a past weekend's bookings can't be added to, accepted or canceled" {
     expect farmer.post_call(Server.bookings.add(march_5, "Late", none)).contains("is over")
     expect farmer.post_call(Server.bookings.accept(id)).contains("is over")
     expect farmer.post_call(Server.bookings.cancel(id, Seen.of(:asked))).contains("is over")
+  })
+}
+
+// ## One place for each camper
+
+test "booking someone who has asked accepts their request, and their answers count" {
+  play(() => {
+    (farmer, ann) = (farmer_with_row(), joined("ann"))
+    farmer.send(Server.plans.set_pin(book(farmer, "Evans", Answers { brings: [:dog] }), 1))
+    farmer.send(Server.plans.set_pin(book(farmer, "Jones", Answers {}), 4))
+    id = ann.send(Server.stays.ask(march_5, "Ann and Tom"))
+    answer(ann, id, Answers { minds: [:dog] })
+    since = checkpoint()
+    _ = farmer.send(Server.bookings.add(march_5, "Ann Rees", " Ann@Example.com "))
+
+    weekend = farmer.send(Server.weekends.one(march_5))
+    expect weekend.suggestion.spots[2].pitch is 3 | 5
+    expect weekend.suggestion.clashes.is_empty() and weekend.requests.is_empty()
+    expect weekend.parties.map(party => party.name) == ["Evans", "Jones", "Ann and Tom"]
+    expect weekend.parties[2].answers == Answers { minds: [:dog] }
+    expect ann.send(Server.stays.mine()).map(stay => (stay.id, stay.status, stay.has_answered))
+      == [(id, :booked, true)]
+    expect mail_to("ann", since).map(line => line.starts_with("You're booked!")) == [true]
   })
 }

@@ -10,12 +10,14 @@ import ./season { march_12, march_5 }
 
 with scenarios
 
-// The first line of each mail that Ann has been sent.
-fn anns_mail(since: Checkpoint) -> List<Text> {
+// The first line of each mail that this person has been sent.
+pub fn mail_to(name: Str, since: Checkpoint) -> List<Text> {
   wait(1m)
-  since.outgoing_calls("MAIL ann@example.com")
+  since.outgoing_calls("MAIL {name}@example.com")
     .map(sent => Text(last_as_reply([sent]).body.lines()[0]))
 }
+
+fn anns_mail(since: Checkpoint) -> List<Text> { mail_to("ann", since) }
 
 test "a camper is mailed when they're accepted, booked in or canceled" {
   play(() => {

@@ -52,6 +52,26 @@ pub fn decisions_stand(before: State, after: State) -> Bool {
   })
 }
 
+// This is about a booking that becomes booked, since older data may have a camper booked twice.
+pub fn one_place_each(before: State, after: State) -> Bool {
+  after.bookings.all_changes(before.bookings, (id, old_row, new_row) => {
+    booking = new_row else return true
+    camper_id = booking.camper_id else return true
+    if booking.status is not :booked or old_row?.status == :booked { return true }
+    after.standing_bookings(camper_id, booking.friday)
+      .all(((other_id, other)) => other_id == id or other.status is not :booked)
+  })
+}
+
+// Answers go with a booking, so a second one would leave the camper's answers behind on the first.
+pub fn bookings_are_not_repeated(before: State, after: State) -> Bool {
+  after.bookings.all_changes(before.bookings, (_, old_row, new_row) => {
+    (none, some(booking)) = (old_row, new_row) else return true
+    camper_id = booking.camper_id else return true
+    before.standing_bookings(camper_id, booking.friday).is_empty()
+  })
+}
+
 pub fn only_own_answers(before: State, after: State, tx: Tx) -> Bool {
   after.answers.all_changes(before.answers, (id, _, _) => {
     booking = before.bookings.get(id) else return false

@@ -29,7 +29,15 @@ fn broken_by(
   now: Moment = march_5.start_of_day(),
   make_edit: fn(edit State),
 ) -> Text? {
-  before = sample_state()
+  broken_from(sample_state(), user_id, now, make_edit)
+}
+
+fn broken_from(
+  before: State,
+  user_id: Str,
+  now: Moment = march_5.start_of_day(),
+  make_edit: fn(edit State),
+) -> Text? {
   role = Role.from_name(user_id) else :camper
   var after = copy before, tx = saved_state.fake_tx(user_id, now, role.rank())
   make_edit(edit after)
@@ -58,9 +66,10 @@ test "a camper touches only their own bookings" {
 }
 
 test "only the farm accepts a booking" {
-  (id, accepted) = (each("bo", "new"), booking_for("bo", :booked))
+  id = each("bo", "cy")  // Bo has asked, and Cy hasn't.
+  accepted = booking_for(id, :booked)
   expect broken_by("helper", db => db.bookings.put(id, accepted)) is none
-  expect broken_by("bo", db => db.bookings.put(id, accepted)) == "only the farm decides"
+  expect broken_by(id, db => db.bookings.put(id, accepted)) == "only the farm decides"
 }
 
 test "only the farm pins a party" {
@@ -85,6 +94,44 @@ test "a booking only goes from asked to booked, or from either to canceled" {
   after.bookings.put("ann", booking_for("ann", steps[to]))
   saved_state.run_rules(before, after, edit tx)
   expect (tx.broken_rule is none) == (from <= to)
+}
+
+test "no camper is given a second place" {
+  rule = "no camper is given a second place"
+  (anns, cys) = (booking_for("ann", :booked), booking_for("cy", :booked))
+  expect broken_by("farmer", db => db.bookings.put("new", anns)) == rule
+  expect broken_by("farmer", db => db.bookings.put("new", Booking { ..anns, friday: march_12 }))
+    is none
+  twice_at_once = broken_by("farmer", db => {
+    for id in ["one", "two"] { db.bookings.put(id, cys) }
+  })
+
+  expect twice_at_once == rule
+}
+
+test "a double that's already saved can be pinned or canceled, but not accepted" {
+  status: Status = each(:asked, :booked)
+  var saved = sample_state()
+  saved.bookings.put("double", booking_for("ann", status))
+  (pinned, canceled) =
+    (Booking { ..booking_for("ann", :booked), pin: 1 }, booking_for("ann", :canceled))
+  expect broken_from(saved, "farmer", db => db.bookings.put("ann", pinned)) is none
+  expect broken_from(saved, "farmer", db => db.bookings.put("double", canceled)) is none
+  accepting = broken_from(saved, "farmer", db => db.bookings.put("double", pinned))
+  expect (accepting is none) == (status is :booked)
+}
+
+test "a camper's request or booking isn't repeated" {
+  rule = "a camper's request or booking isn't repeated"
+  bos = booking_for("bo", :booked)
+  expect broken_by("ann", db => db.bookings.put("new", booking_for("ann"))) == rule
+  expect broken_by("farmer", db => db.bookings.put("new", bos)) == rule
+  replacing = broken_by("farmer", db => {
+    db.bookings.put("bo", booking_for("bo", :canceled))
+    db.bookings.put("new", bos)
+  })
+
+  expect replacing == rule
 }
 
 test "a past weekend is fixed" {

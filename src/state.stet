@@ -101,6 +101,28 @@ pub spec fn State.is_booked(self, id: Str, friday: Friday) -> Bool {
   @bookings.row(id) is some(booking) and booking.friday == friday and booking.status is :booked
 }
 
+// This camper's bookings for the weekend that are asked for or booked, each with its id.
+pub fn State.standing_bookings(self, camper_id: Str, friday: Friday) -> List<(Text, Booking)> {
+  claim every (id, booking) in result {
+    @bookings.row(id) == booking and @is_standing(id, camper_id, friday)
+  }
+
+  claim every id: Text {
+    if @is_standing(id, camper_id, friday) {
+      any row in result { row.0 == id }
+    }
+  }
+
+  @bookings.all_with_key(it => it.camper, camper_id)
+    .to_list()
+    .filter(((_, booking)) => booking.friday == friday and booking.status is not :canceled)
+}
+
+pub spec fn State.is_standing(self, id: Str, camper_id: Str, friday: Friday) -> Bool {
+  booking = @bookings.row(id) else return false
+  booking.camper_id == camper_id and booking.friday == friday and booking.status is :asked | :booked
+}
+
 // What this booking's party last saved. Only claims can use it, and code asks `access.answers_of`.
 pub spec fn State.saved_answers(self, id: Str) -> Answers? {
   stored = try @answers.row(id)
@@ -192,6 +214,16 @@ pub State is saved_state.Stored {
     decisions_stand =
       tx.keeps_rule("a booking isn't reopened", rules.decisions_stand(before, after))
     proved require decisions_stand
+
+    one_place =
+      tx.keeps_rule("no camper is given a second place", rules.one_place_each(before, after))
+    proved require one_place
+
+    not_repeated = tx.keeps_rule(
+      "a camper's request or booking isn't repeated",
+      rules.bookings_are_not_repeated(before, after),
+    )
+    proved require not_repeated
 
     own_answers =
       tx.keeps_rule("nobody answers for a camper", rules.only_own_answers(before, after, tx))

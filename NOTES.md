@@ -4,7 +4,6 @@
 
 The brief is silent on these. Each says what the app does until the owner decides otherwise.
 
-- **May one camper hold two pitches on a weekend?** They can't ask twice, but the farm can book their address again, with no warning. So if it adds a booking for someone who has already asked, their answers stay with the request and aren't counted, and accepting that too takes a second pitch. The app could instead accept the request, or refuse the booking.
 - **Should the guest book keep everyone who came?** A camper who cancels is deleted from it, even on the Sunday of their stay, and the farm isn't told.
 
 ## Rules that must always hold
@@ -18,6 +17,11 @@ Who may see and do what ("the farm" is the farmer and any helpers):
 - A request holds no place until the farm accepts it, so a stranger can't fill the field.
 - Nobody changes a camper's answers but that camper. The farm answers only for a party with no account.
 - Only the farmer names the pitches, records which ones adjoin, and gives out roles.
+
+Bookings:
+
+- No change gives a camper a second booked place on one weekend, even when people act at once.
+- Booking a camper who has asked never loses or alters their answers, and the suggestion counts them.
 
 Plans:
 
@@ -44,6 +48,10 @@ Plans:
 - If two people pin or unpin one party at once, the later stands, with no warning.
 - Among arrangements with equally few clashes, the suggestion moves the fewest parties from a confirmed pitch, and then leaves the fewest side by side.
 - A booking that the farm makes with an email address belongs to that person, who is invited if they have no account. The address can't be changed afterward: cancel and book again.
+- Adding a booking for an address with a request waiting for that weekend accepts the request, which keeps its name. The camper is mailed once, and the farm is told the name. If the weekend is full or the account is disabled, it's refused and the request goes on waiting.
+- Adding one for an address that's already booked that weekend is refused, with the party's name, even if the weekend is also full. Nothing changes or is mailed. A second pitch needs another address, or none.
+- Addresses match whatever their capitals or the spaces around them. A declined or canceled booking doesn't count, nor does one with no address.
+- Doubles in older data can still be planned and canceled, but a request can't be accepted while its camper is booked for that weekend.
 - A booking that the farm declines or cancels stays on the camper's list, marked as canceled, until they remove it. It can't be reopened.
 - A camper is mailed when they're booked, declined or canceled, and when a confirmed plan gives them a new pitch. Each camper's mails are sent one at a time, so the newest about a stay says how it stands. The farm is mailed nothing: requests and changes show on its Weekends screen.
 - An invitation lasts a week, and the farm can send another from People, which ends the old link and changes nothing else. It can't be deleted while its camper is booked for a weekend to come, and deleting it takes its address off their other bookings. Disabling an account leaves its bookings as they are.

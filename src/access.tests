@@ -86,10 +86,11 @@ test "a camper can't tell if another party has asked, is booked or was canceled"
   news: News = each(:asks, :is_accepted, :is_declined, :is_canceled, :withdraws, :fills_the_field)
   two_worlds.run(play, worlds => {
     (farmer, ann, bo, (cy, _)) = (signed_in("farmer"), joined("ann"), joined("bo"), invited("cy"))
-    anns_id = farmer.send(Server.bookings.add(march_5, "Ann", "ann@example.com"))
+    anns_id = farmer.send(Server.bookings.add(march_5, "Ann", "ann@example.com")).id
     bos_id = match news {
       :is_accepted | :is_declined => bo.send(Server.stays.ask(march_5, "Bo"))
-      :is_canceled | :withdraws => farmer.send(Server.bookings.add(march_5, "Bo", "bo@example.com"))
+      :is_canceled | :withdraws =>
+        farmer.send(Server.bookings.add(march_5, "Bo", "bo@example.com")).id
       :asks | :fills_the_field => ""
     }
 

@@ -1,5 +1,6 @@
 // How the farm books a party in, and cancels.
 import calls { Seen }
+import unicode
 import server/backend { After, Staff, Tx }
 import server/members
 import server/password_reset
@@ -12,14 +13,18 @@ import ./season
 import ./state { Booking, PartyName, State, Status, database }
 import ./stay_mail
 
-// With an address, the booking is that person's, and they're invited if they have no account.
+// If the camper had already asked for the weekend, `asked_as` is the name on their request.
+pub data Added { id: Text, asked_as: Text? }
+
+// With an address, the booking is that person's, and they're invited if they have no account. If
+// they've asked for that weekend, this accepts their request, which has their answers.
 // Checking the mail settings needs a port, so the transaction is NewBooking's `save`.
 export mutation add(
   _: Staff,
   friday: Friday,
   name: PartyName,
   email: Text?,
-) -> After<NewBooking, Text> {
+) -> After<NewBooking, Added> {
   if email is not none { account_mail.check_can_send() }
   After(NewBooking { friday, name, email })
 }
@@ -27,24 +32,48 @@ export mutation add(
 data NewBooking { friday: Friday, name: PartyName, email: Text? }
 
 NewBooking is backend.Change {
-  fn save(self, staff: Staff, edit db: State, edit tx: Tx) -> Text {
-    claim every other: Text {
-      if succeeds and (old db).bookings.row(other) is some(was) { db.bookings.row(other) == was }
+  fn save(self, staff: Staff, edit db: State, edit tx: Tx) -> Added {
+    claim if succeeds { db.is_booked(result.id, @friday) }
+    claim if succeeds { db.bookings.differs_only_at((old db).bookings, result.id) }
+    claim identical(db.answers, (old db).answers)
+
+    // Either the booking is new, or it was a request and only its status has changed.
+    claim if succeeds {
+      match (old db).bookings.row(result.id) {
+        none => result.asked_as is none and db.bookings.row(result.id)?.name == @name
+        some(was) => was.status is :asked
+          and result.asked_as == was.name
+          and db.bookings.row(result.id) == Booking { ..was, status: :booked }
+      }
     }
 
     season.check_open(@friday, tx.now)
-    check_has_room(db, @friday)
     camper_id = if @email is some(email) {
-      account_for(staff, edit db, edit tx, email.trim(), @name)
+      account_for(staff, edit db, edit tx, unicode.trim(email), @name)
     } else {
       none
     }
 
+    // A refusal undoes any new invitation, so the camper's last link still works.
+    if booking_of(db, camper_id, @friday, :booked) is some((_, booked)) {
+      fail calls.invalid(
+        "That address is already booked for that weekend, as {booked.name}. "
+          + "A second pitch needs another address, or none.",
+        field: "email",
+      )
+    }
+
+    if booking_of(db, camper_id, @friday, :asked) is some((id, request)) {
+      accept(staff, edit db, edit tx, id)
+      return Added { id, asked_as: request.name }
+    }
+
+    check_has_room(db, @friday)
     id = tx.new_id()
     booking = Booking { friday: @friday, name: @name, camper_id, status: :booked }
     db.bookings.insert(id, booking)
     stay_mail.queue(edit tx, id, booking)
-    id
+    Added { id, asked_as: none }
   }
 }
 
@@ -63,6 +92,11 @@ fn account_for(staff: Staff, edit db: State, edit tx: Tx, email: Str, name: Part
   member.id
 }
 
+// Parties with no account have no camper in common, so this never finds one of theirs.
+fn booking_of(db: State, camper_id: Text?, friday: Friday, status: Status) -> (Text, Booking)? {
+  db.bookings_of(try camper_id, friday).first_where(((_, booking)) => booking.status == status)
+}
+
 fn check_has_room(db: State, friday: Friday) {
   claim succeeds == (db.booked_ids(friday).size < pitch_count)
 
@@ -78,11 +112,19 @@ export mutation accept(staff: Staff, edit db: State, edit tx: Tx, id: Text) {
   }
 
   claim if succeeds { db.bookings.differs_only_at((old db).bookings, id) }
+  claim identical(db, State { ..old db, bookings: db.bookings })
 
   booking = access.booking(db, staff, id)
   season.check_not_over(booking.friday, tx.now)
   if booking.status is not :asked {
     fail calls.invalid("That request has already been answered.")
+  }
+
+  // Only older data can have a camper's request beside their booking.
+  if booking_of(db, booking.camper_id, booking.friday, :booked) is some((_, booked)) {
+    fail calls.invalid(
+      "They're already booked for that weekend, as {booked.name}. Cancel that booking first."
+    )
   }
 
   check_has_room(db, booking.friday)

@@ -1,11 +1,12 @@
 import tasks
+import test_tabs { BrowserTab, css }
 import server/scenarios { anonymous, checkpoint, wait }
 import ../share/answers { Answers }
 import ./account { joined, mailed_code, signed_in }
 import ./field { farmer_with_row }
 import ./main { play }
 import ./people { invited }
-import ./planning { book }
+import ./planning { FullField, book, full_field, open_plan }
 import ./plans
 import ./questionnaire { answer, ticking_dog }
 import ./reset
@@ -41,7 +42,7 @@ test "a booking is refused for a bad address, or for an account that's disabled"
 test "the farm answers for a party with no account" {
   play(() => {
     farmer = signed_in("farmer")
-    id = farmer.send(Server.bookings.add(march_5, "By phone", none))
+    id = farmer.send(Server.bookings.add(march_5, "By phone", none)).id
     expect joined("ann").send(ticking_dog(id)) fails e and e.kind is :not_found
     answer(farmer, id, Answers { minds: [:music] })
     expect farmer.send(Server.weekends.one(march_5)).parties[0].answers?.minds == [:music]
@@ -66,7 +67,7 @@ test "a sixth party has to wait until another is canceled, or come another weeke
   play(() => {
     farmer = signed_in("farmer")
     adding = Server.bookings.add(march_5, "Party", none)
-    ids = List.filled_by(5, _ => farmer.send(adding))
+    ids = List.filled_by(5, _ => farmer.send(adding).id)
     expect farmer.send(adding) fails e
       and e.message == "All five pitches are booked for that weekend."
     _ = farmer.send(Server.bookings.add(march_12, "Party", none))
@@ -122,5 +123,113 @@ test "booking someone who has asked accepts their request, and their answers cou
     expect ann.send(Server.stays.mine()).map(stay => (stay.id, stay.status, stay.has_answered))
       == [(id, :booked, true)]
     expect mail_to("ann", since).map(line => line.starts_with("You're booked!")) == [true]
+  })
+}
+
+test "the farmer is told that they had asked, and then that they're already booked" with test_tabs {
+  play(() => {
+    _ = joined("ann").send(Server.stays.ask(march_5, "Ann and Tom"))
+    farmer = signed_in("farmer")
+    tab = open_plan(farmer)
+    add_by_form(tab, "Ann Rees", "Ann@Example.com")
+    wait(1m)
+    expect tab.is_visible(
+      "They had already asked, as Ann and Tom. They're booked in under that name."
+    )
+
+    add_by_form(tab, "Ann's parents", "ann@example.com")
+    expect tab.has_text(css("div:has(> label > [name=email])"), already_booked("Ann and Tom"))
+    tab.type("Email (optional)", "")
+    tab.click("Book them in")
+    expect tab.is_visible("They're booked in.")
+    expect tab.texts(css(".party h3")) == ["Ann and Tom", "Ann's parents"]
+    expect farmer.send(Server.bookings.add(march_12, "Ann's parents", "ann@example.com")).asked_as
+      is none
+  })
+}
+
+fn add_by_form(tab: BrowserTab, name: Str, email: Str) {
+  tab.click("Add a booking")
+  tab.type("Party's name", name)
+  tab.type("Email (optional)", email)
+  tab.click("Book them in")
+}
+
+fn already_booked(name: Str) -> Text {
+  "That address is already booked for that weekend, as {name}. "
+    + "A second pitch needs another address, or none."
+}
+
+test "an address matches whatever its capitals or the spaces around it" {
+  email = each("SIÂN@EXAMPLE.COM", "\tsiân@example.com \n", "\u{a0}Siân@example.com\u{a0}")
+  play(() => {
+    farmer = signed_in("farmer")
+    _ = farmer.send(Server.bookings.add(march_5, "Siân", "siân@example.com"))
+    expect farmer.send(Server.bookings.add(march_5, "Again", email)) fails e
+      and e.message == already_booked("Siân")
+  })
+}
+
+test "a request goes on waiting if the weekend is full, and doesn't count once it's declined" {
+  play(() => {
+    (FullField { farmer, ids, .. }, bo) = (full_field(), joined("bo"))
+    id = bo.send(Server.stays.ask(march_5, "Bo's request"))
+    answer(bo, id, Answers { minds: [:dog] })
+    (adding, was) = (
+      Server.bookings.add(march_5, "Bo's booking", "bo@example.com"),
+      farmer.send(Server.weekends.one(march_5)),
+    )
+    expect farmer.send(adding) fails e
+      and e.message == "All five pitches are booked for that weekend."
+    expect farmer.send(Server.bookings.add(march_5, "Again", "ann@example.com")) fails e
+      and e.message == already_booked("Ann")
+    expect farmer.send(Server.weekends.one(march_5)) == was
+
+    farmer.send(Server.bookings.cancel(id, Seen.of(:asked)))
+    farmer.send(Server.bookings.cancel(ids[4], Seen.of(:booked)))
+    expect farmer.send(adding).asked_as is none
+    expect bo.send(Server.stays.mine()).map(stay => (stay.name, stay.status, stay.has_answered))
+      == [("Bo's request", :canceled, true), ("Bo's booking", :booked, false)]
+  })
+}
+
+test "two people who book a newcomer at once make one booking, and one invitation that works" {
+  play(() => {
+    staff = [signed_in("farmer"), invited("huw", :helper).0]
+    (adding, since) = (Server.bookings.add(march_5, "Cy", "cy@example.com"), checkpoint())
+    replies = simulate(only: [], () => tasks.map_index(2, i => staff[i].post_call(adding)))
+    expect replies.count(reply => reply.status() == 200) == 1
+    expect replies.count(reply => reply.contains(already_booked("Cy"))) == 1
+
+    // Nor does a refusal end the link once it has been sent.
+    code = mailed_code("cy", since)
+    expect staff[0].send(adding) fails e and e.message == already_booked("Cy")
+    mail = mail_to("cy", since)
+    expect mail.size == 2 and mail.count(line => line.starts_with("You're booked!")) == 1
+    anonymous().send(Server.reset.set_password(code, "a-password"))
+    expect signed_in("cy").send(Server.stays.mine()).map(stay => stay.status) == [:booked]
+  })
+}
+
+test "a camper has one place and one mail, whoever asks, accepts and adds at once" {
+  has_asked = each(false, true)
+  play(() => {
+    (farmer, (huw, _), ann) = (signed_in("farmer"), invited("huw", :helper), joined("ann"))
+    (asking, adding) =
+      (Server.stays.ask(march_5, "Ann"), Server.bookings.add(march_5, "Ann", "ann@example.com"))
+    rival = if has_asked {
+      huw.new_call(Server.bookings.accept(ann.send(asking)))
+    } else {
+      ann.new_call(asking)
+    }
+
+    (presses, since) = ([rival, farmer.new_call(adding), huw.new_call(adding)], checkpoint())
+    statuses = simulate(only: [], () => tasks.map_index(3, i => presses[i].send().status()))
+
+    // Ann's own press succeeds or not by who is first, but just one of the farm's does.
+    expect statuses.all(status => status is 200 | 204 | 400)
+    expect statuses[if has_asked { 0 } else { 1 }..].count(status => status != 400) == 1
+    expect ann.send(Server.stays.mine()).map(stay => stay.status) == [:booked]
+    expect mail_to("ann", since).size == 1
   })
 }

@@ -80,7 +80,7 @@ test "a camper whose invitation has expired is sent another" with scenarios, tes
 test "an invitation can't be deleted while its booking stands" with scenarios {
   play(() => {
     farmer = signed_in("farmer")
-    booking_id = farmer.send(Server.bookings.add(march_5, "Ann", "ann@example.com"))
+    booking_id = farmer.send(Server.bookings.add(march_5, "Ann", "ann@example.com")).id
     deleting = Server.people.withdraw(id_of(farmer, "ann"))
     expect farmer.send(deleting) fails e and e.message == "They have a booking. Cancel that first."
     farmer.send(Server.bookings.cancel(booking_id, calls.Seen.of(:booked)))

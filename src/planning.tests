@@ -21,7 +21,7 @@ pub data FullField { farmer: TestClient, ann: TestClient, ids: List<Text> }
 // So the only peaceful row is Ann, Ed, Di, Cy, Bo, from either end.
 pub fn full_field() -> FullField {
   (farmer, ann) = (farmer_with_row(), joined("ann"))
-  anns_id = farmer.send(Server.bookings.add(march_5, "Ann", "ann@example.com"))
+  anns_id = farmer.send(Server.bookings.add(march_5, "Ann", "ann@example.com")).id
   answer(ann, anns_id, anns_answers)
   ids: List<Text> = [
     anns_id,
@@ -40,7 +40,7 @@ pub fn full_field() -> FullField {
 pub const anns_answers = Answers { brings: [:dog, :campfire], minds: [:early_start] }
 
 pub fn book(farmer: TestClient, name: PartyName, theirs: Answers) -> Text {
-  id = farmer.send(Server.bookings.add(march_5, name, none))
+  id = farmer.send(Server.bookings.add(march_5, name, none)).id
   answer(farmer, id, theirs)
   id
 }

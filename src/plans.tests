@@ -132,7 +132,7 @@ test "a plan is refused if answers changed after it was shown, even if they were
 test "a party's first answers count as a change, but the same ones again don't" {
   play(() => {
     farmer = signed_in("farmer")
-    id = farmer.send(Server.bookings.add(march_5, "Bo", none))
+    id = farmer.send(Server.bookings.add(march_5, "Bo", none)).id
     before_any = confirming(farmer)
     answer(farmer, id, Answers { brings: [:dog, :music] })
     expect farmer.post_call(before_any).contains("Bo changed their answers")

@@ -58,7 +58,7 @@ pub fn one_place_each(before: State, after: State) -> Bool {
     booking = new_row else return true
     camper_id = booking.camper_id else return true
     if booking.status is not :booked or old_row?.status == :booked { return true }
-    after.standing_bookings(camper_id, booking.friday)
+    after.bookings_of(camper_id, booking.friday)
       .all(((other_id, other)) => other_id == id or other.status is not :booked)
   })
 }
@@ -68,7 +68,7 @@ pub fn bookings_are_not_repeated(before: State, after: State) -> Bool {
   after.bookings.all_changes(before.bookings, (_, old_row, new_row) => {
     (none, some(booking)) = (old_row, new_row) else return true
     camper_id = booking.camper_id else return true
-    before.standing_bookings(camper_id, booking.friday).is_empty()
+    before.bookings_of(camper_id, booking.friday).all(((_, other)) => other.status is :canceled)
   })
 }
 

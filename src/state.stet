@@ -101,26 +101,24 @@ pub spec fn State.is_booked(self, id: Str, friday: Friday) -> Bool {
   @bookings.row(id) is some(booking) and booking.friday == friday and booking.status is :booked
 }
 
-// This camper's bookings for the weekend that are asked for or booked, each with its id.
-pub fn State.standing_bookings(self, camper_id: Str, friday: Friday) -> List<(Text, Booking)> {
+// This camper's bookings for the weekend, whatever their status, each with its id.
+pub fn State.bookings_of(self, camper_id: Str, friday: Friday) -> List<(Text, Booking)> {
   claim every (id, booking) in result {
-    @bookings.row(id) == booking and @is_standing(id, camper_id, friday)
+    @bookings.row(id) == booking and booking.camper_id == camper_id and booking.friday == friday
   }
 
   claim every id: Text {
-    if @is_standing(id, camper_id, friday) {
+    if @bookings.row(id) is some(booking)
+        and booking.camper_id == camper_id
+        and booking.friday == friday {
       any row in result { row.0 == id }
     }
   }
 
-  @bookings.all_with_key(it => it.camper, camper_id)
+  @bookings
+    .all_with_key(it => it.camper, camper_id)
     .to_list()
-    .filter(((_, booking)) => booking.friday == friday and booking.status is not :canceled)
-}
-
-pub spec fn State.is_standing(self, id: Str, camper_id: Str, friday: Friday) -> Bool {
-  booking = @bookings.row(id) else return false
-  booking.camper_id == camper_id and booking.friday == friday and booking.status is :asked | :booked
+    .filter(((_, booking)) => booking.friday == friday)
 }
 
 // What this booking's party last saved. Only claims can use it, and code asks `access.answers_of`.

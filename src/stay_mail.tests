@@ -64,7 +64,7 @@ test "a plan and its mail survive a crash or a failing disk while it's being con
 test "a mail with the old pitch that's held up doesn't arrive after the one with the new" {
   play(() => {
     (farmer, _) = (signed_in("farmer"), joined("ann"))
-    id = farmer.send(Server.bookings.add(march_5, "Ann", "ann@example.com"))
+    id = farmer.send(Server.bookings.add(march_5, "Ann", "ann@example.com")).id
     wait(1m)
     since = checkpoint()
     simulate(replay: "slow(smtp_request, 1)", () => {

@@ -45,13 +45,12 @@ test "a questionnaire's ticks can still be saved after any way of leaving it" {
 
   play(() => {
     client = if is_by_farm { signed_in("farmer") } else { joined("ann") }
-    id = client.send(
-      if is_by_farm {
-        Server.bookings.add(march_5, "Ann", none)
-      } else {
-        Server.stays.ask(march_5, "Ann")
-      }
-    )
+    id = if is_by_farm {
+      client.send(Server.bookings.add(march_5, "Ann", none)).id
+    } else {
+      client.send(Server.stays.ask(march_5, "Ann"))
+    }
+
     tab = client.open_tab("/")
     tab.click("5–7 March 2027")
     if is_by_farm { open_dialog(tab, "Answer for Ann") }

@@ -12,7 +12,7 @@ with scenarios
 test "the farmer starts at the coming weekends, each with its own figures" with test_tabs {
   play(() => {
     (farmer, ann) = (signed_in("farmer"), joined("ann"))
-    ids = List.filled_by(3, _ => farmer.send(Server.bookings.add(march_5, "Party", none)))
+    ids = List.filled_by(3, _ => farmer.send(Server.bookings.add(march_5, "Party", none)).id)
     answer(farmer, ids[0], Answers {})
     answer(ann, ann.send(Server.stays.ask(march_5, "Ann")), Answers {})
     _ = ann.send(Server.stays.ask(friday_on("2027-08-06"), "Ann"))

@@ -3,7 +3,7 @@ import icons { Icon }
 import widgets/dialog
 import widgets/toasts
 import ../../share/calendar { Friday, weekend_name }
-import ../../src/bookings
+import ../../src/bookings { Added }
 import ./layout { Field }
 
 pub view AddBooking(fridays: [Friday], ...button) {
@@ -14,10 +14,10 @@ pub view AddBooking(fridays: [Friday], ...button) {
     <dialog.AlertDialog aria-label="New booking" on.close={@is_open = false}>
       <form
         on.submit={
-          // allow(unchecked-edit): This only adds a booking, and replaces nothing.
-          _ = await Server.bookings.add(form)
+          // allow(unchecked-edit): What's typed here never replaces anything that's saved.
+          added = await Server.bookings.add(form)
           @is_open = false
-          toasts.show("They're booked in.", kind: :success)
+          announce(added)
         }
       >
         <h2>"New booking"</h2>
@@ -33,6 +33,19 @@ pub view AddBooking(fridays: [Friday], ...button) {
         </footer>
       </form>
     </dialog.AlertDialog>
+  }
+}
+
+fn announce(added: Added) {
+  if added.asked_as is some(name) {
+    // This stays until it's dismissed, since the party isn't under the name that was typed.
+    toasts.show(
+      "They had already asked, as {name}. They're booked in under that name.",
+      kind: :success,
+      duration: 0s,
+    )
+  } else {
+    toasts.show("They're booked in.", kind: :success)
   }
 }
 

@@ -1,0 +1,1 @@
+Æ®ÛRÈAp ´H2U¨<S}¾÷9ü~¸ÅÔ¸{ªTZ•çFœ

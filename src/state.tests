@@ -1,0 +1,49 @@
+import calls { Seen }
+import server/scenarios { TestClient, anonymous, checkpoint }
+import ./account { mailed_code, signed_in }
+import ./bookings
+import ./main { play }
+import ./plans { confirming }
+import ./reset
+import ./season { march_5 }
+import ./weekends
+
+// This is the data folder of a build that still allowed doubles, so today's can't write it again.
+// For 5 March, Ann has asked as "Ann and Tom", minding dogs, and is also booked as "Ann Rees". Bo
+// is booked as both "Bo" and "Bo again".
+const saved_doubles = embed "saved_doubles/"
+
+// A scene can't use a password that a real server saved.
+fn farmer_with_new_password() -> TestClient {
+  since = checkpoint()
+  anonymous().send(Server.reset.send_link("farmer@example.com"))
+  anonymous().send(Server.reset.set_password(mailed_code("farmer", since), "a-password"))
+  signed_in("farmer")
+}
+
+test "saved doubles open, and can be planned and canceled but not added to" with scenarios {
+  play(files: saved_doubles, () => {
+    farmer = farmer_with_new_password()
+    farmer.send(confirming(farmer))
+    was = farmer.send(Server.weekends.one(march_5))
+    expect was.parties.map(party => party.name) == ["Ann Rees", "Bo", "Bo again"]
+    expect was.suggestion.progress is :confirmed
+    farmer.send(Server.plans.set_pin(was.parties[2].id, 5))
+
+    accepting = Server.bookings.accept(was.requests[0].id)
+    expect farmer.send(accepting) fails e
+      and e.message
+        == "They're already booked for that weekend, as Ann Rees. Cancel that booking first."
+    expect farmer.send(Server.bookings.add(march_5, "Ann", "ann@example.com")) fails e
+      and e.message.starts_with("That address is already booked for that weekend, as Ann Rees.")
+
+    for double in [0, 2] {
+      farmer.send(Server.bookings.cancel(was.parties[double].id, Seen.of(:booked)))
+    }
+
+    farmer.send(accepting)
+    parties = farmer.send(Server.weekends.one(march_5)).parties
+    expect parties.map(party => party.name) == ["Ann and Tom", "Bo"]
+    expect parties[0].answers == Answers { minds: [:dog] }
+  })
+}

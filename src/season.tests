@@ -2,11 +2,14 @@
 pub const march_5 = friday_on("2027-03-05")
 pub const march_12 = friday_on("2027-03-12")
 
+// In summer, Wales is an hour ahead of UTC.
+pub const july_2 = friday_on("2027-07-02")
+
 pub fn friday_on(text: Str) -> Friday {
   Friday.of(time.Date.parse(text) else panic("not a date")) else panic("not a Friday")
 }
 
-fn moment(text: Str) -> Moment { time.parse(text) else panic("not a time") }
+pub fn moment(text: Str) -> Moment { time.parse(text) else panic("not a time") }
 
 test "a weekend is over at midnight on Sunday in Wales, in winter and in summer" {
   expect not is_over(march_5, moment("2027-03-07T23:59:59Z"))

@@ -1,8 +1,10 @@
 import test_tabs { css, open_tab }
-import server/scenarios { wait }
-import ./account { join_by_form, joined }
+import server/scenarios { TestClient, checkpoint, move_clock, wait }
+import ./account { join_by_form, joined, signed_in }
+import ./bookings
+import ./guest_book
 import ./main { play }
-import ./season { friday_on, march_12, march_5 }
+import ./season { friday_on, july_2, march_12, march_5, moment }
 
 with scenarios
 
@@ -64,5 +66,45 @@ test "a camper can't open or withdraw someone else's stay" {
     expect bo.send(Server.stays.one(stay.id)) fails e and e.kind is :not_found
     expect bo.send(Server.stays.withdraw(Seen.of(stay))) fails e and e.kind is :not_found
     expect bo.send(Server.stays.mine()).is_empty()
+  })
+}
+
+// ## A stay that has begun
+
+fn set_clock(to: Str) {
+  move_clock(Duration.from_ms(moment(to).ms() - checkpoint().at))
+}
+
+fn withdraw_only_stay(camper: TestClient) {
+  camper.send(Server.stays.withdraw(Seen.of(camper.send(Server.stays.mine())[0])))
+}
+
+fn guests(farmer: TestClient) -> List<(Text, Status)> {
+  farmer.send(Server.guest_book.entries()).map(entry => (entry.name, entry.status))
+}
+
+const speak_to_the_farm = "Your stay has begun. To cancel it, please speak to the farm."
+
+test "from the start of Saturday in Wales, only the farm cancels a booked stay" {
+  play(() => {
+    set_clock("2027-07-02T22:00:00Z")
+    (farmer, ann, bo, di) = (signed_in("farmer"), joined("ann"), joined("bo"), joined("di"))
+    for name in ["Ann", "Bo"] {
+      _ = farmer.send(Server.bookings.add(july_2, name, "{name}@example.com"))
+    }
+
+    _ = di.send(Server.stays.ask(july_2, "Di"))
+    set_clock("2027-07-02T22:59:00Z")
+    withdraw_only_stay(ann)
+
+    set_clock("2027-07-02T23:00:00Z")
+    expect withdraw_only_stay(bo) fails e and e.message == speak_to_the_farm
+    withdraw_only_stay(di)
+    expect guests(farmer) == [("Bo", :booked)]
+
+    farmer.send(Server.bookings.cancel(bo.send(Server.stays.mine())[0].id, Seen.of(:booked)))
+    expect guests(farmer) == [("Bo", :canceled)]
+    withdraw_only_stay(bo)
+    expect guests(farmer).is_empty()
   })
 }

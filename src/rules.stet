@@ -161,6 +161,19 @@ pub fn past_is_fixed(before: State, after: State, tx: Tx) -> Bool {
     })
 }
 
+// The guest book lists every saved booking. So from Saturday on, nobody removes one that's booked,
+// and only the farm can mark it as canceled.
+pub fn begun_stays_are_kept(before: State, after: State, tx: Tx) -> Bool {
+  after.bookings.all_changes(before.bookings, (_, old_row, new_row) => {
+    was = old_row else return true
+    if was.status is not :booked or not season.has_reached_saturday(was.friday, tx.now) {
+      return true
+    }
+
+    new_row is some(kept) and (kept.status is :booked or is_by_staff(tx))
+  })
+}
+
 pub fn never_overbooked(before: State, after: State) -> Bool {
   after.bookings.all_new_values(
     before.bookings,

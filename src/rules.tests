@@ -140,6 +140,16 @@ test "a past weekend is fixed" {
   expect broken_by("farmer", later, db => db.bookings.put("new", booking_for(none))) == rule
 }
 
+test "a stay that has begun is kept, though the farm can cancel it" {
+  now = march_5.start_of_day() + each(24h, 71h)
+  expect broken_by(each("ann", "farmer"), now, db => db.remove_booking("ann"))
+    == "a stay that has begun is kept"
+  expect broken_by("bo", now, db => db.remove_booking("bo")) is none
+  canceled = booking_for("ann", :canceled)
+  expect broken_by("ann", now, db => db.bookings.put("ann", canceled)) is not none
+  expect broken_by("helper", now, db => db.bookings.put("ann", canceled)) is none
+}
+
 test "no weekend is overbooked" {
   more = each(4, 5)
   broken = broken_by("farmer", db => {

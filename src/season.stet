@@ -7,7 +7,11 @@ import ../share/calendar { Friday }
 const weekends_ahead = 52
 const wales = tzdata.load("Europe/London") else panic("tzdata has London")
 
-fn this_monday(now: Moment) -> time.Date { wales.to_local(now).date.monday() }
+fn today(now: Moment) -> time.Date { wales.to_local(now).date }
+fn this_monday(now: Moment) -> time.Date { today(now).monday() }
+
+// This stays true once the weekend is over.
+pub fn has_reached_saturday(friday: Friday, now: Moment) -> Bool { friday < today(now) }
 
 pub fn is_over(friday: Friday, now: Moment) -> Bool { friday < this_monday(now) }
 

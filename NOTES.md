@@ -2,9 +2,7 @@
 
 ## Open questions
 
-The brief is silent on these. Each says what the app does until the owner decides otherwise.
-
-- **Should the guest book keep everyone who came?** A camper who cancels is deleted from it, even on the Sunday of their stay, and the farm isn't told.
+There are none.
 
 ## Rules that must always hold
 
@@ -12,7 +10,7 @@ Who may see and do what ("the farm" is the farmer and any helpers):
 
 - A visitor can only join, sign in or reset a password.
 - A camper sees only their own bookings, their own answers and their own confirmed pitch. They never see a suggestion, a pin, or anything about another party. Their pitch is chosen from everyone's answers, so it may hint at those, but they aren't told who or why.
-- A camper can ask for a weekend, answer the questionnaire, and cancel their own booking.
+- A camper can ask for a weekend, answer the questionnaire, and cancel their own booking, but not a booked stay from the start of its Saturday in Wales.
 - Only the farm makes or accepts a booking, pins a party or confirms a plan, and a helper may do all of that. It sees everyone's answers.
 - A request holds no place until the farm accepts it, so a stranger can't fill the field.
 - Nobody changes a camper's answers but that camper. The farm answers only for a party with no account.
@@ -22,6 +20,7 @@ Bookings:
 
 - No change gives a camper a second booked place on one weekend, even when people act at once.
 - Booking a camper who has asked never loses or alters their answers, and the suggestion counts them.
+- From Saturday on, nothing that a camper does takes their booked stay out of the guest book.
 
 Plans:
 
@@ -37,6 +36,7 @@ Plans:
 
 - A weekend runs from Friday to Sunday, and is over at midnight on Sunday in Wales. It can be booked up to 52 weekends ahead.
 - A camper can ask for a weekend even if it's full, or if they were declined before, but not while they have a request or a booking for it. When they cancel, the booking and its answers are deleted.
+- From Saturday until the weekend is over, a booked stay's page says to speak to the farm in place of its button, and a press on an older screen is refused in the same words. That goes for staff under Your stays too. A camper can still withdraw a request or remove a canceled booking, and the farm can still cancel.
 - Saving with nothing ticked counts as answering. Saving the same answers again isn't a change, but editing the note is.
 - Answers that haven't been saved stay on the device, marked as unsaved, until they're saved or discarded, or that person signs out. The farm doesn't see a camper's until they're saved.
 - A helper or a farmer who is booked answers for themselves, under Your stays.

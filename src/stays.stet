@@ -2,6 +2,7 @@
 import calls { Seen }
 import server/backend { Now, Tx, User }
 import ../share/calendar { Friday }
+import ../share/canceling { speak_to_the_farm }
 import ../share/pitches { Pitch }
 import ./access
 import ./field { Sign }
@@ -11,13 +12,15 @@ import ./validity { is_valid }
 
 pub data OwnPitch { number: Pitch, sign: Sign }
 
-// `pitch` is none until the farm has confirmed one.
+// `pitch` is none until the farm has confirmed one. A stay has begun if it's booked, and its
+// Saturday has come.
 pub data Stay {
   key id: Text,
   friday: Friday,
   name: Text,
   status: Status,
   has_answered: Bool,
+  has_begun: Bool,
   is_over: Bool,
   pitch: OwnPitch?,
 }
@@ -30,6 +33,8 @@ spec fn is_own_stay(db: State, user: User, now: Moment, stay: Stay) -> Bool {
     and stay.name == booking.name
     and stay.status == booking.status
     and stay.has_answered == (booking.revision > 0)
+    and stay.has_begun
+      == (booking.status is :booked and season.has_reached_saturday(booking.friday, now))
     and stay.is_over == season.is_over(booking.friday, now)
     and stay.pitch == own_pitch(db, stay.id, booking)
     and is_confirmed_pitch(db, stay.id, stay.pitch)
@@ -50,6 +55,7 @@ fn describe(db: State, id: Str, booking: Booking, now: Moment) -> Stay {
     name: booking.name,
     status: booking.status,
     has_answered: booking.revision > 0,
+    has_begun: booking.status is :booked and season.has_reached_saturday(booking.friday, now),
     is_over: season.is_over(booking.friday, now),
     pitch: own_pitch(db, id, booking),
   }
@@ -126,9 +132,21 @@ export mutation ask(
 }
 
 export mutation withdraw(user: User, edit db: State, edit tx: Tx, seen: Seen<Stay>) {
+  claim succeeds
+    == (one(user, old db, old tx.now, seen.value.id) returns current
+      and current == seen.value
+      and not current.has_begun
+      and not current.is_over)
+  claim if succeeds { db.bookings.row(seen.value.id) is none }
+  claim db.bookings.differs_only_at((old db).bookings, seen.value.id)
+
   id = seen.value.id
   booking = access.own_booking(db, user, id)
   season.check_not_over(booking.friday, tx.now)
-  seen.check_unchanged(describe(db, id, booking, tx.now))
+  stay = describe(db, id, booking, tx.now)
+
+  // This comes first, so that a screen from Friday isn't told to look again and retry.
+  if stay.has_begun { fail calls.invalid(speak_to_the_farm) }
+  seen.check_unchanged(stay)
   db.remove_booking(id)
 }

@@ -4,6 +4,9 @@ import ./account { join_by_form, joined, signed_in }
 import ./bookings
 import ./guest_book
 import ./main { play }
+import ./people { invited }
+import ./plans
+import ./roles { Role }
 import ./season { friday_on, july_2, march_12, march_5, moment }
 
 with scenarios
@@ -83,8 +86,6 @@ fn guests(farmer: TestClient) -> List<(Text, Status)> {
   farmer.send(Server.guest_book.entries()).map(entry => (entry.name, entry.status))
 }
 
-const speak_to_the_farm = "Your stay has begun. To cancel it, please speak to the farm."
-
 test "from the start of Saturday in Wales, only the farm cancels a booked stay" {
   play(() => {
     set_clock("2027-07-02T22:00:00Z")
@@ -106,5 +107,51 @@ test "from the start of Saturday in Wales, only the farm cancels a booked stay" 
     expect guests(farmer) == [("Bo", :canceled)]
     withdraw_only_stay(bo)
     expect guests(farmer).is_empty()
+  })
+}
+
+test "on Sunday, a booked stay's page says to speak to the farm, and the others keep their button"
+    with test_tabs {
+  status: Status = each(:asked, :booked, :canceled)
+  role: Role = each(:camper, :helper)
+  play(() => {
+    set_clock("2027-07-04T12:00:00Z")
+    (farmer, (bo, _)) = (signed_in("farmer"), invited("bo", role))
+    id = bo.send(Server.stays.ask(july_2, "Bo"))
+    if status is :booked { farmer.send(Server.bookings.accept(id)) }
+    if status is :canceled { farmer.send(Server.bookings.cancel(id, Seen.of(:asked))) }
+
+    tab = bo.open_tab("/stays/{id}")
+    expect tab.is_visible("Cancel this stay") == (status is :asked)
+    expect tab.is_visible("Remove from your stays") == (status is :canceled)
+    expect tab.is_visible("Your stay has begun. To cancel it, please speak to the farm.")
+      == (status is :booked)
+
+    // By Monday, the farm can't cancel it either.
+    set_clock("2027-07-04T23:00:00Z")
+    tab.reload()
+    expect tab.is_visible("2–4 July 2027") and not tab.is_visible(speak_to_the_farm)
+  })
+}
+
+test "a press on Friday's screen is refused in the same words on Saturday" with test_tabs {
+  is_refreshed_meanwhile = each(false, true)
+  play(() => {
+    set_clock("2027-07-02T22:55:00Z")
+    (farmer, bo) = (signed_in("farmer"), joined("bo"))
+    id = farmer.send(Server.bookings.add(july_2, "Bo", "bo@example.com")).id
+    tab = bo.open_tab("/stays/{id}")
+    tab.click("Cancel this stay")
+    set_clock("2027-07-02T23:00:00Z")
+    if is_refreshed_meanwhile {
+      farmer.send(Server.plans.set_pin(id, 1))
+      wait(15s)
+      expect not tab.is_visible("Yes, cancel it") and tab.is_visible(speak_to_the_farm)
+    } else {
+      tab.click("Yes, cancel it")
+      expect tab.texts(css("[role=alert]")).any(alert => alert.contains(speak_to_the_farm))
+    }
+
+    expect guests(farmer) == [("Bo", :booked)]
   })
 }

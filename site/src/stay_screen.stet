@@ -3,6 +3,7 @@ import calls
 import router
 import widgets/dialog
 import ../../share/calendar { weekend_name }
+import ../../share/canceling { speak_to_the_farm }
 import ../../src/questionnaire
 import ../../src/stays { Stay }
 import ./answers_form { AnswersForm }
@@ -55,6 +56,10 @@ view WithdrawButton(stay: Stay) {
     )
   }
 
+  if stay.has_begun {
+    <p class="muted">{speak_to_the_farm}</p>
+    return
+  }
   <button
     class="ghost"
     on.click={

@@ -31,6 +31,19 @@ test "a camper is mailed when they're accepted, booked in or canceled" {
   })
 }
 
+test "canceling a canceled booking is refused, and says sorry only once" {
+  play(() => {
+    (farmer, _) = (signed_in("farmer"), joined("bo"))
+    id = farmer.send(Server.bookings.add(march_5, "Bo", "bo@example.com")).id
+    wait(1m)
+    since = checkpoint()
+    farmer.send(Server.bookings.cancel(id, Seen.of(:booked)))
+    again = farmer.post_call(Server.bookings.cancel(id, Seen.of(:canceled)))
+    expect mail_to("bo", since) == ["Sorry, we can't have you that weekend."]
+    expect again.status() == 400 and again.contains("That booking has already been canceled.")
+  })
+}
+
 test "a camper is mailed their pitch, and again only if it changes" {
   play(() => {
     FullField { farmer, ids, .. } = full_field()

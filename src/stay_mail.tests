@@ -131,3 +131,28 @@ test "whatever is held up or fails, a camper's newest mail agrees with their pag
     }
   })
 }
+
+type Press = add | accept | cancel | pin | confirm
+
+test "however a stay stands, the farm's call mails its camper once if it's news, and else never" {
+  history: List<Decision> =
+    each([], [:accept], [:accept, :put_on(1)], [:accept, :put_on(1), :cancel])
+  press = Press.all[each(0..Press.all.size)]
+  play(() => {
+    (farmer, ann) = (signed_in("farmer"), joined("ann"))
+    id = ann.send(Server.stays.ask(march_5, "Ann"))
+    for decision in history { decide(farmer, id, decision) }
+    wait(1m)
+    (was, since) = (ann.send(Server.stays.mine()), checkpoint())
+    _ = match press {
+      :add => farmer.post_call(Server.bookings.add(march_5, "Ann", "ann@example.com"))
+      :accept => farmer.post_call(Server.bookings.accept(id))
+      :cancel => farmer.post_call(Server.bookings.cancel(id, Seen.of(was[0].status)))
+      :pin => farmer.post_call(Server.plans.set_pin(id, 3))
+      :confirm => farmer.post_call(confirming(farmer))
+    }
+
+    is_news = ann.send(Server.stays.mine()) != was
+    expect anns_mail(since).size == if is_news { 1 } else { 0 }
+  })
+}

@@ -52,7 +52,7 @@ Plans:
 - Adding one for an address that's already booked that weekend is refused, with the party's name, even if the weekend is also full. Nothing changes or is mailed. A second pitch needs another address, or none.
 - Addresses match whatever their capitals or the spaces around them. A declined or canceled booking doesn't count, nor does one with no address.
 - Doubles in older data can still be planned and canceled, but a request can't be accepted while its camper is booked for that weekend.
-- A booking that the farm declines or cancels stays on the camper's list, marked as canceled, until they remove it. It can't be reopened.
+- A booking that the farm declines or cancels stays on the camper's list, marked as canceled, until they remove it. It can't be reopened, and canceling it again is refused and mails nothing.
 - A camper is mailed when they're booked, declined or canceled, and when a confirmed plan gives them a new pitch. Each camper's mails are sent one at a time, so the newest about a stay says how it stands. The farm is mailed nothing: requests and changes show on its Weekends screen.
 - An invitation lasts a week, and the farm can send another from People, which ends the old link and changes nothing else. It can't be deleted while its camper is booked for a weekend to come, and deleting it takes its address off their other bookings. Disabling an account leaves its bookings as they are.
 - Renaming a pitch renames it everywhere, even in past weekends.

@@ -134,6 +134,7 @@ export mutation accept(staff: Staff, edit db: State, edit tx: Tx, id: Text) {
 
 // This also declines a request. `seen` stops that if someone else has accepted it meanwhile.
 export mutation cancel(staff: Staff, edit db: State, edit tx: Tx, id: Text, seen: Seen<Status>) {
+  claim if (old db).bookings.row(id)?.status == :canceled { fails }
   claim if succeeds {
     (old db).bookings.row(id)?.status == seen.value and db.bookings.row(id)?.status == :canceled
   }
@@ -143,6 +144,10 @@ export mutation cancel(staff: Staff, edit db: State, edit tx: Tx, id: Text, seen
   booking = access.booking(db, staff, id)
   season.check_not_over(booking.friday, tx.now)
   seen.check_unchanged(booking.status)
+  if booking.status is :canceled {
+    fail calls.invalid("That booking has already been canceled.")
+  }
+
   db.bookings.put(id, Booking { ..booking, status: :canceled, pin: none })
   stay_mail.queue(edit tx, id, booking)
 }

@@ -37,6 +37,14 @@ NewBooking is backend.Change {
     claim if succeeds { db.bookings.differs_only_at((old db).bookings, result.id) }
     claim identical(db.answers, (old db).answers)
 
+    // The booking belongs to the address's account, so it's never someone else's request.
+    claim if succeeds {
+      match db.bookings.row(result.id)?.camper_id {
+        none => @email is none
+        some(owner) => any account_for(_, _, _, _, _) returned account { account == owner }
+      }
+    }
+
     // Either the booking is new, or it was a request and only its status has changed.
     claim if succeeds {
       match (old db).bookings.row(result.id) {

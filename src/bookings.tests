@@ -148,6 +148,20 @@ test "the farmer is told that they had asked, and then that they're already book
   })
 }
 
+test "the farmer is still told that they had asked if they take the last place" with test_tabs {
+  play(() => {
+    _ = joined("ann").send(Server.stays.ask(march_5, "Ann and Tom"))
+    farmer = signed_in("farmer")
+    for _ in 0..4 { _ = farmer.send(Server.bookings.add(march_5, "Party", none)) }
+    tab = open_plan(farmer)
+    tab.set_network(each(:ok, :lost_reply(1)))
+    add_by_form(tab, "Ann Rees", "ann@example.com")
+    wait(1m)
+    expect not tab.is_visible("Add a booking")
+    expect tab.screen().contains("They had already asked, as Ann and Tom.")
+  })
+}
+
 fn add_by_form(tab: BrowserTab, name: Str, email: Str) {
   tab.click("Add a booking")
   tab.type("Party's name", name)

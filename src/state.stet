@@ -248,7 +248,8 @@ pub State is saved_state.Stored {
     past_is_fixed = tx.keeps_rule("a past weekend is fixed", rules.past_is_fixed(before, after, tx))
     proved require past_is_fixed
 
-    stays_kept = tx.keeps_rule("a stay that has begun is kept", rules.begun_stays_are_kept(before, after, tx))
+    stays_kept =
+      tx.keeps_rule("a stay that has begun is kept", rules.begun_stays_are_kept(before, after, tx))
     proved require stays_kept
   }
 

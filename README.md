@@ -17,6 +17,9 @@ That needs Node 22.15 or later. Open http://127.0.0.1:8081 and sign in with thos
 - **A camper is sent all of their own stays, and no others.** Each has the pitch that the confirmed plan gives it, and has none only if it isn't booked or isn't in that plan. No two stays on one weekend have the same pitch.
 - **Saving answers keeps the ticks and the note that were sent,** and changes nobody else's. It's accepted exactly when it comes from whoever answers for that party, the booking isn't canceled or over, and the form is up to date. A pin or a border that's accepted is saved as it was sent too.
 - **Adding, accepting, canceling or pinning one party** leaves every other party's booking and pin as they were.
+- **No change gives a camper a second booked place on a weekend,** or a new booking while they have a request or a place for it. Doubles in older data are left as they are.
+- **Booking a camper who has asked changes only their request's status.** It keeps its name and answers, so the suggestion counts them, and the reply has that name.
+- **From Saturday on, no change removes a booked stay,** and only the farm can mark it as canceled. Withdrawing is accepted exactly when the stay is the camper's own, is as they saw it, isn't over, and isn't a booked one whose Saturday has come. A canceled booking can't be canceled again.
 - **A camper learns nothing of another party** from listing, opening, asking for or withdrawing a stay, or from reading or saving answers. As long as their own bookings and confirmed pitches are the same, each reply and refusal is the same whoever else has asked, is booked or was canceled, whatever they answered, wherever they're pitched, and whoever is pinned. Saved answers can be opened only for their camper or the farm.
 - **No mutation breaks the rules in src/rules.stet.** A camper touches only their own bookings, and nobody else answers for them. Only the farm accepts, pins and confirms, and only the farmer changes the field. No change that saves a plan also alters a booking, a pin, answers or a border, and a canceled booking is never reopened. No weekend has more than five parties, and a past one's bookings, answers and plan can't change.
 - **Every change leaves the tables valid,** as src/validity.stet defines. No weekend is overbooked, no two pins share a pitch, answers belong to their booking's camper, and no plan gives a pitch twice. Several of the proofs above rest on this.
@@ -31,11 +34,13 @@ The proofs stop at the server's queries and mutations. They trust Stet's store, 
 ## What's only tested
 
 - How ties are broken, what each pin would cost, how many arrangements were tried, and the list of what has changed since a plan was confirmed.
-- When a weekend is over, and which ones are open. The proofs take that as given.
-- That a valid request, booking, cancellation or pin is accepted, and that the same ticks in another order aren't a change.
+- When a weekend's Saturday starts, when it's over, and which ones are open. The proofs take that as given.
+- Finding the account that an address belongs to. The proofs go by the account.
+- That a valid request, booking, pin or cancellation by the farm is accepted, and that the same ticks in another order aren't a change.
 - That the other routes, such as those for accounts and the farm's own, tell a camper nothing about another party.
 - That nothing but Confirm saves a plan. The rules would allow another mutation for the farm that did only that.
-- The list of weekends and the guest book.
+- The list of weekends, and that the guest book lists every saved booking.
+- That older data with doubles still opens, and can be planned and canceled.
 - All of the page, including that it draws what it's sent and sends back the plan that it showed.
 - The mail and the accounts, and stale screens, people acting at once, lost replies and crashes.
 

@@ -37,7 +37,7 @@ def fill_and_confirm(friday):
     fussiest = {"brings": THINGS, "minds": THINGS, "note": "ŵ" * 300}
     for _ in range(5):
         booking = call("bookings/add", friday=friday, name="ŵ" * 40, email=None)
-        call("questionnaire/save", id=booking, change={"was": blank, "now": fussiest})
+        call("questionnaire/save", id=booking["id"], change={"was": blank, "now": fussiest})
 
     # Each of the 8 things clashes both ways across each of the 10 borders.
     suggestion = call("weekends/one", friday=friday)["suggestion"]

@@ -1,6 +1,7 @@
-// The field: what each pitch is called, and which ones adjoin.
+// The field: what each pitch is called, what it has, and which ones adjoin.
 import calls { Edit }
 import server/backend { Staff }
+import ../share/features { PitchFeature }
 import ../share/pitches { Border, Pitch, all_borders, all_pitches, pitch_count }
 import ./roles { Role }
 import ./state { Directions, PitchName, State }
@@ -8,7 +9,8 @@ import ./state { Directions, PitchName, State }
 pub data Sign { name: PitchName, directions: Directions = "" }
 
 // `signs` has one for each pitch, in order.
-pub data Ground { signs: List<Sign>, borders: List<Border> } where signs.size == pitch_count
+pub data Ground { signs: List<Sign>, borders: List<Border>, features: List<PitchFeature> }
+  where signs.size == pitch_count
 
 // These are Welsh for oak, stream, hill, meadow and orchard.
 table first_name(pitch: Pitch) -> PitchName {
@@ -29,7 +31,11 @@ pub fn sign_of(db: State, pitch: Pitch) -> Sign {
 }
 
 export query ground(_staff: Staff, db: State) -> Ground {
-  Ground { signs: all_pitches.map(pitch => sign_of(db, pitch)), borders: db.borders }
+  Ground {
+    signs: all_pitches.map(pitch => sign_of(db, pitch)),
+    borders: db.borders,
+    features: db.features,
+  }
 }
 
 export mutation set_sign(staff: Staff, edit db: State, pitch: Pitch, change: Edit<Sign>) -> Sign {
@@ -52,4 +58,11 @@ export mutation set_adjoining(staff: Staff, edit db: State, border: Border, adjo
   roles.check_at_least(staff.role, :farmer)
   db.borders =
     all_borders.filter(other => if other == border { adjoins } else { db.borders.has(other) })
+}
+
+// allow(mass-assignment): `item` is only a pitch and a feature.
+export mutation set_feature(staff: Staff, edit db: State, item: PitchFeature, is_there: Bool) {
+  roles.check_at_least(staff.role, :farmer)
+  db.features.retain(other => other != item)
+  if is_there { db.features.push(item) }
 }

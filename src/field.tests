@@ -1,8 +1,12 @@
+import calls { ExportCall }
 import test_tabs { css }
 import server/scenarios { TestClient }
+import ../share/features { Feature }
 import ./account { joined, signed_in }
+import ./bookings
 import ./main { play }
 import ./people { invited }
+import ./season { march_5 }
 
 with scenarios
 
@@ -14,6 +18,49 @@ pub fn farmer_with_row() -> TestClient {
   }
 
   farmer
+}
+
+pub fn ticking(pitch: Pitch, feature: Feature) -> ExportCall<()> {
+  Server.field.set_feature(PitchFeature { pitch, feature }, true)
+}
+
+pub fn unticking(pitch: Pitch, feature: Feature) -> ExportCall<()> {
+  Server.field.set_feature(PitchFeature { pitch, feature }, false)
+}
+
+// In this row, 1 and 2 have a hook-up, 2 and 5 are level, and 5 has room for a van.
+pub fn farmer_with_features() -> TestClient {
+  farmer = farmer_with_row()
+  for pitch in [1, 2] { farmer.send(ticking(pitch, :hook_up)) }
+  for pitch in [2, 5] { farmer.send(ticking(pitch, :level_ground)) }
+  farmer.send(ticking(5, :van_room))
+  farmer
+}
+
+test "the farmer ticks what each pitch has, and both of the farm's maps show it" with test_tabs {
+  play(() => {
+    farmer = farmer_with_features()
+    _ = farmer.send(Server.bookings.add(march_5, "Ann", none))
+    tab = farmer.open_tab("/field")
+    tab.click("Bryn has room for a van")
+    tab.click("Derwen has an electric hook-up")
+    tab.reload()
+    expect tab.is_checked("Bryn has room for a van")
+    expect not tab.is_checked("Derwen has an electric hook-up")
+
+    tab.visit(each("/field", "/weekends/2027-03-05"))
+    shown = [
+      "Electric hook-up on Nant",
+      "Level ground on Nant",
+      "Room for a van on Bryn",
+      "Level ground on Perllan",
+      "Room for a van on Perllan",
+    ]
+
+    expect tab.count(css(".features span")) == shown.size
+    for label in shown { expect tab.is_visible(css(".map [aria-label='{label}']")) }
+    expect tab.texts(css(".map-key span")) == ["Electric hook-up", "Level ground", "Room for a van"]
+  })
 }
 
 test "the farmer records which pitches adjoin" with test_tabs {
@@ -54,10 +101,13 @@ test "neither a helper nor a camper can change the field" with test_tabs {
     (helper, _) = invited("huw", :helper)
     tab = helper.open_tab("/field")
     expect not tab.is_visible("Edit Bryn") and not tab.is_visible("Derwen adjoins Nant")
+    expect not tab.is_visible("Dôl has an electric hook-up")
 
     renaming = Server.field.set_sign(3, Edit.of(Sign { name: "Bryn" }, Sign { name: "Mine" }))
     for client in [helper, joined("ann")] {
       expect client.send(renaming) fails e and e.kind is :forbidden
+      expect client.send(ticking(4, :hook_up)) fails e and e.kind is :forbidden
+      expect client.send(unticking(4, :hook_up)) fails e and e.kind is :forbidden
       expect client.send(Server.field.set_adjoining(all_borders[0], true)) fails e
         and e.kind is :forbidden
     }

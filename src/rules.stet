@@ -14,8 +14,9 @@ pub fn only_own_name(before: State, after: State, tx: Tx) -> Bool {
 }
 
 pub fn only_farmers_field(before: State, after: State, tx: Tx) -> Bool {
-  is_unchanged =
-    after.borders == before.borders and after.signs.all_changes(before.signs, (_, _, _) => false)
+  is_unchanged = after.borders == before.borders
+    and after.features == before.features
+    and after.signs.all_changes(before.signs, (_, _, _) => false)
   is_unchanged or tx.role >= Role.farmer.rank()
 }
 
@@ -123,6 +124,7 @@ pub fn plans_are_current(before: State, after: State) -> Bool {
 pub fn plans_are_saved_alone(before: State, after: State) -> Bool {
   after.plans.all_changes(before.plans, (_, _, _) => false)
     or (after.borders == before.borders
+      and after.features == before.features
       and after.bookings.all_changes(before.bookings, (_, _, _) => false))
 }
 

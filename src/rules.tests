@@ -2,6 +2,7 @@
 // a rule were weakened or removed.
 import server/private_rows { Private }
 import ../share/answers { Answers }
+import ../share/features { PitchFeature }
 import ../share/pitches { Border, all_pitches }
 import ./season { march_12, march_5 }
 import ./state { Plan, Sign, Status }
@@ -50,11 +51,14 @@ test "only staff can set someone else's name" {
   expect broken_by("bo", db => db.names.put("ann", "Ann")) is not none
 }
 
+const hook_up_on_2 = PitchFeature { pitch: 2, feature: :hook_up }
+
 test "only the farmer changes the field" {
   user_id = each("farmer", "helper", "ann")
   renaming = broken_by(user_id, db => db.signs.put(1, Sign { name: "Oak", directions: "" }))
   joining = broken_by(user_id, db => db.borders.push(Border { low: 1, high: 2 }))
-  expect [renaming, joining].all(broken => (broken is none) == (user_id == "farmer"))
+  ticking = broken_by(user_id, db => db.features.push(hook_up_on_2))
+  expect [renaming, joining, ticking].all(broken => (broken is none) == (user_id == "farmer"))
 }
 
 test "a camper touches only their own bookings" {
@@ -243,6 +247,15 @@ test "a plan isn't confirmed along with a new pin or border" {
     }
 
     db.plans.put(march_5, Plan { borders: db.borders, places: [anns_place] })
+  })
+
+  expect broken == "a plan is confirmed by itself"
+}
+
+test "a plan isn't confirmed along with a change to what a pitch has" {
+  broken = broken_by("farmer", db => {
+    db.features.push(hook_up_on_2)
+    save_plan(edit db, [anns_place])
   })
 
   expect broken == "a plan is confirmed by itself"

@@ -7,6 +7,7 @@ import server/saved_state
 import server/store
 import ../share/answers { Answers }
 import ../share/calendar { Friday }
+import ../share/features { PitchFeature }
 import ../share/pitches { Border, Pitch }
 import ./roles { Role }
 import ./rules
@@ -71,6 +72,7 @@ pub type State {
   pub names: store.Table<Text, UserName> = store.Table(),  // by user id
   pub signs: store.Table<Pitch, Sign> = store.Table(),
   pub borders: List<Border> = [],
+  pub features: List<PitchFeature> = [],
   pub bookings: store.Table<Text, Booking, store.InMemory, BookingIndexes> = store.Table(),
   pub answers: store.Table<Text, Private<Answers>> = store.Table(),  // by booking id
   pub plans: store.Table<Friday, Plan> = store.Table(),              // the one last confirmed
@@ -179,7 +181,7 @@ pub State is saved_state.Stored {
   // nothing is saved, and `stet prove` shows that none ever is.
   fn rules(before: State, after: State, edit tx: saved_state.Tx) {
     // A new table won't compile until it's listed here. Give it a rule too.
-    State { names: _, signs: _, borders: _, bookings: _, answers: _, plans: _ } = after
+    State { names: _, signs: _, borders: _, features: _, bookings: _, answers: _, plans: _ } = after
 
     own_name = tx.keeps_rule(
       "only staff can set someone else's name",

@@ -37,6 +37,13 @@
   white-space: nowrap;
 }
 
+.features { display: flex; gap: 0.2rem }
+.features:not(:has(span)) { display: none }
+.features span { display: flex; padding: 0.1rem 0.2rem; border-radius: 0.3rem; background: #d3e5bb }
+.features :global(svg) { width: 1rem; height: 1rem }
+.map-key { --gap: 0.2rem 1rem; margin-top: 0.6rem; font-size: 0.85rem }
+.map-key span { display: flex; align-items: center; gap: 0.3rem }
+
 .tent { flex: none; width: var(--tent-width, 4.2em); height: auto }
 .canvas-0 { fill: #e9a13b }
 .canvas-1 { fill: #4f8fb0 }

@@ -12,3 +12,5 @@
 .border-box input { margin: 0 }
 .border-box:has(:checked) { background: white; box-shadow: 0 2px 0 #00000022 }
 @container (width < 32rem) { .border-box { flex-direction: column; font-size: 0.7rem } }
+
+.feature-box { margin-top: 0.35rem; font-size: 0.9rem }

@@ -1,7 +1,8 @@
-// Where the farmer names the pitches, and records which ones adjoin.
+// Where the farmer names the pitches, and records what each has and which ones adjoin.
 import editing { Draft }
 import locale
 import widgets/dialog
+import ../../share/features { Feature, PitchFeature }
 import ../../share/pitches { Border, Pitch, adjoin, all_borders, all_pitches }
 import ../../src/account
 import ../../src/field { Ground, Sign }
@@ -17,14 +18,14 @@ view FieldScreen() at "/field" in Shell {
     <h1>"The field"</h1>
     <p>
       if @me.is_farmer {
-        "Tick the box between each two pitches that adjoin. Only neighbors can clash."
+        "Tick the box between each two pitches that adjoin. Only neighbors can clash. Tick what each pitch has in the list."
       } else {
         "A path joins each two pitches that adjoin. Only the farmer can change them."
       }
     </p>
   </hgroup>
   <div class="with-aside">
-    <FieldMap borders={@ground.borders}>
+    <FieldMap ground={@ground}>
       for pitch in all_pitches {
         <OnPitch ground={@ground} pitch={pitch}><Tent color={pitch - 1}/></OnPitch>
       }
@@ -72,6 +73,9 @@ view PitchRow(ground: Ground, pitch: Pitch, may_edit: Bool) {
         if @neighbors.is_empty() { "Stands alone" } else { "Beside {locale.list(@neighbors)}" }
       </p>
       <small>{@sign.directions}</small>
+      for feature in Feature.all if may_edit {
+        <FeatureBox ground={ground} item={PitchFeature { pitch, feature }}/>
+      }
     </div>
     if may_edit {
       <button class="end" aria-label="Edit {@sign.name}" on.click={@is_editing = true}>
@@ -82,6 +86,21 @@ view PitchRow(ground: Ground, pitch: Pitch, may_edit: Bool) {
       <SignEditor pitch={pitch} sign={@sign} on.close={@is_editing = false}/>
     }
   </li>
+}
+
+view FeatureBox(ground: Ground, item: PitchFeature) {
+  live is_there =
+    Server.field.set_feature.pending_for(item)?.is_there else ground.features.has(item)
+
+  <label class="feature-box">
+    <input
+      type="checkbox"
+      aria-label="{pitch_name(ground, item.pitch)} has {item.feature.phrase}"
+      checked={@is_there}
+      on.change={Server.field.set_feature(item, checked)}
+    />
+    {item.feature.label}
+  </label>
 }
 
 view SignEditor(pitch: Pitch, sign: Sign, on.close) {

@@ -24,7 +24,7 @@ fn key_for(suggestion: Suggestion, pitch: Pitch) -> Text {
 pub view PlanMap(ground: Ground, suggestion: Suggestion) {
   live troubled = ground.borders.filter(border => clashes_across(suggestion, border) > 0)
 
-  <FieldMap borders={ground.borders} troubled={@troubled}>
+  <FieldMap ground={ground} troubled={@troubled}>
     // Going by the party keeps the focus on its menu when a pin moves it.
     for pitch in all_pitches key key_for(suggestion, pitch) {
       <OnPitch ground={ground} pitch={pitch}>

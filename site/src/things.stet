@@ -1,6 +1,7 @@
-// How the things that parties bring and mind are drawn.
+// How the things that parties bring, mind and need are drawn.
 import icons { Icon }
 import ../../share/answers { Thing }
+import ../../share/features { Feature }
 
 pub view ThingIcon(thing: Thing) {
   match thing {
@@ -12,6 +13,14 @@ pub view ThingIcon(thing: Thing) {
     :music => <Icon name={icons.music}/>
     :barbecue => <Icon name={icons.drumstick}/>
     :generator => <Icon name={icons.plug_zap}/>
+  }
+}
+
+pub view FeatureIcon(feature: Feature) {
+  match feature {
+    :hook_up => <Icon name={icons.plug}/>
+    :level_ground => <Icon name={icons.land_plot}/>
+    :van_room => <Icon name={icons.caravan}/>
   }
 }
 

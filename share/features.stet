@@ -1,0 +1,18 @@
+// What a pitch can have, and so what a party can need or be promised.
+import json { Json }
+import ./pitches { Pitch }
+
+pub table Feature | label: Str         | phrase: Str {
+  hook_up         | "Electric hook-up" | "an electric hook-up"
+  level_ground    | "Level ground"     | "level ground"
+  van_room        | "Room for a van"   | "room for a van"
+}
+
+// One thing that one pitch has.
+pub data PitchFeature { pitch: Pitch, feature: Feature }
+
+pub PitchFeature is Json
+
+pub fn pitch_has(features: [PitchFeature], pitch: Pitch, feature: Feature) -> Bool {
+  features.has(PitchFeature { pitch, feature })
+}

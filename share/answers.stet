@@ -1,5 +1,6 @@
 // What the questionnaire asks.
 import json { Json }
+import ./features { Feature }
 
 // Something that one party may bring, and another may mind.
 pub table Thing | label: Str       | phrase: Str {
@@ -15,7 +16,7 @@ pub table Thing | label: Str       | phrase: Str {
 
 pub type Note = Text where it.char_count() <= 300, "Keep the note to 300 characters."
 
-pub data Answers { brings: List<Thing> = [], minds: List<Thing> = [], note: Note = "" }
+pub data Answers { brings: List<Thing> = [], minds: List<Thing> = [], needs: List<Feature> = [], note: Note = "" }
 
 // The whole of it is for its party to see and set, so it is sent just as it is saved.
 pub Answers is Json
@@ -24,10 +25,12 @@ pub Answers is Json
 pub fn Answers.tidied(self) -> Answers {
   claim every thing: Thing { result.brings.has(thing) == @brings.has(thing) }
   claim every thing: Thing { result.minds.has(thing) == @minds.has(thing) }
+  claim every need: Feature { result.needs.has(need) == @needs.has(need) }
 
   Answers {
     brings: Thing.all.filter(thing => @brings.has(thing)),
     minds: Thing.all.filter(thing => @minds.has(thing)),
+    needs: Feature.all.filter(need => @needs.has(need)),
     note: @note,
   }
 }

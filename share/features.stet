@@ -16,3 +16,8 @@ pub PitchFeature is Json
 pub fn pitch_has(features: [PitchFeature], pitch: Pitch, feature: Feature) -> Bool {
   features.has(PitchFeature { pitch, feature })
 }
+
+// Those of `wanted` that the pitch doesn't have.
+pub fn lacking(features: [PitchFeature], pitch: Pitch, wanted: [Feature]) -> List<Feature> {
+  wanted.filter(feature => not pitch_has(features, pitch, feature))
+}

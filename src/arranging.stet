@@ -1,6 +1,7 @@
 // Works out who should camp where. An arrangement is a list with a pitch for each party, in the
 // parties' order. There are at most 120, so all of them are tried.
 import ../share/answers { Answers, Thing }
+import ../share/features { PitchFeature, pitch_has }
 import ../share/pitches { Border, Pitch, adjoin, all_pitches }
 
 // `confirmed` is the pitch that the party has already been told is theirs.
@@ -32,8 +33,9 @@ pub spec fn is_best(borders: [Border], parties: [Party], arrangement: [Pitch]) -
 }
 
 // Gives none only if no arrangement is allowed. Of those with the fewest clashes, it prefers the
-// one that moves the fewest parties from a confirmed pitch, and then the one with the most room.
-pub fn suggest(borders: [Border], parties: [Party]) -> List<Pitch>? {
+// one that moves the fewest parties from a confirmed pitch, then the one with the fewest unmet
+// needs, and then the one with the most room.
+pub fn suggest(borders: [Border], features: [PitchFeature], parties: [Party]) -> List<Pitch>? {
   claim terminates
   claim never panics except ["deep recursion"]
   claim if result is some(best) { is_best(borders, parties, best) }
@@ -45,6 +47,7 @@ pub fn suggest(borders: [Border], parties: [Party]) -> List<Pitch>? {
     arrangement => (
       clashes(borders, parties, arrangement).size,
       move_count(parties, arrangement),
+      unmet_count(features, parties, arrangement),
       borders.count(border => arrangement.has(border.low) and arrangement.has(border.high)),
     )
   )
@@ -143,6 +146,19 @@ fn move_count(parties: [Party], arrangement: [Pitch]) -> Int {
   var count = 0
   for i, party in parties {
     if party.confirmed is some(pitch) and arrangement.get(i) != pitch { count += 1 }
+  }
+
+  count
+}
+
+fn unmet_count(features: [PitchFeature], parties: [Party], arrangement: [Pitch]) -> Int {
+  require arrangement.size == parties.size
+
+  var count = 0
+  for i, party in parties {
+    for need in party.answers.needs {
+      if not pitch_has(features, arrangement[i], need) { count += 1 }
+    }
   }
 
   count

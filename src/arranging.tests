@@ -1,3 +1,4 @@
+import ../share/features { Feature }
 import ../share/pitches { all_borders, pitch_count }
 
 const row = all_borders.filter(border => border.high == border.low + 1)
@@ -5,12 +6,13 @@ const with_dog = Party { answers: Answers { brings: [:dog] } }
 const minds_dogs = Party { answers: Answers { minds: [:dog] } }
 
 test "a dog is kept from those who mind it by the one party that doesn't" {
-  expect suggest(row, [minds_dogs, with_dog, minds_dogs, Party {}, minds_dogs]) == [1, 5, 2, 4, 3]
+  expect suggest(row, [], [minds_dogs, with_dog, minds_dogs, Party {}, minds_dogs])
+    == [1, 5, 2, 4, 3]
 }
 
 test "pins are kept even where they make a clash" {
   parties = [Party { ..with_dog, pin: 3 }, Party { ..minds_dogs, pin: 2 }]
-  expect suggest(row, parties) == [3, 2]
+  expect suggest(row, [], parties) == [3, 2]
   expect clashes(row, parties, [3, 2]) == [Clash { bringer: 0, minder: 1, thing: :dog }]
 }
 
@@ -21,15 +23,28 @@ test "each thing clashes once in each direction, and nobody clashes with themsel
 }
 
 test "parties are spread out, but aren't moved from a confirmed pitch except to avoid a clash" {
-  expect suggest(row, [Party {}, Party {}, Party {}]) == [1, 3, 5]
-  expect suggest(row, [Party { confirmed: 4 }, Party { confirmed: 3 }]) == [4, 3]
-  expect suggest(row, [Party { ..with_dog, confirmed: 4 }, Party { ..minds_dogs, confirmed: 3 }])
-    == [1, 3]
+  expect suggest(row, [], [Party {}, Party {}, Party {}]) == [1, 3, 5]
+  expect suggest(row, [], [Party { confirmed: 4 }, Party { confirmed: 3 }]) == [4, 3]
+  expect suggest(
+    row,
+    [],
+    [Party { ..with_dog, confirmed: 4 }, Party { ..minds_dogs, confirmed: 3 }],
+  ) == [1, 3]
+}
+
+const hook_ups = [1, 2].map(pitch => PitchFeature { pitch, feature: :hook_up })
+const needs_hook_up = Party { answers: Answers { needs: [:hook_up] } }
+
+test "a need counts for less than a clash or a move, and for more than room" {
+  expect suggest(row, hook_ups, [needs_hook_up, needs_hook_up]) == [1, 2]
+  expect suggest(row, hook_ups, [Party { ..needs_hook_up, confirmed: 4 }]) == [4]
+  fussy = Party { answers: Answers { brings: [:dog], minds: [:dog], needs: [:hook_up] } }
+  expect suggest(row, hook_ups, [fussy, fussy]) == [1, 3]
 }
 
 test "no parties need no pitches, and six can't be placed" {
-  expect suggest(row, [])?.size == 0
-  expect suggest(row, List.filled(6, Party {})) is none
+  expect suggest(row, [], [])?.size == 0
+  expect suggest(row, [], List.filled(6, Party {})) is none
 }
 
 // Every list of `size` numbers from `low` to 5.
@@ -59,6 +74,7 @@ fn plain_count(borders: [Border], parties: [Party], arrangement: [Int]) -> Int {
 test "the fewest clashes are those that a plain search finds" (
   drawn: List<Party>,
   border_bits: u16,
+  features: List<PitchFeature>,
 ) {
   borders =
     all_borders.filter(border => (border_bits >> (all_borders.find(border) else never)) & 1 == 1)
@@ -75,5 +91,6 @@ test "the fewest clashes are those that a plain search finds" (
     }
   })
 
-  expect suggest(borders, parties).map(best => clashes(borders, parties, best).size) == counts.min()
+  expect suggest(borders, features, parties).map(best => clashes(borders, parties, best).size)
+    == counts.min()
 }

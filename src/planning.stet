@@ -2,7 +2,8 @@
 import server/backend { Staff, User }
 import ../share/answers { Answers }
 import ../share/calendar { Friday }
-import ../share/pitches { Border, Pitch, all_pitches }
+import ../share/features { Feature, lacking }
+import ../share/pitches { Pitch, all_pitches }
 import ./access
 import ./arranging { Clash, Party }
 import ./placing
@@ -20,6 +21,7 @@ pub data Spot {
   pitch: Pitch,
   is_pinned: Bool,
   choices: List<Choice>,
+  unmet_needs: List<Feature>,
   confirmed: Pitch?,
   has_new_answers: Bool,
 }
@@ -38,7 +40,7 @@ pub data Suggestion {
   has_new_borders: Bool,
 }
 
-// A party as the tables have it. One that hasn't answered brings nothing and minds nothing.
+// A party as the tables have it. One that hasn't answered brings, minds and needs nothing.
 spec fn saved_party(db: State, id: Str) -> Party {
   booking = db.bookings.row(id) else return Party {}
   Party {
@@ -77,7 +79,7 @@ pub fn suggested_plan(db: State, staff: Staff, friday: Friday) -> Plan {
   booked = access.booked_on(db, staff, friday)
   parties = parties_for(db, staff, booked)
   proof placing.booked_can_be_placed(db, friday, booked, parties)
-  best = arranging.suggest(db.borders, parties) else no_arrangement(db)
+  best = arranging.suggest(db.borders, db.features, parties) else no_arrangement(db)
   places = List.filled_by(booked.size, i => {
     (booking_id, booking) = booked[i]
     Place { booking_id, revision: booking.revision, pitch: best[i] }
@@ -150,11 +152,11 @@ pub fn suggestion(db: State, staff: Staff, friday: Friday) -> Suggestion {
     plan,
     progress: progress(db, friday, plan),
     spots: List.filled_by(booked.size, i => {
-      spot_for(db, booked[i].1, plan.places[i], pin_choices(db.borders, parties, i))
+      spot_for(db, booked[i].1, plan.places[i], parties[i], pin_choices(db, parties, i))
     }),
     clashes: arranging.clashes(db.borders, parties, plan.places.map(place => place.pitch)),
     arrangements_tried: arranging.allowed_arrangements(parties).size,
-    fewest_if_unpinned: fewest_clashes(db.borders, parties.map(it => Party { ..it, pin: none })),
+    fewest_if_unpinned: fewest_clashes(db, parties.map(it => Party { ..it, pin: none })),
     has_new_borders: db.plans.get(friday) is some(saved) and saved.borders != db.borders,
   }
 }
@@ -174,7 +176,13 @@ fn parties_for(db: State, staff: Staff, booked: [(Text, Booking)]) -> List<Party
   })
 }
 
-fn spot_for(db: State, booking: Booking, place: Place, take choices: List<Choice>) -> Spot {
+fn spot_for(
+  db: State,
+  booking: Booking,
+  place: Place,
+  party: Party,
+  take choices: List<Choice>,
+) -> Spot {
   confirmed = db.confirmed_place(place.booking_id, booking)
   Spot {
     id: place.booking_id,
@@ -182,21 +190,23 @@ fn spot_for(db: State, booking: Booking, place: Place, take choices: List<Choice
     pitch: place.pitch,
     is_pinned: booking.pin is not none,
     choices,
+    unmet_needs: lacking(db.features, place.pitch, party.answers.needs),
     confirmed: confirmed?.pitch,
     has_new_answers: confirmed is some(earlier) and earlier.revision != booking.revision,
   }
 }
 
-fn pin_choices(borders: [Border], parties: [Party], place: Size) -> List<Choice> {
+fn pin_choices(db: State, parties: [Party], place: Size) -> List<Choice> {
   all_pitches.map(pitch => {
     var repinned = parties.list()
     repinned[place].pin = pitch
-    Choice { pitch, fewest_clashes: fewest_clashes(borders, repinned) }
+    Choice { pitch, fewest_clashes: fewest_clashes(db, repinned) }
   })
 }
 
-fn fewest_clashes(borders: [Border], parties: [Party]) -> Int? {
-  arranging.suggest(borders, parties).map(best => arranging.clashes(borders, parties, best).size)
+fn fewest_clashes(db: State, parties: [Party]) -> Int? {
+  best = try arranging.suggest(db.borders, db.features, parties)
+  arranging.clashes(db.borders, parties, best).size
 }
 
 // The tables are always valid, so a caller has to prove that it never gets here.

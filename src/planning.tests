@@ -2,7 +2,7 @@ import test_tabs { BrowserTab, css }
 import server/scenarios { TestClient, becomes_true }
 import ./account { joined, signed_in }
 import ./bookings
-import ./field { farmer_with_row }
+import ./field { farmer_with_features, farmer_with_row }
 import ./main { play }
 import ./questionnaire { answer }
 import ./season { march_5 }
@@ -71,6 +71,19 @@ test "a clash that can't be avoided is named and marked, as soon as it arises" w
     ends = ["x1", "y1", "x2", "y2"].map(name => tab.attribute(css(".troubled"), name) else "")
     expect ends == ["28%", "81%", "15%", "42%"]  // from the lower left to the far left
     expect not tab.screen().contains("With nobody pinned")
+  })
+}
+
+test "as many needs are met as can be, and the rest are listed by party" with test_tabs {
+  play(() => {
+    farmer = farmer_with_features()
+    _ = book(farmer, "Bo", Answers { needs: [:van_room] })
+    _ = book(farmer, "Cy", Answers { needs: [:van_room, :hook_up, :level_ground, :hook_up] })
+    tab = open_plan(farmer)
+    expect on_the_map(tab) == ["Empty", "Cy", "Empty", "Empty", "Bo"]
+    expect tab.texts(css(".unmet li")) == ["Cy would lack room for a van"]
+    expect tab.texts(css(".need"))
+      == ["Room for a van", "Electric hook-up", "Level ground", "Room for a van"]
   })
 }
 

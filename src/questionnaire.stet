@@ -3,6 +3,7 @@ import calls { Edit }
 import server/backend { Tx, User }
 import server/private_rows { Private }
 import ../share/answers { Answers, Thing }
+import ../share/features { Feature }
 import ./access
 import ./roles { Role }
 import ./season
@@ -25,7 +26,8 @@ spec fn is_open(db: State, id: Str, now: Moment) -> Bool {
 }
 
 spec fn say_the_same(a: Answers, b: Answers) -> Bool {
-  a.note == b.note and every thing: Thing {
+  same_needs = every need: Feature { a.needs.has(need) == b.needs.has(need) }
+  same_needs and a.note == b.note and every thing: Thing {
     a.brings.has(thing) == b.brings.has(thing) and a.minds.has(thing) == b.minds.has(thing)
   }
 }

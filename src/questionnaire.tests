@@ -40,6 +40,21 @@ test "a camper ticks what they bring and mind, and later changes it" with test_t
   })
 }
 
+test "a camper ticks what they need, even if no pitch has it" with test_tabs {
+  play(() => {
+    ann = joined("ann")
+    id = ann.send(Server.stays.ask(march_5, "Ann"))
+    tab = ann.open_tab("/stays/{id}")
+    for box in ["Need room for a van", "Need an electric hook-up", "Save answers"] {
+      tab.click(box)
+    }
+
+    expect ann.send(Server.questionnaire.saved(id)) == Answers { needs: [:hook_up, :van_room] }
+    tab.reload()
+    expect tab.is_checked("Need room for a van") and not tab.is_checked("Need level ground")
+  })
+}
+
 test "ticking nothing counts as an answer" with test_tabs {
   play(() => {
     ann = joined("ann")

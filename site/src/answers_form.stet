@@ -3,8 +3,9 @@ import drafts
 import editing { Draft }
 import widgets/toasts
 import ../../share/answers { Answers, Thing }
+import ../../share/features { Feature }
 import ../../src/questionnaire
-import ./things { ThingIcon }
+import ./things { FeatureIcon, ThingIcon }
 
 pub view AnswersForm(id: Str, saved: Answers?, is_closed: Bool = false, on.saved) {
   live shown = saved else Answers {}
@@ -26,6 +27,10 @@ pub view AnswersForm(id: Str, saved: Answers?, is_closed: Bool = false, on.saved
     <fieldset class="minds" disabled={is_closed}>
       <legend>"What would bother you next door?"</legend>
       <Ticks verb="Mind" ticked={edit @draft.minds}/>
+    </fieldset>
+    <fieldset disabled={is_closed}>
+      <legend>"What do you need from your pitch?"</legend>
+      <NeedTicks ticked={edit @draft.needs}/>
     </fieldset>
     <div>
       <label>
@@ -55,6 +60,18 @@ view Ticks(verb: Str, edit ticked: Draft<List<Thing>>) {
         />
         <ThingIcon thing={thing}/>
         {thing.label}
+      </label>
+    }
+  </div>
+}
+
+view NeedTicks(edit ticked: Draft<List<Feature>>) {
+  <div class="ticks">
+    for need in Feature.all {
+      <label class="tick">
+        <input type="checkbox" aria-label="Need {need.phrase}" value={need} checked={edit @ticked}/>
+        <FeatureIcon feature={need}/>
+        {need.label}
       </label>
     }
   </div>

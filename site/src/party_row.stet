@@ -4,6 +4,7 @@ import widgets/dialog
 import ../../src/bookings
 import ../../src/weekends { Party }
 import ./answers_form { AnswersForm }
+import ./needs { NeedList }
 import ./things { ThingList }
 
 // Its children go before the party's name.
@@ -22,6 +23,9 @@ pub view PartyRow(party: Party, is_over: Bool = false, may_accept: Bool = false,
       if party.answers is some(answers) {
         <dl class="brings"><dt>"Brings"</dt><ThingList things={answers.brings} tone="success"/></dl>
         <dl class="minds"><dt>"Minds"</dt><ThingList things={answers.minds} tone="danger"/></dl>
+        if not answers.needs.is_empty() {
+          <dl class="needed"><dt>"Needs"</dt><dd><NeedList needs={answers.needs}/></dd></dl>
+        }
         if not answers.note.is_blank() { <q>{answers.note}</q> }
       } else {
         <p class="status warning">"Hasn't answered"</p>

@@ -1,7 +1,7 @@
 // What a suggestion comes to, in words.
 import ../../src/planning { Suggestion }
 import ./plan_map { count_of_clashes }
-import ./things { ThingIcon }
+import ./things { FeatureIcon, ThingIcon }
 
 pub view PlanSummary(suggestion: Suggestion, children: view()) {
   <aside class="card stack summary" aria-label="The suggestion">
@@ -14,6 +14,9 @@ pub view PlanSummary(suggestion: Suggestion, children: view()) {
       <p class="muted">
         "With nobody pinned, there would be {count_of_clashes(fewest).lower_ascii()}."
       </p>
+    }
+    if suggestion.spots.any(spot => not spot.unmet_needs.is_empty()) {
+      <UnmetList suggestion={suggestion}/>
     }
     children()
   </aside>
@@ -40,6 +43,19 @@ view ClashList(suggestion: Suggestion) {
           <strong>{suggestion.spots[clash.bringer].name}</strong>
         </p>
       </li>
+    }
+  </ul>
+}
+
+view UnmetList(suggestion: Suggestion) {
+  <ul class="unmet" aria-label="Unmet needs">
+    for spot in suggestion.spots {
+      for need in spot.unmet_needs {
+        <li>
+          <FeatureIcon feature={need}/>
+          <p><strong>{spot.name}</strong>" would lack {need.phrase}"</p>
+        </li>
+      }
     }
   </ul>
 }

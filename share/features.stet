@@ -17,6 +17,10 @@ pub fn pitch_has(features: [PitchFeature], pitch: Pitch, feature: Feature) -> Bo
   features.has(PitchFeature { pitch, feature })
 }
 
+pub fn has_all(features: [PitchFeature], pitch: Pitch, wanted: [Feature]) -> Bool {
+  wanted.all(feature => pitch_has(features, pitch, feature))
+}
+
 // Those of `wanted` that the pitch doesn't have.
 pub fn lacking(features: [PitchFeature], pitch: Pitch, wanted: [Feature]) -> List<Feature> {
   wanted.filter(feature => not pitch_has(features, pitch, feature))

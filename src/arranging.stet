@@ -1,20 +1,29 @@
 // Works out who should camp where. An arrangement is a list with a pitch for each party, in the
 // parties' order. There are at most 120, so all of them are tried.
 import ../share/answers { Answers, Thing }
-import ../share/features { PitchFeature, pitch_has }
+import ../share/features { Feature, PitchFeature, has_all, pitch_has }
 import ../share/pitches { Border, Pitch, adjoin, all_pitches }
 
 // `confirmed` is the pitch that the party has already been told is theirs.
-pub data Party { answers: Answers = Answers {}, pin: Pitch? = none, confirmed: Pitch? = none }
+pub data Party {
+  answers: Answers = Answers {},
+  pin: Pitch? = none,
+  promises: List<Feature> = [],
+  confirmed: Pitch? = none,
+}
 
 // One party brings a thing that its neighbor minds. Both go by their place in the list of parties.
 pub data Clash { bringer: Size, minder: Size, thing: Thing }
 
-// Every party has a pitch to itself, and each one that's pinned is where it's pinned.
-pub spec fn is_allowed(parties: [Party], arrangement: [Pitch]) -> Bool {
+// Every party has a pitch to itself, which keeps its pin and its promises.
+pub spec fn is_allowed(features: [PitchFeature], parties: [Party], arrangement: [Pitch]) -> Bool {
   arrangement.size == parties.size
     and shares_no_pitch(arrangement)
-    and every i in 0..parties.size { parties[i].pin is none or parties[i].pin == arrangement[i] }
+    and every i in 0..parties.size { suits(features, parties[i], arrangement[i]) }
+}
+
+fn suits(features: [PitchFeature], party: Party, pitch: Pitch) -> Bool {
+  (party.pin is none or party.pin == pitch) and has_all(features, pitch, party.promises)
 }
 
 spec fn shares_no_pitch(arrangement: [Pitch]) -> Bool {
@@ -24,9 +33,14 @@ spec fn shares_no_pitch(arrangement: [Pitch]) -> Bool {
 }
 
 // It's allowed, and no other that's allowed has fewer clashes.
-pub spec fn is_best(borders: [Border], parties: [Party], arrangement: [Pitch]) -> Bool {
-  is_allowed(parties, arrangement) and every other: List<Pitch> {
-    if is_allowed(parties, other) {
+pub spec fn is_best(
+  borders: [Border],
+  features: [PitchFeature],
+  parties: [Party],
+  arrangement: [Pitch],
+) -> Bool {
+  is_allowed(features, parties, arrangement) and every other: List<Pitch> {
+    if is_allowed(features, parties, other) {
       clashes(borders, parties, arrangement).size <= clashes(borders, parties, other).size
     }
   }
@@ -38,12 +52,12 @@ pub spec fn is_best(borders: [Border], parties: [Party], arrangement: [Pitch]) -
 pub fn suggest(borders: [Border], features: [PitchFeature], parties: [Party]) -> List<Pitch>? {
   claim terminates
   claim never panics except ["deep recursion"]
-  claim if result is some(best) { is_best(borders, parties, best) }
+  claim if result is some(best) { is_best(borders, features, parties, best) }
   claim every other: List<Pitch> {
-    if is_allowed(parties, other) { result is not none }
+    if is_allowed(features, parties, other) { result is not none }
   }
 
-  allowed_arrangements(parties).min_by(
+  allowed_arrangements(features, parties).min_by(
     arrangement => (
       clashes(borders, parties, arrangement).size,
       move_count(parties, arrangement),
@@ -53,40 +67,38 @@ pub fn suggest(borders: [Border], features: [PitchFeature], parties: [Party]) ->
   )
 }
 
-pub fn allowed_arrangements(parties: [Party]) -> List<List<Pitch>> {
+pub fn allowed_arrangements(features: [PitchFeature], parties: [Party]) -> List<List<Pitch>> {
   claim terminates
-  claim every arrangement in result { is_allowed(parties, arrangement) }
+  claim every arrangement in result { is_allowed(features, parties, arrangement) }
   claim every arrangement: List<Pitch> {
-    if is_allowed(parties, arrangement) { result.has(arrangement) }
+    if is_allowed(features, parties, arrangement) { result.has(arrangement) }
   }
 
   last = parties.last() else return [[]]
   rest = parties[..parties.size - 1]
 
   // allow(deep-input): It goes one level down for each of at most five parties.
-  starts = allowed_arrangements(rest)
+  starts = allowed_arrangements(features, rest)
   prove every arrangement: List<Pitch> {
-    if is_allowed(parties, arrangement) {
-      is_allowed(rest, arrangement[..rest.size])
+    if is_allowed(features, parties, arrangement) {
+      is_allowed(features, rest, arrangement[..rest.size])
         and arrangement == arrangement[..rest.size] + [arrangement[rest.size]]
     }
   }
 
-  with_one_more(starts, last.pin)
+  with_one_more(starts, all_pitches.filter(pitch => suits(features, last, pitch)))
 }
 
-// Each way to add one more party to each of these arrangements.
-fn with_one_more(starts: [List<Pitch>], pin: Pitch?) -> List<List<Pitch>> {
+// Each way to add one more party to each of these arrangements, on one of `pitches`.
+fn with_one_more(starts: [List<Pitch>], pitches: [Pitch]) -> List<List<Pitch>> {
   claim every start in starts {
     every pitch: Pitch {
-      if not start.has(pitch) and (pin is none or pin == pitch) { result.has(start + [pitch]) }
+      if not start.has(pitch) and pitches.has(pitch) { result.has(start + [pitch]) }
     }
   }
 
   starts.flat_map(start => {
-    all_pitches
-      .filter(pitch => not start.has(pitch) and (pin is none or pin == pitch))
-      .map(pitch => start + [pitch])
+    pitches.filter(pitch => not start.has(pitch)).map(pitch => start + [pitch])
   })
 }
 

@@ -1,4 +1,3 @@
-import ../share/features { Feature }
 import ../share/pitches { all_borders, pitch_count }
 
 const row = all_borders.filter(border => border.high == border.low + 1)
@@ -42,6 +41,16 @@ test "a need counts for less than a clash or a move, and for more than room" {
   expect suggest(row, hook_ups, [fussy, fussy]) == [1, 3]
 }
 
+test "a promise is kept on whichever pitch avoids a clash, and even if none does" {
+  (evans, ann) =
+    (Party { ..with_dog, promises: [:hook_up] }, Party { ..minds_dogs, promises: [:hook_up] })
+  expect suggest(row, hook_ups, [Party { ..evans, confirmed: 2 }, Party { ..minds_dogs, pin: 3 }])
+    == [1, 3]
+  expect suggest(row, hook_ups, [evans, ann]) == [1, 2]
+  expect suggest(row, hook_ups, [evans, ann, ann]) is none
+  expect suggest(row, hook_ups, [Party { ..ann, pin: 3 }]) is none
+}
+
 test "no parties need no pitches, and six can't be placed" {
   expect suggest(row, [], [])?.size == 0
   expect suggest(row, [], List.filled(6, Party {})) is none
@@ -57,7 +66,7 @@ test "however up to five parties are pinned, they can be placed unless two pins 
   for pins in every_list(each(0..6), 0) {
     parties = pins.map(pin => Party { pin: Pitch.of(pin) })
     is_shared = all_pitches.any(pitch => pins.count(pin => pin == pitch) > 1)
-    expect allowed_arrangements(parties).is_empty() == is_shared
+    expect allowed_arrangements([], parties).is_empty() == is_shared
   }
 }
 
@@ -71,26 +80,53 @@ fn plain_count(borders: [Border], parties: [Party], arrangement: [Int]) -> Int {
   })
 }
 
-test "the fewest clashes are those that a plain search finds" (
+// The clashes, moves, unmet needs and pairs side by side, or none if the arrangement isn't allowed.
+fn plain_score(
+  borders: [Border],
+  features: [PitchFeature],
+  parties: [Party],
+  arrangement: [Int],
+) -> (Int, Int, Int, Int)? {
+  if Set.of(arrangement).size != parties.size { return none }
+  var moves = 0, unmet = 0
+  for i, party in parties {
+    there = features.filter(it => it.pitch == arrangement[i]).map(it => it.feature)
+    if party.pin is some(pin) and pin != arrangement[i] { return none }
+    if party.promises.any(it => not there.has(it)) { return none }
+    if party.confirmed is some(pitch) and pitch != arrangement[i] { moves += 1 }
+    unmet += party.answers.needs.count(it => not there.has(it))
+  }
+
+  beside = borders.count(it => [it.low, it.high].all(pitch => arrangement.has(pitch)))
+  (plain_count(borders, parties, arrangement), moves, unmet, beside)
+}
+
+fn picked<T: Owned + Copy + Equal>(items: [T], bits: u16) -> List<T> {
+  items.filter(item => (bits >> (items.find(item) else never)) & 1 == 1)
+}
+
+const all_features =
+  all_pitches.flat_map(pitch => Feature.all.map(feature => PitchFeature { pitch, feature }))
+
+test "the suggestion is as good as the best that a plain search finds, ties and all" (
   drawn: List<Party>,
   border_bits: u16,
-  features: List<PitchFeature>,
+  feature_bits: u16,
 ) {
-  borders =
-    all_borders.filter(border => (border_bits >> (all_borders.find(border) else never)) & 1 == 1)
-  parties = drawn.first_items(pitch_count)
-  counts = every_list(parties.size, 1).filter_map(arrangement => {
-    for i, party in parties {
-      if party.pin is some(pin) and pin != arrangement[i] { return none }
-    }
+  (borders, features) = (picked(all_borders, border_bits), picked(all_features, ~feature_bits))
 
-    if Set.of(arrangement).size == parties.size {
-      plain_count(borders, parties, arrangement)
-    } else {
-      none
-    }
-  })
+  // Drawn pins and promises often can't be kept together, so each kind is also left out.
+  (has_pins, has_promises) = (each(true, false), each(true, false))
+  var parties = drawn.first_items(pitch_count).list()
+  for edit party in parties {
+    if not has_pins { party.pin = none }
+    if not has_promises { party.promises.clear() }
+  }
 
-  expect suggest(borders, features, parties).map(best => clashes(borders, parties, best).size)
-    == counts.min()
+  scores = every_list(parties.size, 1).filter_map(it => plain_score(borders, features, parties, it))
+  best = suggest(borders, features, parties)
+  expect best.map(it => clashes(borders, parties, it).size) == scores.min().map(score => score.0)
+  if best is some(pitches) {
+    expect plain_score(borders, features, parties, pitches.map(it => Int(it))) == scores.min()
+  }
 }

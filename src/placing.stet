@@ -1,6 +1,7 @@
 // Proves that a weekend's parties can always be placed, however they're pinned. It shows one way to
 // do it, in which each unpinned party in turn takes a pitch that nobody has yet.
 import ../share/calendar { Friday }
+import ../share/features { PitchFeature }
 import ../share/pitches { Pitch, all_pitches, pitch_count }
 import ./arranging { Party, is_allowed }
 import ./state { Booking, State }
@@ -13,17 +14,18 @@ pub proof fn booked_can_be_placed(
   parties: [Party],
 ) {
   require booked.all_distinct(row => row.0) and parties.size == booked.size
+  require every party in parties { party.promises.is_empty() }
   require every i, (id, booking) in booked {
     db.bookings.row(id) == booking and db.is_booked(id, friday) and parties[i].pin == booking.pin
   }
 
   claim if is_valid(db) {
-    any arrangement: List<Pitch> { is_allowed(parties, arrangement) }
+    any arrangement: List<Pitch> { is_allowed(db.features, parties, arrangement) }
   }
 
   if is_valid(db) {
     pigeonhole(booked, row => row.0, db.booked_ids(friday))
-    can_be_placed(parties)
+    can_be_placed(db.features, parties)
   }
 }
 
@@ -33,12 +35,13 @@ spec fn have_room(pins: [Pitch?]) -> Bool {
   }
 }
 
-proof fn can_be_placed(parties: [Party]) {
+proof fn can_be_placed(features: [PitchFeature], parties: [Party]) {
+  require every party in parties { party.promises.is_empty() }
   require have_room(parties.map(party => party.pin))
-  claim any arrangement: List<Pitch> { is_allowed(parties, arrangement) }
+  claim any arrangement: List<Pitch> { is_allowed(features, parties, arrangement) }
 
   placed = with_first_placed(parties.map(party => party.pin), parties.size)
-  prove is_allowed(parties, placed.map(pitch => pitch else 1))
+  prove is_allowed(features, parties, placed.map(pitch => pitch else 1))
 }
 
 spec fn with_first_placed(pins: [Pitch?], count: Int) -> [Pitch?] {

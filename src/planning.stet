@@ -74,7 +74,7 @@ pub fn suggested_plan(db: State, staff: Staff, friday: Friday) -> Plan {
     result.places[i].booking_id == id
   }
 
-  claim arranging.is_best(db.borders, parties_in(db, result), pitches_in(result))
+  claim arranging.is_best(db.borders, db.features, parties_in(db, result), pitches_in(result))
 
   booked = access.booked_on(db, staff, friday)
   parties = parties_for(db, staff, booked)
@@ -155,7 +155,7 @@ pub fn suggestion(db: State, staff: Staff, friday: Friday) -> Suggestion {
       spot_for(db, booked[i].1, plan.places[i], parties[i], pin_choices(db, parties, i))
     }),
     clashes: arranging.clashes(db.borders, parties, plan.places.map(place => place.pitch)),
-    arrangements_tried: arranging.allowed_arrangements(parties).size,
+    arrangements_tried: arranging.allowed_arrangements(db.features, parties).size,
     fewest_if_unpinned: fewest_clashes(db, parties.map(it => Party { ..it, pin: none })),
     has_new_borders: db.plans.get(friday) is some(saved) and saved.borders != db.borders,
   }

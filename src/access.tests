@@ -197,6 +197,7 @@ fn plan_a_stay(farmer: TestClient, camper: TestClient, name: Str) {
   farmer.send(Server.plans.set_pin(id, 2))
 
   weekend = farmer.send(Server.weekends.one(friday))
-  farmer.send(Server.plans.confirm(friday, Seen.of(weekend.suggestion.plan)))
+  plan = weekend.suggestion?.plan else panic("there's no suggestion")
+  farmer.send(Server.plans.confirm(friday, Seen.of(plan)))
   _ = farmer.send(Server.field.set_sign(1, Edit.of(weekend.ground.signs[0], Sign { name: "Oak" })))
 }

@@ -116,8 +116,9 @@ test "booking someone who has asked accepts their request, and their answers cou
     _ = farmer.send(Server.bookings.add(march_5, "Ann Rees", " Ann@Example.com "))
 
     weekend = farmer.send(Server.weekends.one(march_5))
-    expect weekend.suggestion.spots[2].pitch is 3 | 5
-    expect weekend.suggestion.clashes.is_empty() and weekend.requests.is_empty()
+    suggestion = weekend.suggestion else panic("there's no suggestion")
+    expect suggestion.spots[2].pitch is 3 | 5
+    expect suggestion.clashes.is_empty() and weekend.requests.is_empty()
     expect weekend.parties.map(party => party.name) == ["Evans", "Jones", "Ann and Tom"]
     expect weekend.parties[2].answers == Answers { minds: [:dog] }
     expect ann.send(Server.stays.mine()).map(stay => (stay.id, stay.status, stay.has_answered))

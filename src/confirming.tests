@@ -12,6 +12,7 @@ import ./planning { FullField, anns_answers, book, full_field, on_the_map, open_
 import ./plans { confirming, pitch_of }
 import ./questionnaire { answer }
 import ./season { march_5 }
+import ./weekends
 
 with scenarios, test_tabs
 
@@ -121,5 +122,6 @@ test "a past weekend shows where each party was, and has no buttons" {
     expect tab.texts(css(".confirmed"))
       == ["Derwen", "Perllan", "Dôl", "Bryn", "Nant"].map(name => "Confirmed: {name}")
     expect tab.count(css("main button")) == 0
+    expect signed_in("farmer").send(Server.weekends.one(march_5)).suggestion is none
   })
 }

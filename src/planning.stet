@@ -56,30 +56,41 @@ spec fn parties_in(db: State, plan: Plan) -> [Party] {
 
 spec fn pitches_in(plan: Plan) -> [Pitch] { plan.places.map(place => place.pitch) }
 
-pub fn suggested_plan(db: State, staff: Staff, friday: Friday) -> Plan {
-  claim result.borders == db.borders and result.places.size == db.booked_count(friday)
-  claim rules.are_one_to_one(result.places)
-  claim every place in result.places {
-    db.bookings.row(place.booking_id) is some(booking) and rules.is_current(place, booking, friday)
+// Gives none only if no arrangement keeps the weekend's pins and promises.
+pub fn suggested_plan(db: State, staff: Staff, friday: Friday) -> Plan? {
+  claim if is_valid(db) { result is not none }
+  claim if result is some(plan) {
+    plan.borders == db.borders
+      and plan.places.size == db.booked_count(friday)
+      and rules.are_one_to_one(plan.places)
+  }
+
+  claim if result is some(plan) {
+    every place in plan.places {
+      db.bookings.row(place.booking_id) is some(booking)
+        and rules.is_current(place, booking, friday)
+    }
   }
 
   // Nobody who is booked is left without a pitch.
   claim every id: Text {
-    if db.is_booked(id, friday) {
-      any place in result.places { place.booking_id == id }
+    if result is some(plan) and db.is_booked(id, friday) {
+      any place in plan.places { place.booking_id == id }
     }
   }
 
-  claim every i, (id, _) in access.booked_on(db, staff, friday) {
-    result.places[i].booking_id == id
+  claim if result is some(plan) {
+    every i, (id, _) in access.booked_on(db, staff, friday) { plan.places[i].booking_id == id }
   }
 
-  claim arranging.is_best(db.borders, db.features, parties_in(db, result), pitches_in(result))
+  claim if result is some(plan) {
+    arranging.is_best(db.borders, db.features, parties_in(db, plan), pitches_in(plan))
+  }
 
   booked = access.booked_on(db, staff, friday)
   parties = parties_for(db, staff, booked)
   proof placing.booked_can_be_placed(db, friday, booked, parties)
-  best = arranging.suggest(db.borders, db.features, parties) else no_arrangement(db)
+  best = try arranging.suggest(db.borders, db.features, parties)
   places = List.filled_by(booked.size, i => {
     (booking_id, booking) = booked[i]
     Place { booking_id, revision: booking.revision, pitch: best[i] }
@@ -117,8 +128,9 @@ spec fn shows(db: State, spot: Spot, place: Place) -> Bool {
     and spot.is_pinned == (booking.pin is not none)
 }
 
-pub fn suggestion(db: State, staff: Staff, friday: Friday) -> Suggestion {
-  claim result.plan == suggested_plan(db, staff, friday)
+pub fn suggestion(db: State, staff: Staff, friday: Friday, plan: Plan) -> Suggestion {
+  proved require suggested_plan(db, staff, friday) == plan
+  claim result.plan == plan
 
   // The farmer reads the spots and the clashes, but confirms the plan, so they have to agree.
   claim result.spots.size == result.plan.places.size
@@ -147,7 +159,6 @@ pub fn suggestion(db: State, staff: Staff, friday: Friday) -> Suggestion {
 
   booked = access.booked_on(db, staff, friday)
   parties = parties_for(db, staff, booked)
-  plan = suggested_plan(db, staff, friday)
   Suggestion {
     plan,
     progress: progress(db, friday, plan),
@@ -207,11 +218,4 @@ fn pin_choices(db: State, parties: [Party], place: Size) -> List<Choice> {
 fn fewest_clashes(db: State, parties: [Party]) -> Int? {
   best = try arranging.suggest(db.borders, db.features, parties)
   arranging.clashes(db.borders, parties, best).size
-}
-
-// The tables are always valid, so a caller has to prove that it never gets here.
-fn no_arrangement(db: State) -> never {
-  proved require not is_valid(db)
-
-  panic("at most five are booked, and no two pins share a pitch")
 }

@@ -81,6 +81,7 @@ export mutation confirm(
 
   season.check_not_over(friday, tx.now)
   plan = planning.suggested_plan(db, staff, friday)
+    else fail calls.invalid("No plan keeps all of that weekend's pins and promises.")
   seen.check_unchanged(
     plan,
     message: "{what_changed(db, seen.value, plan)} after this plan was shown. Look it over again.",

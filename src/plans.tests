@@ -89,8 +89,8 @@ test "a camper can't pin, and nor can the farmer once the weekend is over" {
 
 // ## Confirming
 
-fn shown_to(staff: TestClient) -> planning.Suggestion {
-  staff.send(Server.weekends.one(march_5)).suggestion
+pub fn shown_to(staff: TestClient) -> planning.Suggestion {
+  staff.send(Server.weekends.one(march_5)).suggestion else panic("there's no suggestion")
 }
 
 // The call that confirms the plan as it's shown now.

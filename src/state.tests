@@ -27,7 +27,7 @@ test "saved doubles open, and can be planned and canceled but not added to" with
     farmer.send(confirming(farmer))
     was = farmer.send(Server.weekends.one(march_5))
     expect was.parties.map(party => party.name) == ["Ann Rees", "Bo", "Bo again"]
-    expect was.suggestion.progress is :confirmed
+    expect was.suggestion?.progress == :confirmed
     farmer.send(Server.plans.set_pin(was.parties[2].id, 5))
 
     accepting = Server.bookings.accept(was.requests[0].id)

@@ -19,31 +19,40 @@ pub data Party {
 }
 
 // `parties` are booked, and `requests` have only asked. Both are in the order that they came.
+// A weekend that's over has no suggestion, since today's field may not be the one that it had.
 pub data Weekend {
   friday: Friday,
   is_over: Bool,
   parties: List<Party>,
   requests: List<Party>,
   ground: Ground,
-  suggestion: Suggestion,
+  suggestion: Suggestion?,
 }
 
 // This is one query so that the answers on the screen are always those behind its suggestion.
 export query one(staff: Staff, db: State, now: Now, friday: Friday) -> Weekend {
   claim succeeds and result.friday == friday and result.ground.borders == db.borders
-  claim succeeds and result.suggestion == planning.suggestion(db, staff, friday)
-  claim succeeds and result.parties.size == result.suggestion.spots.size
-  claim succeeds and every i, party in result.parties {
-    party.id == result.suggestion.spots[i].id and party.answers == db.saved_answers(party.id)
+  claim succeeds
+    and (result.suggestion is none)
+      == (season.is_over(friday, now) or planning.suggested_plan(db, staff, friday) is none)
+  claim succeeds and if result.suggestion is some(shown) {
+    planning.suggested_plan(db, staff, friday) is some(plan)
+      and shown == planning.suggestion(db, staff, friday, plan)
+      and result.parties.size == shown.spots.size
+      and every i, party in result.parties { party.id == shown.spots[i].id }
   }
 
+  claim succeeds and every party in result.parties { party.answers == db.saved_answers(party.id) }
+
+  is_over = season.is_over(friday, now)
+  suggested = if is_over { none } else { planning.suggested_plan(db, staff, friday) }
   Weekend {
     friday,
-    is_over: season.is_over(friday, now),
+    is_over,
     parties: access.booked_on(db, staff, friday).map(((id, it)) => describe(db, staff, id, it)),
     requests: access.requests_on(db, staff, friday).map(((id, it)) => describe(db, staff, id, it)),
     ground: field.ground(staff, db),
-    suggestion: planning.suggestion(db, staff, friday),
+    suggestion: suggested.map(plan => planning.suggestion(db, staff, friday, plan)),
   }
 }
 
@@ -86,6 +95,11 @@ fn overview(db: State, staff: Staff, friday: Friday) -> Overview {
     booked: booked.size,
     answered: booked.count(((id, _)) => db.answers.has(id)),
     requests: access.requests_on(db, staff, friday).size,
-    progress: planning.progress(db, friday, planning.suggested_plan(db, staff, friday)),
+    progress: match planning.suggested_plan(db, staff, friday) {
+      some(plan) => planning.progress(db, friday, plan)
+
+      // The field was changed once this weekend was over, and then the clock was set back.
+      none => :outdated
+    },
   }
 }

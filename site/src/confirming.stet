@@ -1,17 +1,15 @@
 // The button that confirms a plan, and what the farmer should know before pressing it.
 import calls
 import locale
-import ../../src/planning { Spot }
+import ../../src/planning { Spot, Suggestion }
 import ../../src/plans
 import ../../src/weekends { Weekend }
 import ./field_map { pitch_name }
 
-pub view Confirmation(weekend: Weekend) {
-  live suggestion = weekend.suggestion
-
+pub view Confirmation(weekend: Weekend, suggestion: Suggestion) {
   // The screen follows other people's changes, so one can arrive just before a press. That press is
   // stopped here, since the server can't tell that the new plan hasn't been read.
-  live decision = calls.deciding_on(@suggestion.plan)
+  live decision = calls.deciding_on(suggestion.plan)
   live silent = weekend.parties.filter(party => party.answers is none).map(party => party.name)
 
   if not @silent.is_empty() {
@@ -19,8 +17,8 @@ pub view Confirmation(weekend: Weekend) {
       "There are no answers yet from {locale.list(@silent)}, so no clashes are counted for them."
     </p>
   }
-  if @suggestion.progress is :outdated { <Changes weekend={weekend}/> }
-  if @suggestion.progress is :confirmed {
+  if suggestion.progress is :outdated { <Changes weekend={weekend} suggestion={suggestion}/> }
+  if suggestion.progress is :confirmed {
     <p class="alert success" role="status">"Confirmed. Campers can see their pitches."</p>
   } else {
     <button class="primary" on.click={await Server.plans.confirm(weekend.friday, @decision.seen)}>
@@ -32,15 +30,15 @@ pub view Confirmation(weekend: Weekend) {
   }
 }
 
-view Changes(weekend: Weekend) {
+view Changes(weekend: Weekend, suggestion: Suggestion) {
   <div class="alert warning changes">
     <strong>"Since the last plan was confirmed"</strong>
     <ul>
-      if weekend.suggestion.has_new_borders { <li>"Different pitches adjoin"</li> }
-      for spot in weekend.suggestion.spots if spot.has_new_answers {
+      if suggestion.has_new_borders { <li>"Different pitches adjoin"</li> }
+      for spot in suggestion.spots if spot.has_new_answers {
         <li>"{spot.name} changed their answers"</li>
       }
-      for spot in weekend.suggestion.spots if spot.confirmed != spot.pitch {
+      for spot in suggestion.spots if spot.confirmed != spot.pitch {
         <li>{describe_move(weekend, spot)}</li>
       }
     </ul>

@@ -59,8 +59,16 @@ view WeekendScreen(friday: Friday) at "/weekends/{friday}" in Shell {
 }
 
 view Planner(weekend: Weekend) {
-  <div class="with-aside">
-    <PlanMap ground={weekend.ground} suggestion={weekend.suggestion}/>
-    <PlanSummary suggestion={weekend.suggestion}><Confirmation weekend={weekend}/></PlanSummary>
-  </div>
+  if weekend.suggestion is some(suggestion) {
+    <div class="with-aside">
+      <PlanMap ground={weekend.ground} suggestion={suggestion}/>
+      <PlanSummary suggestion={suggestion}>
+        <Confirmation weekend={weekend} suggestion={suggestion}/>
+      </PlanSummary>
+    </div>
+  } else {
+    <p class="alert warning">
+      "The field can no longer keep all of this weekend's promises. Take one back to get a plan."
+    </p>
+  }
 }

@@ -16,7 +16,12 @@ pub table Thing | label: Str       | phrase: Str {
 
 pub type Note = Text where it.char_count() <= 300, "Keep the note to 300 characters."
 
-pub data Answers { brings: List<Thing> = [], minds: List<Thing> = [], needs: List<Feature> = [], note: Note = "" }
+pub data Answers {
+  brings: List<Thing> = [],
+  minds: List<Thing> = [],
+  needs: List<Feature> = [],
+  note: Note = "",
+}
 
 // The whole of it is for its party to see and set, so it is sent just as it is saved.
 pub Answers is Json

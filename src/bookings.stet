@@ -156,6 +156,6 @@ export mutation cancel(staff: Staff, edit db: State, edit tx: Tx, id: Text, seen
     fail calls.invalid("That booking has already been canceled.")
   }
 
-  db.bookings.put(id, Booking { ..booking, status: :canceled, pin: none })
+  db.bookings.put(id, Booking { ..booking, status: :canceled, pin: none, promises: [] })
   stay_mail.queue(edit tx, id, booking)
 }

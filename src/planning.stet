@@ -46,6 +46,7 @@ spec fn saved_party(db: State, id: Str) -> Party {
   Party {
     answers: db.saved_answers(id) else Answers {},
     pin: booking.pin,
+    promises: booking.promises,
     confirmed: db.confirmed_place(id, booking)?.pitch,
   }
 }
@@ -183,6 +184,7 @@ fn parties_for(db: State, staff: Staff, booked: [(Text, Booking)]) -> List<Party
   booked.map(((id, booking)) => Party {
     answers: access.answers_of(db, User.of_staff(staff), id) else Answers {},
     pin: booking.pin,
+    promises: booking.promises,
     confirmed: db.confirmed_place(id, booking)?.pitch,
   })
 }

@@ -1,9 +1,11 @@
 // What the farm decides about a weekend's plan.
 import calls { Seen }
-import server/backend { Staff, Tx }
+import server/backend { Staff, Tx, User }
 import ../share/calendar { Friday }
+import ../share/features { Feature }
 import ../share/pitches { Pitch }
 import ./access
+import ./keeping
 import ./planning
 import ./season
 import ./state { Booking, Plan, State }
@@ -39,6 +41,37 @@ fn check_free_to_pin(db: State, id: Str, friday: Friday, pitch: Pitch) {
   if db.bookings.find(it => it.pinned, (friday, pitch)) is some((other_id, other))
       and other_id != id {
     fail calls.invalid("That pitch is pinned for {other.name}. Unpin them first.")
+  }
+}
+
+export mutation set_promise(
+  staff: Staff,
+  edit db: State,
+  edit tx: Tx,
+  id: Text,
+  need: Feature,
+  is_promised: Bool,
+) {
+  booking = access.booking(db, staff, id)
+  season.check_not_over(booking.friday, tx.now)
+  if booking.promises.has(need) == is_promised { return }
+  if booking.status is not :booked {
+    fail calls.invalid("{booking.name} isn't booked, so can't be promised anything.")
+  }
+
+  is_ticked =
+    access.answers_of(db, User.of_staff(staff), id) is some(answers) and answers.needs.has(need)
+  if is_promised and not is_ticked {
+    fail calls.invalid("{booking.name} hasn't ticked {need.phrase} as a need.")
+  }
+
+  promises =
+    Feature.all.filter(it => if it == need { is_promised } else { booking.promises.has(it) })
+  db.bookings.put(id, Booking { ..booking, promises })
+  if is_promised and not keeping.can_keep(db, booking.friday) {
+    fail calls.invalid(
+      "No arrangement could give {booking.name} {need.phrase} and keep every pin and promise."
+    )
   }
 }
 

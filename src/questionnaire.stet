@@ -79,6 +79,7 @@ export mutation save(
   // Saving the same answers again mustn't stop the farmer from confirming.
   if earlier != latest {
     booking.revision += 1
+    booking.promises.retain(promise => latest.needs.has(promise))
     db.answers.put(id, Private(booking.owner(), latest))
     db.bookings.put(id, booking)
   }

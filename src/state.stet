@@ -7,7 +7,7 @@ import server/saved_state
 import server/store
 import ../share/answers { Answers }
 import ../share/calendar { Friday }
-import ../share/features { PitchFeature }
+import ../share/features { Feature, PitchFeature }
 import ../share/pitches { Border, Pitch }
 import ./roles { Role }
 import ./rules
@@ -37,7 +37,8 @@ pub data Booking {
   status: Status,
   revision: Size = 0,  // This goes up each time that the party's answers change.
   pin: Pitch? = none,
-} where pin is none or status is :booked
+  promises: List<Feature> = [],
+} where (pin is none and promises.is_empty()) or status is :booked
 
 // Whom the booking's answers belong to. Those of a party with no account belong to no user.
 pub fn Booking.owner(self) -> Text { @camper_id else "" }

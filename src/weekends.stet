@@ -2,6 +2,7 @@
 import server/backend { Now, Staff, User }
 import ../share/answers { Answers }
 import ../share/calendar { Friday }
+import ../share/features { Feature }
 import ./access
 import ./field { Ground }
 import ./planning { Progress, Suggestion }
@@ -15,6 +16,7 @@ pub data Party {
   status: Status,
   has_account: Bool,
   answers: Answers?,
+  promises: List<Feature>,
   confirmed_pitch: Text?,
 }
 
@@ -35,12 +37,13 @@ export query one(staff: Staff, db: State, now: Now, friday: Friday) -> Weekend {
   claim succeeds
     and (result.suggestion is none)
       == (season.is_over(friday, now) or planning.suggested_plan(db, staff, friday) is none)
-  claim succeeds and if result.suggestion is some(shown) {
-    planning.suggested_plan(db, staff, friday) is some(plan)
-      and shown == planning.suggestion(db, staff, friday, plan)
-      and result.parties.size == shown.spots.size
-      and every i, party in result.parties { party.id == shown.spots[i].id }
-  }
+  claim succeeds
+    and if result.suggestion is some(shown) {
+      planning.suggested_plan(db, staff, friday) is some(plan)
+        and shown == planning.suggestion(db, staff, friday, plan)
+        and result.parties.size == shown.spots.size
+        and every i, party in result.parties { party.id == shown.spots[i].id }
+    }
 
   claim succeeds and every party in result.parties { party.answers == db.saved_answers(party.id) }
 
@@ -63,6 +66,7 @@ fn describe(db: State, staff: Staff, id: Str, booking: Booking) -> Party {
     status: booking.status,
     has_account: booking.camper_id is not none,
     answers: access.answers_of(db, User.of_staff(staff), id),
+    promises: booking.promises,
     confirmed_pitch: stays.own_pitch(db, id, booking)?.sign.name,
   }
 }

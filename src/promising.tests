@@ -1,0 +1,140 @@
+// Making and ending promises. In `farmer_with_features`, 1 and 2 have a hook-up, 2 and 5 are level,
+// and 5 has room for a van.
+import calls { ExportCall, Seen }
+import server/scenarios { TestClient, wait }
+import ../share/answers { Answers }
+import ../share/features { Feature }
+import ../share/pitches { Pitch }
+import ./account { joined, signed_in }
+import ./bookings
+import ./field { farmer_with_features }
+import ./main { play }
+import ./planning { book }
+import ./plans { confirming, shown_to }
+import ./questionnaire { answer }
+import ./season { march_5 }
+import ./state { PartyName }
+import ./stays
+import ./weekends
+
+with scenarios
+
+pub fn promising(id: Str, need: Feature) -> ExportCall<()> {
+  Server.plans.set_promise(id, need, true)
+}
+
+pub fn taking_back(id: Str, need: Feature) -> ExportCall<()> {
+  Server.plans.set_promise(id, need, false)
+}
+
+pub const needs_hook_up = Answers { needs: [:hook_up] }
+const anns_answers = Answers { minds: [:dog], needs: [:hook_up] }
+
+// Books someone who has an account, and has them answer. Returns them and their booking's id.
+pub fn book_camper(farmer: TestClient, name: PartyName, theirs: Answers) -> (TestClient, Text) {
+  camper = joined(name.lower_ascii())
+  id = farmer.send(Server.bookings.add(march_5, name, "{name}@example.com")).id
+  answer(camper, id, theirs)
+  (camper, id)
+}
+
+pub data Pair { farmer: TestClient, ann: TestClient, evans_id: Text, anns_id: Text }
+
+// Evans brings a dog, which Ann minds. Both need a hook-up, and he has been promised one.
+pub fn evans_promised() -> Pair {
+  farmer = farmer_with_features()
+  evans_id = book(farmer, "Evans", Answers { brings: [:dog], needs: [:hook_up] })
+  (ann, anns_id) = book_camper(farmer, "Ann", anns_answers)
+  farmer.send(promising(evans_id, :hook_up))
+  Pair { farmer, ann, evans_id, anns_id }
+}
+
+pub fn both_promised() -> Pair {
+  pair = evans_promised()
+  pair.farmer.send(promising(pair.anns_id, :hook_up))
+  pair
+}
+
+// These list the booked parties in the order that they came.
+pub fn suggested(staff: TestClient) -> List<Pitch> { shown_to(staff).spots.map(spot => spot.pitch) }
+
+pub fn promised(staff: TestClient) -> List<List<Feature>> {
+  staff.send(Server.weekends.one(march_5)).parties.map(party => party.promises)
+}
+
+test "a need gives way to avoid a clash, but a promise doesn't" {
+  play(() => {
+    Pair { farmer, anns_id, .. } = evans_promised()
+    expect suggested(farmer) == [1, 3] and shown_to(farmer).clashes.is_empty()
+    farmer.send(promising(anns_id, :hook_up))
+    expect suggested(farmer) == [1, 2] and shown_to(farmer).clashes.size == 1
+    farmer.send(taking_back(anns_id, :hook_up))
+    expect suggested(farmer) == [1, 3] and promised(farmer) == [[:hook_up], []]
+  })
+}
+
+test "unticking a need ends its promise for good, and the plan from before can't be confirmed" {
+  play(() => {
+    Pair { farmer, ann, anns_id, .. } = both_promised()
+    stale = confirming(farmer)
+    answer(ann, anns_id, Answers { ..anns_answers, needs: [] })
+    expect promised(farmer) == [[:hook_up], []] and shown_to(farmer).clashes.is_empty()
+    expect farmer.send(promising(anns_id, :hook_up)) fails e
+      and e.message == "Ann hasn't ticked an electric hook-up as a need."
+
+    answer(ann, anns_id, anns_answers)
+    expect ann.send(promising(anns_id, :hook_up)) fails e and e.kind is :forbidden
+    expect promised(farmer) == [[:hook_up], []]
+    farmer.send(promising(anns_id, :hook_up))
+    expect farmer.send(stale) fails e and e.message.starts_with("Ann changed their answers")
+  })
+}
+
+test "each of a party's promises is made and ended by itself" {
+  play(() => {
+    farmer = farmer_with_features()
+    id = book(farmer, "Di", Answers { needs: [:hook_up, :level_ground, :van_room] })
+    for need in [Feature.level_ground, :hook_up, :hook_up] { farmer.send(promising(id, need)) }
+    expect promised(farmer) == [[:hook_up, :level_ground]] and suggested(farmer) == [2]
+    expect farmer.send(promising(id, :van_room)) fails e and e.kind is :invalid
+    if each(true, false) {
+      farmer.send(taking_back(id, :hook_up))
+    } else {
+      answer(farmer, id, Answers { brings: [:music], needs: [:level_ground, :van_room] })
+    }
+
+    expect promised(farmer) == [[:level_ground]]
+  })
+}
+
+test "only a booked party is promised anything, and only until its weekend is over" {
+  play(() => {
+    (Pair { farmer, evans_id, anns_id, .. }, bo) = (both_promised(), joined("bo"))
+    bos_id = bo.send(Server.stays.ask(march_5, "Bo"))
+    answer(bo, bos_id, needs_hook_up)
+    farmer.send(Server.bookings.cancel(anns_id, Seen.of(:booked)))
+    for id in [anns_id, bos_id] {
+      expect farmer.send(promising(id, :hook_up)) fails e and e.message.contains("isn't booked")
+      farmer.send(taking_back(id, :hook_up))
+    }
+
+    wait(168h)
+    expect signed_in("farmer").send(taking_back(evans_id, :hook_up)) fails e
+      and e.message.contains("is over")
+  })
+}
+
+test "a promise is refused if promises of other things have used up the pitches that have it" {
+  play(() => {
+    Pair { farmer, anns_id, .. } = both_promised()
+    farmer.send(promising(book(farmer, "Cy", Answers { needs: [:van_room] }), :van_room))
+    dis_id = book(farmer, "Di", Answers { needs: [:level_ground] })
+    expect farmer.send(promising(dis_id, :level_ground)) fails e
+      and e.message == "No arrangement could give Di level ground and keep every pin and promise."
+    expect promised(farmer) == [[:hook_up], [:hook_up], [:van_room], []]
+
+    farmer.send(Server.bookings.cancel(anns_id, Seen.of(:booked)))
+    farmer.send(promising(dis_id, :level_ground))
+    expect suggested(farmer) == [1, 5, 2]
+  })
+}

@@ -1,8 +1,10 @@
 // The field: what each pitch is called, what it has, and which ones adjoin.
 import calls { Edit }
-import server/backend { Staff }
+import server/backend { Staff, Tx }
+import ../share/calendar { weekend_name }
 import ../share/features { PitchFeature }
 import ../share/pitches { Border, Pitch, all_borders, all_pitches, pitch_count }
+import ./keeping
 import ./roles { Role }
 import ./state { Directions, PitchName, State }
 
@@ -61,8 +63,20 @@ export mutation set_adjoining(staff: Staff, edit db: State, border: Border, adjo
 }
 
 // allow(mass-assignment): `item` is only a pitch and a feature.
-export mutation set_feature(staff: Staff, edit db: State, item: PitchFeature, is_there: Bool) {
+export mutation set_feature(
+  staff: Staff,
+  edit db: State,
+  edit tx: Tx,
+  item: PitchFeature,
+  is_there: Bool,
+) {
   roles.check_at_least(staff.role, :farmer)
   db.features.retain(other => other != item)
-  if is_there { db.features.push(item) }
+  if is_there {
+    db.features.push(item)
+  } else if keeping.first_broken(db, tx.now) is some(friday) {
+    fail calls.invalid(
+      "Without that, the pins and promises for {weekend_name(friday)} couldn't all be kept."
+    )
+  }
 }

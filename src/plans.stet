@@ -27,6 +27,11 @@ export mutation set_pin(staff: Staff, edit db: State, edit tx: Tx, id: Text, pin
 
   if pin is some(pitch) { check_free_to_pin(db, id, booking.friday, pitch) }
   db.bookings.put(id, Booking { ..booking, pin })
+  if pin is not none and not keeping.can_keep(db, booking.friday) {
+    fail calls.invalid(
+      "No arrangement could put {booking.name} there and keep every pin and promise."
+    )
+  }
 }
 
 fn check_free_to_pin(db: State, id: Str, friday: Friday, pitch: Pitch) {

@@ -11,18 +11,25 @@ import ./rules
 import ./state { Booking, Place, Plan, State }
 import ./validity { is_valid }
 
-// What pinning a party to `pitch` would lead to. That's none if another party is pinned there.
+// What pinning a party to `pitch` would lead to. That's none if the pin would be refused.
 pub data Choice { key pitch: Pitch, fewest_clashes: Int? }
 
-// A party on the pitch that's suggested for it. `confirmed` is the one that it has been told of.
+// A need that could be promised, and what that would lead to.
+pub data Offer { need: Feature, fewest_clashes: Int }
+
+// A party on the pitch that's suggested for it. `confirmed` is the one that it has been told of,
+// and `confirmed_lacks` are the promises that this one doesn't keep.
 pub data Spot {
   key id: Text,
   name: Text,
   pitch: Pitch,
   is_pinned: Bool,
+  has_promises: Bool,
   choices: List<Choice>,
+  offers: List<Offer>,
   unmet_needs: List<Feature>,
   confirmed: Pitch?,
+  confirmed_lacks: List<Feature>,
   has_new_answers: Bool,
 }
 
@@ -164,7 +171,7 @@ pub fn suggestion(db: State, staff: Staff, friday: Friday, plan: Plan) -> Sugges
     plan,
     progress: progress(db, friday, plan),
     spots: List.filled_by(booked.size, i => {
-      spot_for(db, booked[i].1, plan.places[i], parties[i], pin_choices(db, parties, i))
+      spot_for(db, booked[i].1, plan.places[i], parties, i)
     }),
     clashes: arranging.clashes(db.borders, parties, plan.places.map(place => place.pitch)),
     arrangements_tried: arranging.allowed_arrangements(db.features, parties).size,
@@ -189,22 +196,19 @@ fn parties_for(db: State, staff: Staff, booked: [(Text, Booking)]) -> List<Party
   })
 }
 
-fn spot_for(
-  db: State,
-  booking: Booking,
-  place: Place,
-  party: Party,
-  take choices: List<Choice>,
-) -> Spot {
+fn spot_for(db: State, booking: Booking, place: Place, parties: [Party], i: Size) -> Spot {
   confirmed = db.confirmed_place(place.booking_id, booking)
   Spot {
     id: place.booking_id,
     name: booking.name,
     pitch: place.pitch,
     is_pinned: booking.pin is not none,
-    choices,
-    unmet_needs: lacking(db.features, place.pitch, party.answers.needs),
+    has_promises: not booking.promises.is_empty(),
+    choices: pin_choices(db, parties, i),
+    offers: promise_offers(db, parties, i),
+    unmet_needs: lacking(db.features, place.pitch, parties[i].answers.needs),
     confirmed: confirmed?.pitch,
+    confirmed_lacks: confirmed.map(it => lacking(db.features, it.pitch, booking.promises)) else [],
     has_new_answers: confirmed is some(earlier) and earlier.revision != booking.revision,
   }
 }
@@ -214,6 +218,15 @@ fn pin_choices(db: State, parties: [Party], place: Size) -> List<Choice> {
     var repinned = parties.list()
     repinned[place].pin = pitch
     Choice { pitch, fewest_clashes: fewest_clashes(db, repinned) }
+  })
+}
+
+fn promise_offers(db: State, parties: [Party], place: Size) -> List<Offer> {
+  party = parties[place]
+  party.answers.needs.filter(need => not party.promises.has(need)).filter_map(need => {
+    var promised = parties.list()
+    promised[place].promises.push(need)
+    Offer { need, fewest_clashes: try fewest_clashes(db, promised) }
   })
 }
 

@@ -38,6 +38,14 @@ view Changes(weekend: Weekend, suggestion: Suggestion) {
       for spot in suggestion.spots if spot.has_new_answers {
         <li>"{spot.name} changed their answers"</li>
       }
+      for spot in suggestion.spots {
+        pitch = spot.confirmed else continue
+        for need in spot.confirmed_lacks {
+          <li>
+            "{spot.name} is promised {need.phrase}, which {pitch_name(weekend.ground, pitch)} lacks"
+          </li>
+        }
+      }
       for spot in suggestion.spots if spot.confirmed != spot.pitch {
         <li>{describe_move(weekend, spot)}</li>
       }

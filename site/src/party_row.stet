@@ -1,14 +1,23 @@
 // A party's answers, and what the farm can do about its booking.
 import calls
 import widgets/dialog
+import ../../share/features { Feature }
 import ../../src/bookings
+import ../../src/planning { Offer }
 import ../../src/weekends { Party }
 import ./answers_form { AnswersForm }
-import ./needs { NeedList }
+import ./needs { NeedList, NeedRow }
+import ./promise_button { PromiseButton }
 import ./things { ThingList }
 
 // Its children go before the party's name.
-pub view PartyRow(party: Party, is_over: Bool = false, may_accept: Bool = false, children: view()) {
+pub view PartyRow(
+  party: Party,
+  offers: [Offer] = [],
+  is_over: Bool = false,
+  may_accept: Bool = false,
+  children: view(),
+) {
   <li class="party">
     <div class="who">
       children()
@@ -24,7 +33,7 @@ pub view PartyRow(party: Party, is_over: Bool = false, may_accept: Bool = false,
         <dl class="brings"><dt>"Brings"</dt><ThingList things={answers.brings} tone="success"/></dl>
         <dl class="minds"><dt>"Minds"</dt><ThingList things={answers.minds} tone="danger"/></dl>
         if not answers.needs.is_empty() {
-          <dl class="needed"><dt>"Needs"</dt><dd><NeedList needs={answers.needs}/></dd></dl>
+          <Needs party={party} needs={answers.needs} offers={offers} is_over={is_over}/>
         }
         if not answers.note.is_blank() { <q>{answers.note}</q> }
       } else {
@@ -47,6 +56,23 @@ pub view PartyRow(party: Party, is_over: Bool = false, may_accept: Bool = false,
       </div>
     }
   </li>
+}
+
+view Needs(party: Party, needs: [Feature], offers: [Offer], is_over: Bool) {
+  <dl class="needed">
+    <dt>"Needs"</dt>
+    <dd>
+      <NeedList>
+        for need in needs {
+          <NeedRow need={need} is_promised={party.promises.has(need)}>
+            if party.status is :booked and not is_over {
+              <PromiseButton party={party} need={need} offers={offers}/>
+            }
+          </NeedRow>
+        }
+      </NeedList>
+    </dd>
+  </dl>
 }
 
 view AnswerButton(party: Party) {

@@ -2,12 +2,12 @@
 import icons { Icon }
 import widgets/menus
 import ../../src/field { Ground }
-import ../../src/planning { Spot }
+import ../../src/planning { Choice, Spot }
 import ../../src/plans
 import ./field_map { pitch_name }
 import ./plan_map { count_of_clashes }
 
-pub view PinMenu(ground: Ground, spot: Spot) {
+pub view PinMenu(ground: Ground, spot: Spot, all_spots: [Spot]) {
   <menus.Menu
     class="small pin"
     class.primary={spot.is_pinned}
@@ -28,7 +28,7 @@ pub view PinMenu(ground: Ground, spot: Spot) {
           if choice.pitch == spot.pitch { "Keep on " } else { "Pin to " }
           {pitch_name(ground, choice.pitch)}
         </span>
-        <small class="outcome">{choice.fewest_clashes.map(count_of_clashes) else "Taken"}</small>
+        <small class="outcome">{outcome(choice, all_spots)}</small>
       </menus.RadioItem>
     }
     if spot.is_pinned {
@@ -37,4 +37,10 @@ pub view PinMenu(ground: Ground, spot: Spot) {
       </menus.MenuItem>
     }
   </menus.Menu>
+}
+
+fn outcome(choice: Choice, all_spots: [Spot]) -> Text {
+  if choice.fewest_clashes is some(count) { return count_of_clashes(count) }
+  is_taken = all_spots.any(spot => spot.is_pinned and spot.pitch == choice.pitch)
+  if is_taken { "Taken" } else { "Breaks a promise" }
 }

@@ -31,7 +31,7 @@ pub view PlanMap(ground: Ground, suggestion: Suggestion) {
         if suggestion.spots.find_where(spot => spot.pitch == pitch) is some(place) {
           <Tent color={place}/>
           <strong class="occupant">{suggestion.spots[place].name}</strong>
-          <PinMenu ground={ground} spot={suggestion.spots[place]}/>
+          <PinMenu ground={ground} spot={suggestion.spots[place]} all_spots={suggestion.spots}/>
         } else {
           <span class="occupant muted">"Empty"</span>
         }

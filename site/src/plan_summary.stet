@@ -24,12 +24,18 @@ pub view PlanSummary(suggestion: Suggestion, children: view()) {
 
 fn explanation(suggestion: Suggestion) -> Text {
   tried = suggestion.arrangements_tried
-  if tried == 1 { return "Your pins leave only this arrangement." }
-  if suggestion.spots.any(spot => spot.is_pinned) {
-    "None of the {tried} arrangements that keep your pins does better."
-  } else {
-    "None of the {tried} possible arrangements does better."
-  }
+  spots = suggestion.spots
+  limits = what_binds(spots.any(spot => spot.is_pinned), spots.any(spot => spot.has_promises))
+    else return "None of the {tried} possible arrangements does better."
+  if tried == 1 { return "Your {limits} leave only this arrangement." }
+  "None of the {tried} arrangements that keep your {limits} does better."
+}
+
+table what_binds(has_pins: Bool, has_promises: Bool) -> Str? {
+  true  | true  => "pins and promises"
+  true  | false => "pins"
+  false | true  => "promises"
+  false | false => none
 }
 
 view ClashList(suggestion: Suggestion) {

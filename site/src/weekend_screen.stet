@@ -41,7 +41,10 @@ view WeekendScreen(friday: Friday) at "/weekends/{friday}" in Shell {
       <h2>"Parties"</h2>
       <ul class="list">
         for place, party in @weekend.parties {
-          <PartyRow party={party} is_over={@weekend.is_over}><Tent color={place}/></PartyRow>
+          offers = @weekend.suggestion?.spots[place].offers else []
+          <PartyRow party={party} offers={offers} is_over={@weekend.is_over}>
+            <Tent color={place}/>
+          </PartyRow>
         }
       </ul>
     </section>

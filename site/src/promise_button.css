@@ -1,0 +1,1 @@
+@media print { button, .cost { display: none } }

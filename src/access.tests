@@ -4,7 +4,7 @@ import server/scenarios { Reply, TestClient, anonymous, served_routes }
 import server/two_worlds
 import ../share/pitches { Pitch }
 import ./account { joined, signed_in }
-import ./field { Sign, farmer_with_row }
+import ./field { Sign, farmer_with_features, ticking }
 import ./main { play }
 import ./people { invited }
 import ./questionnaire { answer }
@@ -15,6 +15,7 @@ import ./weekends
 import ./bookings
 import ./planning { FullField, full_field }
 import ./plans { confirming }
+import ./promising { Pair, evans_promised, promising, taking_back }
 
 // This fails if a camper can see or change what's another's, or use what's only for the farm. It
 // finds each export by itself.
@@ -54,6 +55,20 @@ test "a camper can't tell what another party answered, or who is pinned where" w
 
     answer(ann, ids[0], Answers { brings: [:generator] })
     try_remaining_calls([ann, flo, anonymous()])
+  })
+}
+
+test "a camper can't tell what another party is promised, or what's left" with scenarios {
+  set_time_limit(5m)
+  two_worlds.run(play, worlds => {
+    Pair { farmer, ann, evans_id, anns_id } = evans_promised()
+    _ = worlds.secretly(owner: farmer, outsiders: [ann, anonymous()], () => {
+      farmer.send(ticking(4, :van_room))
+      farmer.post_call(taking_back(evans_id, :hook_up))
+    })
+
+    answer(ann, anns_id, Answers { needs: [:hook_up, :van_room] })
+    try_remaining_calls([ann, anonymous()])
   })
 }
 
@@ -173,7 +188,7 @@ const only_for_farmers = """
 // This is called for each of two users, on one server. If the test can't make an export work, it
 // prints a line to add here, and a release waits for that.
 fn set_up_users(name: Str) -> Customer {
-  (user, signed_out, farmer) = (joined(name), joined("old-{name}"), farmer_with_row())
+  (user, signed_out, farmer) = (joined(name), joined("old-{name}"), farmer_with_features())
   expect signed_out.post("/_calls/sign_out", "").status() == 204
   ((clerk, _), (leaver, leaver_id)) =
     (invited("clerk-{name}", :helper), invited("left-{name}", :helper))
@@ -191,10 +206,11 @@ fn set_up_users(name: Str) -> Customer {
 fn plan_a_stay(farmer: TestClient, camper: TestClient, name: Str) {
   friday = if name == access_test.names[0] { march_5 } else { march_12 }
   id = camper.send(Server.stays.ask(friday, "The {name}s"))
-  answer(camper, id, Answers { brings: [:dog], note: "From {name}" })
+  answer(camper, id, Answers { brings: [:dog], needs: [:hook_up], note: "From {name}" })
   farmer.send(Server.bookings.accept(id))
   _ = farmer.send(Server.bookings.add(friday, "More {name}s", "left-{name}@example.com"))
   farmer.send(Server.plans.set_pin(id, 2))
+  farmer.send(promising(id, :hook_up))
 
   weekend = farmer.send(Server.weekends.one(friday))
   plan = weekend.suggestion?.plan else panic("there's no suggestion")

@@ -78,6 +78,8 @@ export mutation set_promise(
       "No arrangement could give {booking.name} {need.phrase} and keep every pin and promise."
     )
   }
+
+  stay_mail.queue(edit tx, id, booking)
 }
 
 // allow(mass-assignment): `seen` is only compared with the server's own suggestion.

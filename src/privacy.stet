@@ -30,6 +30,7 @@ spec fn has_stays_of(camper: User, a: State, b: State) -> Bool {
       b.bookings.row(id) is some(in_b)
         and (in_a.camper_id, in_a.friday, in_a.name, in_a.status, in_a.revision)
           == (in_b.camper_id, in_b.friday, in_b.name, in_b.status, in_b.revision)
+        and in_a.promises == in_b.promises
         and a.answers.row(id) == b.answers.row(id)
         and a.confirmed_place(id, in_a)?.pitch == b.confirmed_place(id, in_b)?.pitch
     }

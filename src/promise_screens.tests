@@ -123,3 +123,23 @@ test "an untick that's refused goes back, and a past weekend is shown as it was"
     expect not past.screen().contains("lack") and past.count(css("main button")) == 0
   })
 }
+
+test "a camper sees each of their needs as promised or not, and nothing of the others" {
+  play(() => {
+    Pair { farmer, ann, anns_id, .. } = evans_promised()
+    tab = ann.open_tab("/stays/{anns_id}")
+    for control in ["Need level ground", "Save answers"] { tab.click(control) }
+    expect tab.texts(css(".need")) == ["Electric hook-up", "Level ground"]
+    expect tab.texts(css(".needs .badge")) == ["Not promised", "Not promised"]
+
+    farmer.send(promising(anns_id, :hook_up))
+    expect becomes_true(15s, () => tab.texts(css(".needs .badge")) == ["Promised", "Not promised"])
+    expect not tab.screen().contains("Evans") and tab.count(css(".needs button, .cost")) == 0
+
+    for _ in 0..2 {
+      for control in ["Need an electric hook-up", "Save answers"] { tab.click(control) }
+    }
+
+    expect tab.texts(css(".needs .badge")) == ["Not promised", "Not promised"]
+  })
+}

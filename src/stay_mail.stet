@@ -35,11 +35,13 @@ fn send(mailer: Mailer, site_url: Href, id: Str) {
   camper = database.members().get(booking.owner()) else return
   address = smtp.Address.parse_international(camper.name) else return
   link: Href = "{site_url}/stays/{id}"
+  var text = news(booking, stays.own_pitch(db, id, booking))
+  if booking.status is :booked { text += "\n\n{promised_now(booking)}" }
   message = smtp.Mail {
     sender: smtp.Mailbox { name: "Five Pitches", address: mailer.sender },
     to: [smtp.Mailbox { name: "", address }],
     subject: "Your stay at Five Pitches, {weekend_name(booking.friday)}",
-    text: "{news(booking, stays.own_pitch(db, id, booking))}\n\n{link}\n",
+    text: "{text}\n\n{link}\n",
   }
 
   with mail.Transport = mailer.relay { jobs.require_sent(mail.try_send("", message)) }
@@ -55,4 +57,10 @@ fn news(booking: Booking, pitch: OwnPitch?) -> Text {
     :booked => "You're booked! Please tell us what you bring and what you mind, if you haven't yet."
     :canceled => "Sorry, we can't have you that weekend."
   }
+}
+
+fn promised_now(booking: Booking) -> Text {
+  phrases = booking.promises.map(promise => promise.phrase)
+  if phrases.is_empty() { return "No needs are promised for this stay at present." }
+  "For this stay, we promise you {phrases.join(" and ")}."
 }

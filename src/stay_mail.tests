@@ -1,11 +1,17 @@
 import calls { Seen }
+import tasks
 import server/scenarios { Checkpoint, TestClient, checkpoint, kill, last_as_reply, start, wait }
+import ../share/answers { Answers }
 import ../share/pitches { Pitch }
 import ./account { joined, signed_in }
 import ./bookings
+import ./field { farmer_with_features }
 import ./main { play }
+import ./people { invited }
 import ./planning { FullField, full_field }
 import ./plans { confirming }
+import ./promising { Pair, book_camper, evans_promised, needs_hook_up, promising, taking_back }
+import ./questionnaire { answer }
 import ./season { march_12, march_5 }
 
 with scenarios
@@ -154,5 +160,66 @@ test "however a stay stands, the farm's call mails its camper once if it's news,
 
     is_news = ann.send(Server.stays.mine()) != was
     expect anns_mail(since).size == if is_news { 1 } else { 0 }
+  })
+}
+
+// ## Promises
+
+const none_promised = "No needs are promised for this stay at present."
+const hook_up_promised = "For this stay, we promise you an electric hook-up."
+
+// What each mail that this person has been sent says about promises.
+fn promises_mailed(name: Str, since: Checkpoint) -> List<Text> {
+  wait(1m)
+  since.outgoing_calls("MAIL {name}@example.com")
+    .map(sent => last_as_reply([sent]).body.lines().filter(it => it.contains("promise")).join(" "))
+}
+
+fn mailed_for(act: fn()) -> List<Text> {
+  wait(1m)
+  since = checkpoint()
+  act()
+  promises_mailed("ann", since)
+}
+
+test "each promise and taking back is mailed once, and every mail says what's promised now" {
+  play(() => {
+    (farmer, ann) = (farmer_with_features(), joined("ann"))
+    id = ann.send(Server.stays.ask(march_5, "Ann"))
+    answer(ann, id, Answers { needs: [:hook_up, :level_ground, :van_room] })
+    expect mailed_for(() => decide(farmer, id, :accept)) == [none_promised]
+    expect mailed_for(() => farmer.send(promising(id, :hook_up))) == [hook_up_promised]
+    expect mailed_for(() => farmer.send(promising(id, :hook_up))).is_empty()
+    expect mailed_for(() => farmer.send(taking_back(id, :van_room))).is_empty()
+    expect mailed_for(() => { _ = farmer.post_call(promising(id, :van_room)) }).is_empty()
+    expect mailed_for(() => decide(farmer, id, :put_on(2))) == [hook_up_promised]
+    expect mailed_for(() => farmer.send(promising(id, :level_ground)))
+      == ["For this stay, we promise you an electric hook-up and level ground."]
+    expect mailed_for(() => answer(ann, id, Answers { needs: [:level_ground] })).is_empty()
+    expect mailed_for(() => farmer.send(taking_back(id, :level_ground))) == [none_promised]
+    expect mailed_for(() => decide(farmer, id, :cancel)) == [""]
+  })
+}
+
+test "of two campers who are promised the last hook-up at once, only the one who gets it is mailed" {
+  play(() => {
+    (Pair { farmer, anns_id, .. }, (helper, _)) = (evans_promised(), invited("huw", :helper))
+    (_, bos_id) = book_camper(farmer, "Bo", needs_hook_up)
+    wait(1m)
+    since = checkpoint()
+    statuses = simulate(only: [], () => {
+      tasks.map_index(2, i => {
+        if i == 0 {
+          return farmer.post_call(promising(anns_id, :hook_up)).status()
+        }
+
+        helper.post_call(promising(bos_id, :hook_up)).status()
+      })
+    })
+
+    expect statuses.sorted() == [200, 400]
+    (winner, loser) = if statuses[0] == 200 { ("ann", "bo") } else { ("bo", "ann") }
+    expect promises_mailed(winner, since) == [hook_up_promised]
+    expect promises_mailed(loser, since).is_empty()
   })
 }

@@ -3,6 +3,7 @@ import calls { Seen }
 import server/backend { Now, Tx, User }
 import ../share/calendar { Friday }
 import ../share/canceling { speak_to_the_farm }
+import ../share/features { Feature }
 import ../share/pitches { Pitch }
 import ./access
 import ./field { Sign }
@@ -23,6 +24,7 @@ pub data Stay {
   has_begun: Bool,
   is_over: Bool,
   pitch: OwnPitch?,
+  promises: List<Feature>,
 }
 
 // The stay is one of this user's bookings, just as it's saved.
@@ -32,6 +34,7 @@ spec fn is_own_stay(db: State, user: User, now: Moment, stay: Stay) -> Bool {
     and stay.friday == booking.friday
     and stay.name == booking.name
     and stay.status == booking.status
+    and stay.promises == booking.promises
     and stay.has_answered == (booking.revision > 0)
     and stay.has_begun
       == (booking.status is :booked and season.has_reached_saturday(booking.friday, now))
@@ -58,6 +61,7 @@ fn describe(db: State, id: Str, booking: Booking, now: Moment) -> Stay {
     has_begun: booking.status is :booked and season.has_reached_saturday(booking.friday, now),
     is_over: season.is_over(booking.friday, now),
     pitch: own_pitch(db, id, booking),
+    promises: booking.promises,
   }
 }
 

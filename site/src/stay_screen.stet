@@ -4,10 +4,12 @@ import router
 import widgets/dialog
 import ../../share/calendar { weekend_name }
 import ../../share/canceling { speak_to_the_farm }
+import ../../share/features { Feature }
 import ../../src/questionnaire
 import ../../src/stays { Stay }
 import ./answers_form { AnswersForm }
 import ./layout { Shell }
+import ./needs { NeedList, NeedRow }
 import ./stay_stage
 
 view StayScreen(id: Text) at "/stays/{id}" in Shell {
@@ -24,6 +26,9 @@ view StayScreen(id: Text) at "/stays/{id}" in Shell {
       </div>
     </header>
     <Signpost stay={@stay}/>
+    if @saved is some(answers) and not answers.needs.is_empty() {
+      <OwnNeeds needs={answers.needs} promises={@stay.promises}/>
+    }
     <AnswersForm id={id} saved={@saved} is_closed={@stay.is_over or @stay.status is :canceled}/>
   </div>
 }
@@ -40,6 +45,15 @@ view Signpost(stay: Stay) {
       <p>{@stage.detail}</p>
     }
   </hgroup>
+}
+
+view OwnNeeds(needs: [Feature], promises: [Feature]) {
+  <section class="card stack">
+    <h2>"What you need"</h2>
+    <NeedList>
+      for need in needs { <NeedRow need={need} is_promised={promises.has(need)}/> }
+    </NeedList>
+  </section>
 }
 
 view WithdrawButton(stay: Stay) {

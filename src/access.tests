@@ -2,6 +2,7 @@ import calls { Edit, Seen }
 import server/access_test { Customer }
 import server/scenarios { Reply, TestClient, anonymous, served_routes }
 import server/two_worlds
+import ../share/features { Feature }
 import ../share/pitches { Pitch }
 import ./account { joined, signed_in }
 import ./field { Sign, farmer_with_features, ticking }
@@ -62,13 +63,14 @@ test "a camper can't tell what another party is promised, or what's left" with s
   set_time_limit(5m)
   two_worlds.run(play, worlds => {
     Pair { farmer, ann, evans_id, anns_id } = evans_promised()
-    _ = worlds.secretly(owner: farmer, outsiders: [ann, anonymous()], () => {
+    (flo, _) = invited("flo")
+    _ = worlds.secretly(owner: farmer, outsiders: [ann, flo, anonymous()], () => {
       farmer.send(ticking(4, :van_room))
       farmer.post_call(taking_back(evans_id, :hook_up))
     })
 
     answer(ann, anns_id, Answers { needs: [:hook_up, :van_room] })
-    try_remaining_calls([ann, anonymous()])
+    try_remaining_calls([ann, flo, anonymous()])
   })
 }
 
@@ -206,9 +208,14 @@ fn set_up_users(name: Str) -> Customer {
 fn plan_a_stay(farmer: TestClient, camper: TestClient, name: Str) {
   friday = if name == access_test.names[0] { march_5 } else { march_12 }
   id = camper.send(Server.stays.ask(friday, "The {name}s"))
-  answer(camper, id, Answers { brings: [:dog], needs: [:hook_up], note: "From {name}" })
+  answer(camper, id, Answers { brings: [:dog], needs: Feature.all.list(), note: "From {name}" })
   farmer.send(Server.bookings.accept(id))
   _ = farmer.send(Server.bookings.add(friday, "More {name}s", "left-{name}@example.com"))
+  for need in Feature.all {
+    farmer.send(promising(id, need))
+    farmer.send(taking_back(id, need))
+  }
+
   farmer.send(Server.plans.set_pin(id, 2))
   farmer.send(promising(id, :hook_up))
 

@@ -1,11 +1,17 @@
 // Whether a weekend's pins and promises can all be kept together. Nobody's answers come into that.
 import ../share/calendar { Friday }
+import ../share/features { Feature }
 import ./arranging { Party }
 import ./season
 import ./state { State }
 
 pub fn can_keep(db: State, friday: Friday) -> Bool {
   has_arrangement(db, booked_parties(db, friday))
+}
+
+// Whether one more party could be booked, and then promised all of these needs.
+pub fn could_add(db: State, friday: Friday, needs: [Feature]) -> Bool {
+  has_arrangement(db, booked_parties(db, friday) + [Party { promises: needs.list() }])
 }
 
 // The earliest weekend that isn't over, and has promises that can't all be kept.

@@ -2,6 +2,7 @@
 import test_tabs { css }
 import server/scenarios { becomes_true, checkpoint, wait }
 import ../share/answers { Answers }
+import ./account { joined }
 import ./field { farmer_with_features, ticking, unticking }
 import ./main { play }
 import ./people { invited }
@@ -10,7 +11,10 @@ import ./plans { confirming, pitch_of }
 import ./promising {
   Pair, book_camper, both_promised, evans_promised, needs_hook_up, promising, suggested,
 }
+import ./questionnaire { answer }
+import ./season { march_5 }
 import ./stay_mail { mail_to }
+import ./stays
 
 with scenarios, test_tabs
 
@@ -141,5 +145,49 @@ test "a camper sees each of their needs as promised or not, and nothing of the o
     }
 
     expect tab.texts(css(".needs .badge")) == ["Not promised", "Not promised"]
+  })
+}
+
+test "a request whose need couldn't be promised says so, and can still be accepted" {
+  play(() => {
+    (farmer, bo) = (both_promised().farmer, joined("bo"))
+    id = bo.send(Server.stays.ask(march_5, "Bo"))
+    answer(bo, id, needs_hook_up)
+    tab = open_plan(farmer)
+    expect tab.texts(css(".prospect")) == ["If you accept, their needs couldn't all be promised"]
+    tab.click("Accept Bo")
+    expect tab.is_visible("3 of 5 pitches booked") and tab.count(css(".prospect")) == 0
+    expect bo.open_tab("/stays/{id}").texts(css(".needs .badge")) == ["Not promised"]
+    expect farmer.send(promising(id, :hook_up)) fails e and e.message.starts_with("No arrangement")
+  })
+}
+
+test "a request's needs are judged together, and against the pins and the room that's left" {
+  play(() => {
+    farmer = farmer_with_features()
+    asked: List<Answers> = [
+      Answers { needs: [:level_ground, :van_room] },
+      Answers { needs: [:hook_up, :van_room] },
+      Answers { needs: [:hook_up] },
+      Answers {},
+    ]
+
+    for i, theirs in asked {
+      camper = joined("camper{i}")
+      answer(camper, camper.send(Server.stays.ask(march_5, "Party {i}")), theirs)
+    }
+
+    yes = "If you accept, all their needs could be promised"
+    no = "If you accept, their needs couldn't all be promised"
+    expect open_plan(farmer).texts(css(".prospect")) == [yes, no, yes]
+    farmer.send(Server.plans.set_pin(book(farmer, "Ed", Answers {}), 5))
+    tab = open_plan(farmer)
+    expect tab.texts(css(".prospect")) == [no, no, yes]
+
+    tab.click("Accept Party 2")
+    expect tab.is_visible("Promise Party 2 an electric hook-up") and not tab.is_visible("Promised")
+    for _ in 0..3 { _ = book(farmer, "By phone", Answers {}) }
+    full = "Their needs couldn't be promised while the field is full"
+    expect open_plan(farmer).texts(css(".prospect")) == [full, full]
   })
 }

@@ -5,11 +5,13 @@ import ../share/calendar { Friday }
 import ../share/features { Feature }
 import ./access
 import ./field { Ground }
+import ./keeping
 import ./planning { Progress, Suggestion }
 import ./season
 import ./state { Booking, State, Status }
 import ./stays
 
+// `could_promise_all` is none unless this is a request with needs, for a weekend that isn't over.
 pub data Party {
   key id: Text,
   name: Text,
@@ -17,6 +19,7 @@ pub data Party {
   has_account: Bool,
   answers: Answers?,
   promises: List<Feature>,
+  could_promise_all: Bool?,
   confirmed_pitch: Text?,
 }
 
@@ -53,7 +56,14 @@ export query one(staff: Staff, db: State, now: Now, friday: Friday) -> Weekend {
     friday,
     is_over,
     parties: access.booked_on(db, staff, friday).map(((id, it)) => describe(db, staff, id, it)),
-    requests: access.requests_on(db, staff, friday).map(((id, it)) => describe(db, staff, id, it)),
+    requests: access.requests_on(db, staff, friday).map(((id, it)) => {
+      var party = describe(db, staff, id, it)
+      if not is_over and party.answers is some(answers) and not answers.needs.is_empty() {
+        party.could_promise_all = keeping.could_add(db, friday, answers.needs)
+      }
+
+      party
+    }),
     ground: field.ground(staff, db),
     suggestion: suggested.map(plan => planning.suggestion(db, staff, friday, plan)),
   }
@@ -67,6 +77,7 @@ fn describe(db: State, staff: Staff, id: Str, booking: Booking) -> Party {
     has_account: booking.camper_id is not none,
     answers: access.answers_of(db, User.of_staff(staff), id),
     promises: booking.promises,
+    could_promise_all: none,
     confirmed_pitch: stays.own_pitch(db, id, booking)?.sign.name,
   }
 }

@@ -8,7 +8,7 @@ h3, q { overflow-wrap: anywhere }
 .confirmed { font-size: 0.9rem }
 dl { display: block; margin: 0 }
 dt { margin-bottom: 0.2rem; color: var(--muted-foreground); font-size: 0.8rem }
-.needed { grid-column: 1 / -1 }
+.needed, .prospect { grid-column: 1 / -1 }
 q { grid-column: 1 / -1; color: var(--muted-foreground); font-style: italic }
 
 @media (width > 56rem) {

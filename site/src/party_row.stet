@@ -35,6 +35,11 @@ pub view PartyRow(
         if not answers.needs.is_empty() {
           <Needs party={party} needs={answers.needs} offers={offers} is_over={is_over}/>
         }
+        if party.could_promise_all is some(could) {
+          <p class="prospect status" class.success={could} class.warning={not could}>
+            {prospect(could, may_accept)}
+          </p>
+        }
         if not answers.note.is_blank() { <q>{answers.note}</q> }
       } else {
         <p class="status warning">"Hasn't answered"</p>
@@ -56,6 +61,12 @@ pub view PartyRow(
       </div>
     }
   </li>
+}
+
+table prospect(could_promise_all: Bool, has_room: Bool) -> Str {
+  true  | _     => "If you accept, all their needs could be promised"
+  false | true  => "If you accept, their needs couldn't all be promised"
+  false | false => "Their needs couldn't be promised while the field is full"
 }
 
 view Needs(party: Party, needs: [Feature], offers: [Offer], is_over: Bool) {

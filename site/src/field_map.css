@@ -2,7 +2,7 @@
   position: relative;
   aspect-ratio: 5 / 4;
   width: 100%;
-  min-height: 31rem;
+  min-height: 35rem;
   border-radius: calc(var(--radius) * 1.5);
   background: #a9cb83 url(../meadow.svg) center / cover;
   container-type: inline-size;

@@ -9,7 +9,7 @@ pub view NeedList(children: view()) { <ul class="needs">children()</ul> }
 pub view NeedRow(need: Feature, is_promised: Bool, children: view()) {
   <li class="row">
     <span class="need"><FeatureIcon feature={need}/>{need.label}</span>
-    <span class="badge" class.success={is_promised}>
+    <span class="badge" class.success={is_promised} class.warning={not is_promised}>
       if is_promised { "Promised" } else { "Not promised" }
     </span>
     children()

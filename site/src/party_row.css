@@ -9,6 +9,7 @@ h3, q { overflow-wrap: anywhere }
 dl { display: block; margin: 0 }
 dt { margin-bottom: 0.2rem; color: var(--muted-foreground); font-size: 0.8rem }
 .needed, .prospect { grid-column: 1 / -1 }
+.prospect { white-space: normal }
 q { grid-column: 1 / -1; color: var(--muted-foreground); font-style: italic }
 
 @media (width > 56rem) {

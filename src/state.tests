@@ -3,7 +3,8 @@ import server/scenarios { TestClient, anonymous, checkpoint }
 import ./account { mailed_code, signed_in }
 import ./bookings
 import ./main { play }
-import ./plans { confirming }
+import ./plans { confirming, pitch_of, shown_to }
+import ./questionnaire { answer }
 import ./reset
 import ./season { march_5 }
 import ./weekends
@@ -14,16 +15,16 @@ import ./weekends
 const saved_doubles = embed "saved_doubles/"
 
 // A scene can't use a password that a real server saved.
-fn farmer_with_new_password() -> TestClient {
+fn with_new_password(name: Str) -> TestClient {
   since = checkpoint()
-  anonymous().send(Server.reset.send_link("farmer@example.com"))
-  anonymous().send(Server.reset.set_password(mailed_code("farmer", since), "a-password"))
-  signed_in("farmer")
+  anonymous().send(Server.reset.send_link("{name}@example.com"))
+  anonymous().send(Server.reset.set_password(mailed_code(name, since), "a-password"))
+  signed_in(name)
 }
 
 test "saved doubles open, and can be planned and canceled but not added to" with scenarios {
   play(files: saved_doubles, () => {
-    farmer = farmer_with_new_password()
+    farmer = with_new_password("farmer")
     farmer.send(confirming(farmer))
     was = farmer.send(Server.weekends.one(march_5))
     expect was.parties.map(party => party.name) == ["Ann Rees", "Bo", "Bo again"]
@@ -45,5 +46,26 @@ test "saved doubles open, and can be planned and canceled but not added to" with
     parties = farmer.send(Server.weekends.one(march_5)).parties
     expect parties.map(party => party.name) == ["Ann and Tom", "Bo"]
     expect parties[0].answers == Answers { minds: [:dog] }
+  })
+}
+
+// This is the data folder of a build that had no needs or promises. For 5 March, Ann is pinned to
+// 2, and the confirmed plan has Evans on 4.
+const saved_before_needs = embed "saved_before_needs/"
+
+test "data from before needs opens with none, and its plan stays confirmed" with scenarios {
+  play(files: saved_before_needs, () => {
+    (farmer, ann) = (with_new_password("farmer"), with_new_password("ann"))
+    was = farmer.send(Server.weekends.one(march_5))
+    anns_answers = Answers { minds: [:dog], note: "We need electric." }
+    expect was.parties[0].answers == anns_answers
+    expect was.parties[1].answers == Answers { brings: [:dog] }
+    expect was.ground.features.is_empty() and was.parties.all(party => party.promises.is_empty())
+    expect shown_to(farmer).spots.map(spot => (spot.pitch, spot.is_pinned))
+      == [(2, true), (4, false)]
+    expect shown_to(farmer).progress is :confirmed and pitch_of(ann) == 2
+
+    answer(ann, was.parties[0].id, anns_answers)
+    expect farmer.send(Server.weekends.one(march_5)) == was
   })
 }

@@ -1,0 +1,2 @@
+
+1546847982 9952 23 2 4893

@@ -1,0 +1,1 @@
+GŠ[5$…ø+¤—‰ô&[º»¥pÖå	ÀëD¬ŸœðK£U

@@ -2,7 +2,9 @@
 // `old_row` is none for a row that's being added, and `new_row` for one that's being removed.
 import server/saved_state { Tx }
 import ../share/calendar { Friday }
+import ../share/features { has_all }
 import ../share/pitches { pitch_count }
+import ./keeping
 import ./roles { Role }
 import ./season
 import ./state { Booking, Place, State }
@@ -32,8 +34,14 @@ pub fn only_staff_decide(before: State, after: State, tx: Tx) -> Bool {
   after.plans.all_changes(before.plans, (_, _, _) => false)
     and after.bookings.all_changes(before.bookings, (_, old_row, new_row) => {
       booking = new_row else return true
-      booking.status == (old_row?.status else :asked) and booking.pin == old_row?.pin
+      booking.status == (old_row?.status else :asked)
+        and booking.pin == old_row?.pin
+        and has_no_new_promise(old_row, booking)
     })
+}
+
+fn has_no_new_promise(old_row: Booking?, booking: Booking) -> Bool {
+  booking.promises.all(promise => old_row is some(was) and was.promises.has(promise))
 }
 
 pub fn bookings_stay_put(before: State, after: State) -> Bool {
@@ -116,6 +124,7 @@ pub fn plans_are_current(before: State, after: State) -> Bool {
       and plan.places.all(
         place => after.bookings.get(place.booking_id) is some(booking)
           and is_current(place, booking, friday)
+          and has_all(after.features, place.pitch, booking.promises)
       )
   })
 }
@@ -173,6 +182,20 @@ pub fn begun_stays_are_kept(before: State, after: State, tx: Tx) -> Bool {
     }
 
     new_row is some(kept) and (kept.status is :booked or is_by_staff(tx))
+  })
+}
+
+// Only a new pin, a new promise or a pitch that loses something can leave a weekend unable to keep
+// them all.
+pub fn promises_can_be_kept(before: State, after: State, now: Moment) -> Bool {
+  field_allows = before.features.all(item => after.features.has(item))
+    or keeping.first_broken(after, now) is none
+
+  field_allows and after.bookings.all_changes(before.bookings, (_, old_row, new_row) => {
+    booking = new_row else return true
+    has_no_new_pin = booking.pin is none or booking.pin == old_row?.pin
+    (has_no_new_pin and has_no_new_promise(old_row, booking))
+      or keeping.can_keep(after, booking.friday)
   })
 }
 

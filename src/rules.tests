@@ -281,3 +281,39 @@ test "answers don't outlast their booking, and a revision isn't wound back" {
   expect broken_by("flo", db => db.bookings.put("flo", booking_for("flo")))
     == "new answers get a new revision"
 }
+
+// ## Promises
+
+const promised_ann = Booking { ..booking_for("ann", :booked), promises: [:hook_up] }
+
+// The only hook-up is on pitch 2.
+fn with_hook_up(is_promised: Bool) -> State {
+  var db = sample_state()
+  db.features.push(hook_up_on_2)
+  if is_promised { db.bookings.put("ann", promised_ann) }
+  db
+}
+
+test "only the farm makes a promise" {
+  before = with_hook_up(false)
+  expect broken_from(before, "helper", db => db.bookings.put("ann", promised_ann)) is none
+  expect broken_from(before, "ann", db => db.bookings.put("ann", promised_ann))
+    == "only the farm decides"
+}
+
+test "pins and promises can all be kept, until their weekend is over" {
+  (before, rule) = (with_hook_up(true), "pins and promises can all be kept")
+  cys = booking_for("cy", :booked)
+  rival = each(Booking { ..cys, pin: 2 }, Booking { ..cys, promises: [:hook_up] })
+  expect broken_from(before, "farmer", db => db.bookings.put("cy", rival)) == rule
+  expect broken_from(before, "farmer", db => db.features.clear()) == rule
+  expect broken_from(before, "farmer", march_12.start_of_day(), db => db.features.clear()) is none
+}
+
+test "a plan that breaks a promise isn't confirmed" {
+  before = with_hook_up(true)
+  expect broken_from(before, "farmer", db => save_plan(edit db, [anns_place]))
+    == "only a current plan is confirmed"
+  expect broken_from(before, "farmer", db => save_plan(edit db, [Place { ..anns_place, pitch: 2 }]))
+    is none
+}

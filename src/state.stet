@@ -43,6 +43,8 @@ pub data Booking {
 // Whom the booking's answers belong to. Those of a party with no account belong to no user.
 pub fn Booking.owner(self) -> Text { @camper_id else "" }
 
+pub fn Booking.has_pin_or_promise(self) -> Bool { @pin is not none or not @promises.is_empty() }
+
 pub data BookingIndexes {
   camper: store.Index<Text>,
   asked: store.Index<Friday>,
@@ -254,6 +256,12 @@ pub State is saved_state.Stored {
     stays_kept =
       tx.keeps_rule("a stay that has begun is kept", rules.begun_stays_are_kept(before, after, tx))
     proved require stays_kept
+
+    all_keepable = tx.keeps_rule(
+      "pins and promises can all be kept",
+      rules.promises_can_be_kept(before, after, tx.now),
+    )
+    proved require all_keepable
   }
 
   // These are proved too, and a new release tests them on the rows that it starts with.

@@ -18,10 +18,17 @@ pub fn pitch_has(features: [PitchFeature], pitch: Pitch, feature: Feature) -> Bo
 }
 
 pub fn has_all(features: [PitchFeature], pitch: Pitch, wanted: [Feature]) -> Bool {
+  claim result == every feature in wanted { features.has(PitchFeature { pitch, feature }) }
+
   wanted.all(feature => pitch_has(features, pitch, feature))
 }
 
 // Those of `wanted` that the pitch doesn't have.
 pub fn lacking(features: [PitchFeature], pitch: Pitch, wanted: [Feature]) -> List<Feature> {
+  claim every feature: Feature {
+    result.has(feature)
+      == (wanted.has(feature) and not features.has(PitchFeature { pitch, feature }))
+  }
+
   wanted.filter(feature => not pitch_has(features, pitch, feature))
 }

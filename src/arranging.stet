@@ -168,9 +168,9 @@ fn unmet_count(features: [PitchFeature], parties: [Party], arrangement: [Pitch])
 
   var count = 0
   for i, party in parties {
-    for need in party.answers.needs {
-      if not pitch_has(features, arrangement[i], need) { count += 1 }
-    }
+    count += Feature.all.count(
+      need => party.answers.needs.has(need) and not pitch_has(features, arrangement[i], need)
+    )
   }
 
   count

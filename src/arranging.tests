@@ -94,7 +94,7 @@ fn plain_score(
     if party.pin is some(pin) and pin != arrangement[i] { return none }
     if party.promises.any(it => not there.has(it)) { return none }
     if party.confirmed is some(pitch) and pitch != arrangement[i] { moves += 1 }
-    unmet += party.answers.needs.count(it => not there.has(it))
+    unmet += party.answers.tidied().needs.count(it => not there.has(it))
   }
 
   beside = borders.count(it => [it.low, it.high].all(pitch => arrangement.has(pitch)))

@@ -6,6 +6,7 @@ import ../share/features { PitchFeature }
 import ../share/pitches { Border, Pitch, all_borders, all_pitches, pitch_count }
 import ./keeping
 import ./roles { Role }
+import ./rules
 import ./state { Directions, PitchName, State }
 
 pub data Sign { name: PitchName, directions: Directions = "" }
@@ -70,6 +71,15 @@ export mutation set_feature(
   item: PitchFeature,
   is_there: Bool,
 ) {
+  claim if succeeds {
+    every other: PitchFeature {
+      db.features.has(other) == if other == item { is_there } else { (old db).features.has(other) }
+    }
+  }
+
+  claim identical(db, State { ..old db, features: db.features })
+  claim if succeeds { rules.weekends_stay_keepable(old db, db, old tx.now) }
+
   roles.check_at_least(staff.role, :farmer)
   db.features.retain(other => other != item)
   if is_there {
@@ -79,4 +89,6 @@ export mutation set_feature(
       "Without that, the pins and promises for {weekend_name(friday)} couldn't all be kept."
     )
   }
+
+  proof keeping.asking_no_more_is_safe(old db, db)
 }

@@ -2,10 +2,11 @@
 import server/backend { Staff, User }
 import ../share/answers { Answers }
 import ../share/calendar { Friday }
-import ../share/features { Feature, lacking }
+import ../share/features { Feature, has_all, lacking, pitch_has }
 import ../share/pitches { Pitch, all_pitches }
 import ./access
 import ./arranging { Clash, Party }
+import ./keeping
 import ./placing
 import ./rules
 import ./state { Booking, Place, Plan, State }
@@ -66,7 +67,7 @@ spec fn pitches_in(plan: Plan) -> [Pitch] { plan.places.map(place => place.pitch
 
 // Gives none only if no arrangement keeps the weekend's pins and promises.
 pub fn suggested_plan(db: State, staff: Staff, friday: Friday) -> Plan? {
-  claim if is_valid(db) { result is not none }
+  claim if is_valid(db) and keeping.is_keepable(db, friday) { result is not none }
   claim if result is some(plan) {
     plan.borders == db.borders
       and plan.places.size == db.booked_count(friday)
@@ -77,6 +78,7 @@ pub fn suggested_plan(db: State, staff: Staff, friday: Friday) -> Plan? {
     every place in plan.places {
       db.bookings.row(place.booking_id) is some(booking)
         and rules.is_current(place, booking, friday)
+        and has_all(db.features, place.pitch, booking.promises)
     }
   }
 
@@ -97,7 +99,7 @@ pub fn suggested_plan(db: State, staff: Staff, friday: Friday) -> Plan? {
 
   booked = access.booked_on(db, staff, friday)
   parties = parties_for(db, staff, booked)
-  proof placing.booked_can_be_placed(db, friday, booked, parties)
+  proof placing.placed_if_keepable(db, friday, booked, parties)
   best = try arranging.suggest(db.borders, db.features, parties)
   places = List.filled_by(booked.size, i => {
     (booking_id, booking) = booked[i]
@@ -147,6 +149,14 @@ pub fn suggestion(db: State, staff: Staff, friday: Friday, plan: Plan) -> Sugges
   claim every clash: Clash {
     result.clashes.has(clash)
       == arranging.is_clash(db.borders, parties_in(db, result.plan), pitches_in(result.plan), clash)
+  }
+
+  // The needs that are listed as unmet are just those that each party's pitch doesn't have.
+  claim every spot in result.spots {
+    every need: Feature {
+      spot.unmet_needs.has(need)
+        == (db.has_ticked(spot.id, need) and not pitch_has(db.features, spot.pitch, need))
+    }
   }
 
   // It's only called confirmed if each party has been given the pitch that the map shows.

@@ -2,11 +2,12 @@
 import calls { Seen }
 import server/backend { Staff, Tx, User }
 import ../share/calendar { Friday }
-import ../share/features { Feature }
+import ../share/features { Feature, pitch_has }
 import ../share/pitches { Pitch }
 import ./access
 import ./keeping
 import ./planning
+import ./rules
 import ./season
 import ./state { Booking, Plan, State }
 import ./stay_mail
@@ -18,6 +19,7 @@ export mutation set_pin(staff: Staff, edit db: State, edit tx: Tx, id: Text, pin
   }
 
   claim if succeeds { db.bookings.differs_only_at((old db).bookings, id) }
+  claim if succeeds { rules.weekends_stay_keepable(old db, db, old tx.now) }
 
   booking = access.booking(db, staff, id)
   season.check_not_over(booking.friday, tx.now)
@@ -27,6 +29,7 @@ export mutation set_pin(staff: Staff, edit db: State, edit tx: Tx, id: Text, pin
 
   if pin is some(pitch) { check_free_to_pin(db, id, booking.friday, pitch) }
   db.bookings.put(id, Booking { ..booking, pin })
+  proof keeping.asking_no_more_is_safe(old db, db)
   if pin is not none and not keeping.can_keep(db, booking.friday) {
     fail calls.invalid(
       "No arrangement could put {booking.name} there and keep every pin and promise."
@@ -57,6 +60,28 @@ export mutation set_promise(
   need: Feature,
   is_promised: Bool,
 ) {
+  claim if succeeds {
+    every other: Feature {
+      db.is_promised(id, other)
+        == if other == need { is_promised } else { (old db).is_promised(id, other) }
+    }
+  }
+
+  // Nothing else changes, so nobody is moved from a confirmed pitch.
+  claim if succeeds and db.bookings.row(id) is some(saved) {
+    (old db).bookings.row(id) is some(was) and saved == Booking { ..was, promises: saved.promises }
+  }
+
+  claim db.bookings.differs_only_at((old db).bookings, id)
+  claim identical(db, State { ..old db, bookings: db.bookings })
+
+  claim if succeeds { rules.weekends_stay_keepable(old db, db, old tx.now) }
+
+  // A repeat changes and mails nothing.
+  claim if (old db).is_promised(id, need) == is_promised {
+    identical(db, old db) and identical(tx, old tx)
+  }
+
   booking = access.booking(db, staff, id)
   season.check_not_over(booking.friday, tx.now)
   if booking.promises.has(need) == is_promised { return }
@@ -73,6 +98,7 @@ export mutation set_promise(
   promises =
     Feature.all.filter(it => if it == need { is_promised } else { booking.promises.has(it) })
   db.bookings.put(id, Booking { ..booking, promises })
+  proof keeping.asking_no_more_is_safe(old db, db)
   if is_promised and not keeping.can_keep(db, booking.friday) {
     fail calls.invalid(
       "No arrangement could give {booking.name} {need.phrase} and keep every pin and promise."
@@ -95,6 +121,15 @@ export mutation confirm(
   claim if succeeds {
     every place in seen.value.places {
       db.bookings.row(place.booking_id)?.revision == place.revision
+    }
+  }
+
+  // Nobody is given a pitch that lacks something that they've been promised.
+  claim if succeeds {
+    every place in seen.value.places {
+      every need: Feature {
+        if db.is_promised(place.booking_id, need) { pitch_has(db.features, place.pitch, need) }
+      }
     }
   }
 

@@ -69,6 +69,13 @@ export mutation save(
         and db.bookings.row(other) == (old db).bookings.row(other))
   }
 
+  // A promise lasts for as long as its need stays ticked, and saving answers never makes one.
+  claim every need: Feature {
+    if succeeds and result.needs.has(need) {
+      db.is_promised(id, need) == (old db).is_promised(id, need)
+    }
+  }
+
   var booking = access.booking_to_answer(db, user, id)
   season.check_not_over(booking.friday, tx.now)
   if booking.status is :canceled { fail calls.invalid("The farm has canceled this booking.") }

@@ -2,7 +2,7 @@
 // `old_row` is none for a row that's being added, and `new_row` for one that's being removed.
 import server/saved_state { Tx }
 import ../share/calendar { Friday }
-import ../share/features { has_all }
+import ../share/features { Feature, has_all }
 import ../share/pitches { pitch_count }
 import ./keeping
 import ./roles { Role }
@@ -188,15 +188,41 @@ pub fn begun_stays_are_kept(before: State, after: State, tx: Tx) -> Bool {
 // Only a new pin, a new promise or a pitch that loses something can leave a weekend unable to keep
 // them all.
 pub fn promises_can_be_kept(before: State, after: State, now: Moment) -> Bool {
-  field_allows = before.features.all(item => after.features.has(item))
-    or keeping.first_broken(after, now) is none
-
+  field_allows = loses_no_feature(before, after) or keeping.first_broken(after, now) is none
   field_allows and after.bookings.all_changes(before.bookings, (_, old_row, new_row) => {
     booking = new_row else return true
-    has_no_new_pin = booking.pin is none or booking.pin == old_row?.pin
-    (has_no_new_pin and has_no_new_promise(old_row, booking))
-      or keeping.can_keep(after, booking.friday)
+    asks_nothing_new(old_row, booking) or keeping.can_keep(after, booking.friday)
   })
+}
+
+pub fn loses_no_feature(before: State, after: State) -> Bool {
+  before.features.all(item => after.features.has(item))
+}
+
+pub fn asks_nothing_new(old_row: Booking?, booking: Booking) -> Bool {
+  (old_row is none or old_row?.friday == booking.friday)
+    and (booking.pin is none or booking.pin == old_row?.pin)
+    and has_no_new_promise(old_row, booking)
+}
+
+// What `promises_can_be_kept` is for, said of every weekend and not just those that it tests.
+pub spec fn weekends_stay_keepable(before: State, after: State, now: Moment) -> Bool {
+  every friday: Friday {
+    if keeping.is_keepable(before, friday) and not season.is_over(friday, now) {
+      keeping.is_keepable(after, friday)
+    }
+  }
+}
+
+// No change makes a promise of something that isn't ticked, or keeps one whose need it unticks.
+pub spec fn only_needs_are_promised(before: State, after: State) -> Bool {
+  every id: Text {
+    every need: Feature {
+      if after.is_promised(id, need) and not after.has_ticked(id, need) {
+        before.is_promised(id, need) and not before.has_ticked(id, need)
+      }
+    }
+  }
 }
 
 pub fn never_overbooked(before: State, after: State) -> Bool {

@@ -9,6 +9,7 @@ import ../share/answers { Answers }
 import ../share/calendar { Friday }
 import ../share/features { Feature, PitchFeature }
 import ../share/pitches { Border, Pitch }
+import ./keeping
 import ./roles { Role }
 import ./rules
 import ./validity { is_valid }
@@ -43,7 +44,9 @@ pub data Booking {
 // Whom the booking's answers belong to. Those of a party with no account belong to no user.
 pub fn Booking.owner(self) -> Text { @camper_id else "" }
 
-pub fn Booking.has_pin_or_promise(self) -> Bool { @pin is not none or not @promises.is_empty() }
+pub spec fn Booking.has_pin_or_promise(self) -> Bool {
+  @pin is not none or not @promises.is_empty()
+}
 
 pub data BookingIndexes {
   camper: store.Index<Text>,
@@ -130,6 +133,14 @@ pub fn State.bookings_of(self, camper_id: Str, friday: Friday) -> List<(Text, Bo
 pub spec fn State.saved_answers(self, id: Str) -> Answers? {
   stored = try @answers.row(id)
   stored.read(private_rows.read_as(stored.owner))
+}
+
+pub spec fn State.has_ticked(self, id: Str, need: Feature) -> Bool {
+  @saved_answers(id) is some(saved) and saved.needs.has(need)
+}
+
+pub spec fn State.is_promised(self, id: Str, need: Feature) -> Bool {
+  @bookings.row(id) is some(booking) and booking.promises.has(need)
 }
 
 // The party is booked, and the plan that was last confirmed for its weekend has it on this pitch.
@@ -262,6 +273,13 @@ pub State is saved_state.Stored {
       rules.promises_can_be_kept(before, after, tx.now),
     )
     proved require all_keepable
+
+    // These are proved but never run, since a rule can't try every weekend, or look inside answers.
+    if not tx.skips_proof {
+      proof keeping.asking_no_more_is_safe(before, after)
+      proved require rules.weekends_stay_keepable(before, after, tx.now)
+      proved require rules.only_needs_are_promised(before, after)
+    }
   }
 
   // These are proved too, and a new release tests them on the rows that it starts with.

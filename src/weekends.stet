@@ -48,7 +48,13 @@ export query one(staff: Staff, db: State, now: Now, friday: Friday) -> Weekend {
         and every i, party in result.parties { party.id == shown.spots[i].id }
     }
 
-  claim succeeds and every party in result.parties { party.answers == db.saved_answers(party.id) }
+  claim succeeds
+    and if access.is_staff(User.of_staff(staff)) {
+      every party in result.parties { party.answers == db.saved_answers(party.id) }
+    }
+
+  claim succeeds
+    and every party in result.parties { db.bookings.row(party.id)?.promises == party.promises }
 
   is_over = season.is_over(friday, now)
   suggested = if is_over { none } else { planning.suggested_plan(db, staff, friday) }

@@ -4,12 +4,14 @@ import json
 import os
 import subprocess
 import time
+import urllib.error
 import urllib.request
 from contextlib import contextmanager
 
 URL = os.environ["URL"]
 FARMER = {"email": "farmer@example.com", "password": "a-password"}
 THINGS = "dog campfire early_start late_night children music barbecue generator".split()
+FEATURES = "hook_up level_ground van_room".split()
 browser = urllib.request.build_opener(
     urllib.request.ProxyHandler({}), urllib.request.HTTPCookieProcessor()
 )
@@ -33,11 +35,13 @@ def running_server():
 
 
 def fill_and_confirm(friday):
-    blank = {"brings": [], "minds": [], "note": ""}
-    fussiest = {"brings": THINGS, "minds": THINGS, "note": "ŵ" * 300}
+    blank = {"brings": [], "minds": [], "needs": [], "note": ""}
+    fussiest = {"brings": THINGS, "minds": THINGS, "needs": FEATURES, "note": "ŵ" * 300}
     for _ in range(5):
         booking = call("bookings/add", friday=friday, name="ŵ" * 40, email=None)
         call("questionnaire/save", id=booking["id"], change={"was": blank, "now": fussiest})
+        for need in FEATURES:
+            call("plans/set_promise", id=booking["id"], need=need, is_promised=True)
 
     # Each of the 8 things clashes both ways across each of the 10 borders.
     suggestion = call("weekends/one", friday=friday)["suggestion"]
@@ -49,6 +53,9 @@ with running_server():
     for high in range(2, 6):
         for low in range(1, high):
             call("field/set_adjoining", border={"low": low, "high": high}, adjoins=True)
+    for pitch in range(1, 6):
+        for feature in FEATURES:
+            call("field/set_feature", item={"pitch": pitch, "feature": feature}, is_there=True)
     for friday in call("stays/open_weekends"):
         fill_and_confirm(friday)
 
@@ -58,3 +65,8 @@ with running_server():
     print(f"A full year was planned in {time.monotonic() - started:.3f} s.")
     assert [weekend["progress"] for weekend in coming] == ["confirmed"] * 52
     assert len(call("guest_book/entries")) == 260
+    try:
+        call("field/set_feature", item={"pitch": 5, "feature": "van_room"}, is_there=False)
+        raise AssertionError("A promised feature was unticked.")
+    except urllib.error.HTTPError as refusal:
+        assert refusal.code == 400 and b"all be kept" in refusal.read()

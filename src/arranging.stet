@@ -17,13 +17,10 @@ pub data Clash { bringer: Size, minder: Size, thing: Thing }
 
 // Every party has a pitch to itself, which keeps its pin and its promises.
 pub spec fn is_allowed(features: [PitchFeature], parties: [Party], arrangement: [Pitch]) -> Bool {
-  arrangement.size == parties.size
-    and shares_no_pitch(arrangement)
-    and every i in 0..parties.size { suits(features, parties[i], arrangement[i]) }
-}
-
-fn suits(features: [PitchFeature], party: Party, pitch: Pitch) -> Bool {
-  (party.pin is none or party.pin == pitch) and has_all(features, pitch, party.promises)
+  arrangement.size == parties.size and shares_no_pitch(arrangement) and every i in 0..parties.size {
+    (parties[i].pin is none or parties[i].pin == arrangement[i])
+      and every promise in parties[i].promises { pitch_has(features, arrangement[i], promise) }
+  }
 }
 
 spec fn shares_no_pitch(arrangement: [Pitch]) -> Bool {
@@ -87,6 +84,10 @@ pub fn allowed_arrangements(features: [PitchFeature], parties: [Party]) -> List<
   }
 
   with_one_more(starts, all_pitches.filter(pitch => suits(features, last, pitch)))
+}
+
+fn suits(features: [PitchFeature], party: Party, pitch: Pitch) -> Bool {
+  (party.pin is none or party.pin == pitch) and has_all(features, pitch, party.promises)
 }
 
 // Each way to add one more party to each of these arrangements, on one of `pitches`.

@@ -2,7 +2,7 @@
 
 ## Open questions
 
-- Should a past weekend list the needs that went unmet at the time? It lists none, since the field as it was isn't saved. It does show each need as promised or not.
+- What should "Keep everyone where they are" do if a party with no confirmed pitch is pinned to another's, or if the new pins would break a promise? The ticket doesn't say, and the rules below forbid both. So the whole press is refused, and the farm moves that pin, takes the promise back or confirms a new plan.
 
 ## Rules that must always hold
 
@@ -31,6 +31,7 @@ Plans:
 - A suggestion keeps every pin and promise, and no arrangement that keeps them has fewer clashes.
 - A plan can't be confirmed if someone's answers changed after it was shown, even if they were changed back. Nor can it if different parties are now booked, if different pitches now adjoin, or if it goes against a pin or a promise.
 - A party's confirmed pitch changes only when the farm confirms another plan.
+- "Keep everyone where they are" never pins a party anywhere but on its own confirmed pitch. It changes nobody's confirmed pitch, and mails nobody.
 - Nothing about a weekend changes once it's over. It never blocks a change to the field, or shows a need as unmet because of one.
 
 ## Other rules
@@ -54,8 +55,11 @@ Plans:
 - If answers change after a plan is confirmed, everyone keeps their pitch, and the farmer is asked to look again.
 - If a confirmed pitch lacks something promised, the farm is asked to look again, on the weekend and in the list, and the weekend says who lacks what. It's also asked if ticking a pitch or taking a promise back allows fewer clashes.
 - Only a pin holds a party in place, even once its weekend has begun. So a suggestion on Saturday can move a party whose tent is up.
+- "Keep everyone where they are" pins each of a weekend's booked parties to its confirmed pitch, in one change, replacing any other pin that it has. A party with no confirmed pitch is left as it is. It goes by the plan that stands confirmed when the press arrives, confirms nothing, and makes ordinary pins.
+- That button is there only while the weekend isn't over and some party isn't pinned to its confirmed pitch. Beside it is how many clashes there would then be. If a press would be refused, it's disabled and says why. A press with nothing left to pin is accepted and changes nothing, unless the weekend is over.
 - If two people pin or unpin one party at once, or make and take back one promise, the later stands, with no warning.
 - Among arrangements with equally few clashes, the suggestion moves the fewest parties from a confirmed pitch, then leaves the fewest needs unmet, and then the fewest side by side. It lists each unmet need by party.
+- A past weekend shows each need as promised or not, and doesn't list those that went unmet. The owner has settled that it needn't.
 - A booking that the farm makes with an email address belongs to that person, who is invited if they have no account. The address can't be changed afterward: cancel and book again.
 - Adding a booking for an address with a request waiting for that weekend accepts the request, which keeps its name. The camper is mailed once, and the farm is told the name. If the weekend is full or the account is disabled, it's refused and the request goes on waiting.
 - Adding one for an address that's already booked that weekend is refused, with the party's name, even if the weekend is also full. Nothing changes or is mailed. A second pitch needs another address, or none.

@@ -52,6 +52,38 @@ fn check_free_to_pin(db: State, id: Str, friday: Friday, pitch: Pitch) {
   }
 }
 
+// Pins each party that has a confirmed pitch to it. If they can't all be, none is.
+export mutation keep_everyone(staff: Staff, edit db: State, edit tx: Tx, friday: Friday) {
+  season.check_not_over(friday, tx.now)
+  repinned = pinned_as_confirmed(db, staff, friday)
+  if repinned.is_empty() { return }
+  for (_, booking) in repinned { check_no_newcomer_has_pin(db, booking) }
+  for (id, booking) in repinned { db.bookings.put(id, booking) }
+  if not keeping.can_keep(db, friday) {
+    fail calls.invalid("No arrangement could keep everyone where they are and keep every promise.")
+  }
+}
+
+// The bookings that aren't pinned to their confirmed pitch, each as it would be with that pin.
+fn pinned_as_confirmed(db: State, staff: Staff, friday: Friday) -> List<(Text, Booking)> {
+  access.booked_on(db, staff, friday).filter_map(((id, booking)) => {
+    pitch = try db.confirmed_place(id, booking)?.pitch
+    if booking.pin == pitch { return none }
+    (id, Booking { ..booking, pin: pitch })
+  })
+}
+
+// A party with no confirmed pitch keeps its pin. Any other is about to be pinned to its own pitch.
+fn check_no_newcomer_has_pin(db: State, wanted: Booking) {
+  pitch = wanted.pin else return
+  (id, holder) = db.bookings.find(it => it.pinned, (wanted.friday, pitch)) else return
+  if db.confirmed_place(id, holder) is none {
+    fail calls.invalid(
+      "{holder.name} is pinned to the pitch confirmed for {wanted.name}. Move that pin first."
+    )
+  }
+}
+
 export mutation set_promise(
   staff: Staff,
   edit db: State,

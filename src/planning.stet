@@ -37,7 +37,8 @@ pub data Spot {
 // `outdated` means that a plan was confirmed, but is no longer the one that's suggested.
 pub type Progress = unconfirmed | confirmed | outdated
 
-// A clash's parties go by their place in `spots`.
+// A clash's parties go by their place in `spots`. `fewest_if_kept` is what pinning everyone to
+// their confirmed pitch would lead to, and is none if that would be refused.
 pub data Suggestion {
   plan: Plan,
   progress: Progress,
@@ -45,6 +46,7 @@ pub data Suggestion {
   clashes: List<Clash>,
   arrangements_tried: Int,
   fewest_if_unpinned: Int?,
+  fewest_if_kept: Int?,
   has_new_borders: Bool,
 }
 
@@ -186,6 +188,10 @@ pub fn suggestion(db: State, staff: Staff, friday: Friday, plan: Plan) -> Sugges
     clashes: arranging.clashes(db.borders, parties, plan.places.map(place => place.pitch)),
     arrangements_tried: arranging.allowed_arrangements(db.features, parties).size,
     fewest_if_unpinned: fewest_clashes(db, parties.map(it => Party { ..it, pin: none })),
+    fewest_if_kept: fewest_clashes(db, parties.map(it => Party {
+      ..it,
+      pin: it.confirmed else it.pin,
+    })),
     has_new_borders: db.plans.get(friday) is some(saved) and saved.borders != db.borders,
   }
 }

@@ -5,6 +5,7 @@ import ../../src/weekends { Weekend }
 import ./booking_form { AddBooking }
 import ./confirming { Confirmation }
 import ./field_map { Tent }
+import ./keep_button { KeepButton }
 import ./layout { Shell }
 import ./party_row { PartyRow }
 import ./plan_map { PlanMap }
@@ -64,7 +65,11 @@ view WeekendScreen(friday: Friday) at "/weekends/{friday}" in Shell {
 view Planner(weekend: Weekend) {
   if weekend.suggestion is some(suggestion) {
     <div class="with-aside">
-      <PlanMap ground={weekend.ground} suggestion={suggestion}/>
+      // The button goes once it's pressed. Here, a second press can't land on Confirm in its place.
+      <div class="stack">
+        <PlanMap ground={weekend.ground} suggestion={suggestion}/>
+        <KeepButton friday={weekend.friday} suggestion={suggestion}/>
+      </div>
       <PlanSummary suggestion={suggestion}>
         <Confirmation weekend={weekend} suggestion={suggestion}/>
       </PlanSummary>

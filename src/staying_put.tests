@@ -1,9 +1,10 @@
 // Keeping everyone on the pitch that they've been told.
 import calls { ExportCall, Seen }
-import server/scenarios { Checkpoint, TestClient, checkpoint, wait }
+import tasks
+import server/scenarios { Checkpoint, TestClient, checkpoint, kill, start, wait }
 import ../share/answers { Answers }
 import ../share/calendar { Friday }
-import ../share/pitches { Pitch }
+import ../share/pitches { Pitch, all_pitches }
 import ./bookings
 import ./field { farmer_with_row, ticking }
 import ./main { play }
@@ -169,5 +170,136 @@ test "nobody is pinned if that would break a promise, to a confirmed party or a 
     farmer.send(taking_back(id, :hook_up))
     farmer.send(keeping_everyone())
     expect pins(farmer)[..3] == [1, 2, 3]
+  })
+}
+
+// ## At the same time
+
+// Sends the press and another call at once, and gives their statuses in that order.
+fn press_during(presser: TestClient, other: TestClient, call: ExportCall<()>) -> List<Int> {
+  pressers_turn = each(0, 1)
+  statuses = simulate(only: [], () => {
+    tasks.map_index(2, i => {
+      reply = if i == pressers_turn {
+        presser.post_call(keeping_everyone())
+      } else {
+        other.post_call(call)
+      }
+
+      reply.status()
+    })
+  })
+
+  [statuses[pressers_turn], statuses[1 - pressers_turn]]
+}
+
+test "of a press and a latecomer's pin or promise that need one pitch, just one succeeds" {
+  play(() => {
+    (farmer, (helper, _)) = (confirmed_trio().farmer, invited("huw", :helper))
+    farmer.send(ticking(3, :hook_up))
+    dis_id = book(farmer, "Di", needs_hook_up)
+    call = each(Server.plans.set_pin(dis_id, 3), promising(dis_id, :hook_up))
+    statuses = press_during(helper, farmer, call)
+    expect statuses.sorted() == [200, 400]
+    expect pins(farmer)[..3] == if statuses[0] == 200 { [1, 2, 3] } else { [0, 0, 0] }
+    expect (suggested(farmer)[3] == 3) == (statuses[1] == 200)
+  })
+}
+
+test "if a plan that moves someone is confirmed during a press, the pins match the plan that stands" {
+  play(() => {
+    (Trio { farmer, bo, ids, .. }, (helper, _)) = (confirmed_trio(), invited("huw", :helper))
+    answer(bo, ids[1], minds_dogs)
+    statuses = press_during(helper, farmer, confirming(farmer))
+    expect statuses[0] == 200 and pins(farmer) == told(farmer)
+    expect told(farmer) == if statuses[1] == 200 { [1, 5, 3] } else { [1, 2, 3] }
+  })
+}
+
+test "a crash or a failing disk during a press pins everyone or nobody" {
+  set_time_limit(5m)
+  play(() => {
+    Trio { farmer, ids, .. } = confirmed_trio()
+    farmer.send(Server.plans.set_pin(ids[0], 2))
+    reply = simulate(() => farmer.post_call(keeping_everyone()))
+    kill()
+    start([])
+    expect pins(farmer) == [1, 2, 3]
+      or (reply.end is not :status(200) and pins(farmer) == [2, 0, 0])
+  })
+}
+
+// ## Against a plain search
+
+// Only these pitches have a hook-up.
+const wired: List<Pitch> = [2, 4]
+
+data Guest { has_dog: Bool, minds_dogs: Bool, is_promised: Bool, is_told: Bool, pin: Pitch? }
+type Guests = List<Guest> where 1 <= it.size <= 5
+
+// The fewest clashes in a row, once the guests who aren't on `placed` yet have joined them.
+fn plain_fewest(guests: [Guest], placed: [Pitch]) -> Int? {
+  guest = guests.get(placed.size) else return 0
+  all_pitches
+    .filter_map(pitch => {
+      if placed.has(pitch) or (guest.pin else pitch) != pitch { return none }
+      if guest.is_promised and not wired.has(pitch) { return none }
+      var count = try plain_fewest(guests, placed + [pitch])
+      for i, other in placed {
+        if (other - pitch).abs() != 1 { continue }
+        if guest.has_dog and guests[i].minds_dogs { count += 1 }
+        if guest.minds_dogs and guests[i].has_dog { count += 1 }
+      }
+
+      count
+    })
+    .min()
+}
+
+fn book_guest(farmer: TestClient, guest: Guest) -> Text {
+  book(farmer, "Guest", Answers {
+    brings: if guest.has_dog { [:dog] } else { [] },
+    minds: if guest.minds_dogs { [:dog] } else { [] },
+    needs: [:hook_up],
+  })
+}
+
+test "the figure, the refusals and the pins agree with a plain search" (drawn: Guests) {
+  set_time_limit(5m)
+  play(() => {
+    farmer = farmer_with_row()
+    for pitch in wired { farmer.send(ticking(pitch, :hook_up)) }
+    var guests = drawn.filter(guest => guest.is_told)
+    var ids = guests.map(guest => book_guest(farmer, guest))
+    places = all_pitches[..ids.size]
+    if not ids.is_empty() { confirm_on(farmer, ids, places) }
+    for guest in drawn.filter(guest => not guest.is_told) {
+      guests.push(guest)
+      ids.push(book_guest(farmer, guest))
+    }
+
+    // The farm asks for each drawn pin and promise, and goes without those that are refused.
+    for i, id in ids {
+      if farmer.post_call(Server.plans.set_pin(id, guests[i].pin)).status() != 200 {
+        guests[i].pin = none
+      }
+
+      if guests[i].is_promised {
+        guests[i].is_promised = farmer.post_call(promising(id, :hook_up)).status() == 200
+      }
+    }
+
+    for i, pitch in places { guests[i].pin = pitch }
+    (fewest, was) = (plain_fewest(guests, []), shown_to(farmer))
+    expect was.fewest_if_kept == fewest
+    reply = farmer.post_call(keeping_everyone())
+    if fewest is some(count) {
+      expect reply.status() == 200 and shown_to(farmer).clashes.size == count
+      expect pins(farmer) == guests.map(guest => guest.pin.map(pitch => Int(pitch)) else 0)
+      expect shown_to(farmer).spots.map(spot => spot.confirmed)
+        == was.spots.map(spot => spot.confirmed)
+    } else {
+      expect reply.status() == 400 and shown_to(farmer) == was
+    }
   })
 }

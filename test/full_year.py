@@ -1,5 +1,5 @@
 #!/usr/bin/env python3
-"""Fills and confirms every open weekend on the built server, and reads them back after a crash."""
+"""Fills, confirms and pins each open weekend on the built server, and rereads it after a crash."""
 import json
 import os
 import subprocess
@@ -49,6 +49,11 @@ def fill_and_confirm(friday):
     call("plans/confirm", friday=friday, seen=suggestion["plan"])
 
 
+def keep_everyone(friday):
+    assert call("weekends/one", friday=friday)["suggestion"]["fewest_if_kept"] == 160
+    call("plans/keep_everyone", friday=friday)
+
+
 with running_server():
     for high in range(2, 6):
         for low in range(1, high):
@@ -70,3 +75,10 @@ with running_server():
         raise AssertionError("A promised feature was unticked.")
     except urllib.error.HTTPError as refusal:
         assert refusal.code == 400 and b"all be kept" in refusal.read()
+    for weekend in coming:
+        keep_everyone(weekend["friday"])
+
+with running_server():
+    for weekend in coming:
+        spots = call("weekends/one", friday=weekend["friday"])["suggestion"]["spots"]
+        assert sum(spot["is_pinned"] and spot["pitch"] == spot["confirmed"] for spot in spots) == 5

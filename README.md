@@ -1,6 +1,6 @@
 # Five Pitches, Good Neighbors
 
-A web app for a small Welsh campsite. Each party ticks what it brings, what would bother it next door, and whether it needs a hook-up, level ground or room for a van. The app tries every way of putting a weekend's parties on the five pitches, and draws the one with the fewest clashes on a map. The farmer can pin a party in place or promise it a need, and sees beforehand what each pin or promise would cost. Once the plan is confirmed, each camper is told their own pitch.
+A web app for a small Welsh campsite. Each party ticks what it brings, what would bother it next door, and whether it needs a hook-up, level ground or room for a van. The app tries every way of putting a weekend's parties on the five pitches, and draws the one with the fewest clashes on a map. The farmer can pin a party in place or promise it a need, and sees beforehand what each pin or promise would cost. Once the plan is confirmed, each camper is told their own pitch, and one button pins everyone to the pitch they've been told.
 
 ## Starting it
 
@@ -14,6 +14,7 @@ That needs Node 22.15 or later. Open http://127.0.0.1:8081 and sign in with thos
 - **Every weekend that isn't over has one.** A weekend with no promises does, however it's pinned, and no change leaves a weekend that isn't over unable to keep its pins and promises together. This takes it that the clock isn't set back into a weekend that was over.
 - **Only the farm makes a promise, and only of a need that a booked party has ticked.** No promise outlasts its tick or its booking. Saving answers never makes one, and keeps those whose needs stay ticked.
 - **Making a promise or taking one back changes only that promise,** and ticking a pitch changes only that tick. So neither moves a confirmed party. Repeating a promise, or taking back one that isn't there, changes and mails nothing.
+- **"Keep everyone where they are" pins each of the weekend's parties to its own confirmed pitch, and nowhere else.** A press that's accepted does that for all of them, and changes nothing else: no party without a confirmed pitch, no other weekend, and nobody's confirmed pitch. It mails nobody. It's refused once the weekend is over, and until then, one with nothing left to pin is accepted and changes nothing.
 - **The farmer is sent one consistent picture.** The parties on the map are on the plan's pitches. The clashes listed are exactly the plan's, each once. The needs listed as unmet are exactly those that each party's pitch lacks. The answers and promises listed for booked parties are the saved ones. A past weekend is sent with no plan, and so no unmet needs. It's only marked as confirmed if every party has been given the pitch shown, and the borders and their answers are still those that it was confirmed for.
 - **Confirming is accepted exactly when** the plan that's sent back is the current suggestion, has a party in it, and its weekend isn't over. So nobody's answers have changed since it was drawn up, and nobody's pitch lacks something promised. Each party then has its pitch in that plan, and no other weekend is touched.
 - **A camper is sent all of their own stays, and no others.** Each has its saved promises and the pitch that the confirmed plan gives it, and has no pitch only if it isn't booked or isn't in that plan. No two stays on one weekend have the same pitch.
@@ -36,6 +37,7 @@ The proofs stop at the server's queries and mutations. They trust Stet's store, 
 ## What's only tested
 
 - How ties are broken, what each pin or promise would cost, whether a request's needs could be promised, how many arrangements were tried, and the list of what has changed since a plan was confirmed, including who lacks what.
+- The figure beside "Keep everyone where they are", and that a press with something to pin is refused only if another party's pin or a promise is in the way. Both are compared with a plain search.
 - When a weekend's Saturday starts, when it's over, and which ones are open. The proofs take that as given.
 - Finding the account that an address belongs to. The proofs go by the account.
 - That a valid request, booking, pin, promise, tick on a pitch or cancellation by the farm is accepted, what each refusal says, and that the same ticks in another order aren't a change.
@@ -52,7 +54,7 @@ Run `stet prove --thorough`, and then `stet test --thorough --scripts`, which ne
 
 NOTES.md has the rules in plain words, and the questions that the brief leaves open.
 
-- src/ is the server. Start with state.stet and rules.stet for the data, access.stet for who sees what, and arranging.stet for the search. planning.stet joins the search to the bookings, keeping.stet says whether pins and promises can be kept, and plans.stet pins, promises and confirms. Most claims are on the functions that they describe, and the longer proofs are in validity.stet, placing.stet and privacy.stet.
+- src/ is the server. Start with state.stet and rules.stet for the data, access.stet for who sees what, and arranging.stet for the search. planning.stet joins the search to the bookings, keeping.stet says whether pins and promises can be kept, and plans.stet pins, keeps everyone in place, promises and confirms. Most claims are on the functions that they describe, and the longer proofs are in validity.stet, placing.stet and privacy.stet.
 - site/src/ is the page, which starts in app.stet. share/ has the types that both sides use.
 - The page uses Stet's look, data table, dialogs, menus, toasts and icons. It leaves out extra/sortable, since a pin isn't a reordering and a menu can show each choice's clashes. Weekends are picked from a plain select and not a combobox, since they're in order and nobody types one. The map fits a phone, so it doesn't need extra/zoomable.
 

@@ -10,24 +10,46 @@ That needs Node 22.15 or later. Open http://127.0.0.1:8081 and sign in with thos
 
 ## What's proved
 
-- **The suggestion is the best one.** It gives each booked party a pitch to itself, and keeps every pin and promise. No arrangement that keeps them has fewer clashes, going by each party's own saved answers and the saved field.
-- **Every weekend that isn't over has one.** A weekend with no promises does, however it's pinned, and no change leaves a weekend that isn't over unable to keep its pins and promises together. This takes it that the clock isn't set back into a weekend that was over.
-- **Only the farm makes a promise, and only of a need that a booked party has ticked.** No promise outlasts its tick or its booking. Saving answers never makes one, and keeps those whose needs stay ticked.
-- **Making a promise or taking one back changes only that promise,** and ticking a pitch changes only that tick. So neither moves a confirmed party. Repeating a promise, or taking back one that isn't there, changes and mails nothing.
-- **"Keep everyone where they are" pins each of the weekend's parties to its own confirmed pitch, and nowhere else.** A press that's accepted does that for all of them, and changes nothing else: no party without a confirmed pitch, no other weekend, and nobody's confirmed pitch. It mails nobody. It's refused once the weekend is over, and until then, one with nothing left to pin is accepted and changes nothing.
-- **The farmer is sent one consistent picture.** The parties on the map are on the plan's pitches. The clashes listed are exactly the plan's, each once. The needs listed as unmet are exactly those that each party's pitch lacks. The answers and promises listed for booked parties are the saved ones. A past weekend is sent with no plan, and so no unmet needs. It's only marked as confirmed if every party has been given the pitch shown, and the borders and their answers are still those that it was confirmed for.
-- **Confirming is accepted exactly when** the plan that's sent back is the current suggestion, has a party in it, and its weekend isn't over. So nobody's answers have changed since it was drawn up, and nobody's pitch lacks something promised. Each party then has its pitch in that plan, and no other weekend is touched.
-- **A camper is sent all of their own stays, and no others.** Each has its saved promises and the pitch that the confirmed plan gives it, and has no pitch only if it isn't booked or isn't in that plan. No two stays on one weekend have the same pitch.
-- **Saving answers keeps the ticks and the note that were sent,** and changes nobody else's. It's accepted exactly when it comes from whoever answers for that party, the booking isn't canceled or over, and the form is up to date. A pin or a border that's accepted is saved as it was sent too.
-- **Adding, accepting, canceling or pinning one party** leaves every other party's booking and pin as they were.
-- **No change gives a camper a second booked place on a weekend,** or a new booking while they have a request or a place for it. Doubles in older data are left as they are.
-- **Booking a camper who has asked changes only their request's status.** It keeps its name and answers, so the suggestion counts them, and the reply has that name.
-- **From Saturday on, no change removes a booked stay,** and only the farm can mark it as canceled. Withdrawing is accepted exactly when the stay is the camper's own, is as they saw it, isn't over, and isn't a booked one whose Saturday has come. A canceled booking can't be canceled again.
-- **A camper learns nothing of another party** from listing, opening, asking for or withdrawing a stay, or from reading or saving answers. As long as their own bookings, promises and confirmed pitches are the same, each reply and refusal is the same whoever else has asked, is booked or was canceled, whatever they answered, wherever they're pitched, whoever is pinned, whatever others are promised, and whatever each pitch has. Saved answers can be opened only for their camper or the farm.
-- **No mutation breaks the rules in src/rules.stet.** A camper touches only their own bookings, and nobody else answers for them. Only the farm accepts, pins and confirms, and only the farmer changes the field. No change that saves a plan also alters a booking, a pin, a promise, answers, a border or what a pitch has, and a canceled booking is never reopened. No weekend has more than five parties, and a past one's bookings, answers and plan can't change.
-- **Every change leaves the tables valid,** as src/validity.stet defines. No weekend is overbooked, no two pins share a pitch, answers belong to their booking's camper, and no plan gives a pitch twice. Several of the proofs above rest on this.
+"The farm" is the farmer and any helpers.
 
-The proofs stop at the server's queries and mutations. They trust Stet's store, its sign-in and how it carries calls to and from the page. They say nothing of a call that panics, as when the store fails, or of how long a reply takes. The proof of privacy covers only the exports that src/privacy.stet lists, and a test fails at any new one outside the farm's own files.
+The suggestion:
+
+- **It's the best one.** Each booked party has a pitch to itself, and every pin and promise is kept. No arrangement that keeps them has fewer clashes, going by the saved answers and field. A party that hasn't answered counts as bringing and minding nothing.
+- **There's always one, until the weekend is over.** No change leaves such a weekend with pins and promises that can't all be kept. This assumes that the clock isn't set back into a weekend that was over.
+- **A weekend's page is sent the facts of that suggestion:** who is on which pitch, each clash once, each unmet need, and each booked party's saved answers and promises. A past weekend is sent no suggestion.
+- **That page is told "Confirmed" only if** every party has been given the pitch shown, and neither their answers nor which pitches adjoin differ from when it was confirmed.
+
+Confirming, pins and promises:
+
+- **Only the current suggestion can be confirmed,** so nobody's answers have changed since it was drawn up. It always can be, unless it's empty or its weekend is over. Each party then has its pitch in that plan, and nothing else that's saved about any weekend changes.
+- **A plan keeps every promise when it's confirmed.** A later promise, or unticking something on a pitch, can leave a confirmed pitch without what's promised until the farm confirms again.
+- **"Keep everyone where they are" pins each party to its own confirmed pitch, and nowhere else.** An accepted press pins everyone that weekend who has such a pitch, changes nothing else, and mails nobody. A press with nothing left to pin is accepted and changes nothing. Once the weekend is over, every press is refused.
+- **A promise is only for a need that a booked party has ticked.** It ends with that tick or that booking. Saving answers never makes a promise, and keeps those whose needs stay ticked.
+- **Making a promise or taking one back changes only that promise,** and ticking what a pitch has changes only that tick. So neither moves a confirmed party. Repeating a promise, or taking back one that isn't there, changes and mails nothing.
+- **An accepted pin is saved as it was sent,** and so is a change to which pitches adjoin.
+
+Bookings and answers:
+
+- **A weekend has at most five parties booked.** No two are pinned to one pitch, or confirmed on one.
+- **No account is given a second place on a weekend,** or a new booking while it has a request or a place for it. Doubles in older data are left as they are, and a booking with no address is never seen as a double.
+- **Booking a camper who has asked changes only their request's status.** It keeps its name and answers, so the suggestion counts them, and the reply has that name.
+- **Adding, accepting, canceling or pinning one party** leaves every other party's booking and pin as they were.
+- **A camper can withdraw a stay just when** it's their own, is as they saw it, isn't over, and isn't a booked one whose Saturday has come.
+- **From Saturday on, nobody can remove a stay while it's booked,** and only the farm can cancel it. If the farm does, its camper can then remove it, which takes it out of the guest book.
+- **A canceled booking is never reopened,** or canceled again.
+- **Saving answers keeps the ticks and the note that were sent,** and changes nobody else's. It's accepted just when it comes from whoever answers for that party, the booking isn't canceled or over, and the form is up to date.
+- **A past weekend's bookings, answers and plan never change.** Its pitches can still be renamed, and deleting an invitation still takes the address off its bookings.
+
+Who can see and do what:
+
+- **A camper is sent all of their own stays, and no others.** Each has its saved promises, and its confirmed pitch if it's booked and has one.
+- **A camper is told nothing about another party** when they list, open, ask for or withdraw a stay, or read or save answers. Each reply and refusal depends on their own stays, and not on anyone else's bookings or answers, on any pin, or on what each pitch has. Their own pitch is chosen from everyone's answers, so it can still hint at those.
+- **Only a camper and the farm can read that camper's answers.** Only the camper can change them, and a camper can change no booking but their own.
+- **Only the farm accepts, pins, promises and confirms,** and only the farmer changes the field.
+
+Beneath these, every change is proved to keep the rules in src/rules.stet, and to leave the tables valid as src/validity.stet defines. For example, no change that saves a plan also alters anything that the plan rests on.
+
+The proofs stop at the server's queries and mutations, so they don't cover what the page draws or what a mail says. They trust Stet's store, its sign-in and how it carries calls to and from the page. They say nothing of a call that panics, as when the store fails, or of how long a reply takes. The proof of privacy covers only the calls that src/privacy.stet lists, and a test fails at any new one outside the farm's own files.
 
 ## What's checked at run time
 
@@ -39,11 +61,12 @@ The proofs stop at the server's queries and mutations. They trust Stet's store, 
 - How ties are broken, what each pin or promise would cost, whether a request's needs could be promised, how many arrangements were tried, and the list of what has changed since a plan was confirmed, including who lacks what.
 - The figure beside "Keep everyone where they are", and that a press with something to pin is refused only if another party's pin or a promise is in the way. Both are compared with a plain search.
 - When a weekend's Saturday starts, when it's over, and which ones are open. The proofs take that as given.
-- Finding the account that an address belongs to. The proofs go by the account.
+- Finding the account that an address belongs to, and that only a farmer gives out roles. The proofs go by the account and its role.
 - That a valid request, booking, pin, promise, tick on a pitch or cancellation by the farm is accepted, what each refusal says, and that the same ticks in another order aren't a change.
 - That the other routes, such as those for accounts and the farm's own, tell a camper nothing about another party.
 - That nothing but Confirm saves a plan. The rules would allow another mutation for the farm that did only that.
-- The list of weekends, and that the guest book lists every saved booking.
+- The rest of what a weekend's page is sent: the confirmed pitch beside each party, each pitch's name and what it has, the requests, and a past weekend's list of parties.
+- The list of weekends, including which it marks as confirmed, and that the guest book lists every saved booking.
 - That older data with doubles still opens, and can be planned and canceled, and that data from before needs opens with its plan still confirmed.
 - All of the page, including that it draws what it's sent and sends back the plan that it showed.
 - The mail and the accounts, and stale screens, people acting at once, lost replies and crashes.
@@ -52,7 +75,7 @@ Run `stet prove --thorough`, and then `stet test --thorough --scripts`, which ne
 
 ## Reading the code
 
-NOTES.md has the rules in plain words, and the questions that the brief leaves open.
+NOTES.md has the rules in plain words, and the questions that the brief leaves open. REVIEWS.md has what reviews have found.
 
 - src/ is the server. Start with state.stet and rules.stet for the data, access.stet for who sees what, and arranging.stet for the search. planning.stet joins the search to the bookings, keeping.stet says whether pins and promises can be kept, and plans.stet pins, keeps everyone in place, promises and confirms. Most claims are on the functions that they describe, and the longer proofs are in validity.stet, placing.stet and privacy.stet.
 - site/src/ is the page, which starts in app.stet. share/ has the types that both sides use.

@@ -12,10 +12,10 @@ import ./weekends
 // This is the data folder of a build that still allowed doubles, so today's can't write it again.
 // For 5 March, Ann has asked as "Ann and Tom", minding dogs, and is also booked as "Ann Rees". Bo
 // is booked as both "Bo" and "Bo again".
-const saved_doubles = embed "saved_doubles/"
+pub const saved_doubles = embed "saved_doubles/"
 
 // A scene can't use a password that a real server saved.
-fn with_new_password(name: Str) -> TestClient {
+pub fn with_new_password(name: Str) -> TestClient {
   since = checkpoint()
   anonymous().send(Server.reset.send_link("{name}@example.com"))
   anonymous().send(Server.reset.set_password(mailed_code(name, since), "a-password"))

@@ -1,6 +1,8 @@
 import calls { Seen }
 import tasks
-import server/scenarios { Checkpoint, TestClient, checkpoint, kill, last_as_reply, start, wait }
+import server/scenarios {
+  Checkpoint, TestClient, checkpoint, kill, last_as_reply, set_peer, start, wait,
+}
 import ../share/answers { Answers }
 import ../share/pitches { Pitch }
 import ./account { joined, signed_in }
@@ -13,6 +15,8 @@ import ./plans { confirming }
 import ./promising { Pair, book_camper, evans_promised, needs_hook_up, promising, taking_back }
 import ./questionnaire { answer }
 import ./season { march_12, march_5 }
+import ./state { saved_doubles, with_new_password }
+import ./weekends
 
 with scenarios
 
@@ -160,6 +164,61 @@ test "however a stay stands, the farm's call mails its camper once if it's news,
 
     is_news = ann.send(Server.stays.mine()) != was
     expect anns_mail(since).size == if is_news { 1 } else { 0 }
+  })
+}
+
+// ## Two bookings for one weekend
+
+// The relay answers the mail that `act` causes with a 451, so it's tried again in five minutes.
+pub fn with_mail_deferred(act: fn()) {
+  wait(1m)
+  set_peer("smtp", :status(451))
+  act()
+  wait(1s)
+  set_peer("smtp", :ok)
+}
+
+// The first line of each mail that this person has been sent, and the stay that it links to.
+fn news_and_links(name: Str, since: Checkpoint) -> List<(Text, Text)> {
+  wait(1m)
+  since.outgoing_calls("MAIL {name}@example.com").map(sent => {
+    body = last_as_reply([sent]).body
+    (Text(body.lines()[0]), Text((body.cut_text("/stays/").1 else "").trim()))
+  })
+}
+
+const sorry = "Sorry, we can't have you that weekend."
+
+test "a deferred refusal gives the news of a booking made since, if it's for the same weekend" {
+  friday = each(march_5, march_12)
+  play(() => {
+    (farmer, request) = (signed_in("farmer"), joined("ann").send(Server.stays.ask(march_5, "Ann")))
+    since = checkpoint()
+    with_mail_deferred(() => farmer.send(Server.bookings.cancel(request, Seen.of(:asked))))
+    id = farmer.send(Server.bookings.add(friday, "Ann", "ann@example.com")).id
+    if friday == march_5 { farmer.send(confirming(farmer)) }
+    wait(1h)
+    mails = news_and_links("ann", since)
+    if friday == march_5 {
+      expect mails.last() == ("You're on pitch 1, Derwen.", id)
+      expect mails.all(((line, _)) => line != sorry)
+    } else {
+      expect mails.last() == (sorry, request)
+    }
+  })
+}
+
+test "canceling one of a camper's doubles gives the other's news, and canceling that says sorry" {
+  play(files: saved_doubles, () => {
+    farmer = with_new_password("farmer")
+    farmer.send(confirming(farmer))
+    [_, bo, bo_again] = farmer.send(Server.weekends.one(march_5)).parties else panic("not three")
+    wait(1m)
+    since = checkpoint()
+    decide(farmer, bo_again.id, :cancel)
+    expect news_and_links("bo", since) == [("You're on pitch 2, Nant.", bo.id)]
+    decide(farmer, bo.id, :cancel)
+    expect news_and_links("bo", since)[1..] == [(sorry, bo.id)]
   })
 }
 

@@ -3,10 +3,10 @@ import smtp
 import server/jobs
 import server/mail
 import server/saved_state { Tx }
-import ../share/calendar { weekend_name }
+import ../share/calendar { Friday, weekend_name }
 import ./account_mail
 import ./mail_settings { Mailer }
-import ./state { Booking, database }
+import ./state { Booking, State, database }
 import ./stays { OwnPitch }
 
 // A job holds only a booking's id. The text is written at each try, so a mail that has been held up
@@ -34,9 +34,8 @@ fn send(mailer: Mailer, site_url: Href, id: Str) {
   booking = db.bookings.get(id) else return
   camper = database.members().get(booking.owner()) else return
   address = smtp.Address.parse_international(camper.name) else return
-  link: Href = "{site_url}/stays/{id}"
-  var text = news(booking, stays.own_pitch(db, id, booking))
-  if booking.status is :booked { text += "\n\n{promised_now(booking)}" }
+  Letter { stay_id, text } = letter(db, id, booking)
+  link: Href = "{site_url}/stays/{stay_id}"
   message = smtp.Mail {
     sender: smtp.Mailbox { name: "Five Pitches", address: mailer.sender },
     to: [smtp.Mailbox { name: "", address }],
@@ -47,6 +46,41 @@ fn send(mailer: Mailer, site_url: Href, id: Str) {
   with mail.Transport = mailer.relay { jobs.require_sent(mail.try_send("", message)) }
 }
 
+// What a mail says, and the stay that it links to.
+data Letter { stay_id: Text, text: Text }
+
+const sorry = "Sorry, we can't have you that weekend."
+
+// The camper has a place on that weekend, by this booking or another.
+spec fn is_expected(db: State, camper_id: Text?, friday: Friday) -> Bool {
+  any id: Text {
+    db.is_booked(id, friday)
+      and camper_id is not none
+      and db.bookings.row(id)?.camper_id == camper_id
+  }
+}
+
+fn letter(db: State, id: Str, booking: Booking) -> Letter {
+  proved require db.bookings.row(id) == booking
+
+  // Nobody who is booked is told to stay at home, or sent to a booking that doesn't stand.
+  claim if is_expected(db, booking.camper_id, booking.friday) {
+    not result.text.starts_with("Sorry") and db.is_booked(result.stay_id, booking.friday)
+  }
+
+  // Anyone else who has been declined or canceled is told so.
+  claim if booking.status is :canceled and not is_expected(db, booking.camper_id, booking.friday) {
+    result.text == sorry and result.stay_id == id
+  }
+
+  claim if booking.status is :booked { result.stay_id == id }
+  claim db.bookings.row(result.stay_id) is some(linked) and linked.camper_id == booking.camper_id
+
+  var text = news(booking, stays.own_pitch(db, id, booking))
+  if booking.status is :booked { text += "\n\n{promised_now(booking)}" }
+  Letter { stay_id: id, text }
+}
+
 fn news(booking: Booking, pitch: OwnPitch?) -> Text {
   if pitch is some(OwnPitch { number, sign }) {
     return "You're on pitch {number}, {sign.name}.\n{sign.directions}"
@@ -55,7 +89,7 @@ fn news(booking: Booking, pitch: OwnPitch?) -> Text {
   match booking.status {
     :asked => "We'll let you know if there's room."
     :booked => "You're booked! Please tell us what you bring and what you mind, if you haven't yet."
-    :canceled => "Sorry, we can't have you that weekend."
+    :canceled => sorry
   }
 }
 

@@ -187,8 +187,6 @@ fn news_and_links(name: Str, since: Checkpoint) -> List<(Text, Text)> {
   })
 }
 
-const sorry = "Sorry, we can't have you that weekend."
-
 test "a deferred refusal gives the news of a booking made since, if it's for the same weekend" {
   friday = each(march_5, march_12)
   play(() => {
@@ -219,6 +217,39 @@ test "canceling one of a camper's doubles gives the other's news, and canceling 
     expect news_and_links("bo", since) == [("You're on pitch 2, Nant.", bo.id)]
     decide(farmer, bo.id, :cancel)
     expect news_and_links("bo", since)[1..] == [(sorry, bo.id)]
+  })
+}
+
+type Sequel = asks_again | is_accepted | is_booked | is_placed | is_canceled_again | bo_is_booked
+
+test "whatever follows a cancellation, its deferred mail says how the camper's weekend stands" {
+  set_time_limit(5m)
+  history: List<Decision> = each([], [:accept, :put_on(2)])
+  sequel = Sequel.all[each(0..Sequel.all.size)]
+  play(() => {
+    (farmer, ann) = (signed_in("farmer"), joined("ann"))
+    first = ann.send(Server.stays.ask(march_5, "Ann"))
+    for decision in history { decide(farmer, first, decision) }
+    canceling = Server.bookings.cancel(first, Seen.of(ann.send(Server.stays.one(first)).status))
+    with_mail_deferred(() => farmer.send(canceling))
+    second = match sequel {
+      :asks_again | :is_accepted => ann.send(Server.stays.ask(march_5, "Ann"))
+      :bo_is_booked => farmer.send(Server.bookings.add(march_5, "Bo", "bo@example.com")).id
+      else => farmer.send(Server.bookings.add(march_5, "Ann", "ann@example.com")).id
+    }
+
+    if sequel is :is_accepted { decide(farmer, second, :accept) }
+    if sequel is :is_placed { decide(farmer, second, :put_on(3)) }
+    if sequel is :is_canceled_again { decide(farmer, second, :cancel) }
+    wait(1m)
+    since = checkpoint()
+    wait(1h)
+    [(line, link)] = news_and_links("ann", since) else panic("not just the deferred mail")
+    expect match sequel {
+      :is_accepted | :is_booked => line.starts_with("You're booked!") and link == second
+      :is_placed => line == "You're on pitch 3, Bryn." and link == second
+      :asks_again | :is_canceled_again | :bo_is_booked => line == sorry and link == first
+    }
   })
 }
 

@@ -63,7 +63,7 @@ NewBooking is backend.Change {
     }
 
     // A refusal undoes any new invitation, so the camper's last link still works.
-    if booking_of(db, camper_id, @friday, :booked) is some((_, booked)) {
+    if db.booking_of(camper_id, @friday, :booked) is some((_, booked)) {
       fail calls.invalid(
         "That address is already booked for that weekend, as {booked.name}. "
           + "A second pitch needs another address, or none.",
@@ -71,7 +71,7 @@ NewBooking is backend.Change {
       )
     }
 
-    if booking_of(db, camper_id, @friday, :asked) is some((id, request)) {
+    if db.booking_of(camper_id, @friday, :asked) is some((id, request)) {
       accept(staff, edit db, edit tx, id)
       return Added { id, asked_as: request.name }
     }
@@ -100,11 +100,6 @@ fn account_for(staff: Staff, edit db: State, edit tx: Tx, email: Str, name: Part
   member.id
 }
 
-// Parties with no account have no camper in common, so this never finds one of theirs.
-fn booking_of(db: State, camper_id: Text?, friday: Friday, status: Status) -> (Text, Booking)? {
-  db.bookings_of(try camper_id, friday).first_where(((_, booking)) => booking.status == status)
-}
-
 fn check_has_room(db: State, friday: Friday) {
   claim succeeds == (db.booked_ids(friday).size < pitch_count)
 
@@ -129,7 +124,7 @@ export mutation accept(staff: Staff, edit db: State, edit tx: Tx, id: Text) {
   }
 
   // Only older data can have a camper's request beside their booking.
-  if booking_of(db, booking.camper_id, booking.friday, :booked) is some((_, booked)) {
+  if db.booking_of(booking.camper_id, booking.friday, :booked) is some((_, booked)) {
     fail calls.invalid(
       "They're already booked for that weekend, as {booked.name}. Cancel that booking first."
     )

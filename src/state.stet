@@ -129,6 +129,16 @@ pub fn State.bookings_of(self, camper_id: Str, friday: Friday) -> List<(Text, Bo
     .filter(((_, booking)) => booking.friday == friday)
 }
 
+// Parties with no account have no camper in common, so this never finds one of theirs.
+pub fn State.booking_of(
+  self,
+  camper_id: Text?,
+  friday: Friday,
+  status: Status,
+) -> (Text, Booking)? {
+  @bookings_of(try camper_id, friday).first_where(((_, booking)) => booking.status == status)
+}
+
 // What this booking's party last saved. Only claims can use it, and code asks `access.answers_of`.
 pub spec fn State.saved_answers(self, id: Str) -> Answers? {
   stored = try @answers.row(id)

@@ -76,9 +76,16 @@ fn letter(db: State, id: Str, booking: Booking) -> Letter {
   claim if booking.status is :booked { result.stay_id == id }
   claim db.bookings.row(result.stay_id) is some(linked) and linked.camper_id == booking.camper_id
 
-  var text = news(booking, stays.own_pitch(db, id, booking))
-  if booking.status is :booked { text += "\n\n{promised_now(booking)}" }
-  Letter { stay_id: id, text }
+  (stay_id, standing) = booked_instead(db, booking) else (id, copy booking)
+  var text = news(standing, stays.own_pitch(db, stay_id, standing))
+  if standing.status is :booked { text += "\n\n{promised_now(standing)}" }
+  Letter { stay_id, text }
+}
+
+// To a camper, their bookings for one weekend are one stay, and the one that's booked is its news.
+fn booked_instead(db: State, booking: Booking) -> (Text, Booking)? {
+  if booking.status is :booked { return none }
+  db.booking_of(booking.camper_id, booking.friday, :booked)
 }
 
 fn news(booking: Booking, pitch: OwnPitch?) -> Text {

@@ -1,12 +1,15 @@
 import test_tabs { open_tab }
-import server/scenarios { TestClient, anonymous, checkpoint, wait }
+import server/scenarios { TestClient, anonymous, checkpoint, start, wait }
 import ./account { mailed_code, signed_in }
 import ./bookings
+import ./guest_book
 import ./main { play }
 import ./people
+import ./plans { confirming }
 import ./reset
 import ./roles { Role }
 import ./season { march_5 }
+import ./stay_mail { mail_to, with_mail_deferred }
 
 // Returns someone whom the farmer has invited, and their account's id.
 pub fn invited(name: Str, role: Role = :camper) -> (TestClient, Text) {
@@ -85,6 +88,28 @@ test "an invitation can't be deleted while its booking stands" with scenarios {
     expect farmer.send(deleting) fails e and e.message == "They have a booking. Cancel that first."
     farmer.send(Server.bookings.cancel(booking_id, calls.Seen.of(:booked)))
     farmer.send(deleting)
+  })
+}
+
+test "a canceled camper whose mail is deferred is still told, though the farm presses Delete"
+    with scenarios, test_tabs {
+  play(() => {
+    (farmer, since) = (signed_in("farmer"), checkpoint())
+    id = farmer.send(Server.bookings.add(march_5, "Cy", "cy@example.com")).id
+    farmer.send(confirming(farmer))
+    with_mail_deferred(() => farmer.send(Server.bookings.cancel(id, calls.Seen.of(:booked))))
+    office = farmer.open_tab("/people")
+    for control in ["Change cy@example.com", "Delete"] { office.click(control) }
+    refusal = office.screen()
+    office.close()
+    start([])
+    wait(1h)
+    expect mail_to("cy", since).last() == "Sorry, we can't have you that weekend."
+    expect refusal.contains("A mail about their stay hasn't been sent yet. Try again once it has.")
+
+    farmer.send(Server.people.withdraw(id_of(farmer, "cy")))
+    expect farmer.send(Server.people.list()).map(it => it.email) == ["farmer@example.com"]
+    expect farmer.send(Server.guest_book.entries()).map(it => (it.name, it.email)) == [("Cy", "")]
   })
 }
 

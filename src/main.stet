@@ -10,6 +10,7 @@ import server/compression
 import server/config
 import server/earlier_pages
 import server/http
+import server/members
 import server/private_rows
 import server/saved_state
 import ./access
@@ -20,6 +21,11 @@ import ./state { database }
 
 // Only access.answers_of can look inside a party's saved answers.
 claim never uses private_rows.read_as except [access.answers_of]
+
+// A mail gets its address from the account as it's sent. So only people.withdraw removes one, and
+// that claims to lose no mail.
+claim never uses members.withdraw_invitation except [people.withdraw]
+claim never uses members.remove_account except [people.withdraw]
 
 fn main() {
   system.private_file_modes()  // so that this machine's other users can't read what it saves

@@ -16,6 +16,7 @@ import ./roles
 import ./roles { Role }
 import ./season
 import ./state { database, State }
+import ./stay_mail
 
 // If the role went to whoever joined first, a stranger could take over a new server. If no farmer
 // can sign in, a new ADMIN_EMAIL adds another, who can then disable the old ones.
@@ -89,6 +90,8 @@ Reminder is backend.Change {
 
 // Removes someone who hasn't accepted, which ends their link and frees their address.
 export mutation withdraw(staff: Staff, edit db: State, edit tx: Tx, id: Text) {
+  claim if stay_mail.is_owed(old tx, id) { fails }
+
   // Otherwise the booking would hold a place that nobody could answer for.
   if has_coming_booking(db, staff, id, tx.now) {
     fail calls.invalid("They have a booking. Cancel that first.")

@@ -1,5 +1,7 @@
 import test_tabs { open_tab }
-import server/scenarios { TestClient, anonymous, checkpoint, start, wait }
+import server/scenarios {
+  PeerResponse, TestClient, anonymous, becomes_true, checkpoint, set_peer, start, wait,
+}
 import ./account { mailed_code, signed_in }
 import ./bookings
 import ./guest_book
@@ -8,7 +10,7 @@ import ./people
 import ./plans { confirming }
 import ./reset
 import ./roles { Role }
-import ./season { march_5 }
+import ./season { march_12, march_5 }
 import ./stay_mail { mail_to, with_mail_deferred }
 
 // Returns someone whom the farmer has invited, and their account's id.
@@ -110,6 +112,55 @@ test "a canceled camper whose mail is deferred is still told, though the farm pr
     farmer.send(Server.people.withdraw(id_of(farmer, "cy")))
     expect farmer.send(Server.people.list()).map(it => it.email) == ["farmer@example.com"]
     expect farmer.send(Server.guest_book.entries()).map(it => (it.name, it.email)) == [("Cy", "")]
+  })
+}
+
+test "however the relay fails, Delete waits until a canceled camper's mail has gone"
+    with scenarios {
+  set_time_limit(5m)
+  trouble: PeerResponse = each(:status(451), :down, :drop, :stall, :slow(20s))
+  lasts = each(1s, 10m)
+  play(() => {
+    farmer = signed_in("farmer")
+    ids = [march_5, march_12].map(it => {
+      farmer.send(Server.bookings.add(it, "Cy", "cy@example.com")).id
+    })
+
+    wait(1m)
+    (deleting, since) = (Server.people.withdraw(id_of(farmer, "cy")), checkpoint())
+    set_peer("smtp", trouble)
+    for id in ids {
+      farmer.send(Server.bookings.cancel(id, calls.Seen.of(:booked)))
+    }
+
+    wait(lasts)
+    set_peer("smtp", :ok)
+    expect becomes_true(1h, () => {
+      is_deleted = farmer.post_call(deleting).status() == 200
+      if not is_deleted { wait(1m) }
+      is_deleted
+    })
+
+    for id in ids {
+      expect since.outgoing_calls("MAIL cy@example.com")
+        .any(sent => sent.body.starts_with("Sorry") and sent.body.contains(id))
+    }
+  })
+}
+
+test "Delete isn't held up by a mail that has been given up, or by someone else's" with scenarios {
+  play(() => {
+    farmer = signed_in("farmer")
+    id = farmer.send(Server.bookings.add(march_5, "Cy", "cy@example.com")).id
+    wait(1m)
+    (trouble, until_given_up): (PeerResponse, Duration) = each((:status(550), 1m), (:down, 73h))
+    set_peer("smtp", trouble)
+    farmer.send(Server.bookings.cancel(id, calls.Seen.of(:booked)))
+    wait(until_given_up)
+    set_peer("smtp", :status(451))
+    _ = farmer.send(Server.bookings.add(march_5, "Bo", "bo@example.com"))
+    wait(1s)
+    expect farmer.send(Server.people.withdraw(id_of(farmer, "cy"))) succeeds
   })
 }
 

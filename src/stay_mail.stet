@@ -20,6 +20,9 @@ pub fn queue(edit tx: Tx, booking_id: Str, booking: Booking) {
   if booking.camper_id is some(camper_id) { News {}.add(edit tx, camper_id, booking_id) }
 }
 
+// A mail is owed until it has gone or been given up.
+pub fn is_owed(tx: Tx, camper_id: Str) -> Bool { News {}.count_for(tx, camper_id) > 0 }
+
 // Sends the mail until the server stops. `account_mail.send_links` logs any bad setting.
 pub fn send_queued() {
   (mailer, site_url) = account_mail.read_settings() catch _ { return }

@@ -25,6 +25,7 @@ Bookings:
 Mail and invitations:
 
 - Nobody who is booked for a weekend is mailed that we can't have them.
+- Deleting an invitation never loses a mail that's owed.
 
 Plans:
 
@@ -72,5 +73,5 @@ Plans:
 - A booking that the farm declines or cancels stays on the camper's list, marked as canceled, until they remove it. It can't be reopened, and canceling it again is refused and mails nothing.
 - A camper is mailed when they're booked, declined or canceled, when a confirmed plan gives them a new pitch, and when the farm makes a promise or takes one back. Every mail about a booked stay says what's promised when it's sent, even if that's nothing. Each camper's mails are sent one at a time, so the newest about a stay says how it stands. The farm is mailed nothing: requests and changes show on its Weekends screen.
 - If a camper is booked for a weekend when a mail about a declined or canceled booking for it is sent, the mail gives the standing booking's news and link instead. Having asked again doesn't count, so that camper still gets the "Sorry".
-- An invitation lasts a week, and the farm can send another from People, which ends the old link and changes nothing else. It can't be deleted while its camper is booked for a weekend to come, and deleting it takes its address off their other bookings. Disabling an account leaves its bookings as they are.
+- An invitation lasts a week, and the farm can send another from People, which ends the old link and changes nothing else. It can't be deleted while its camper is booked for a weekend to come, or until every mail about their stays has gone or been given up, and the refusal says which. A mail is given up if the relay rejects it, or after three days of failing. Deleting an invitation takes its address off their other bookings. Disabling an account leaves its bookings as they are.
 - Renaming a pitch renames it everywhere, even in past weekends.

@@ -97,6 +97,10 @@ export mutation withdraw(staff: Staff, edit db: State, edit tx: Tx, id: Text) {
     fail calls.invalid("They have a booking. Cancel that first.")
   }
 
+  if stay_mail.is_owed(tx, id) {
+    fail calls.invalid("A mail about their stay hasn't been sent yet. Try again once it has.")
+  }
+
   members.withdraw_invitation(edit tx, id, members.as_staff(staff), database)
   db.names.remove(id)
 }

@@ -89,6 +89,7 @@ test "an invitation can't be deleted while its booking stands" with scenarios {
     deleting = Server.people.withdraw(id_of(farmer, "ann"))
     expect farmer.send(deleting) fails e and e.message == "They have a booking. Cancel that first."
     farmer.send(Server.bookings.cancel(booking_id, calls.Seen.of(:booked)))
+    wait(1m)  // for her mail to go
     farmer.send(deleting)
   })
 }

@@ -1,7 +1,14 @@
+import calls { Seen }
 import test_tabs { open_tab }
-import server/scenarios { anonymous, checkpoint }
-import ./account { joined, mailed_code, sign_in_by_form }
+import server/scenarios { Reply, anonymous, checkpoint, wait }
+import ../share/answers { Answers }
+import ./account { join_by_form, joined, mailed_code, sign_in_by_form, signed_in }
+import ./bookings
 import ./main { play }
+import ./people { id_of }
+import ./questionnaire
+import ./season { july_2 }
+import ./stay_mail { mail_to }
 
 test "a mailed link replaces a forgotten password, and works once" with scenarios, test_tabs {
   play(() => {
@@ -19,5 +26,60 @@ test "a mailed link replaces a forgotten password, and works once" with scenario
     expect tab.is_visible("Sign out")
     expect old_session.send(Server.account.me()) fails e and e.kind is :signed_out
     expect anonymous().send(Server.reset.set_password(code, "a-third-password")) fails _
+  })
+}
+
+// ## Invitations that have expired
+
+fn forgot(name: Str) -> Reply {
+  anonymous().post_call(Server.reset.send_link("{name}@example.com"))
+}
+
+test "a booked camper whose invitation has expired is pointed to a new link, and gets in by it"
+    with scenarios, test_tabs {
+  play(() => {
+    id = signed_in("farmer").send(Server.bookings.add(july_2, "Ann", "ann@example.com")).id
+    wait(720h)
+    tab = open_tab("/")
+    join_by_form(tab, "ann")
+    advice = tab.screen()
+
+    since = checkpoint()
+    for control in ["Back", "Forgot your password?"] { tab.click(control) }
+    tab.type("Email", "ann@example.com")
+    for _ in 0..2 {
+      tab.click("Send a link")
+      wait(20s)
+    }
+
+    expect mail_to("ann", since).size == 1
+    expect advice.contains(`press Back, and then "Forgot your password?"`)
+    tab.visit("/reset#{mailed_code("ann", since)}")
+    tab.type("Password", "a-password")
+    for control in ["Set password", "Sign in with it"] { tab.click(control) }
+    sign_in_by_form(tab, "ann", "a-password")
+    for control in ["2–4 July 2027", "Bring a dog", "Save answers"] { tab.click(control) }
+    ann = signed_in("ann")
+    expect not ann.send(Server.account.me()).is_staff
+    expect ann.send(Server.questionnaire.saved(id)) == Answers { brings: [:dog] }
+  })
+}
+
+test "an expired invitation stays so for a helper, a canceled camper and a disabled one"
+    with scenarios {
+  play(() => {
+    farmer = signed_in("farmer")
+    farmer.send(Server.people.invite("Huw", "huw@example.com", :helper))
+    names = ["huw", "di", "ed"]
+    ids = names.map(it => farmer.send(Server.bookings.add(july_2, "Party", "{it}@example.com")).id)
+    farmer.send(Server.bookings.cancel(ids[1], Seen.of(:booked)))
+    farmer.send(Server.people.set_disabled(id_of(farmer, "ed"), true))
+    wait(720h)
+    (since, unknown) = (checkpoint(), forgot("zed"))
+    for name in names {
+      reply = forgot(name)
+      expect (reply.status(), reply.body) == (unknown.status(), unknown.body)
+      expect mail_to(name, since).is_empty()
+    }
   })
 }

@@ -2,12 +2,13 @@ import calls { Seen }
 import test_tabs { open_tab }
 import server/scenarios { Reply, anonymous, checkpoint, wait }
 import ../share/answers { Answers }
-import ./account { join_by_form, joined, mailed_code, sign_in_by_form, signed_in }
+import ./account { join_by_form, joined, mailed_code, post_join, sign_in_by_form, signed_in }
 import ./bookings
 import ./main { play }
 import ./people { id_of }
 import ./questionnaire
-import ./season { july_2 }
+import ./roles { Role }
+import ./season { july_2, march_5 }
 import ./stay_mail { mail_to }
 
 test "a mailed link replaces a forgotten password, and works once" with scenarios, test_tabs {
@@ -81,5 +82,60 @@ test "an expired invitation stays so for a helper, a canceled camper and a disab
       expect (reply.status(), reply.body) == (unknown.status(), unknown.body)
       expect mail_to(name, since).is_empty()
     }
+  })
+}
+
+// Asks for a link, and says whether one came that sets a password.
+fn gets_in(name: Str) -> Bool {
+  since = checkpoint()
+  expect forgot(name).status() == 200
+  if mail_to(name, since).is_empty() { return false }
+  anonymous().send(Server.reset.set_password(mailed_code(name, since), "a-password"))
+  signed_in(name).send(Server.account.me()).name == name
+}
+
+fn join_refusal(name: Str) -> Text {
+  since = checkpoint()
+  _ = post_join(name, none)
+  post_join(name, mailed_code(name, since)).text_at("message")
+}
+
+type Standing = not_booked | booked | canceled | disabled | enabled_again | booked_for_march
+
+test "an invitee gets in if the invitation is under a week old, or they're a camper who is booked"
+    with scenarios {
+  set_time_limit(5m)
+  role = Role.all[each(0..Role.all.size)]
+  standing = Standing.all[each(0..Standing.all.size)]
+  age = each(1h, 167h, 169h, 2880h)
+  play(() => {
+    farmer = signed_in("farmer")
+    farmer.send(Server.people.invite("ann", "ann@example.com", :camper))
+    anns_id = id_of(farmer, "ann")
+    _ = farmer.send(Server.bookings.add(july_2, "Bo", "bo@example.com"))
+    if standing is not :not_booked {
+      friday = if standing is :booked_for_march { march_5 } else { july_2 }
+      id = farmer.send(Server.bookings.add(friday, "Ann", "ann@example.com")).id
+      if standing is :canceled { farmer.send(Server.bookings.cancel(id, Seen.of(:booked))) }
+    }
+
+    farmer.send(Server.people.set_role(anns_id, role))
+    wait(1m)
+    if standing is :disabled | :enabled_again {
+      farmer.send(Server.people.set_disabled(anns_id, true))
+    }
+
+    if standing is :enabled_again { farmer.send(Server.people.set_disabled(anns_id, false)) }
+    wait(age)
+
+    // 5–7 March is over 159 hours after a scene starts.
+    is_coming =
+      standing is :booked | :enabled_again or (standing is :booked_for_march and age == 1h)
+    is_booked_camper = role is :camper and is_coming
+
+    // Disabling someone ends their invitation.
+    is_fresh = age < 168h and standing is not (:disabled | :enabled_again)
+    expect join_refusal("ann").contains("Forgot your password?") == is_booked_camper
+    expect gets_in("ann") == (is_booked_camper or is_fresh)
   })
 }

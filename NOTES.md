@@ -26,6 +26,7 @@ Mail and invitations:
 
 - Nobody who is booked for a weekend is mailed that we can't have them.
 - Deleting an invitation never loses a mail that's owed.
+- An expired invitation to be a helper or a farmer comes back only if the farm sends it again.
 
 Plans:
 
@@ -74,4 +75,6 @@ Plans:
 - A camper is mailed when they're booked, declined or canceled, when a confirmed plan gives them a new pitch, and when the farm makes a promise or takes one back. Every mail about a booked stay says what's promised when it's sent, even if that's nothing. Each camper's mails are sent one at a time, so the newest about a stay says how it stands. The farm is mailed nothing: requests and changes show on its Weekends screen.
 - If a camper is booked for a weekend when a mail about a declined or canceled booking for it is sent, the mail gives the standing booking's news and link instead. Having asked again doesn't count, so that camper still gets the "Sorry".
 - An invitation lasts a week, and the farm can send another from People, which ends the old link and changes nothing else. It can't be deleted while its camper is booked for a weekend to come, or until every mail about their stays has gone or been given up, and the refusal says which. A mail is given up if the relay rejects it, or after three days of failing. Deleting an invitation takes its address off their other bookings. Disabling an account leaves its bookings as they are.
+- While an invited camper is booked for a weekend that isn't over, "Forgot your password?" mails them a new invitation however old the last is. That lasts a week, and ends the old link. Nothing is sent within ten minutes of the last invitation, whether they or the farm asked for it. The reply is the same for every address, and "Create an account" points them there once they've given its code.
+- That goes by their role, their bookings and whether they're disabled when they ask. Anyone else's invitation can be mailed again that way only within its week, and disabling someone ends theirs. A link that has been sent still works after a cancellation or a change of role.
 - Renaming a pitch renames it everywhere, even in past weekends.

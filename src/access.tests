@@ -164,9 +164,13 @@ const proved_private = """
 
 // `live` only runs the other queries again.
 const reading_no_bookings = """
-  account/join account/sign_in account/change_password reset/send_link reset/set_password
-  stays/open_weekends session sign_out live
+  account/sign_in account/change_password reset/set_password stays/open_weekends session sign_out
+  live
   """
+
+// These look at whether an address is booked, but use ports, so they have no proof. reset.tests
+// shows that only the address's owner can tell.
+const tested_private = "account/join reset/send_link"
 
 test "no export that a camper can call is left out of the proof of privacy" with scenarios {
   play(() => {
@@ -175,7 +179,7 @@ test "no export that a camper can call is left out of the proof of privacy" with
       Text(try path.strip_prefix("/_calls/"))
     })
 
-    listed = "{proved_private} {reading_no_bookings}"
+    listed = "{proved_private} {tested_private} {reading_no_bookings}"
     expect for_campers.sorted() == listed.words().list().map(it => Text(it)).sorted()
   })
 }

@@ -1,9 +1,10 @@
 // Joining, signing in, and a user's own account.
-import calls
+import calls { CallError }
 import server/backend { Password, Session, User }
 import ../share/joining { anyone_may_join }
 import ./access
 import ./account_mail
+import ./invitations
 import ./state { database, State }
 
 pub type UserName = state.UserName
@@ -20,6 +21,9 @@ export query me(user: User, db: State) -> Me {
     is_farmer: access.is_farmer(user),
   }
 }
+
+const ask_for_a_link = "You're already booked in. "
+  + `For a link to choose a password, press Back, and then "Forgot your password?".`
 
 // The page calls this twice: the first call mails a code, and the second brings it. Without that, a
 // stranger could take someone's address, and be given their records by staff who go by it. The
@@ -38,7 +42,14 @@ export mutation join(
   account_mail.check_can_send()
   backend.sign_up_with_code(edit session, email, password, code, database, (draft, user) => {
     draft.state.names.insert(user.id, name)
-  })
+  }) catch CallError(refusal) {
+    // Only the address's owner is refused as invited, since that takes the code.
+    if refusal.code == "invited" and invitations.renewer(email) is not none {
+      fail CallError { ..refusal, message: ask_for_a_link }
+    }
+
+    fail refusal
+  }
 }
 
 export mutation sign_in(edit session: Session, email: Text, password: Password) by anyone {

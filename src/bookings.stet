@@ -2,15 +2,14 @@
 import calls { Seen }
 import unicode
 import server/backend { After, Staff, Tx }
-import server/members
-import server/password_reset
 import ../share/calendar { Friday }
 import ../share/pitches { pitch_count }
 import ./access
 import ./account_mail
+import ./invitations
 import ./roles { Role }
 import ./season
-import ./state { Booking, PartyName, State, Status, database }
+import ./state { Booking, PartyName, State, Status }
 import ./stay_mail
 
 // If the camper had already asked for the weekend, `asked_as` is the name on their request.
@@ -95,7 +94,7 @@ fn account_for(staff: Staff, edit db: State, edit tx: Tx, email: Str, name: Part
     if not known.invited or known.role != Role.camper.rank() { return known.id }
   }
 
-  member = password_reset.invite(edit tx, email, members.as_staff(staff), database)
+  member = invitations.send(staff, edit db, edit tx, email)
   if not db.names.has(member.id) { db.names.insert(member.id, name) }
   member.id
 }

@@ -11,9 +11,11 @@ import server/config
 import server/earlier_pages
 import server/http
 import server/members
+import server/password_reset
 import server/private_rows
 import server/saved_state
 import ./access
+import ./invitations
 import ./people
 import ./privacy  // so that its claims are proved
 import ./routes
@@ -26,6 +28,10 @@ claim never uses private_rows.read_as except [access.answers_of]
 // that claims to lose no mail.
 claim never uses members.withdraw_invitation except [people.withdraw]
 claim never uses members.remove_account except [people.withdraw]
+
+// Only the farm sends an invitation, and only invitations.renew brings one back without it.
+claim never uses password_reset.invite except [invitations.send]
+claim never uses password_reset.queue_code except [invitations.send, invitations.renew]
 
 fn main() {
   system.private_file_modes()  // so that this machine's other users can't read what it saves

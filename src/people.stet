@@ -7,14 +7,12 @@
 import calls
 import server/backend { After, Staff, Tx }
 import server/members
-import server/password_reset
-import ./access
 import ./account
 import ./account { UserName }
 import ./account_mail
+import ./invitations
 import ./roles
 import ./roles { Role }
-import ./season
 import ./state { database, State }
 import ./stay_mail
 
@@ -66,7 +64,7 @@ data Invitation { name: UserName, email: Text, role: Role }
 Invitation is backend.Change {
   fn save(self, staff: Staff, edit db: State, edit tx: Tx) {
     if @role is not :camper { roles.check_at_least(staff.role, :farmer) }
-    member = password_reset.invite(edit tx, @email, members.as_staff(staff), database)
+    member = invitations.send(staff, edit db, edit tx, @email)
     members.set_role(edit tx, member.id, @role.rank(), members.as_staff(staff), database)
     db.names.put(member.id, @name)
   }
@@ -82,9 +80,9 @@ export mutation invite_again(_: Staff, id: Text) -> After<Reminder, ()> {
 data Reminder { id: Text }
 
 Reminder is backend.Change {
-  fn save(self, staff: Staff, edit _db: State, edit tx: Tx) {
+  fn save(self, staff: Staff, edit db: State, edit tx: Tx) {
     member = tx.members.get(@id) else fail calls.not_found("That invitation has been deleted.")
-    _ = password_reset.invite(edit tx, member.name, members.as_staff(staff), database)
+    _ = invitations.send(staff, edit db, edit tx, member.name)
   }
 }
 
@@ -93,7 +91,7 @@ export mutation withdraw(staff: Staff, edit db: State, edit tx: Tx, id: Text) {
   claim if stay_mail.is_owed(old tx, id) { fails }
 
   // Otherwise the booking would hold a place that nobody could answer for.
-  if has_coming_booking(db, staff, id, tx.now) {
+  if db.has_coming_booking(id, tx.now) {
     fail calls.invalid("They have a booking. Cancel that first.")
   }
 
@@ -103,14 +101,7 @@ export mutation withdraw(staff: Staff, edit db: State, edit tx: Tx, id: Text) {
 
   members.withdraw_invitation(edit tx, id, members.as_staff(staff), database)
   db.names.remove(id)
-}
-
-fn has_coming_booking(db: State, staff: Staff, camper_id: Str, now: Moment) -> Bool {
-  access.all_bookings(db, staff).any(((_, booking)) => {
-    booking.camper_id == camper_id
-      and booking.status is :booked
-      and not season.is_over(booking.friday, now)
-  })
+  db.invited_at.remove(id)
 }
 
 export mutation set_role(staff: Staff, edit _db: State, edit tx: Tx, id: Text, role: Role) {

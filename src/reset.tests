@@ -1,6 +1,9 @@
 import calls { Seen }
+import tasks
 import test_tabs { open_tab }
-import server/scenarios { Reply, anonymous, checkpoint, wait }
+import server/scenarios {
+  DiskFault, Reply, anonymous, checkpoint, move_clock, now, set_disk_fault, start, wait,
+}
 import ../share/answers { Answers }
 import ./account { join_by_form, joined, mailed_code, post_join, sign_in_by_form, signed_in }
 import ./bookings
@@ -138,4 +141,101 @@ test "an invitee gets in if the invitation is under a week old, or they're a cam
     expect join_refusal("ann").contains("Forgot your password?") == is_booked_camper
     expect gets_in("ann") == (is_booked_camper or is_fresh)
   })
+}
+
+fn book_ann() {
+  _ = signed_in("farmer").send(Server.bookings.add(july_2, "Ann", "ann@example.com"))
+}
+
+test "a booked camper is mailed one link in ten minutes, whoever asks and despite a restart"
+    with scenarios {
+  set_time_limit(5m)
+  age = each(11m, 720h)
+  play(() => {
+    book_ann()
+    wait(age)
+    since = checkpoint()
+    simulate(only: [], () => {
+      _ = tasks.map_index(3, _ => forgot("ann"))
+      wait(2s)
+    })
+
+    first = mailed_code("ann", since)
+    start([])
+    wait(8m)
+    _ = forgot("ann")
+    expect mail_to("ann", since).size == 1
+    wait(1m)
+    anonymous().send(Server.reset.send_link(" Ann@Example.com "))
+    expect mail_to("ann", since).size == 2
+    expect anonymous().send(Server.reset.set_password(first, "a-password")) fails _
+    anonymous().send(Server.reset.set_password(mailed_code("ann", since), "a-password"))
+  })
+}
+
+test "the farm's own invitation counts toward the ten minutes, and its link still works"
+    with scenarios {
+  play(() => {
+    since = checkpoint()
+    book_ann()
+    wait(8m)
+    _ = forgot("ann")
+    expect mail_to("ann", since).filter(it => it.contains("/reset#")).size == 1
+    anonymous().send(Server.reset.set_password(mailed_code("ann", since), "a-password"))
+  })
+}
+
+test "a link that's asked for in an invitation's last minutes lasts a week more" with scenarios {
+  play(() => {
+    book_ann()
+    wait(168h - 2m)
+    since = checkpoint()
+    _ = forgot("ann")
+    wait(167h)
+    expect anonymous()
+      .send(Server.reset.set_password(mailed_code("ann", since), "a-password")) succeeds
+  })
+}
+
+test "a clock that was fast when a camper was invited doesn't lock them out" with scenarios {
+  play(() => {
+    move_clock(480h)
+    book_ann()
+    wait(1m)
+    move_clock(-480h)
+    since = checkpoint()
+    _ = forgot("ann")
+    expect mail_to("ann", since).size == 1
+  })
+}
+
+type Trouble = nothing_wrong | too_many_requests | disk(DiskFault)
+
+test "a booked camper's address gets the same reply as any other, and as soon, whatever is wrong"
+    with scenarios {
+  set_time_limit(5m)
+  trouble: Trouble =
+    each(:nothing_wrong, :too_many_requests, :disk(:slow(1s)), :disk(:full), :disk(:error_after(1)))
+  var replies = List<(Int, Text, Int)>()
+  for name in ["ann", "zed"] {
+    play(() => {
+      book_ann()
+      wait(720h)
+      since = checkpoint()
+      if trouble is :too_many_requests {
+        for _ in 0..60 { _ = forgot("nobody") }
+      }
+
+      if trouble is :disk(fault) { set_disk_fault(fault) }
+      started = now()
+      reply = forgot(name)
+      replies.push((reply.status(), reply.body, (now() - started) / 500))
+      set_disk_fault(:ok)
+      if trouble is :too_many_requests {
+        expect reply.contains("too many attempts") and mail_to(name, since).is_empty()
+      }
+    })
+  }
+
+  expect replies[0] == replies[1]
 }

@@ -6,6 +6,7 @@ import ./account_mail
 import ./bookings
 import ./field
 import ./guest_book
+import ./invitations
 import ./people
 import ./plans
 import ./questionnaire
@@ -37,6 +38,7 @@ pub fn add(edit router: backend.Router) {
   backend.add_sign_out(edit router, database)
   router.background(() => account_mail.send_codes(database))
   router.background(() => account_mail.send_links(database))
+  router.background(() => invitations.renew_queued())
   router.background(() => stay_mail.send_queued())
 }
 

@@ -15,6 +15,14 @@ pub fn only_own_name(before: State, after: State, tx: Tx) -> Bool {
   is_by_staff(tx) or after.names.all_changes(before.names, (id, _, _) => id == tx.user_id)
 }
 
+pub fn only_farm_invites(before: State, after: State, tx: Tx) -> Bool {
+  is_by_staff(tx) or after.invited_at.all_changes(before.invited_at, (id, _, new_row) => {
+    new_row == tx.now
+      and before.has_coming_booking(id, tx.now)
+      and not before.was_just_invited(id, tx.now)
+  })
+}
+
 pub fn only_farmers_field(before: State, after: State, tx: Tx) -> Bool {
   is_unchanged = after.borders == before.borders
     and after.features == before.features

@@ -51,6 +51,22 @@ test "only staff can set someone else's name" {
   expect broken_by("bo", db => db.names.put("ann", "Ann")) is not none
 }
 
+test "only the farm invites, apart from a booked camper's renewal once in ten minutes" {
+  rule = "only the farm invites, apart from a booked camper's renewal"
+  now = march_5.start_of_day()
+  expect broken_by("helper", db => db.invited_at.put("bo", now)) is none
+  expect broken_by("", db => db.invited_at.put("ann", now)) is none
+  expect broken_by("", db => db.invited_at.put("bo", now)) == rule
+  expect broken_by("", db => db.invited_at.put("ann", now - 10m)) == rule
+  expect broken_by("", now + 72h, db => db.invited_at.put("ann", now + 72h)) == rule
+
+  var invited = sample_state()
+  invited.invited_at.put("ann", now)
+  expect broken_from(invited, "", now + 9m, db => db.invited_at.put("ann", now + 9m)) == rule
+  expect broken_from(invited, "", now + 10m, db => db.invited_at.put("ann", now + 10m)) is none
+  expect broken_from(invited, "", db => db.invited_at.remove("ann")) == rule
+}
+
 const hook_up_on_2 = PitchFeature { pitch: 2, feature: :hook_up }
 
 test "only the farmer changes the field" {

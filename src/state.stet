@@ -12,6 +12,7 @@ import ../share/pitches { Border, Pitch }
 import ./keeping
 import ./roles { Role }
 import ./rules
+import ./season
 import ./validity { is_valid }
 
 // A form shows the message that follows each `where`.
@@ -75,7 +76,8 @@ pub Place is Json
 pub Plan is Json
 
 pub type State {
-  pub names: store.Table<Text, UserName> = store.Table(),  // by user id
+  pub names: store.Table<Text, UserName> = store.Table(),     // by user id
+  pub invited_at: store.Table<Text, Moment> = store.Table(),  // by user id, for the newest link
   pub signs: store.Table<Pitch, Sign> = store.Table(),
   pub borders: List<Border> = [],
   pub features: List<PitchFeature> = [],
@@ -137,6 +139,26 @@ pub fn State.booking_of(
   status: Status,
 ) -> (Text, Booking)? {
   @bookings_of(try camper_id, friday).first_where(((_, booking)) => booking.status == status)
+}
+
+// The camper is booked for a weekend that isn't over.
+pub fn State.has_coming_booking(self, camper_id: Str, now: Moment) -> Bool {
+  claim result == any id: Text {
+    @bookings.row(id) is some(booking)
+      and booking.camper_id == camper_id
+      and booking.status is :booked
+      and not season.is_over(booking.friday, now)
+  }
+
+  @bookings
+    .all_with_key(it => it.camper, camper_id)
+    .to_list()
+    .any(((_, booking)) => booking.status is :booked and not season.is_over(booking.friday, now))
+}
+
+// A time that's still to come doesn't count, so a clock that was fast locks nobody out.
+pub fn State.was_just_invited(self, user_id: Str, now: Moment) -> Bool {
+  @invited_at.get(user_id) is some(last) and last <= now < last + 10m
 }
 
 // What this booking's party last saved. Only claims can use it, and code asks `access.answers_of`.
@@ -205,13 +227,28 @@ pub State is saved_state.Stored {
   // nothing is saved, and `stet prove` shows that none ever is.
   fn rules(before: State, after: State, edit tx: saved_state.Tx) {
     // A new table won't compile until it's listed here. Give it a rule too.
-    State { names: _, signs: _, borders: _, features: _, bookings: _, answers: _, plans: _ } = after
+    State {
+      names: _,
+      invited_at: _,
+      signs: _,
+      borders: _,
+      features: _,
+      bookings: _,
+      answers: _,
+      plans: _,
+    } = after
 
     own_name = tx.keeps_rule(
       "only staff can set someone else's name",
       rules.only_own_name(before, after, tx),
     )
     proved require own_name
+
+    farm_invites = tx.keeps_rule(
+      "only the farm invites, apart from a booked camper's renewal",
+      rules.only_farm_invites(before, after, tx),
+    )
+    proved require farm_invites
 
     farmers_field = tx.keeps_rule(
       "only the farmer changes the field",

@@ -1,0 +1,97 @@
+// The warning that a camper gets while their confirmed pitch lacks something promised.
+import test_tabs { css }
+import server/scenarios { Checkpoint, TestClient, checkpoint, last_as_reply, wait }
+import ../share/answers { Answers }
+import ./account { signed_in }
+import ./field { ticking, unticking }
+import ./main { play }
+import ./plans { confirming }
+import ./promising { book_camper, needs_hook_up, promising, taking_back }
+import ./questionnaire { answer }
+
+with scenarios, test_tabs
+
+const warning = "Your pitch may change, so that we can keep our promise."
+
+data Campers { farmer: TestClient, bo: TestClient, bos_id: Text, cy: TestClient, cys_id: Text }
+
+// Only 5 has a hook-up. Bo is confirmed on 2 and Cy on 3, with no pins, and both need one.
+fn bo_and_cy() -> Campers {
+  farmer = signed_in("farmer")
+  farmer.send(ticking(5, :hook_up))
+  (bo, bos_id) = book_camper(farmer, "Bo", needs_hook_up)
+  (cy, cys_id) = book_camper(farmer, "Cy", needs_hook_up)
+  farmer.send(Server.plans.set_pin(bos_id, 2))
+  farmer.send(Server.plans.set_pin(cys_id, 3))
+  farmer.send(confirming(farmer))
+  for id in [bos_id, cys_id] { farmer.send(Server.plans.set_pin(id, none)) }
+  wait(1m)
+  Campers { farmer, bo, bos_id, cy, cys_id }
+}
+
+// The lines of each mail that Bo has been sent, without its link.
+fn bos_mail(since: Checkpoint) -> List<List<Text>> {
+  wait(1m)
+  since.outgoing_calls("MAIL bo@example.com").map(sent => {
+    last_as_reply([sent]).body
+      .lines()
+      .filter(it => not it.is_blank() and not it.contains("/stays/"))
+      .map(it => Text(it))
+  })
+}
+
+fn screen_at(camper: TestClient, address: Str) -> Text {
+  tab = camper.open_tab(address)
+  screen = tab.screen()
+  tab.close()
+  screen
+}
+
+test "a camper whose pitch lacks what's promised is warned, until the farm confirms again" {
+  play(() => {
+    Campers { farmer, bo, bos_id, cy, cys_id } = bo_and_cy()
+    (since, promise) = (checkpoint(), "For this stay, we promise you an electric hook-up.")
+    farmer.send(promising(bos_id, :hook_up))
+    expect bos_mail(since) == [["You're on pitch 2, Nant.", promise, warning]]
+    tab = bo.open_tab("/stays/{bos_id}")
+    expect tab.texts(css(".signpost, .needs .badge")) == ["Pitch 2 · Nant", "Promised"]
+    expect tab.screen().contains(warning) and not tab.screen().contains("confirmed")
+    expect not screen_at(bo, "/").contains("confirmed")
+    cys_page = screen_at(cy, "/stays/{cys_id}")
+    expect cys_page.contains("Your pitch is confirmed.") and not cys_page.contains("may change")
+
+    farmer.send(confirming(farmer))
+    expect bos_mail(since)[1..] == [["You're on pitch 5, Perllan.", promise]]
+    expect tab.texts(css(".signpost, .needs .badge")) == ["Pitch 5 · Perllan", "Promised"]
+    expect tab.screen().contains("Your pitch is confirmed.") and not tab.screen().contains(warning)
+  })
+}
+
+type Ending = ticked_again | taken_back | need_unticked | weekend_over
+
+test "unticking a promised thing on a camper's pitch warns them on their page, and mails nobody" {
+  ending = Ending.all[each(0..Ending.all.size)]
+  play(() => {
+    Campers { farmer, bo, bos_id, .. } = bo_and_cy()
+    farmer.send(promising(bos_id, :hook_up))
+    farmer.send(confirming(farmer))
+    wait(1m)
+    since = checkpoint()
+    for call in [ticking(1, :hook_up), unticking(5, :hook_up)] { farmer.send(call) }
+    wait(1m)
+    expect since.outgoing_calls("MAIL").is_empty()
+    expect screen_at(bo, "/stays/{bos_id}").contains(warning)
+
+    match ending {
+      :ticked_again => farmer.send(ticking(5, :hook_up))
+      :taken_back => farmer.send(taking_back(bos_id, :hook_up))
+      :need_unticked => answer(bo, bos_id, Answers {})
+      :weekend_over => wait(168h)
+    }
+
+    page = screen_at(bo, "/stays/{bos_id}")
+    expect page.contains("5–7 March 2027") and not page.contains("may change")
+    expect page.contains("Your pitch is confirmed.") == (ending is not :weekend_over)
+    expect bos_mail(since).size == if ending is :taken_back { 1 } else { 0 }
+  })
+}

@@ -2,12 +2,15 @@
 import test_tabs { css }
 import server/scenarios { Checkpoint, TestClient, checkpoint, last_as_reply, wait }
 import ../share/answers { Answers }
+import ../share/features { Feature }
 import ./account { signed_in }
 import ./field { ticking, unticking }
 import ./main { play }
 import ./plans { confirming }
 import ./promising { book_camper, needs_hook_up, promising, taking_back }
 import ./questionnaire { answer }
+import ./stay_mail { with_mail_deferred }
+import ./stays
 
 with scenarios, test_tabs
 
@@ -93,5 +96,34 @@ test "unticking a promised thing on a camper's pitch warns them on their page, a
     expect page.contains("5–7 March 2027") and not page.contains("may change")
     expect page.contains("Your pitch is confirmed.") == (ending is not :weekend_over)
     expect bos_mail(since).size == if ending is :taken_back { 1 } else { 0 }
+  })
+}
+
+test "the page and the mail warn just when the pitch lacks a promise, as it stands when they're sent" {
+  set_time_limit(5m)
+  promised: List<Feature> = each([:hook_up], [:hook_up, :van_room])
+  on_pitch: List<Feature> = each([], [:hook_up], [:van_room], [:hook_up, :van_room])
+  is_over = each(false, true)
+  play(() => {
+    farmer = signed_in("farmer")
+    (bo, id) = book_camper(farmer, "Bo", Answers { needs: Feature.all.list() })
+    farmer.send(confirming(farmer))
+    for need in promised { farmer.send(ticking(5, need)) }
+    for need in promised[1..] { farmer.send(promising(id, need)) }
+
+    // The mail is first tried in the weekend's last minutes, or on the Monday before.
+    if is_over { wait(159h - 4m) }
+    with_mail_deferred(() => farmer.send(promising(id, promised[0])))
+    since = checkpoint()
+    for feature in on_pitch { farmer.send(ticking(1, feature)) }
+    wait(10m)
+
+    is_warned = not is_over and promised.any(need => not on_pitch.has(need))
+    [mail] = bos_mail(since) else panic("not just the deferred mail")
+    expect mail[0] == "You're on pitch 1, Derwen." and mail.has(warning) == is_warned
+    expect screen_at(bo, "/stays/{id}").contains(warning) == is_warned
+    for address in ["/", "/stays/{id}"] {
+      expect screen_at(bo, address).contains("confirmed") == not (is_over or is_warned)
+    }
   })
 }

@@ -4,6 +4,7 @@ import server/jobs
 import server/mail
 import server/saved_state { Tx }
 import ../share/calendar { Friday, weekend_name }
+import ../share/features { pitch_warning }
 import ./account_mail
 import ./mail_settings { Mailer }
 import ./state { Booking, State, database }
@@ -37,7 +38,7 @@ fn send(mailer: Mailer, site_url: Href, id: Str) {
   booking = db.bookings.get(id) else return
   camper = database.members().get(booking.owner()) else return
   address = smtp.Address.parse_international(camper.name) else return
-  Letter { stay_id, text } = letter(db, id, booking)
+  Letter { stay_id, text } = letter(db, id, booking, Clock.now())
   link: Href = "{site_url}/stays/{stay_id}"
   message = smtp.Mail {
     sender: smtp.Mailbox { name: "Five Pitches", address: mailer.sender },
@@ -63,7 +64,7 @@ spec fn is_expected(db: State, camper_id: Text?, friday: Friday) -> Bool {
   }
 }
 
-fn letter(db: State, id: Str, booking: Booking) -> Letter {
+fn letter(db: State, id: Str, booking: Booking, now: Moment) -> Letter {
   proved require db.bookings.row(id) == booking
 
   // Nobody who is booked is told to stay at home, or sent to a booking that doesn't stand.
@@ -75,6 +76,9 @@ fn letter(db: State, id: Str, booking: Booking) -> Letter {
   claim if booking.status is :canceled and not is_expected(db, booking.camper_id, booking.friday) {
     result.text == sorry and result.stay_id == id
   }
+
+  // A pitch is never given beside a promise that it doesn't keep, without the warning.
+  claim if stays.is_owed_warning(db, result.stay_id, now) { result.text.ends_with(pitch_warning) }
 
   claim if booking.status is :booked { result.stay_id == id }
   claim db.bookings.row(result.stay_id) is some(linked) and linked.camper_id == booking.camper_id

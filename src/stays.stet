@@ -3,7 +3,7 @@ import calls { Seen }
 import server/backend { Now, Tx, User }
 import ../share/calendar { Friday }
 import ../share/canceling { speak_to_the_farm }
-import ../share/features { Feature }
+import ../share/features { Feature, PitchFeature }
 import ../share/pitches { Pitch }
 import ./access
 import ./field { Sign }
@@ -25,6 +25,7 @@ pub data Stay {
   is_over: Bool,
   pitch: OwnPitch?,
   promises: List<Feature>,
+  pitch_may_change: Bool,
 }
 
 // The stay is one of this user's bookings, just as it's saved.
@@ -41,6 +42,16 @@ spec fn is_own_stay(db: State, user: User, now: Moment, stay: Stay) -> Bool {
     and stay.is_over == season.is_over(booking.friday, now)
     and stay.pitch == own_pitch(db, stay.id, booking)
     and is_confirmed_pitch(db, stay.id, stay.pitch)
+    and stay.pitch_may_change == is_owed_warning(db, stay.id, now)
+}
+
+// The weekend isn't over, and the pitch that its camper is given lacks something they're promised.
+pub spec fn is_owed_warning(db: State, id: Str, now: Moment) -> Bool {
+  booking = db.bookings.row(id) else return false
+  place = db.confirmed_place(id, booking) else return false
+  not season.is_over(booking.friday, now) and any feature in booking.promises {
+    not db.features.has(PitchFeature { pitch: place.pitch, feature })
+  }
 }
 
 // It's the pitch that the confirmed plan gives this party, and is none only if that gives it none.
@@ -62,6 +73,7 @@ fn describe(db: State, id: Str, booking: Booking, now: Moment) -> Stay {
     is_over: season.is_over(booking.friday, now),
     pitch: own_pitch(db, id, booking),
     promises: booking.promises,
+    pitch_may_change: false,
   }
 }
 

@@ -9,7 +9,7 @@
 Who may see and do what ("the farm" is the farmer and any helpers):
 
 - A visitor can only join, sign in or reset a password.
-- A camper sees only their own bookings, their own answers and promises, and their own confirmed pitch. They never see a suggestion, a pin, what's left to promise, or anything about another party. Their pitch is chosen from everyone's answers, so it may hint at those, but they aren't told who or why.
+- A camper sees only their own bookings, their own answers and promises, and their own confirmed pitch. They never see a suggestion, a pin, what's left to promise, or anything about another party. Of what pitches have, they learn only whether their own lacks something that they're promised. Their pitch is chosen from everyone's answers, so it may hint at those, but they aren't told who or why.
 - A camper can ask for a weekend, answer the questionnaire, and cancel their own booking, but not a booked stay from the start of its Saturday in Wales.
 - Only the farm makes or accepts a booking, pins a party, makes a promise or confirms a plan, and a helper may do all of that. It sees everyone's answers.
 - A request holds no place until the farm accepts it, so a stranger can't fill the field.
@@ -38,6 +38,7 @@ Plans:
 - A plan can't be confirmed if someone's answers changed after it was shown, even if they were changed back. Nor can it if different parties are now booked, if different pitches now adjoin, or if it goes against a pin or a promise.
 - A party's confirmed pitch changes only when the farm confirms another plan.
 - "Keep everyone where they are" never pins a party anywhere but on its own confirmed pitch. It changes nobody's confirmed pitch, and mails nobody.
+- Until their weekend is over, a camper is never given a pitch beside a promise that it doesn't keep, without being told that the pitch may change.
 - Nothing about a weekend changes once it's over. It never blocks a change to the field, or shows a need as unmet because of one.
 
 ## Other rules
@@ -55,6 +56,7 @@ Plans:
 - Repeating a promise, or taking back one that isn't there, is accepted, and changes and mails nothing.
 - A waiting request with needs shows the farm whether they could all be promised together, leaving other requests aside. While the weekend is full, they couldn't. Accepting promises nothing.
 - A camper sees each of their saved needs as promised or not promised.
+- While a booked stay isn't over and its confirmed pitch lacks something promised, its page and any mail sent then add "Your pitch may change, so that we can keep our promise." Neither the page nor the list of stays then calls the pitch confirmed. Ticking or unticking on a pitch mails nobody.
 - If the server's clock is set back into a weekend whose promises the field can no longer keep, that weekend has no suggestion and asks for another look, until a promise is taken back or the field is put right.
 - A clash is one thing that a party brings and a party next door minds. So two neighbors can have several, in both directions, and all weigh the same.
 - A party that hasn't answered is taken to bring, mind and need nothing. The farmer is warned, and can still confirm.

@@ -10,7 +10,6 @@ import ./plans { confirming }
 import ./promising { book_camper, needs_hook_up, promising, taking_back }
 import ./questionnaire { answer }
 import ./stay_mail { with_mail_deferred }
-import ./stays
 
 with scenarios, test_tabs
 

@@ -14,7 +14,7 @@ import ./state { PartyName, State }
 import ./stays { Stay }
 import ./validity
 
-// All that a camper may learn of.
+// All that a camper may learn of, apart from a warning that their pitch may change.
 spec fn are_alike_for(camper: User, a: State, b: State) -> Bool {
   camper.role < Role.helper.rank()
     and a.names.row(camper.id) == b.names.row(camper.id)
@@ -33,6 +33,16 @@ spec fn has_stays_of(camper: User, a: State, b: State) -> Bool {
         and in_a.promises == in_b.promises
         and a.answers.row(id) == b.answers.row(id)
         and a.confirmed_place(id, in_a)?.pitch == b.confirmed_place(id, in_b)?.pitch
+    }
+  }
+}
+
+// Whether each of their stays has that warning is all that they may learn of what pitches have. It
+// follows from the stay and the field, which only the farmer changes, so it carries nothing else.
+spec fn are_warned_alike(camper: User, a: State, b: State, now: Moment) -> Bool {
+  every id: Text {
+    if a.bookings.row(id)?.camper_id == camper.id {
+      stays.is_owed_warning(a, id, now) == stays.is_owed_warning(b, id, now)
     }
   }
 }
@@ -64,12 +74,14 @@ pub fn me_is_private(camper: User, a: State, b: State) -> ProofOnly<Bool> fails 
 
 pub fn mine_is_private(camper: User, a: State, b: State, now: Now) -> ProofOnly<Bool>
     fails nothing {
-  proved require are_alike_for(camper, a, b)
+  proved require are_alike_for(camper, a, b) and are_warned_alike(camper, a, b, now)
   claim result
 
   in_a = outcome(() => stays.mine(camper, a, now))
   in_b = outcome(() => stays.mine(camper, b, now))
   if in_a is :replied(listed_in_a) and in_b is :replied(listed_in_b) {
+    prove every stay in listed_in_a { listed_in_b.has(stay) }
+    prove every stay in listed_in_b { listed_in_a.has(stay) }
     proof same_members_sorted(listed_in_a, listed_in_b, stays.comes_before)
   }
 
@@ -78,7 +90,7 @@ pub fn mine_is_private(camper: User, a: State, b: State, now: Now) -> ProofOnly<
 
 pub fn one_is_private(camper: User, a: State, b: State, now: Now, id: Text) -> ProofOnly<Bool>
     fails nothing {
-  proved require are_alike_for(camper, a, b)
+  proved require are_alike_for(camper, a, b) and are_warned_alike(camper, a, b, now)
   claim result
 
   in_a = outcome(() => stays.one(camper, a, now, id))
@@ -127,6 +139,7 @@ pub fn withdraw_is_private(
   seen: Seen<Stay>,
 ) -> ProofOnly<Bool> fails nothing {
   proved require are_alike_for(camper, a.db, b.db) and identical(a.tx, b.tx)
+  proved require are_warned_alike(camper, a.db, b.db, a.tx.now)
   claim result
 
   in_a = outcome(() => stays.withdraw(camper, edit a.db, edit a.tx, seen))

@@ -86,6 +86,7 @@ fn letter(db: State, id: Str, booking: Booking, now: Moment) -> Letter {
   (stay_id, standing) = booked_instead(db, booking) else (id, copy booking)
   var text = news(standing, stays.own_pitch(db, stay_id, standing))
   if standing.status is :booked { text += "\n\n{promised_now(standing)}" }
+  if stays.pitch_may_change(db, stay_id, standing, now) { text += "\n{pitch_warning}" }
   Letter { stay_id, text }
 }
 

@@ -3,7 +3,7 @@ import calls { Seen }
 import server/backend { Now, Tx, User }
 import ../share/calendar { Friday }
 import ../share/canceling { speak_to_the_farm }
-import ../share/features { Feature, PitchFeature }
+import ../share/features { Feature, PitchFeature, has_all }
 import ../share/pitches { Pitch }
 import ./access
 import ./field { Sign }
@@ -73,7 +73,7 @@ fn describe(db: State, id: Str, booking: Booking, now: Moment) -> Stay {
     is_over: season.is_over(booking.friday, now),
     pitch: own_pitch(db, id, booking),
     promises: booking.promises,
-    pitch_may_change: false,
+    pitch_may_change: pitch_may_change(db, id, booking, now),
   }
 }
 
@@ -82,6 +82,15 @@ pub fn own_pitch(db: State, id: Str, booking: Booking) -> OwnPitch? {
 
   place = try db.confirmed_place(id, booking)
   OwnPitch { number: place.pitch, sign: field.sign_of(db, place.pitch) }
+}
+
+// This is all that a camper is told of what any pitch has.
+pub fn pitch_may_change(db: State, id: Str, booking: Booking, now: Moment) -> Bool {
+  claim if db.bookings.row(id) == booking { result == is_owed_warning(db, id, now) }
+
+  place = db.confirmed_place(id, booking) else return false
+  not season.is_over(booking.friday, now)
+    and not has_all(db.features, place.pitch, booking.promises)
 }
 
 // The soonest comes first, and those that are over come last.

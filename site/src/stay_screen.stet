@@ -37,7 +37,7 @@ view Signpost(stay: Stay) {
   live stage = stay_stage.of(stay)
 
   <hgroup class="banner light" aria-live="polite">
-    if @stage is :pitched and stay.pitch is some(pitch) {
+    if @stage is (:pitched | :unsettled) and stay.pitch is some(pitch) {
       <h2 class="signpost">"Pitch {pitch.number} · {pitch.sign.name}"</h2>
       <p>{@stage.detail} <br/> {pitch.sign.directions}</p>
     } else {

@@ -1,10 +1,11 @@
-import test_tabs { css }
+import test_tabs { BrowserTab, css }
 import server/scenarios { wait }
 import ./account { joined, signed_in }
+import ./bookings
 import ./main { play }
 import ./planning { full_field }
 import ./plans { confirming }
-import ./season { march_12 }
+import ./season { friday_on, july_2, march_12, march_5 }
 
 test "the farmer looks up a party from a past weekend" with scenarios, test_tabs {
   play(() => {
@@ -22,5 +23,28 @@ test "the farmer looks up a party from a past weekend" with scenarios, test_tabs
     expect tab.texts(cells) == ["Ann", "5–7 March 2027", "ann@example.com", "Booked", "Derwen"]
     tab.click("5–7 March 2027")
     expect tab.is_visible("This weekend is over, so it can't be changed.")
+  })
+}
+
+fn parties_shown(tab: BrowserTab) -> List<Text> { tab.texts(css("tbody tr > :first-child")) }
+
+fn found_by(tab: BrowserTab, search: Str) -> List<Text> {
+  tab.type("Search", search)
+  wait(1s)
+  parties_shown(tab)
+}
+
+test "a weekend is found as it's written, and sorted by its date" with scenarios, test_tabs {
+  play(() => {
+    farmer = signed_in("farmer")
+    _ = farmer.send(Server.bookings.add(friday_on("2027-04-30"), "Bo", none))
+    _ = farmer.send(Server.bookings.add(july_2, "Cy", none))
+    _ = farmer.send(Server.bookings.add(march_5, "Ann", none))
+    tab = farmer.open_tab("/guest-book")
+    expect found_by(tab, "March") == ["Ann"] and found_by(tab, "5–7 March 2027") == ["Ann"]
+    expect found_by(tab, "May") == ["Bo"] and found_by(tab, "July") == ["Cy"]
+    expect found_by(tab, "") == ["Cy", "Bo", "Ann"]
+    tab.click("Weekend")
+    expect parties_shown(tab) == ["Ann", "Bo", "Cy"]
   })
 }

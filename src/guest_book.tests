@@ -1,10 +1,12 @@
 import test_tabs { BrowserTab, css }
 import server/scenarios { wait }
+import ../share/calendar { weekend_name }
 import ./account { joined, signed_in }
 import ./bookings
 import ./main { play }
 import ./planning { full_field }
 import ./plans { confirming }
+import ./stays
 import ./season { friday_on, july_2, march_12, march_5 }
 
 test "the farmer looks up a party from a past weekend" with scenarios, test_tabs {
@@ -46,5 +48,33 @@ test "a weekend is found as it's written, and sorted by its date" with scenarios
     expect found_by(tab, "") == ["Cy", "Bo", "Ann"]
     tab.click("Weekend")
     expect parties_shown(tab) == ["Ann", "Bo", "Cy"]
+  })
+}
+
+test "whatever a row shows finds it" with scenarios, test_tabs {
+  play(() => {
+    farmer = full_field().farmer
+    farmer.send(confirming(farmer))
+    _ = joined("flo").send(Server.stays.ask(friday_on("2027-12-31"), "Flo"))
+    tab = farmer.open_tab("/guest-book")
+    cells = tab.texts(css("tbody tr > *"))
+    expect cells.size == 30
+    for row in cells.chunks(5) {
+      for cell in row { expect found_by(tab, cell).has(row[0]) }
+    }
+  })
+}
+
+test "each weekend of the year finds its own party, and no other" with scenarios, test_tabs {
+  set_time_limit(5m)
+  play(() => {
+    farmer = signed_in("farmer")
+    fridays = farmer.send(Server.stays.open_weekends())
+    for friday in fridays { _ = farmer.send(Server.bookings.add(friday, "Party", none)) }
+    tab = farmer.open_tab("/guest-book")
+    for friday in fridays {
+      expect found_by(tab, weekend_name(friday)) == ["Party"]
+      expect tab.texts(css("tbody a")) == [weekend_name(friday)]
+    }
   })
 }

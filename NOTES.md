@@ -79,4 +79,5 @@ Plans:
 - An invitation lasts a week, and the farm can send another from People, which ends the old link and changes nothing else. It can't be deleted while its camper is booked for a weekend to come, or until every mail about their stays has gone or been given up, and the refusal says which. A mail is given up if the relay rejects it, or after three days of failing. Deleting an invitation takes its address off their other bookings. Disabling an account leaves its bookings as they are.
 - While an invited camper is booked for a weekend that isn't over, "Forgot your password?" mails them a new invitation however old the last is. That lasts a week, and ends the old link. Nothing is sent within ten minutes of the last invitation, whether they or the farm asked for it. The reply is the same for every address, and "Create an account" points them there once they've given its code.
 - That goes by their role, their bookings and whether they're disabled when they ask. Anyone else's invitation can be mailed again that way only within its week, and disabling someone ends theirs. A link that has been sent still works after a cancellation or a change of role.
+- The guest book's search finds a weekend as it's written in its row, and sorting by weekend is in date order.
 - Renaming a pitch renames it everywhere, even in past weekends.

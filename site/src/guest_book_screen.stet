@@ -1,6 +1,5 @@
 // The farm's table of all its bookings, which is also the way to a past weekend.
 import extra/data_table { DataTable, column }
-import ../../share/calendar { weekend_name }
 import ../../src/guest_book
 import ./layout { Shell }
 
@@ -8,7 +7,7 @@ view GuestBookScreen() at "/guest-book" in Shell {
   live entries = await Server.guest_book.entries()
   live columns = [
     column("name", "Party"),
-    column("friday", "Weekend"),
+    column("friday", "Weekend", also_shows: ["weekend"]),
     column("email", "Email"),
     column("status", "Status", filter: true),
     column("pitch", "Pitch"),
@@ -20,7 +19,7 @@ view GuestBookScreen() at "/guest-book" in Shell {
   <DataTable table={@table} label="Bookings" empty="Nobody has booked yet.">
     view cell(entry, field) {
       match field {
-        "friday" => <a href="/weekends/{entry.friday}">{weekend_name(entry.friday)}</a>
+        "friday" => <a href="/weekends/{entry.friday}">{entry.weekend}</a>
         else => "{@table.cell_text(entry, field)}"
       }
     }

@@ -2,7 +2,7 @@
 
 ## Open questions
 
-- What should "Keep everyone where they are" do if a party with no confirmed pitch is pinned to another's, or if the new pins would break a promise? The ticket doesn't say, and the rules below forbid both. So the whole press is refused, and the farm moves that pin, takes the promise back or confirms a new plan.
+None.
 
 ## Rules that must always hold
 
@@ -47,7 +47,7 @@ Plans:
 - A camper can ask for a weekend even if it's full, or if they were declined before, but not while they have a request or a booking for it. When they cancel, the booking and its answers are deleted.
 - From Saturday until the weekend is over, a booked stay's page says to speak to the farm in place of its button, and a press on an older screen is refused in the same words. That goes for staff under Your stays too. A camper can still withdraw a request or remove a canceled booking, and the farm can still cancel.
 - Saving with nothing ticked counts as answering. Saving the same answers again isn't a change, but editing the note is.
-- Answers that haven't been saved stay on the device, marked as unsaved, until they're saved or discarded, or that person signs out. The farm doesn't see a camper's until they're saved.
+- Answers that haven't been saved stay on the device, marked as unsaved, until they're saved or discarded, or that person's session ends for any reason, such as a sign-out, its 30 days running out, or a password changed elsewhere. The farm doesn't see a camper's until they're saved.
 - A helper or a farmer who is booked answers for themselves, under Your stays.
 - A new field has five Welsh names, no pitches that adjoin, and nothing ticked on any pitch.
 - A pitch can have, and a party can need, an electric hook-up, level ground and room for a van. Needs are answers, and saving them is never refused for want of a pitch.
@@ -64,6 +64,7 @@ Plans:
 - If a confirmed pitch lacks something promised, the farm is asked to look again, on the weekend and in the list, and the weekend says who lacks what. It's also asked if ticking a pitch or taking a promise back allows fewer clashes.
 - Only a pin holds a party in place, even once its weekend has begun. So a suggestion on Saturday can move a party whose tent is up.
 - "Keep everyone where they are" pins each of a weekend's booked parties to its confirmed pitch, in one change, replacing any other pin that it has. A party with no confirmed pitch is left as it is. It goes by the plan that stands confirmed when the press arrives, confirms nothing, and makes ordinary pins.
+- A press that would break a promise, or take the pin of a party with no confirmed pitch, is refused whole. The farm then moves that pin, takes the promise back or confirms a new plan.
 - That button is there only while the weekend isn't over and some party isn't pinned to its confirmed pitch. Beside it is how many clashes there would then be. If a press would be refused, it's disabled and says why. A press with nothing left to pin is accepted and changes nothing, unless the weekend is over.
 - If two people pin or unpin one party at once, or make and take back one promise, the later stands, with no warning.
 - Among arrangements with equally few clashes, the suggestion moves the fewest parties from a confirmed pitch, then leaves the fewest needs unmet, and then the fewest side by side. It lists each unmet need by party.

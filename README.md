@@ -40,16 +40,23 @@ Bookings and answers:
 - **Saving answers keeps the ticks and the note that were sent,** and changes nobody else's. It's accepted just when it comes from whoever answers for that party, the booking isn't canceled or over, and the form is up to date.
 - **A past weekend's bookings, answers and plan never change.** Its pitches can still be renamed, and deleting an invitation still takes the address off its bookings.
 
+What a camper is told:
+
+- **A mail about a weekend never says sorry to a camper who is booked for it,** and links to a booking of theirs that stands. For anyone else, a mail about a declined or canceled booking does say sorry. That goes by the bookings as they are when its text is written, which is at each try.
+- **A pitch that lacks something promised comes with a warning, until the weekend is over.** A camper's page is sent the warning just when that's so, and any mail that's written then ends with it. That other mails leave it out is only tested.
+- **An invitation can't be deleted while a mail about its camper's stays is waiting,** and nothing else removes an account. Whether one is waiting is the word of Stet's queue.
+- **Renewing an invitation without the farm never brings back a helper's or a farmer's,** or a disabled account's. That Stet's own password reset doesn't either is only tested.
+
 Who can see and do what:
 
 - **A camper is sent all of their own stays, and no others.** Each has its saved promises, and its confirmed pitch if it's booked and has one.
-- **A camper is told nothing about another party** when they list, open, ask for or withdraw a stay, or read or save answers. Each reply and refusal depends on their own stays, and not on anyone else's bookings or answers, on any pin, or on what each pitch has. Their own pitch is chosen from everyone's answers, so it can still hint at those.
+- **A camper is told nothing about another party** when they list, open, ask for or withdraw a stay, or read or save answers. Each reply and refusal depends on their own stays, and not on anyone else's bookings or answers, on any pin, or on what each pitch has, beyond whether each of their stays has that warning. Their own pitch is chosen from everyone's answers, so it can still hint at those.
 - **Only a camper and the farm can read that camper's answers.** Only the camper can change them, and a camper can change no booking but their own.
 - **Only the farm accepts, pins, promises and confirms,** and only the farmer changes the field.
 
 Beneath these, every change is proved to keep the rules in src/rules.stet, and to leave the tables valid as src/validity.stet defines. For example, no change that saves a plan also alters anything that the plan rests on.
 
-The proofs stop at the server's queries and mutations, so they don't cover what the page draws or what a mail says. They trust Stet's store, its sign-in and how it carries calls to and from the page. They say nothing of a call that panics, as when the store fails, or of how long a reply takes. The proof of privacy covers only the calls that src/privacy.stet lists, and a test fails at any new one outside the farm's own files.
+The proofs stop at the server's queries and mutations and the text of a stay's mail, so they don't cover what the page draws or how a mail is addressed and sent. They trust Stet's store, its sign-in and how it carries calls to and from the page. They say nothing of a call that panics, as when the store fails, or of how long a reply takes. The proof of privacy covers only the calls that src/privacy.stet lists, and a test fails at any new one outside the farm's own files.
 
 ## What's checked at run time
 
@@ -68,8 +75,9 @@ The proofs stop at the server's queries and mutations, so they don't cover what 
 - The rest of what a weekend's page is sent: the confirmed pitch beside each party, each pitch's name and what it has, the requests, and a past weekend's list of parties.
 - The list of weekends, including which it marks as confirmed, and that the guest book lists every saved booking.
 - That older data with doubles still opens, and can be planned and canceled, and that data from before needs opens with its plan still confirmed.
-- All of the page, including that it draws what it's sent and sends back the plan that it showed.
-- The mail and the accounts, and stale screens, people acting at once, lost replies and crashes.
+- That a booked camper gets a working link by "Forgot your password?", at most once in ten minutes, and that its reply is the same for every address.
+- All of the page, including the guest book's search, and that it draws what it's sent and sends back the plan that it showed.
+- The rest of the mail and the accounts, and stale screens, people acting at once, lost replies and crashes.
 
 Run `stet prove --thorough`, and then `stet test --thorough --scripts`, which needs Python 3 and Chromium. After changing a saved type, run `stet accept`.
 
@@ -77,7 +85,7 @@ Run `stet prove --thorough`, and then `stet test --thorough --scripts`, which ne
 
 NOTES.md has the rules in plain words, and the questions that the brief leaves open. REVIEWS.md has what reviews have found.
 
-- src/ is the server. Start with state.stet and rules.stet for the data, access.stet for who sees what, and arranging.stet for the search. planning.stet joins the search to the bookings, keeping.stet says whether pins and promises can be kept, and plans.stet pins, keeps everyone in place, promises and confirms. Most claims are on the functions that they describe, and the longer proofs are in validity.stet, placing.stet and privacy.stet.
+- src/ is the server. Start with state.stet and rules.stet for the data, access.stet for who sees what, and arranging.stet for the search. planning.stet joins the search to the bookings, keeping.stet says whether pins and promises can be kept, and plans.stet pins, keeps everyone in place, promises and confirms. stay_mail.stet writes to campers, and invitations.stet sends and renews invitations. Most claims are on the functions that they describe, and the longer proofs are in validity.stet, placing.stet and privacy.stet.
 - site/src/ is the page, which starts in app.stet. share/ has the types that both sides use.
 - The page uses Stet's look, data table, dialogs, menus, toasts and icons. It leaves out extra/sortable, since a pin isn't a reordering and a menu can show each choice's clashes. Weekends are picked from a plain select and not a combobox, since they're in order and nobody types one. The map fits a phone, so it doesn't need extra/zoomable.
 

@@ -42,9 +42,9 @@ Bookings and answers:
 
 What a camper is told:
 
-- **A mail about a weekend never says sorry to a camper who is booked for it,** and links to a booking of theirs that stands. For anyone else, a mail about a declined or canceled booking does say sorry. That goes by the bookings as they are when its text is written, which is at each try.
+- **A mail about a weekend never opens with "Sorry" to a camper who is booked for it,** and links to a booking of theirs that stands. For anyone else, a mail about a declined or canceled booking is the "Sorry". That goes by the bookings as they are when its text is written, which is at each try.
 - **A pitch that lacks something promised comes with a warning, until the weekend is over.** A camper's page is sent the warning just when that's so, and any mail that's written then ends with it. That other mails leave it out is only tested.
-- **An invitation can't be deleted while a mail about its camper's stays is waiting,** and nothing else removes an account. Whether one is waiting is the word of Stet's queue.
+- **An invitation can't be deleted while a mail about its camper's stays is waiting,** and nothing else removes an account. Finding the mails that are waiting is only tested.
 - **Renewing an invitation without the farm never brings back a helper's or a farmer's,** or a disabled account's. That Stet's own password reset doesn't either is only tested.
 
 Who can see and do what:

@@ -83,7 +83,7 @@ Run `stet prove --thorough`, and then `stet test --thorough --scripts`, which ne
 
 ## Reading the code
 
-NOTES.md has the rules in plain words, and the questions that the brief leaves open. REVIEWS.md has what reviews have found.
+NOTES.md has the rules in plain words.
 
 - src/ is the server. Start with state.stet and rules.stet for the data, access.stet for who sees what, and arranging.stet for the search. planning.stet joins the search to the bookings, keeping.stet says whether pins and promises can be kept, and plans.stet pins, keeps everyone in place, promises and confirms. stay_mail.stet writes to campers, and invitations.stet sends and renews invitations. Most claims are on the functions that they describe, and the longer proofs are in validity.stet, placing.stet and privacy.stet.
 - site/src/ is the page, which starts in app.stet. share/ has the types that both sides use.

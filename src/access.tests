@@ -4,19 +4,18 @@ import server/scenarios { Reply, TestClient, anonymous, served_routes }
 import server/two_worlds
 import ../share/features { Feature }
 import ../share/pitches { Pitch }
-import ./account { joined, signed_in }
-import ./field { Sign, farmer_with_features, ticking }
-import ./main { play }
-import ./people { invited }
-import ./questionnaire { answer }
-import ./reset
-import ./season { march_12, march_5 }
-import ./stays
-import ./weekends
 import ./bookings
+import ./field { Sign, farmer_with_features, ticking }
+import ./helpers { invited, joined, march_12, march_5, signed_in }
+import ./main { play }
+import ./people
 import ./planning { FullField, full_field }
 import ./plans { confirming }
 import ./promising { Pair, evans_promised, promising, taking_back }
+import ./questionnaire { answer }
+import ./reset
+import ./stays
+import ./weekends
 
 // This fails if a camper can see or change what's another's, or use what's only for the farm. It
 // finds each export by itself.

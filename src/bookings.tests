@@ -2,16 +2,14 @@ import tasks
 import test_tabs { BrowserTab, css }
 import server/scenarios { anonymous, checkpoint, wait }
 import ../share/answers { Answers }
-import ./account { joined, mailed_code, signed_in }
 import ./field { farmer_with_row }
+import ./helpers { invited, joined, mail_to, mailed_code, march_12, march_5, signed_in }
 import ./main { play }
-import ./people { invited }
+import ./people
 import ./planning { FullField, book, full_field, open_plan }
 import ./plans
 import ./questionnaire { answer, ticking_dog }
 import ./reset
-import ./season { march_12, march_5 }
-import ./stay_mail { mail_to }
 import ./stays
 import ./weekends
 

@@ -4,14 +4,13 @@ import test_tabs { css }
 import server/scenarios { becomes_true, wait }
 import ../share/answers { Answers }
 import ../share/pitches { Border }
-import ./account { signed_in }
 import ./bookings
 import ./field { Sign, farmer_with_row }
+import ./helpers { march_5, signed_in }
 import ./main { play }
 import ./planning { FullField, anns_answers, book, full_field, on_the_map, open_plan }
 import ./plans { confirming, pitch_of }
 import ./questionnaire { answer }
-import ./season { march_5 }
 import ./weekends
 
 with scenarios, test_tabs

@@ -2,11 +2,9 @@ import calls { ExportCall }
 import test_tabs { css }
 import server/scenarios { TestClient }
 import ../share/features { Feature }
-import ./account { joined, signed_in }
 import ./bookings
+import ./helpers { invited, joined, march_5, signed_in }
 import ./main { play }
-import ./people { invited }
-import ./season { march_5 }
 
 with scenarios
 

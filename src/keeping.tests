@@ -4,15 +4,14 @@ import test_tabs { css }
 import server/scenarios { move_clock, wait }
 import ./bookings
 import ./field { farmer_with_features, ticking, unticking }
+import ./helpers { invited, july_2, march_12, march_5 }
 import ./main { play }
-import ./people { invited }
 import ./planning { book, open_plan }
 import ./plans { confirming, shown_to }
 import ./promising {
   Pair, both_promised, evans_promised, needs_hook_up, promised, promising, suggested, taking_back,
 }
 import ./questionnaire { answer }
-import ./season { july_2, march_12, march_5 }
 import ./weekends
 
 with scenarios

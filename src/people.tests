@@ -1,30 +1,14 @@
-import test_tabs { open_tab }
-import server/scenarios {
-  PeerResponse, TestClient, anonymous, becomes_true, checkpoint, set_peer, start, wait,
-}
-import ./account { mailed_code, signed_in }
+import test_tabs
+import server/scenarios { PeerResponse, anonymous, becomes_true, checkpoint, set_peer, start, wait }
 import ./bookings
 import ./guest_book
+import ./helpers {
+  id_of, invited, mail_to, mailed_code, march_12, march_5, signed_in, with_mail_deferred,
+}
 import ./main { play }
 import ./people
 import ./plans { confirming }
 import ./reset
-import ./roles { Role }
-import ./season { march_12, march_5 }
-import ./stay_mail { mail_to, with_mail_deferred }
-
-// Returns someone whom the farmer has invited, and their account's id.
-pub fn invited(name: Str, role: Role = :camper) -> (TestClient, Text) {
-  (farmer, since) = (signed_in("farmer"), checkpoint())
-  farmer.send(Server.people.invite(name, "{name}@example.com", role))
-  anonymous().send(Server.reset.set_password(mailed_code(name, since), "a-password"))
-  (signed_in(name), id_of(farmer, name))
-}
-
-pub fn id_of(staff: TestClient, name: Str) -> Text {
-  everyone = staff.send(Server.people.list())
-  copy (everyone.first_where(it => it.email == "{name}@example.com") else panic("not listed")).id
-}
 
 test "a farmer invites someone as a helper, demotes them, and disables them"
     with scenarios, test_tabs {

@@ -1,11 +1,10 @@
 import test_tabs { BrowserTab, css }
 import server/scenarios { TestClient, becomes_true }
-import ./account { joined, signed_in }
 import ./bookings
 import ./field { farmer_with_features, farmer_with_row }
+import ./helpers { joined, march_5, signed_in }
 import ./main { play }
 import ./questionnaire { answer }
-import ./season { march_5 }
 import ./state { PartyName }
 import ./stays
 

@@ -4,13 +4,12 @@ import test_tabs { BrowserTab, css }
 import server/scenarios { TestClient, kill, start, wait }
 import ../share/answers { Answers }
 import ../share/pitches { Border }
-import ./account { signed_in }
 import ./bookings
 import ./field
+import ./helpers { march_12, march_5, signed_in }
 import ./main { play }
 import ./planning { FullField, anns_answers, book, full_field, on_the_map, open_plan }
 import ./questionnaire { answer }
-import ./season { march_12, march_5 }
 import ./stays
 import ./weekends
 

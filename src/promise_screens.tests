@@ -2,18 +2,15 @@
 import test_tabs { css }
 import server/scenarios { becomes_true, checkpoint, wait }
 import ../share/answers { Answers }
-import ./account { joined }
-import ./field { farmer_with_features, ticking, unticking }
+import ./field { farmer_with_features, unticking }
+import ./helpers { invited, joined, mail_to, march_5 }
 import ./main { play }
-import ./people { invited }
 import ./planning { book, on_the_map, open_plan }
 import ./plans { confirming, pitch_of }
 import ./promising {
   Pair, book_camper, both_promised, evans_promised, needs_hook_up, promising, suggested,
 }
 import ./questionnaire { answer }
-import ./season { march_5 }
-import ./stay_mail { mail_to }
 import ./stays
 
 with scenarios, test_tabs

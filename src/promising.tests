@@ -5,14 +5,13 @@ import server/scenarios { TestClient, wait }
 import ../share/answers { Answers }
 import ../share/features { Feature }
 import ../share/pitches { Pitch }
-import ./account { joined, signed_in }
 import ./bookings
 import ./field { farmer_with_features }
+import ./helpers { joined, march_5, signed_in }
 import ./main { play }
 import ./planning { book }
 import ./plans { confirming, shown_to }
 import ./questionnaire { answer }
-import ./season { march_5 }
 import ./state { PartyName }
 import ./stays
 import ./weekends

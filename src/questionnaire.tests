@@ -1,11 +1,10 @@
 import calls { ExportCall, Seen }
 import test_tabs { css }
 import server/scenarios { TestClient, wait }
-import ./account { joined, signed_in }
 import ./bookings
+import ./helpers { invited, joined, march_5, signed_in }
 import ./main { play }
-import ./people { invited }
-import ./season { march_5 }
+import ./people
 import ./stays
 import ./weekends
 

@@ -5,14 +5,16 @@ import server/scenarios {
   DiskFault, Reply, anonymous, checkpoint, move_clock, now, set_disk_fault, start, wait,
 }
 import ../share/answers { Answers }
-import ./account { join_by_form, joined, mailed_code, post_join, sign_in_by_form, signed_in }
+import ./account
 import ./bookings
+import ./helpers {
+  id_of, join_by_form, joined, july_2, mail_to, mailed_code, march_5, post_join, sign_in_by_form,
+  signed_in,
+}
 import ./main { play }
-import ./people { id_of }
+import ./people
 import ./questionnaire
 import ./roles { Role }
-import ./season { july_2, march_5 }
-import ./stay_mail { mail_to }
 
 test "a mailed link replaces a forgotten password, and works once" with scenarios, test_tabs {
   play(() => {

@@ -4,7 +4,7 @@ import server/private_rows { Private }
 import ../share/answers { Answers }
 import ../share/features { PitchFeature }
 import ../share/pitches { Border, all_pitches }
-import ./season { march_12, march_5 }
+import ./helpers { march_12, march_5 }
 import ./state { Plan, Sign, Status }
 import ./validity
 

@@ -1,15 +1,4 @@
-// The first two weekends after a scene starts.
-pub const march_5 = friday_on("2027-03-05")
-pub const march_12 = friday_on("2027-03-12")
-
-// In summer, Wales is an hour ahead of UTC.
-pub const july_2 = friday_on("2027-07-02")
-
-pub fn friday_on(text: Str) -> Friday {
-  Friday.of(time.Date.parse(text) else panic("not a date")) else panic("not a Friday")
-}
-
-pub fn moment(text: Str) -> Moment { time.parse(text) else panic("not a time") }
+import ./helpers { friday_on, july_2, march_12, march_5, moment }
 
 test "a weekend is over at midnight on Sunday in Wales, in winter and in summer" {
   expect not is_over(march_5, moment("2027-03-07T23:59:59Z"))

@@ -1,26 +1,11 @@
 import calls { Seen }
-import server/scenarios { TestClient, anonymous, checkpoint }
-import ./account { mailed_code, signed_in }
+import server/scenarios
 import ./bookings
+import ./helpers { march_5, saved_doubles, with_new_password }
 import ./main { play }
 import ./plans { confirming, pitch_of, shown_to }
 import ./questionnaire { answer }
-import ./reset
-import ./season { march_5 }
 import ./weekends
-
-// This is the data folder of a build that still allowed doubles, so today's can't write it again.
-// For 5 March, Ann has asked as "Ann and Tom", minding dogs, and is also booked as "Ann Rees". Bo
-// is booked as both "Bo" and "Bo again".
-pub const saved_doubles = embed "saved_doubles/"
-
-// A scene can't use a password that a real server saved.
-pub fn with_new_password(name: Str) -> TestClient {
-  since = checkpoint()
-  anonymous().send(Server.reset.send_link("{name}@example.com"))
-  anonymous().send(Server.reset.set_password(mailed_code(name, since), "a-password"))
-  signed_in(name)
-}
 
 test "saved doubles open, and can be planned and canceled but not added to" with scenarios {
   play(files: saved_doubles, () => {

@@ -1,31 +1,22 @@
 import calls { Seen }
 import tasks
-import server/scenarios {
-  Checkpoint, TestClient, checkpoint, kill, last_as_reply, set_peer, start, wait,
-}
+import server/scenarios { Checkpoint, TestClient, checkpoint, kill, last_as_reply, start, wait }
 import ../share/answers { Answers }
 import ../share/pitches { Pitch }
-import ./account { joined, signed_in }
 import ./bookings
 import ./field { farmer_with_features }
+import ./helpers {
+  invited, joined, mail_to, march_12, march_5, saved_doubles, signed_in, with_mail_deferred,
+  with_new_password,
+}
 import ./main { play }
-import ./people { invited }
 import ./planning { FullField, full_field }
 import ./plans { confirming }
 import ./promising { Pair, book_camper, evans_promised, needs_hook_up, promising, taking_back }
 import ./questionnaire { answer }
-import ./season { march_12, march_5 }
-import ./state { saved_doubles, with_new_password }
 import ./weekends
 
 with scenarios
-
-// The first line of each mail that this person has been sent.
-pub fn mail_to(name: Str, since: Checkpoint) -> List<Text> {
-  wait(1m)
-  since.outgoing_calls("MAIL {name}@example.com")
-    .map(sent => Text(last_as_reply([sent]).body.lines()[0]))
-}
 
 fn anns_mail(since: Checkpoint) -> List<Text> { mail_to("ann", since) }
 
@@ -168,15 +159,6 @@ test "however a stay stands, the farm's call mails its camper once if it's news,
 }
 
 // ## Two bookings for one weekend
-
-// The relay answers the mail that `act` causes with a 451, so it's tried again in five minutes.
-pub fn with_mail_deferred(act: fn()) {
-  wait(1m)
-  set_peer("smtp", :status(451))
-  act()
-  wait(1s)
-  set_peer("smtp", :ok)
-}
 
 // The first line of each mail that this person has been sent, and the stay that it links to.
 fn news_and_links(name: Str, since: Checkpoint) -> List<(Text, Text)> {

@@ -7,16 +7,14 @@ import ../share/calendar { Friday }
 import ../share/pitches { Pitch, all_pitches }
 import ./bookings
 import ./field { farmer_with_row, ticking }
+import ./helpers { invited, mail_to, march_12, march_5 }
 import ./main { play }
-import ./people { invited }
 import ./planning { book }
 import ./plans { confirming, shown_to }
 import ./promising { book_camper, needs_hook_up, promising, suggested, taking_back }
 import ./questionnaire { answer }
-import ./season { march_12, march_5 }
-import ./stay_mail { mail_to }
-import ./weekends { Weekend }
 import ./stays
+import ./weekends { Weekend }
 
 with scenarios
 

@@ -5,13 +5,12 @@ import server/scenarios { becomes_true, checkpoint, wait }
 import ../share/answers { Answers }
 import ./bookings
 import ./field { ticking }
+import ./helpers { invited, march_12 }
 import ./main { play }
-import ./people { invited }
 import ./planning { book, on_the_map, open_plan }
 import ./plans { pitch_of }
-import ./promising { needs_hook_up, promising }
+import ./promising { needs_hook_up }
 import ./questionnaire { answer }
-import ./season { march_12, march_5 }
 import ./staying_put {
   Trio, confirm_on, confirmed_trio, minds_dogs, pins, told, trios_mail, with_dog,
 }

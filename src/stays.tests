@@ -1,13 +1,13 @@
 import test_tabs { css, open_tab }
 import server/scenarios { TestClient, checkpoint, move_clock, wait }
-import ./account { join_by_form, joined, signed_in }
 import ./bookings
 import ./guest_book
+import ./helpers {
+  friday_on, invited, join_by_form, joined, july_2, march_12, march_5, moment, signed_in,
+}
 import ./main { play }
-import ./people { invited }
 import ./plans
 import ./roles { Role }
-import ./season { friday_on, july_2, march_12, march_5, moment }
 
 with scenarios
 

@@ -2,11 +2,10 @@
 import test_tabs { BrowserTab, css }
 import server/scenarios
 import ../share/answers { Answers }
-import ./account { joined, sign_in_by_form, signed_in }
 import ./bookings
+import ./helpers { joined, march_5, sign_in_by_form, signed_in }
 import ./main { play }
 import ./questionnaire { answer }
-import ./season { march_5 }
 import ./stays
 
 with scenarios, test_tabs

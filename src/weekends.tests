@@ -1,10 +1,9 @@
 import test_tabs { css }
 import server/scenarios
-import ./account { joined, signed_in }
 import ./bookings
+import ./helpers { friday_on, joined, march_5, signed_in }
 import ./main { play }
 import ./questionnaire { answer }
-import ./season { friday_on, march_5 }
 import ./stays
 
 with scenarios

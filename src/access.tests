@@ -5,14 +5,14 @@ import server/two_worlds
 import ../share/features { Feature }
 import ../share/pitches { Pitch }
 import ./bookings
-import ./field { Sign, farmer_with_features, ticking }
-import ./helpers { invited, joined, march_12, march_5, signed_in }
+import ./field { Sign }
+import ./helpers {
+  FullField, Pair, answer, confirming, evans_promised, farmer_with_features, full_field, invited,
+  joined, march_12, march_5, promising, signed_in, taking_back, ticking,
+}
 import ./main { play }
 import ./people
-import ./planning { FullField, full_field }
-import ./plans { confirming }
-import ./promising { Pair, evans_promised, promising, taking_back }
-import ./questionnaire { answer }
+import ./plans
 import ./reset
 import ./stays
 import ./weekends

@@ -2,13 +2,13 @@ import tasks
 import test_tabs { BrowserTab, css }
 import server/scenarios { anonymous, checkpoint, wait }
 import ../share/answers { Answers }
-import ./field { farmer_with_row }
-import ./helpers { invited, joined, mail_to, mailed_code, march_12, march_5, signed_in }
+import ./helpers {
+  FullField, answer, book, farmer_with_row, full_field, invited, joined, mail_to, mailed_code,
+  march_12, march_5, open_plan, signed_in, ticking_dog,
+}
 import ./main { play }
 import ./people
-import ./planning { FullField, book, full_field, open_plan }
 import ./plans
-import ./questionnaire { answer, ticking_dog }
 import ./reset
 import ./stays
 import ./weekends

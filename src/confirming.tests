@@ -5,12 +5,13 @@ import server/scenarios { becomes_true, wait }
 import ../share/answers { Answers }
 import ../share/pitches { Border }
 import ./bookings
-import ./field { Sign, farmer_with_row }
-import ./helpers { march_5, signed_in }
+import ./field { Sign }
+import ./helpers {
+  FullField, anns_answers, answer, book, confirming, farmer_with_row, full_field, march_5,
+  on_the_map, open_plan, pitch_of, signed_in,
+}
 import ./main { play }
-import ./planning { FullField, anns_answers, book, full_field, on_the_map, open_plan }
-import ./plans { confirming, pitch_of }
-import ./questionnaire { answer }
+import ./plans
 import ./weekends
 
 with scenarios, test_tabs

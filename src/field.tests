@@ -1,39 +1,12 @@
-import calls { ExportCall }
 import test_tabs { css }
-import server/scenarios { TestClient }
-import ../share/features { Feature }
+import server/scenarios
 import ./bookings
-import ./helpers { invited, joined, march_5, signed_in }
+import ./helpers {
+  farmer_with_features, farmer_with_row, invited, joined, march_5, signed_in, ticking, unticking,
+}
 import ./main { play }
 
 with scenarios
-
-// Signs the farmer in, and lays the pitches out in a row from 1 to 5.
-pub fn farmer_with_row() -> TestClient {
-  farmer = signed_in("farmer")
-  for border in all_borders.filter(it => it.high == it.low + 1) {
-    farmer.send(Server.field.set_adjoining(border, true))
-  }
-
-  farmer
-}
-
-pub fn ticking(pitch: Pitch, feature: Feature) -> ExportCall<()> {
-  Server.field.set_feature(PitchFeature { pitch, feature }, true)
-}
-
-pub fn unticking(pitch: Pitch, feature: Feature) -> ExportCall<()> {
-  Server.field.set_feature(PitchFeature { pitch, feature }, false)
-}
-
-// In this row, 1 and 2 have a hook-up, 2 and 5 are level, and 5 has room for a van.
-pub fn farmer_with_features() -> TestClient {
-  farmer = farmer_with_row()
-  for pitch in [1, 2] { farmer.send(ticking(pitch, :hook_up)) }
-  for pitch in [2, 5] { farmer.send(ticking(pitch, :level_ground)) }
-  farmer.send(ticking(5, :van_room))
-  farmer
-}
 
 test "the farmer ticks what each pitch has, and both of the farm's maps show it" with test_tabs {
   play(() => {

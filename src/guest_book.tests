@@ -2,10 +2,8 @@ import test_tabs { BrowserTab, css }
 import server/scenarios { wait }
 import ../share/calendar { weekend_name }
 import ./bookings
-import ./helpers { friday_on, joined, july_2, march_12, march_5, signed_in }
+import ./helpers { confirming, friday_on, full_field, joined, july_2, march_12, march_5, signed_in }
 import ./main { play }
-import ./planning { full_field }
-import ./plans { confirming }
 import ./stays
 
 test "the farmer looks up a party from a past weekend" with scenarios, test_tabs {

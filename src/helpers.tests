@@ -2,18 +2,30 @@
 //
 // `Server.FILE.NAME(…)` makes the call that the page would. A client's `send` sends it and returns
 // the result, or fails as it would on the page. `post_call` returns the whole reply.
-import test_tabs { BrowserTab }
+import calls { Edit, ExportCall, Seen }
+import test_tabs { BrowserTab, css }
 import time
 import server/scenarios {
   Checkpoint, Reply, TestClient, anonymous, as_user, becomes_true, checkpoint, last_as_reply,
   set_peer, wait,
 }
+import ../share/answers { Answers }
 import ../share/calendar { Friday }
+import ../share/features { Feature, PitchFeature }
 import ../share/joining { anyone_may_join }
+import ../share/pitches { Pitch, all_borders }
 import ./account
+import ./bookings
+import ./field
 import ./people
+import ./planning { Suggestion }
+import ./plans
+import ./questionnaire
 import ./reset
 import ./roles { Role }
+import ./state { PartyName }
+import ./stays
+import ./weekends
 
 // ## Dates
 
@@ -114,6 +126,187 @@ pub fn with_mail_deferred(act: fn()) {
   act()
   wait(1s)
   set_peer("smtp", :ok)
+}
+
+// ## The field
+
+// Signs the farmer in, and lays the pitches out in a row from 1 to 5.
+pub fn farmer_with_row() -> TestClient {
+  farmer = signed_in("farmer")
+  for border in all_borders.filter(it => it.high == it.low + 1) {
+    farmer.send(Server.field.set_adjoining(border, true))
+  }
+
+  farmer
+}
+
+// In this row, 1 and 2 have a hook-up, 2 and 5 are level, and 5 has room for a van.
+pub fn farmer_with_features() -> TestClient {
+  farmer = farmer_with_row()
+  for pitch in [1, 2] { farmer.send(ticking(pitch, :hook_up)) }
+  for pitch in [2, 5] { farmer.send(ticking(pitch, :level_ground)) }
+  farmer.send(ticking(5, :van_room))
+  farmer
+}
+
+pub fn ticking(pitch: Pitch, feature: Feature) -> ExportCall<()> {
+  Server.field.set_feature(PitchFeature { pitch, feature }, true)
+}
+
+pub fn unticking(pitch: Pitch, feature: Feature) -> ExportCall<()> {
+  Server.field.set_feature(PitchFeature { pitch, feature }, false)
+}
+
+// ## Bookings and answers
+
+pub const with_dog = Answers { brings: [:dog] }
+pub const minds_dogs = Answers { minds: [:dog] }
+pub const needs_hook_up = Answers { needs: [:hook_up] }
+pub const minds_dogs_needs_hook_up = Answers { minds: [:dog], needs: [:hook_up] }
+
+// Books a party with no account for 5 March, and answers for it. Returns the booking's id.
+pub fn book(farmer: TestClient, name: PartyName, theirs: Answers) -> Text {
+  id = farmer.send(Server.bookings.add(march_5, name, none)).id
+  answer(farmer, id, theirs)
+  id
+}
+
+// Books someone who has an account, and has them answer. Returns them and their booking's id.
+pub fn book_camper(farmer: TestClient, name: PartyName, theirs: Answers) -> (TestClient, Text) {
+  camper = joined(name.lower_ascii())
+  id = farmer.send(Server.bookings.add(march_5, name, "{name}@example.com")).id
+  answer(camper, id, theirs)
+  (camper, id)
+}
+
+// Replaces a party's answers, as their form would.
+pub fn answer(client: TestClient, id: Str, latest: Answers) {
+  earlier = client.send(Server.questionnaire.saved(id)) else Answers {}
+  _ = client.send(Server.questionnaire.save(id, Edit.of(earlier, latest)))
+}
+
+pub fn ticking_dog(id: Str) -> ExportCall<Answers> {
+  Server.questionnaire.save(id, Edit.of(Answers {}, Answers { brings: [:dog] }))
+}
+
+// ## Deciding about 5 March
+
+pub fn promising(id: Str, need: Feature) -> ExportCall<()> {
+  Server.plans.set_promise(id, need, true)
+}
+
+pub fn taking_back(id: Str, need: Feature) -> ExportCall<()> {
+  Server.plans.set_promise(id, need, false)
+}
+
+// The call that confirms the plan as it's shown now.
+pub fn confirming(staff: TestClient) -> ExportCall<()> {
+  Server.plans.confirm(march_5, Seen.of(shown_to(staff).plan))
+}
+
+// Confirms these parties on these pitches, and leaves them unpinned.
+pub fn confirm_on(farmer: TestClient, ids: [Text], places: [Pitch]) {
+  for i, id in ids { farmer.send(Server.plans.set_pin(id, places[i])) }
+  farmer.send(confirming(farmer))
+  for id in ids { farmer.send(Server.plans.set_pin(id, none)) }
+}
+
+pub fn keeping_everyone() -> ExportCall<()> { Server.plans.keep_everyone(march_5) }
+
+// ## How 5 March stands
+
+pub fn shown_to(staff: TestClient) -> Suggestion {
+  staff.send(Server.weekends.one(march_5)).suggestion else panic("there's no suggestion")
+}
+
+pub fn pitch_of(camper: TestClient) -> Pitch? { camper.send(Server.stays.mine())[0].pitch?.number }
+
+// These list the booked parties in the order that they came.
+pub fn suggested(staff: TestClient) -> List<Pitch> { shown_to(staff).spots.map(spot => spot.pitch) }
+
+pub fn promised(staff: TestClient) -> List<List<Feature>> {
+  staff.send(Server.weekends.one(march_5)).parties.map(party => party.promises)
+}
+
+// These list the booked parties in the order that they came, with 0 for no pitch.
+pub fn pins(staff: TestClient) -> List<Int> {
+  shown_to(staff).spots.map(spot => if spot.is_pinned { Int(spot.pitch) } else { 0 })
+}
+
+pub fn told(staff: TestClient) -> List<Int> {
+  shown_to(staff).spots.map(spot => spot.confirmed.map(pitch => Int(pitch)) else 0)
+}
+
+pub fn open_plan(staff: TestClient) -> BrowserTab { staff.open_tab("/weekends/{march_5}") }
+
+// Who the map has on each pitch, from 1 to 5.
+pub fn on_the_map(tab: BrowserTab) -> List<Text> { tab.texts(css(".occupant")) }
+
+// ## Weekends whose clashes have been worked out by hand
+
+// `ids` are those of Ann, Bo, Cy, Di and Ed. Only Ann has an account.
+pub data FullField { farmer: TestClient, ann: TestClient, ids: List<Text> }
+
+// The pitches are in a row. Side by side, these pairs have this many clashes, and the rest none:
+//
+//     Ann–Bo 3   Ann–Cy 1   Ann–Di 1   Bo–Di 1   Bo–Ed 1   Cy–Ed 1
+//
+// So the only peaceful row is Ann, Ed, Di, Cy, Bo, from either end.
+pub fn full_field() -> FullField {
+  (farmer, ann) = (farmer_with_row(), joined("ann"))
+  anns_id = farmer.send(Server.bookings.add(march_5, "Ann", "ann@example.com")).id
+  answer(ann, anns_id, anns_answers)
+  ids: List<Text> = [
+    anns_id,
+    book(farmer, "Bo", Answers {
+      brings: [:early_start],
+      minds: [:dog, :campfire, :music, :children],
+    }),
+    book(farmer, "Cy", Answers { minds: [:dog, :children] }),
+    book(farmer, "Di", Answers { brings: [:music], minds: [:campfire] }),
+    book(farmer, "Ed", Answers { brings: [:children] }),
+  ]
+
+  FullField { farmer, ann, ids }
+}
+
+pub const anns_answers = Answers { brings: [:dog, :campfire], minds: [:early_start] }
+
+pub data Pair { farmer: TestClient, ann: TestClient, evans_id: Text, anns_id: Text }
+
+// Evans brings a dog, which Ann minds. Both need a hook-up, and he has been promised one.
+pub fn evans_promised() -> Pair {
+  farmer = farmer_with_features()
+  evans_id = book(farmer, "Evans", Answers { brings: [:dog], needs: [:hook_up] })
+  (ann, anns_id) = book_camper(farmer, "Ann", minds_dogs_needs_hook_up)
+  farmer.send(promising(evans_id, :hook_up))
+  Pair { farmer, ann, evans_id, anns_id }
+}
+
+pub fn both_promised() -> Pair {
+  pair = evans_promised()
+  pair.farmer.send(promising(pair.anns_id, :hook_up))
+  pair
+}
+
+// `ids` are those of Ann, Bo and Cy, who all have accounts.
+pub data Trio { farmer: TestClient, ann: TestClient, bo: TestClient, ids: List<Text> }
+
+// The pitches are in a row, with Ann confirmed on 1, Bo on 2 and Cy on 3, and nobody pinned. Ann
+// brings a dog, which Cy minds. Their mail has all been sent.
+pub fn confirmed_trio() -> Trio {
+  farmer = farmer_with_row()
+  (ann, anns_id) = book_camper(farmer, "Ann", with_dog)
+  (bo, bos_id) = book_camper(farmer, "Bo", Answers {})
+  (_, cys_id) = book_camper(farmer, "Cy", minds_dogs)
+  ids: List<Text> = [anns_id, bos_id, cys_id]
+  confirm_on(farmer, ids, [1, 2, 3])
+  wait(1m)
+  Trio { farmer, ann, bo, ids }
+}
+
+pub fn trios_mail(since: Checkpoint) -> List<Text> {
+  mail_to("ann", since) + mail_to("bo", since) + mail_to("cy", since)
 }
 
 // ## Older data

@@ -3,15 +3,13 @@ import tasks
 import test_tabs { css }
 import server/scenarios { move_clock, wait }
 import ./bookings
-import ./field { farmer_with_features, ticking, unticking }
-import ./helpers { invited, july_2, march_12, march_5 }
-import ./main { play }
-import ./planning { book, open_plan }
-import ./plans { confirming, shown_to }
-import ./promising {
-  Pair, both_promised, evans_promised, needs_hook_up, promised, promising, suggested, taking_back,
+import ./helpers {
+  Pair, answer, book, both_promised, confirming, evans_promised, farmer_with_features, invited,
+  july_2, march_12, march_5, needs_hook_up, open_plan, promised, promising, shown_to, suggested,
+  taking_back, ticking, unticking,
 }
-import ./questionnaire { answer }
+import ./main { play }
+import ./plans
 import ./weekends
 
 with scenarios

@@ -3,11 +3,11 @@ import server/scenarios { PeerResponse, anonymous, becomes_true, checkpoint, set
 import ./bookings
 import ./guest_book
 import ./helpers {
-  id_of, invited, mail_to, mailed_code, march_12, march_5, signed_in, with_mail_deferred,
+  confirming, id_of, invited, mail_to, mailed_code, march_12, march_5, signed_in,
+  with_mail_deferred,
 }
 import ./main { play }
 import ./people
-import ./plans { confirming }
 import ./reset
 
 test "a farmer invites someone as a helper, demotes them, and disables them"

@@ -3,12 +3,12 @@ import test_tabs { css }
 import server/scenarios { Checkpoint, TestClient, checkpoint, last_as_reply, wait }
 import ../share/answers { Answers }
 import ../share/features { Feature }
-import ./field { ticking, unticking }
-import ./helpers { signed_in, with_mail_deferred }
+import ./helpers {
+  answer, book_camper, confirming, needs_hook_up, promising, signed_in, taking_back, ticking,
+  unticking, with_mail_deferred,
+}
 import ./main { play }
-import ./plans { confirming }
-import ./promising { book_camper, needs_hook_up, promising, taking_back }
-import ./questionnaire { answer }
+import ./plans
 
 with scenarios, test_tabs
 

@@ -1,53 +1,13 @@
-import test_tabs { BrowserTab, css }
-import server/scenarios { TestClient, becomes_true }
-import ./bookings
-import ./field { farmer_with_features, farmer_with_row }
-import ./helpers { joined, march_5, signed_in }
+import test_tabs { css }
+import server/scenarios { becomes_true }
+import ./helpers {
+  FullField, anns_answers, answer, book, farmer_with_features, farmer_with_row, full_field, joined,
+  march_5, on_the_map, open_plan, signed_in,
+}
 import ./main { play }
-import ./questionnaire { answer }
-import ./state { PartyName }
 import ./stays
 
 with scenarios
-
-// `ids` are those of Ann, Bo, Cy, Di and Ed. Only Ann has an account.
-pub data FullField { farmer: TestClient, ann: TestClient, ids: List<Text> }
-
-// The pitches are in a row. Side by side, these pairs have this many clashes, and the rest none:
-//
-//     Ann–Bo 3   Ann–Cy 1   Ann–Di 1   Bo–Di 1   Bo–Ed 1   Cy–Ed 1
-//
-// So the only peaceful row is Ann, Ed, Di, Cy, Bo, from either end.
-pub fn full_field() -> FullField {
-  (farmer, ann) = (farmer_with_row(), joined("ann"))
-  anns_id = farmer.send(Server.bookings.add(march_5, "Ann", "ann@example.com")).id
-  answer(ann, anns_id, anns_answers)
-  ids: List<Text> = [
-    anns_id,
-    book(farmer, "Bo", Answers {
-      brings: [:early_start],
-      minds: [:dog, :campfire, :music, :children],
-    }),
-    book(farmer, "Cy", Answers { minds: [:dog, :children] }),
-    book(farmer, "Di", Answers { brings: [:music], minds: [:campfire] }),
-    book(farmer, "Ed", Answers { brings: [:children] }),
-  ]
-
-  FullField { farmer, ann, ids }
-}
-
-pub const anns_answers = Answers { brings: [:dog, :campfire], minds: [:early_start] }
-
-pub fn book(farmer: TestClient, name: PartyName, theirs: Answers) -> Text {
-  id = farmer.send(Server.bookings.add(march_5, name, none)).id
-  answer(farmer, id, theirs)
-  id
-}
-
-pub fn open_plan(staff: TestClient) -> BrowserTab { staff.open_tab("/weekends/{march_5}") }
-
-// Who the map has on each pitch, from 1 to 5.
-pub fn on_the_map(tab: BrowserTab) -> List<Text> { tab.texts(css(".occupant")) }
 
 test "the map shows the one peaceful row" with test_tabs {
   play(() => {

@@ -1,17 +1,18 @@
-import calls { ExportCall }
+import calls
 import tasks
 import test_tabs { BrowserTab, css }
-import server/scenarios { TestClient, kill, start, wait }
+import server/scenarios { kill, start, wait }
 import ../share/answers { Answers }
 import ../share/pitches { Border }
 import ./bookings
 import ./field
-import ./helpers { march_12, march_5, signed_in }
+import ./helpers {
+  FullField, anns_answers, answer, book, confirming, full_field, march_12, march_5, on_the_map,
+  open_plan, pitch_of, shown_to, signed_in,
+}
 import ./main { play }
-import ./planning { FullField, anns_answers, book, full_field, on_the_map, open_plan }
-import ./questionnaire { answer }
+import ./questionnaire
 import ./stays
-import ./weekends
 
 with scenarios
 
@@ -87,17 +88,6 @@ test "a camper can't pin, and nor can the farmer once the weekend is over" {
 }
 
 // ## Confirming
-
-pub fn shown_to(staff: TestClient) -> planning.Suggestion {
-  staff.send(Server.weekends.one(march_5)).suggestion else panic("there's no suggestion")
-}
-
-// The call that confirms the plan as it's shown now.
-pub fn confirming(staff: TestClient) -> ExportCall<()> {
-  Server.plans.confirm(march_5, Seen.of(shown_to(staff).plan))
-}
-
-pub fn pitch_of(camper: TestClient) -> Pitch? { camper.send(Server.stays.mine())[0].pitch?.number }
 
 test "a camper has no pitch until it's confirmed, and then keeps it until the next plan is" {
   play(() => {

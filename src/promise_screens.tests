@@ -2,15 +2,13 @@
 import test_tabs { css }
 import server/scenarios { becomes_true, checkpoint, wait }
 import ../share/answers { Answers }
-import ./field { farmer_with_features, unticking }
-import ./helpers { invited, joined, mail_to, march_5 }
-import ./main { play }
-import ./planning { book, on_the_map, open_plan }
-import ./plans { confirming, pitch_of }
-import ./promising {
-  Pair, book_camper, both_promised, evans_promised, needs_hook_up, promising, suggested,
+import ./helpers {
+  Pair, answer, book, book_camper, both_promised, confirming, evans_promised, farmer_with_features,
+  invited, joined, mail_to, march_5, needs_hook_up, on_the_map, open_plan, pitch_of, promising,
+  suggested, unticking,
 }
-import ./questionnaire { answer }
+import ./main { play }
+import ./plans
 import ./stays
 
 with scenarios, test_tabs

@@ -1,65 +1,19 @@
 // Making and ending promises. In `farmer_with_features`, 1 and 2 have a hook-up, 2 and 5 are level,
 // and 5 has room for a van.
-import calls { ExportCall, Seen }
-import server/scenarios { TestClient, wait }
+import calls { Seen }
+import server/scenarios { wait }
 import ../share/answers { Answers }
 import ../share/features { Feature }
-import ../share/pitches { Pitch }
 import ./bookings
-import ./field { farmer_with_features }
-import ./helpers { joined, march_5, signed_in }
+import ./helpers {
+  Pair, answer, book, both_promised, confirming, evans_promised, farmer_with_features, joined,
+  march_5, minds_dogs_needs_hook_up, needs_hook_up, promised, promising, shown_to, signed_in,
+  suggested, taking_back,
+}
 import ./main { play }
-import ./planning { book }
-import ./plans { confirming, shown_to }
-import ./questionnaire { answer }
-import ./state { PartyName }
 import ./stays
-import ./weekends
 
 with scenarios
-
-pub fn promising(id: Str, need: Feature) -> ExportCall<()> {
-  Server.plans.set_promise(id, need, true)
-}
-
-pub fn taking_back(id: Str, need: Feature) -> ExportCall<()> {
-  Server.plans.set_promise(id, need, false)
-}
-
-pub const needs_hook_up = Answers { needs: [:hook_up] }
-const anns_answers = Answers { minds: [:dog], needs: [:hook_up] }
-
-// Books someone who has an account, and has them answer. Returns them and their booking's id.
-pub fn book_camper(farmer: TestClient, name: PartyName, theirs: Answers) -> (TestClient, Text) {
-  camper = joined(name.lower_ascii())
-  id = farmer.send(Server.bookings.add(march_5, name, "{name}@example.com")).id
-  answer(camper, id, theirs)
-  (camper, id)
-}
-
-pub data Pair { farmer: TestClient, ann: TestClient, evans_id: Text, anns_id: Text }
-
-// Evans brings a dog, which Ann minds. Both need a hook-up, and he has been promised one.
-pub fn evans_promised() -> Pair {
-  farmer = farmer_with_features()
-  evans_id = book(farmer, "Evans", Answers { brings: [:dog], needs: [:hook_up] })
-  (ann, anns_id) = book_camper(farmer, "Ann", anns_answers)
-  farmer.send(promising(evans_id, :hook_up))
-  Pair { farmer, ann, evans_id, anns_id }
-}
-
-pub fn both_promised() -> Pair {
-  pair = evans_promised()
-  pair.farmer.send(promising(pair.anns_id, :hook_up))
-  pair
-}
-
-// These list the booked parties in the order that they came.
-pub fn suggested(staff: TestClient) -> List<Pitch> { shown_to(staff).spots.map(spot => spot.pitch) }
-
-pub fn promised(staff: TestClient) -> List<List<Feature>> {
-  staff.send(Server.weekends.one(march_5)).parties.map(party => party.promises)
-}
 
 test "a need gives way to avoid a clash, but a promise doesn't" {
   play(() => {
@@ -76,12 +30,12 @@ test "unticking a need ends its promise for good, and the plan from before can't
   play(() => {
     Pair { farmer, ann, anns_id, .. } = both_promised()
     stale = confirming(farmer)
-    answer(ann, anns_id, Answers { ..anns_answers, needs: [] })
+    answer(ann, anns_id, Answers { ..minds_dogs_needs_hook_up, needs: [] })
     expect promised(farmer) == [[:hook_up], []] and shown_to(farmer).clashes.is_empty()
     expect farmer.send(promising(anns_id, :hook_up)) fails e
       and e.message == "Ann hasn't ticked an electric hook-up as a need."
 
-    answer(ann, anns_id, anns_answers)
+    answer(ann, anns_id, minds_dogs_needs_hook_up)
     expect ann.send(promising(anns_id, :hook_up)) fails e and e.kind is :forbidden
     expect promised(farmer) == [[:hook_up], []]
     farmer.send(promising(anns_id, :hook_up))

@@ -1,24 +1,14 @@
-import calls { ExportCall, Seen }
+import calls { Seen }
 import test_tabs { css }
-import server/scenarios { TestClient, wait }
+import server/scenarios { wait }
 import ./bookings
-import ./helpers { invited, joined, march_5, signed_in }
+import ./helpers { answer, invited, joined, march_5, signed_in, ticking_dog }
 import ./main { play }
 import ./people
 import ./stays
 import ./weekends
 
 with scenarios
-
-// Replaces a party's answers, as their form would.
-pub fn answer(client: TestClient, id: Str, latest: Answers) {
-  earlier = client.send(Server.questionnaire.saved(id)) else Answers {}
-  _ = client.send(Server.questionnaire.save(id, Edit.of(earlier, latest)))
-}
-
-pub fn ticking_dog(id: Str) -> ExportCall<Answers> {
-  Server.questionnaire.save(id, Edit.of(Answers {}, Answers { brings: [:dog] }))
-}
 
 test "a camper ticks what they bring and mind, and later changes it" with test_tabs {
   play(() => {

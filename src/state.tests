@@ -1,10 +1,11 @@
 import calls { Seen }
 import server/scenarios
 import ./bookings
-import ./helpers { march_5, saved_doubles, with_new_password }
+import ./helpers {
+  answer, confirming, march_5, pitch_of, saved_doubles, shown_to, with_new_password,
+}
 import ./main { play }
-import ./plans { confirming, pitch_of, shown_to }
-import ./questionnaire { answer }
+import ./plans
 import ./weekends
 
 test "saved doubles open, and can be planned and canceled but not added to" with scenarios {

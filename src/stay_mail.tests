@@ -4,16 +4,13 @@ import server/scenarios { Checkpoint, TestClient, checkpoint, kill, last_as_repl
 import ../share/answers { Answers }
 import ../share/pitches { Pitch }
 import ./bookings
-import ./field { farmer_with_features }
 import ./helpers {
-  invited, joined, mail_to, march_12, march_5, saved_doubles, signed_in, with_mail_deferred,
-  with_new_password,
+  FullField, Pair, answer, book_camper, confirming, evans_promised, farmer_with_features,
+  full_field, invited, joined, mail_to, march_12, march_5, needs_hook_up, promising, saved_doubles,
+  signed_in, taking_back, with_mail_deferred, with_new_password,
 }
 import ./main { play }
-import ./planning { FullField, full_field }
-import ./plans { confirming }
-import ./promising { Pair, book_camper, evans_promised, needs_hook_up, promising, taking_back }
-import ./questionnaire { answer }
+import ./plans
 import ./weekends
 
 with scenarios

@@ -1,63 +1,22 @@
 // Keeping everyone on the pitch that they've been told.
 import calls { ExportCall, Seen }
 import tasks
-import server/scenarios { Checkpoint, TestClient, checkpoint, kill, start, wait }
+import server/scenarios { TestClient, checkpoint, kill, start, wait }
 import ../share/answers { Answers }
 import ../share/calendar { Friday }
 import ../share/pitches { Pitch, all_pitches }
 import ./bookings
-import ./field { farmer_with_row, ticking }
-import ./helpers { invited, mail_to, march_12, march_5 }
+import ./helpers {
+  Trio, answer, book, confirm_on, confirmed_trio, confirming, farmer_with_row, invited,
+  keeping_everyone, march_12, march_5, minds_dogs, needs_hook_up, pins, promising, shown_to,
+  suggested, taking_back, ticking, told, trios_mail, with_dog,
+}
 import ./main { play }
-import ./planning { book }
-import ./plans { confirming, shown_to }
-import ./promising { book_camper, needs_hook_up, promising, suggested, taking_back }
-import ./questionnaire { answer }
+import ./plans
 import ./stays
 import ./weekends { Weekend }
 
 with scenarios
-
-pub const with_dog = Answers { brings: [:dog] }
-pub const minds_dogs = Answers { minds: [:dog] }
-
-// `ids` are those of Ann, Bo and Cy, who all have accounts.
-pub data Trio { farmer: TestClient, ann: TestClient, bo: TestClient, ids: List<Text> }
-
-// The pitches are in a row, with Ann confirmed on 1, Bo on 2 and Cy on 3, and nobody pinned. Ann
-// brings a dog, which Cy minds. Their mail has all been sent.
-pub fn confirmed_trio() -> Trio {
-  farmer = farmer_with_row()
-  (ann, anns_id) = book_camper(farmer, "Ann", with_dog)
-  (bo, bos_id) = book_camper(farmer, "Bo", Answers {})
-  (_, cys_id) = book_camper(farmer, "Cy", minds_dogs)
-  ids: List<Text> = [anns_id, bos_id, cys_id]
-  confirm_on(farmer, ids, [1, 2, 3])
-  wait(1m)
-  Trio { farmer, ann, bo, ids }
-}
-
-// Confirms these parties on these pitches, and leaves them unpinned.
-pub fn confirm_on(farmer: TestClient, ids: [Text], places: [Pitch]) {
-  for i, id in ids { farmer.send(Server.plans.set_pin(id, places[i])) }
-  farmer.send(confirming(farmer))
-  for id in ids { farmer.send(Server.plans.set_pin(id, none)) }
-}
-
-pub fn keeping_everyone() -> ExportCall<()> { Server.plans.keep_everyone(march_5) }
-
-// These list the booked parties in the order that they came, with 0 for no pitch.
-pub fn pins(staff: TestClient) -> List<Int> {
-  shown_to(staff).spots.map(spot => if spot.is_pinned { Int(spot.pitch) } else { 0 })
-}
-
-pub fn told(staff: TestClient) -> List<Int> {
-  shown_to(staff).spots.map(spot => spot.confirmed.map(pitch => Int(pitch)) else 0)
-}
-
-pub fn trios_mail(since: Checkpoint) -> List<Text> {
-  mail_to("ann", since) + mail_to("bo", since) + mail_to("cy", since)
-}
 
 fn weekend(staff: TestClient, friday: Friday) -> Weekend { staff.send(Server.weekends.one(friday)) }
 

@@ -4,16 +4,12 @@ import test_tabs { BrowserTab, css }
 import server/scenarios { becomes_true, checkpoint, wait }
 import ../share/answers { Answers }
 import ./bookings
-import ./field { ticking }
-import ./helpers { invited, march_12 }
-import ./main { play }
-import ./planning { book, on_the_map, open_plan }
-import ./plans { pitch_of }
-import ./promising { needs_hook_up }
-import ./questionnaire { answer }
-import ./staying_put {
-  Trio, confirm_on, confirmed_trio, minds_dogs, pins, told, trios_mail, with_dog,
+import ./helpers {
+  Trio, answer, book, confirm_on, confirmed_trio, invited, march_12, minds_dogs, needs_hook_up,
+  on_the_map, open_plan, pins, pitch_of, ticking, told, trios_mail, with_dog,
 }
+import ./main { play }
+import ./plans
 
 with scenarios, test_tabs
 

@@ -3,9 +3,9 @@ import test_tabs { BrowserTab, css }
 import server/scenarios
 import ../share/answers { Answers }
 import ./bookings
-import ./helpers { joined, march_5, sign_in_by_form, signed_in }
+import ./helpers { answer, joined, march_5, sign_in_by_form, signed_in }
 import ./main { play }
-import ./questionnaire { answer }
+import ./questionnaire
 import ./stays
 
 with scenarios, test_tabs

@@ -1,9 +1,8 @@
 import test_tabs { css }
 import server/scenarios
 import ./bookings
-import ./helpers { friday_on, joined, march_5, signed_in }
+import ./helpers { answer, friday_on, joined, march_5, signed_in }
 import ./main { play }
-import ./questionnaire { answer }
 import ./stays
 
 with scenarios

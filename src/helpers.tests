@@ -6,8 +6,7 @@ import calls { Edit, ExportCall, Seen }
 import test_tabs { BrowserTab, css }
 import time
 import server/scenarios {
-  Checkpoint, Reply, TestClient, anonymous, as_user, becomes_true, checkpoint, last_as_reply,
-  set_peer, wait,
+  Checkpoint, Reply, TestClient, anonymous, as_user, becomes_true, checkpoint, set_peer, wait,
 }
 import ../share/answers { Answers }
 import ../share/calendar { Friday }
@@ -98,25 +97,41 @@ pub fn sign_in_by_form(tab: BrowserTab, name: Str, password: Str) {
 
 // ## Mail
 
-// The first line of each mail that this person has been sent.
-pub fn mail_to(name: Str, since: Checkpoint) -> List<Text> {
+pub data Mail { subject: Text, body: Text }
+
+pub fn Mail.first_line(self) -> Text { Text(@body.lines()[0]) }
+
+// The lines that aren't blank, apart from the link to a stay.
+pub fn Mail.lines(self) -> List<Text> {
+  @body.lines().filter(it => not it.is_blank() and not it.contains("/stays/")).map(it => Text(it))
+}
+
+// The stay that it links to. A mail about an account has none.
+pub fn Mail.stay_id(self) -> Text? { Text((try @body.cut_text("/stays/").1).trim()) }
+
+// The mail that has reached this person by now, oldest first.
+pub fn inbox_now(name: Str, since: Checkpoint) -> List<Mail> {
+  since.outgoing_calls("MAIL {name.lower_ascii()}@example.com")
+    .map(sent => Mail { subject: sent.header("subject"), body: sent.body })
+}
+
+// The same, once any mail that's on its way has had a minute to arrive.
+pub fn inbox(name: Str, since: Checkpoint) -> List<Mail> {
   wait(1m)
-  since.outgoing_calls("MAIL {name}@example.com")
-    .map(sent => Text(last_as_reply([sent]).body.lines()[0]))
+  inbox_now(name, since)
+}
+
+// The first line of each mail in their inbox.
+pub fn mail_to(name: Str, since: Checkpoint) -> List<Text> {
+  inbox(name, since).map(mail => mail.first_line())
 }
 
 // Returns the code in the newest mail about their account, which starts with that or with a link
 // that ends in it.
 pub fn mailed_code(name: Str, since: Checkpoint) -> Text {
-  expect becomes_true(20s, () => newest_account_mail(name, since) is not none)
-  body = newest_account_mail(name, since) else never
-  line = body.lines()[0]
+  expect becomes_true(20s, () => inbox_now(name, since).any(mail => mail.stay_id() is none))
+  line = inbox_now(name, since).last_where(mail => mail.stay_id() is none)?.first_line() else never
   Text(line.cut('#').1 else line)
-}
-
-fn newest_account_mail(name: Str, since: Checkpoint) -> Text? {
-  sent = since.outgoing_calls("MAIL {name.lower_ascii()}@example.com")
-  sent.map(it => last_as_reply([it]).body).last_where(body => not body.contains("/stays/"))
 }
 
 // The relay answers the mail that `act` causes with a 451, so it's tried again in five minutes.

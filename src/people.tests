@@ -3,7 +3,7 @@ import server/scenarios { PeerResponse, anonymous, becomes_true, checkpoint, set
 import ./bookings
 import ./guest_book
 import ./helpers {
-  confirming, id_of, invited, mail_to, mailed_code, march_12, march_5, signed_in,
+  confirming, id_of, inbox_now, invited, mail_to, mailed_code, march_12, march_5, signed_in,
   with_mail_deferred,
 }
 import ./main { play }
@@ -127,8 +127,8 @@ test "however the relay fails, Delete waits until a canceled camper's mail has g
     })
 
     for id in ids {
-      expect since.outgoing_calls("MAIL cy@example.com")
-        .any(sent => sent.body.starts_with("Sorry") and sent.body.contains(id))
+      expect inbox_now("cy", since)
+        .any(mail => mail.first_line().starts_with("Sorry") and mail.stay_id() == id)
     }
   })
 }

@@ -1,10 +1,10 @@
 // The warning that a camper gets while their confirmed pitch lacks something promised.
 import test_tabs { css }
-import server/scenarios { Checkpoint, TestClient, checkpoint, last_as_reply, wait }
+import server/scenarios { TestClient, checkpoint, wait }
 import ../share/answers { Answers }
 import ../share/features { Feature }
 import ./helpers {
-  answer, book_camper, confirming, needs_hook_up, promising, signed_in, taking_back, ticking,
+  answer, book_camper, confirming, inbox, needs_hook_up, promising, signed_in, taking_back, ticking,
   unticking, with_mail_deferred,
 }
 import ./main { play }
@@ -30,17 +30,6 @@ fn bo_and_cy() -> Campers {
   Campers { farmer, bo, bos_id, cy, cys_id }
 }
 
-// The lines of each mail that Bo has been sent, without its link.
-fn bos_mail(since: Checkpoint) -> List<List<Text>> {
-  wait(1m)
-  since.outgoing_calls("MAIL bo@example.com").map(sent => {
-    last_as_reply([sent]).body
-      .lines()
-      .filter(it => not it.is_blank() and not it.contains("/stays/"))
-      .map(it => Text(it))
-  })
-}
-
 fn screen_at(camper: TestClient, address: Str) -> Text {
   tab = camper.open_tab(address)
   screen = tab.screen()
@@ -53,7 +42,8 @@ test "a camper whose pitch lacks what's promised is warned, until the farm confi
     Campers { farmer, bo, bos_id, cy, cys_id } = bo_and_cy()
     (since, promise) = (checkpoint(), "For this stay, we promise you an electric hook-up.")
     farmer.send(promising(bos_id, :hook_up))
-    expect bos_mail(since) == [["You're on pitch 2, Nant.", promise, warning]]
+    expect inbox("bo", since).map(mail => mail.lines())
+      == [["You're on pitch 2, Nant.", promise, warning]]
     tab = bo.open_tab("/stays/{bos_id}")
     expect tab.texts(css(".signpost, .needs .badge")) == ["Pitch 2 · Nant", "Promised"]
     expect tab.screen().contains(warning) and not tab.screen().contains("confirmed")
@@ -62,7 +52,8 @@ test "a camper whose pitch lacks what's promised is warned, until the farm confi
     expect cys_page.contains("Your pitch is confirmed.") and not cys_page.contains("may change")
 
     farmer.send(confirming(farmer))
-    expect bos_mail(since)[1..] == [["You're on pitch 5, Perllan.", promise]]
+    expect inbox("bo", since)[1..].map(mail => mail.lines())
+      == [["You're on pitch 5, Perllan.", promise]]
     expect tab.texts(css(".signpost, .needs .badge")) == ["Pitch 5 · Perllan", "Promised"]
     expect tab.screen().contains("Your pitch is confirmed.") and not tab.screen().contains(warning)
   })
@@ -93,7 +84,7 @@ test "unticking a promised thing on a camper's pitch warns them on their page, a
     page = screen_at(bo, "/stays/{bos_id}")
     expect page.contains("5–7 March 2027") and not page.contains("may change")
     expect page.contains("Your pitch is confirmed.") == (ending is not :weekend_over)
-    expect bos_mail(since).size == if ending is :taken_back { 1 } else { 0 }
+    expect inbox("bo", since).size == if ending is :taken_back { 1 } else { 0 }
   })
 }
 
@@ -117,8 +108,9 @@ test "the page and the mail warn just when the pitch lacks a promise, as it stan
     wait(10m)
 
     is_warned = not is_over and promised.any(need => not on_pitch.has(need))
-    [mail] = bos_mail(since) else panic("not just the deferred mail")
-    expect mail[0] == "You're on pitch 1, Derwen." and mail.has(warning) == is_warned
+    [mail] = inbox("bo", since) else panic("not just the deferred mail")
+    expect mail.first_line() == "You're on pitch 1, Derwen."
+    expect mail.lines().has(warning) == is_warned
     expect screen_at(bo, "/stays/{id}").contains(warning) == is_warned
     for address in ["/", "/stays/{id}"] {
       expect screen_at(bo, address).contains("confirmed") == not (is_over or is_warned)

@@ -1,13 +1,13 @@
 import calls { Seen }
 import tasks
-import server/scenarios { Checkpoint, TestClient, checkpoint, kill, last_as_reply, start, wait }
+import server/scenarios { TestClient, checkpoint, kill, start, wait }
 import ../share/answers { Answers }
 import ../share/pitches { Pitch }
 import ./bookings
 import ./helpers {
-  FullField, Pair, answer, book_camper, confirming, evans_promised, farmer_with_features,
-  full_field, invited, joined, mail_to, march_12, march_5, needs_hook_up, promising, saved_doubles,
-  signed_in, taking_back, with_mail_deferred, with_new_password,
+  FullField, Mail, Pair, answer, book_camper, confirming, evans_promised, farmer_with_features,
+  full_field, inbox, invited, joined, mail_to, march_12, march_5, needs_hook_up, promising,
+  saved_doubles, signed_in, taking_back, with_mail_deferred, with_new_password,
 }
 import ./main { play }
 import ./plans
@@ -15,17 +15,15 @@ import ./weekends
 
 with scenarios
 
-fn anns_mail(since: Checkpoint) -> List<Text> { mail_to("ann", since) }
-
 test "a camper is mailed when they're accepted, booked in or canceled" {
   play(() => {
     (farmer, id) = (signed_in("farmer"), joined("ann").send(Server.stays.ask(march_5, "Ann")))
     since = checkpoint()
     farmer.send(Server.bookings.accept(id))
     _ = farmer.send(Server.bookings.add(march_12, "Ann", "ann@example.com"))
-    expect anns_mail(since).map(line => line.starts_with("You're booked!")) == [true, true]
+    expect mail_to("ann", since).map(line => line.starts_with("You're booked!")) == [true, true]
     farmer.send(Server.bookings.cancel(id, Seen.of(:booked)))
-    expect anns_mail(since)[2..] == ["Sorry, we can't have you that weekend."]
+    expect mail_to("ann", since)[2..] == ["Sorry, we can't have you that weekend."]
   })
 }
 
@@ -53,7 +51,7 @@ test "a camper is mailed their pitch, and again only if it changes" {
       wait(1m)
     }
 
-    expect anns_mail(since) == ["You're on pitch 1, Derwen.", "You're on pitch 3, Bryn."]
+    expect mail_to("ann", since) == ["You're on pitch 1, Derwen.", "You're on pitch 3, Bryn."]
   })
 }
 
@@ -68,7 +66,7 @@ test "a plan and its mail survive a crash or a failing disk while it's being con
     kill()
     start([])
     wait(20m)
-    expect anns_mail(since).has("You're on pitch 1, Derwen.")
+    expect mail_to("ann", since).has("You're on pitch 1, Derwen.")
   })
 }
 
@@ -85,7 +83,7 @@ test "a mail with the old pitch that's held up doesn't arrive after the one with
       wait(2s)
     })
 
-    expect anns_mail(since) == ["You're on pitch 1, Derwen.", "You're on pitch 3, Bryn."]
+    expect mail_to("ann", since) == ["You're on pitch 1, Derwen.", "You're on pitch 3, Bryn."]
   })
 }
 
@@ -120,7 +118,7 @@ test "whatever is held up or fails, a camper's newest mail agrees with their pag
     })
 
     wait(20m)
-    (stay, newest) = (ann.send(Server.stays.one(id)), anns_mail(since).last() else "")
+    (stay, newest) = (ann.send(Server.stays.one(id)), mail_to("ann", since).last() else "")
     expect match (stay.status, stay.pitch) {
       (_, some(pitch)) => newest == "You're on pitch {pitch.number}, {pitch.sign.name}."
       (:booked, _) => newest.starts_with("You're booked!")
@@ -151,20 +149,13 @@ test "however a stay stands, the farm's call mails its camper once if it's news,
     }
 
     is_news = ann.send(Server.stays.mine()) != was
-    expect anns_mail(since).size == if is_news { 1 } else { 0 }
+    expect mail_to("ann", since).size == if is_news { 1 } else { 0 }
   })
 }
 
 // ## Two bookings for one weekend
 
-// The first line of each mail that this person has been sent, and the stay that it links to.
-fn news_and_links(name: Str, since: Checkpoint) -> List<(Text, Text)> {
-  wait(1m)
-  since.outgoing_calls("MAIL {name}@example.com").map(sent => {
-    body = last_as_reply([sent]).body
-    (Text(body.lines()[0]), Text((body.cut_text("/stays/").1 else "").trim()))
-  })
-}
+fn news_and_link(mail: Mail) -> (Text, Text?) { (mail.first_line(), mail.stay_id()) }
 
 test "a deferred refusal gives the news of a booking made since, if it's for the same weekend" {
   friday = each(march_5, march_12)
@@ -175,7 +166,7 @@ test "a deferred refusal gives the news of a booking made since, if it's for the
     id = farmer.send(Server.bookings.add(friday, "Ann", "ann@example.com")).id
     if friday == march_5 { farmer.send(confirming(farmer)) }
     wait(1h)
-    mails = news_and_links("ann", since)
+    mails = inbox("ann", since).map(news_and_link)
     if friday == march_5 {
       expect mails.last() == ("You're on pitch 1, Derwen.", id)
       expect mails.all(((line, _)) => line != sorry)
@@ -193,9 +184,9 @@ test "canceling one of a camper's doubles gives the other's news, and canceling 
     wait(1m)
     since = checkpoint()
     decide(farmer, bo_again.id, :cancel)
-    expect news_and_links("bo", since) == [("You're on pitch 2, Nant.", bo.id)]
+    expect inbox("bo", since).map(news_and_link) == [("You're on pitch 2, Nant.", bo.id)]
     decide(farmer, bo.id, :cancel)
-    expect news_and_links("bo", since)[1..] == [(sorry, bo.id)]
+    expect inbox("bo", since)[1..].map(news_and_link) == [(sorry, bo.id)]
   })
 }
 
@@ -223,7 +214,7 @@ test "whatever follows a cancellation, its deferred mail says how the camper's w
     wait(1m)
     since = checkpoint()
     wait(1h)
-    [(line, link)] = news_and_links("ann", since) else panic("not just the deferred mail")
+    [(line, link)] = inbox("ann", since).map(news_and_link) else panic("not just the deferred mail")
     expect match sequel {
       :is_accepted | :is_booked => line.starts_with("You're booked!") and link == second
       :is_placed => line == "You're on pitch 3, Bryn." and link == second
@@ -237,18 +228,16 @@ test "whatever follows a cancellation, its deferred mail says how the camper's w
 const none_promised = "No needs are promised for this stay at present."
 const hook_up_promised = "For this stay, we promise you an electric hook-up."
 
-// What each mail that this person has been sent says about promises.
-fn promises_mailed(name: Str, since: Checkpoint) -> List<Text> {
-  wait(1m)
-  since.outgoing_calls("MAIL {name}@example.com")
-    .map(sent => last_as_reply([sent]).body.lines().filter(it => it.contains("promise")).join(" "))
+fn about_promises(mail: Mail) -> Text {
+  mail.lines().filter(it => it.contains("promise")).join(" ")
 }
 
+// What each mail that `act` causes tells Ann about promises.
 fn mailed_for(act: fn()) -> List<Text> {
   wait(1m)
   since = checkpoint()
   act()
-  promises_mailed("ann", since)
+  inbox("ann", since).map(about_promises)
 }
 
 test "each promise and taking back is mailed once, and every mail says what's promised now" {
@@ -288,7 +277,7 @@ test "of two campers who are promised the last hook-up at once, only the one who
 
     expect statuses.sorted() == [200, 400]
     (winner, loser) = if statuses[0] == 200 { ("ann", "bo") } else { ("bo", "ann") }
-    expect promises_mailed(winner, since) == [hook_up_promised]
-    expect promises_mailed(loser, since).is_empty()
+    expect inbox(winner, since).map(about_promises) == [hook_up_promised]
+    expect inbox(loser, since).is_empty()
   })
 }

@@ -1,10 +1,9 @@
-import tasks
 import test_tabs { BrowserTab, css }
 import server/scenarios { anonymous, checkpoint, wait }
 import ../share/answers { Answers }
 import ./helpers {
-  FullField, answer, book, farmer_with_row, full_field, invited, joined, mail_to, mailed_code,
-  march_12, march_5, open_plan, signed_in, ticking_dog,
+  FullField, answer, at_once, book, farmer_with_row, full_field, invited, joined, mail_to,
+  mailed_code, march_12, march_5, open_plan, signed_in, ticking_dog,
 }
 import ./main { play }
 import ./people
@@ -51,10 +50,8 @@ test "of seven requests that two people accept at once, five are booked" {
   play(() => {
     staff = [signed_in("farmer"), invited("huw", :helper).0]
     ids = List.filled_by(7, i => joined("camper{i}").send(Server.stays.ask(march_5, "Party")))
-    replies = simulate(
-      only: [],
-      () => tasks.map_index(ids.size, i => staff[i % 2].post_call(Server.bookings.accept(ids[i]))),
-    )
+    replies =
+      at_once(List.filled_by(ids.size, i => staff[i % 2].new_call(Server.bookings.accept(ids[i]))))
     expect replies.count(reply => reply.contains("All five pitches are booked")) == 2
     weekend = staff[0].send(Server.weekends.one(march_5))
     expect weekend.parties.size == 5 and weekend.requests.size == 2
@@ -210,7 +207,7 @@ test "two people who book a newcomer at once make one booking, and one invitatio
   play(() => {
     staff = [signed_in("farmer"), invited("huw", :helper).0]
     (adding, since) = (Server.bookings.add(march_5, "Cy", "cy@example.com"), checkpoint())
-    replies = simulate(only: [], () => tasks.map_index(2, i => staff[i].post_call(adding)))
+    replies = at_once(staff.map(it => it.new_call(adding)))
     expect replies.count(reply => reply.status() == 200) == 1
     expect replies.count(reply => reply.contains(already_booked("Cy"))) == 1
 
@@ -237,7 +234,7 @@ test "a camper has one place and one mail, whoever asks, accepts and adds at onc
     }
 
     (presses, since) = ([rival, farmer.new_call(adding), huw.new_call(adding)], checkpoint())
-    statuses = simulate(only: [], () => tasks.map_index(3, i => presses[i].send().status()))
+    statuses = at_once(presses).map(reply => reply.status())
 
     // Ann's own press succeeds or not by who is first, but just one of the farm's does.
     expect statuses.all(status => status is 200 | 204 | 400)

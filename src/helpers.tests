@@ -3,10 +3,11 @@
 // `Server.FILE.NAME(…)` makes the call that the page would. A client's `send` sends it and returns
 // the result, or fails as it would on the page. `post_call` returns the whole reply.
 import calls { Edit, ExportCall, Seen }
+import tasks
 import test_tabs { BrowserTab, css }
 import time
 import server/scenarios {
-  Checkpoint, Reply, TestClient, anonymous, as_user, becomes_true, checkpoint, set_peer, wait,
+  Call, Checkpoint, Reply, TestClient, anonymous, as_user, becomes_true, checkpoint, set_peer, wait,
 }
 import ../share/answers { Answers }
 import ../share/calendar { Friday }
@@ -141,6 +142,20 @@ pub fn with_mail_deferred(act: fn()) {
   act()
   wait(1s)
   set_peer("smtp", :ok)
+}
+
+// ## At the same time
+
+// Sends these calls together, in each order that the simulation tries. Each reply has its call's
+// place in the list.
+pub fn at_once(calls: [Call]) -> List<Reply> {
+  simulate(only: [], () => tasks.map_index(calls.size, i => calls[i].send()))
+}
+
+// The statuses of `a` and `b`, sent at once. The test is run with each of them setting off first.
+pub fn race(a: Call, b: Call) -> List<Int> {
+  replies = if each(true, false) { at_once([a, b]) } else { at_once([b, a]).reversed() }
+  replies.map(reply => reply.status())
 }
 
 // ## The field

@@ -1,12 +1,11 @@
 // Nothing that the farm does leaves a weekend with pins and promises that can't all be kept.
-import tasks
 import test_tabs { css }
 import server/scenarios { move_clock, wait }
 import ./bookings
 import ./helpers {
   Pair, answer, book, both_promised, confirming, evans_promised, farmer_with_features, invited,
-  july_2, march_12, march_5, needs_hook_up, open_plan, promised, promising, shown_to, suggested,
-  taking_back, ticking, unticking,
+  july_2, march_12, march_5, needs_hook_up, open_plan, promised, promising, race, shown_to,
+  suggested, taking_back, ticking, unticking,
 }
 import ./main { play }
 import ./plans
@@ -69,7 +68,6 @@ type Rival = promise | pin | untick
 
 test "of two changes at once that each need the last hook-up, just one succeeds" {
   rival: Rival = each(:promise, :pin, :untick)
-  helpers_turn = each(0, 1)
   play(() => {
     (Pair { farmer, anns_id, .. }, (helper, _)) = (evans_promised(), invited("huw", :helper))
     bos_id = book(farmer, "Bo", needs_hook_up)
@@ -79,20 +77,9 @@ test "of two changes at once that each need the last hook-up, just one succeeds"
       :untick => unticking(2, :hook_up)
     }
 
-    statuses = simulate(only: [], () => {
-      tasks.map_index(2, i => {
-        reply = if i == helpers_turn {
-          helper.post_call(promising(anns_id, :hook_up))
-        } else {
-          farmer.post_call(call)
-        }
-
-        reply.status()
-      })
-    })
-
+    statuses = race(helper.new_call(promising(anns_id, :hook_up)), farmer.new_call(call))
     expect statuses.sorted() == [200, 400]
-    expect promised(farmer)[1].has(:hook_up) == (statuses[helpers_turn] == 200)
+    expect promised(farmer)[1].has(:hook_up) == (statuses[0] == 200)
     expect suggested(farmer)[0] is 1 | 2
   })
 }

@@ -4,11 +4,10 @@ import server/scenarios { TestClient, checkpoint, wait }
 import ../share/answers { Answers }
 import ../share/features { Feature }
 import ./helpers {
-  answer, book_camper, confirming, inbox, needs_hook_up, promising, signed_in, taking_back, ticking,
-  unticking, with_mail_deferred,
+  answer, book_camper, confirm_on, confirming, inbox, needs_hook_up, promising, signed_in,
+  taking_back, ticking, unticking, with_mail_deferred,
 }
 import ./main { play }
-import ./plans
 
 with scenarios, test_tabs
 
@@ -22,10 +21,7 @@ fn bo_and_cy() -> Campers {
   farmer.send(ticking(5, :hook_up))
   (bo, bos_id) = book_camper(farmer, "Bo", needs_hook_up)
   (cy, cys_id) = book_camper(farmer, "Cy", needs_hook_up)
-  farmer.send(Server.plans.set_pin(bos_id, 2))
-  farmer.send(Server.plans.set_pin(cys_id, 3))
-  farmer.send(confirming(farmer))
-  for id in [bos_id, cys_id] { farmer.send(Server.plans.set_pin(id, none)) }
+  confirm_on(farmer, [bos_id, cys_id], [2, 3])
   wait(1m)
   Campers { farmer, bo, bos_id, cy, cys_id }
 }

@@ -1,5 +1,4 @@
 import calls
-import tasks
 import test_tabs { BrowserTab, css }
 import server/scenarios { kill, start, wait }
 import ../share/answers { Answers }
@@ -7,8 +6,8 @@ import ../share/pitches { Border }
 import ./bookings
 import ./field
 import ./helpers {
-  FullField, anns_answers, answer, book, confirming, full_field, march_12, march_5, on_the_map,
-  open_plan, pitch_of, shown_to, signed_in,
+  FullField, anns_answers, answer, at_once, book, confirming, full_field, march_12, march_5,
+  on_the_map, open_plan, pitch_of, race, shown_to, signed_in,
 }
 import ./main { play }
 import ./questionnaire
@@ -59,10 +58,7 @@ test "the menu says how many clashes each pin would lead to" with test_tabs {
 test "of five parties that are pinned to one pitch at once, only one gets it" {
   play(() => {
     FullField { farmer, ids, .. } = full_field()
-    replies = simulate(
-      only: [],
-      () => tasks.map_index(5, i => farmer.post_call(Server.plans.set_pin(ids[i], 3))),
-    )
+    replies = at_once(ids.map(id => farmer.new_call(Server.plans.set_pin(id, 3))))
     expect replies.count(reply => reply.status() == 200) == 1
     expect replies.count(reply => reply.contains("Unpin them first.")) == 4
   })
@@ -170,12 +166,9 @@ test "if answers change just as a plan is confirmed, it's either refused or mark
     FullField { farmer, ann, ids } = full_field()
     call = confirming(farmer)
     change = Server.questionnaire.save(ids[0], calls.Edit.of(anns_answers, Answers {}))
-    replies = simulate(only: [], () => {
-      tasks.map_index(2, i => if i == 0 { farmer.post_call(call) } else { ann.post_call(change) })
-    })
-
-    was_confirmed = replies[0].status() == 200
-    expect replies[1].status() == 200
+    statuses = race(farmer.new_call(call), ann.new_call(change))
+    was_confirmed = statuses[0] == 200
+    expect statuses[1] == 200
     expect shown_to(farmer).progress == if was_confirmed { :outdated } else { :unconfirmed }
     expect (pitch_of(ann) == 1) == was_confirmed
   })

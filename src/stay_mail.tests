@@ -1,12 +1,11 @@
 import calls { Seen }
-import tasks
 import server/scenarios { TestClient, checkpoint, kill, start, wait }
 import ../share/answers { Answers }
 import ../share/pitches { Pitch }
 import ./bookings
 import ./helpers {
   FullField, Mail, Pair, answer, book_camper, confirming, evans_promised, farmer_with_features,
-  full_field, inbox, invited, joined, mail_to, march_12, march_5, needs_hook_up, promising,
+  full_field, inbox, invited, joined, mail_to, march_12, march_5, needs_hook_up, promising, race,
   saved_doubles, signed_in, taking_back, with_mail_deferred, with_new_password,
 }
 import ./main { play }
@@ -265,16 +264,10 @@ test "of two campers who are promised the last hook-up at once, only the one who
     (_, bos_id) = book_camper(farmer, "Bo", needs_hook_up)
     wait(1m)
     since = checkpoint()
-    statuses = simulate(only: [], () => {
-      tasks.map_index(2, i => {
-        if i == 0 {
-          return farmer.post_call(promising(anns_id, :hook_up)).status()
-        }
-
-        helper.post_call(promising(bos_id, :hook_up)).status()
-      })
-    })
-
+    statuses = race(
+      farmer.new_call(promising(anns_id, :hook_up)),
+      helper.new_call(promising(bos_id, :hook_up)),
+    )
     expect statuses.sorted() == [200, 400]
     (winner, loser) = if statuses[0] == 200 { ("ann", "bo") } else { ("bo", "ann") }
     expect inbox(winner, since).map(about_promises) == [hook_up_promised]

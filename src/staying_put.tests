@@ -1,6 +1,5 @@
 // Keeping everyone on the pitch that they've been told.
-import calls { ExportCall, Seen }
-import tasks
+import calls { Seen }
 import server/scenarios { TestClient, checkpoint, kill, start, wait }
 import ../share/answers { Answers }
 import ../share/calendar { Friday }
@@ -8,7 +7,7 @@ import ../share/pitches { Pitch, all_pitches }
 import ./bookings
 import ./helpers {
   Trio, answer, book, confirm_on, confirmed_trio, confirming, farmer_with_row, invited,
-  keeping_everyone, march_12, march_5, minds_dogs, needs_hook_up, pins, promising, shown_to,
+  keeping_everyone, march_12, march_5, minds_dogs, needs_hook_up, pins, promising, race, shown_to,
   suggested, taking_back, ticking, told, trios_mail, with_dog,
 }
 import ./main { play }
@@ -132,31 +131,13 @@ test "nobody is pinned if that would break a promise, to a confirmed party or a 
 
 // ## At the same time
 
-// Sends the press and another call at once, and gives their statuses in that order.
-fn press_during(presser: TestClient, other: TestClient, call: ExportCall<()>) -> List<Int> {
-  pressers_turn = each(0, 1)
-  statuses = simulate(only: [], () => {
-    tasks.map_index(2, i => {
-      reply = if i == pressers_turn {
-        presser.post_call(keeping_everyone())
-      } else {
-        other.post_call(call)
-      }
-
-      reply.status()
-    })
-  })
-
-  [statuses[pressers_turn], statuses[1 - pressers_turn]]
-}
-
 test "of a press and a latecomer's pin or promise that need one pitch, just one succeeds" {
   play(() => {
     (farmer, (helper, _)) = (confirmed_trio().farmer, invited("huw", :helper))
     farmer.send(ticking(3, :hook_up))
     dis_id = book(farmer, "Di", needs_hook_up)
     call = each(Server.plans.set_pin(dis_id, 3), promising(dis_id, :hook_up))
-    statuses = press_during(helper, farmer, call)
+    statuses = race(helper.new_call(keeping_everyone()), farmer.new_call(call))
     expect statuses.sorted() == [200, 400]
     expect pins(farmer)[..3] == if statuses[0] == 200 { [1, 2, 3] } else { [0, 0, 0] }
     expect (suggested(farmer)[3] == 3) == (statuses[1] == 200)
@@ -167,7 +148,7 @@ test "if a plan that moves someone is confirmed during a press, the pins match t
   play(() => {
     (Trio { farmer, bo, ids, .. }, (helper, _)) = (confirmed_trio(), invited("huw", :helper))
     answer(bo, ids[1], minds_dogs)
-    statuses = press_during(helper, farmer, confirming(farmer))
+    statuses = race(helper.new_call(keeping_everyone()), farmer.new_call(confirming(farmer)))
     expect statuses[0] == 200 and pins(farmer) == told(farmer)
     expect told(farmer) == if statuses[1] == 200 { [1, 5, 3] } else { [1, 2, 3] }
   })

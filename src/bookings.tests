@@ -3,7 +3,7 @@ import server/scenarios { anonymous, checkpoint, wait }
 import ../share/answers { Answers }
 import ./helpers {
   FullField, answer, at_once, book, farmer_with_row, full_field, invited, joined, mail_to,
-  mailed_code, march_12, march_5, open_plan, signed_in, ticking_dog,
+  mailed_code, march_12, march_5, march_5_is_over, open_plan, signed_in, ticking_dog, wait_until,
 }
 import ./main { play }
 import ./people
@@ -90,7 +90,7 @@ test "a request is answered once, and a canceled booking stays so" {
 test "a past weekend's bookings can't be added to, accepted or canceled" {
   play(() => {
     id = joined("ann").send(Server.stays.ask(march_5, "Ann"))
-    wait(168h)
+    wait_until(march_5_is_over)
     farmer = signed_in("farmer")
     expect farmer.post_call(Server.bookings.add(march_5, "Late", none)).contains("is over")
     expect farmer.post_call(Server.bookings.accept(id)).contains("is over")

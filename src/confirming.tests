@@ -8,7 +8,7 @@ import ./bookings
 import ./field { Sign }
 import ./helpers {
   FullField, anns_answers, answer, book, confirming, farmer_with_row, full_field, march_5,
-  on_the_map, open_plan, pitch_of, signed_in,
+  march_5_is_over, on_the_map, open_plan, pitch_of, signed_in, wait_until,
 }
 import ./main { play }
 import ./plans
@@ -117,7 +117,7 @@ test "a past weekend shows where each party was, and has no buttons" {
     FullField { farmer, ids, .. } = full_field()
     farmer.send(confirming(farmer))
     farmer.send(Server.plans.set_pin(ids[0], 3))
-    wait(168h)
+    wait_until(march_5_is_over)
     tab = open_plan(signed_in("farmer"))
     expect tab.texts(css(".confirmed"))
       == ["Derwen", "Perllan", "Dôl", "Bryn", "Nant"].map(name => "Confirmed: {name}")

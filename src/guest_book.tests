@@ -2,7 +2,10 @@ import test_tabs { BrowserTab, css }
 import server/scenarios { wait }
 import ../share/calendar { weekend_name }
 import ./bookings
-import ./helpers { confirming, friday_on, full_field, joined, july_2, march_12, march_5, signed_in }
+import ./helpers {
+  confirming, friday_on, full_field, joined, july_2, march_12, march_5, march_5_is_over, signed_in,
+  wait_until,
+}
 import ./main { play }
 import ./stays
 
@@ -11,7 +14,7 @@ test "the farmer looks up a party from a past weekend" with scenarios, test_tabs
     farmer = full_field().farmer
     farmer.send(confirming(farmer))
     _ = joined("flo").send(Server.stays.ask(march_12, "Flo"))
-    wait(168h)
+    wait_until(march_5_is_over)
 
     tab = signed_in("farmer").open_tab("/guest-book")
     cells = css("tbody tr > *")

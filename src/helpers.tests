@@ -7,7 +7,8 @@ import tasks
 import test_tabs { BrowserTab, css }
 import time
 import server/scenarios {
-  Call, Checkpoint, Reply, TestClient, anonymous, as_user, becomes_true, checkpoint, set_peer, wait,
+  Call, Checkpoint, Reply, TestClient, anonymous, as_user, becomes_true, checkpoint, move_clock,
+  set_peer, wait,
 }
 import ../share/answers { Answers }
 import ../share/calendar { Friday }
@@ -27,11 +28,14 @@ import ./state { PartyName }
 import ./stays
 import ./weekends
 
-// ## Dates
+// ## Dates and the clock
 
 // The first two weekends after a scene starts.
 pub const march_5 = friday_on("2027-03-05")
 pub const march_12 = friday_on("2027-03-12")
+
+// Midnight on Sunday, which is the first moment at which that weekend is over.
+pub const march_5_is_over = moment("2027-03-08T00:00:00Z")
 
 // In summer, Wales is an hour ahead of UTC.
 pub const july_2 = friday_on("2027-07-02")
@@ -41,6 +45,13 @@ pub fn friday_on(text: Str) -> Friday {
 }
 
 pub fn moment(text: Str) -> Moment { time.parse(text) else panic("not a time") }
+
+pub fn wait_until(then: Moment) { wait(time_until(then)) }
+
+// Changes the server's date, without letting any time pass.
+pub fn set_clock(to: Moment) { move_clock(time_until(to)) }
+
+fn time_until(then: Moment) -> Duration { Duration.from_ms(then.ms() - checkpoint().at) }
 
 // ## People
 

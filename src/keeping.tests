@@ -1,11 +1,11 @@
 // Nothing that the farm does leaves a weekend with pins and promises that can't all be kept.
 import test_tabs { css }
-import server/scenarios { move_clock, wait }
+import server/scenarios
 import ./bookings
 import ./helpers {
   Pair, answer, book, both_promised, confirming, evans_promised, farmer_with_features, invited,
-  july_2, march_12, march_5, needs_hook_up, open_plan, promised, promising, race, shown_to,
-  suggested, taking_back, ticking, unticking,
+  july_2, march_12, march_5, march_5_is_over, needs_hook_up, open_plan, promised, promising, race,
+  set_clock, shown_to, suggested, taking_back, ticking, unticking, wait_until,
 }
 import ./main { play }
 import ./plans
@@ -40,9 +40,9 @@ test "a promised hook-up can't be unticked until there's another, or its weekend
     expect suggested(farmer) == [1, 4] and shown_to(farmer).clashes.is_empty()
     farmer.send(confirming(farmer))
 
-    wait(158h)  // until just after 11 on Sunday night
+    wait_until(march_5_is_over - 1h)
     expect farmer.send(unticking(1, :hook_up)) fails e and e.kind is :invalid
-    wait(1h)
+    wait_until(march_5_is_over)
     for pitch in [1, 4] { farmer.send(unticking(pitch, :hook_up)) }
     past = farmer.send(Server.weekends.one(march_5))
     expect past.parties.map(party => party.confirmed_pitch else "") == ["Derwen", "Dôl"]
@@ -89,9 +89,9 @@ test "if the clock is set back into a weekend that the field has left behind, it
   play(() => {
     Pair { farmer, anns_id, .. } = both_promised()
     stale = confirming(farmer)
-    move_clock(168h)
+    set_clock(march_5_is_over)
     farmer.send(unticking(2, :hook_up))
-    move_clock(-24h)
+    set_clock(march_5_is_over - 15h)
     expect farmer.open_tab("/weekends").texts(css(".badge")) == ["Needs another look"]
     expect open_plan(farmer).screen().contains("can no longer keep all of this weekend's promises")
     expect farmer.send(stale) fails e and e.message.starts_with("No plan keeps")

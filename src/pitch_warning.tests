@@ -4,8 +4,8 @@ import server/scenarios { TestClient, checkpoint, wait }
 import ../share/answers { Answers }
 import ../share/features { Feature }
 import ./helpers {
-  answer, book_camper, confirm_on, confirming, inbox, needs_hook_up, promising, signed_in,
-  taking_back, ticking, unticking, with_mail_deferred,
+  answer, book_camper, confirm_on, confirming, inbox, march_5_is_over, needs_hook_up, promising,
+  signed_in, taking_back, ticking, unticking, wait_until, with_mail_deferred,
 }
 import ./main { play }
 
@@ -74,7 +74,7 @@ test "unticking a promised thing on a camper's pitch warns them on their page, a
       :ticked_again => farmer.send(ticking(5, :hook_up))
       :taken_back => farmer.send(taking_back(bos_id, :hook_up))
       :need_unticked => answer(bo, bos_id, Answers {})
-      :weekend_over => wait(168h)
+      :weekend_over => wait_until(march_5_is_over)
     }
 
     page = screen_at(bo, "/stays/{bos_id}")
@@ -97,7 +97,7 @@ test "the page and the mail warn just when the pitch lacks a promise, as it stan
     for need in promised[1..] { farmer.send(promising(id, need)) }
 
     // The mail is first tried in the weekend's last minutes, or on the Monday before.
-    if is_over { wait(159h - 4m) }
+    if is_over { wait_until(march_5_is_over - 4m) }
     with_mail_deferred(() => farmer.send(promising(id, promised[0])))
     since = checkpoint()
     for feature in on_pitch { farmer.send(ticking(1, feature)) }

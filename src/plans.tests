@@ -1,13 +1,13 @@
 import calls
 import test_tabs { BrowserTab, css }
-import server/scenarios { kill, start, wait }
+import server/scenarios { kill, start }
 import ../share/answers { Answers }
 import ../share/pitches { Border }
 import ./bookings
 import ./field
 import ./helpers {
   FullField, anns_answers, answer, at_once, book, confirming, full_field, march_12, march_5,
-  on_the_map, open_plan, pitch_of, race, shown_to, signed_in,
+  march_5_is_over, on_the_map, open_plan, pitch_of, race, shown_to, signed_in, wait_until,
 }
 import ./main { play }
 import ./questionnaire
@@ -78,7 +78,7 @@ test "a camper can't pin, and nor can the farmer once the weekend is over" {
   play(() => {
     FullField { ann, ids, .. } = full_field()
     expect ann.send(Server.plans.set_pin(ids[0], 3)) fails e and e.kind is :forbidden
-    wait(168h)
+    wait_until(march_5_is_over)
     expect signed_in("farmer").post_call(Server.plans.set_pin(ids[0], 3)).contains("is over")
   })
 }
@@ -156,7 +156,7 @@ test "a plan is refused from a camper, if it's forged or for another weekend, or
     expect farmer.send(Server.plans.confirm(march_5, Seen.of(plan))) fails e
       and e.code == "changed_elsewhere"
     late = confirming(farmer)
-    wait(168h)
+    wait_until(march_5_is_over)
     expect signed_in("farmer").post_call(late).contains("is over")
   })
 }

@@ -4,8 +4,8 @@ import server/scenarios { becomes_true, checkpoint, wait }
 import ../share/answers { Answers }
 import ./helpers {
   Pair, answer, book, book_camper, both_promised, confirming, evans_promised, farmer_with_features,
-  invited, joined, mail_to, march_5, needs_hook_up, on_the_map, open_plan, pitch_of, promising,
-  suggested, unticking,
+  invited, joined, mail_to, march_5, march_5_is_over, needs_hook_up, on_the_map, open_plan,
+  pitch_of, promising, suggested, unticking, wait_until,
 }
 import ./main { play }
 import ./plans
@@ -114,7 +114,7 @@ test "an untick that's refused goes back, and a past weekend is shown as it was"
     expect tab.is_checked("Nant has an electric hook-up")
     tab.close()
 
-    wait(168h)
+    wait_until(march_5_is_over)
     for pitch in [1, 2] { farmer.send(unticking(pitch, :hook_up)) }
     past = open_plan(farmer)
     expect past.texts(css(".confirmed")) == ["Confirmed: Derwen", "Confirmed: Nant"]

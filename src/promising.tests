@@ -1,14 +1,14 @@
 // Making and ending promises. In `farmer_with_features`, 1 and 2 have a hook-up, 2 and 5 are level,
 // and 5 has room for a van.
 import calls { Seen }
-import server/scenarios { wait }
+import server/scenarios
 import ../share/answers { Answers }
 import ../share/features { Feature }
 import ./bookings
 import ./helpers {
   Pair, answer, book, both_promised, confirming, evans_promised, farmer_with_features, joined,
-  march_5, minds_dogs_needs_hook_up, needs_hook_up, promised, promising, shown_to, signed_in,
-  suggested, taking_back,
+  march_5, march_5_is_over, minds_dogs_needs_hook_up, needs_hook_up, promised, promising, shown_to,
+  signed_in, suggested, taking_back, wait_until,
 }
 import ./main { play }
 import ./stays
@@ -71,7 +71,7 @@ test "only a booked party is promised anything, and only until its weekend is ov
       farmer.send(taking_back(id, :hook_up))
     }
 
-    wait(168h)
+    wait_until(march_5_is_over)
     expect signed_in("farmer").send(taking_back(evans_id, :hook_up)) fails e
       and e.message.contains("is over")
   })

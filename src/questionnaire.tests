@@ -1,8 +1,10 @@
 import calls { Seen }
 import test_tabs { css }
-import server/scenarios { wait }
+import server/scenarios
 import ./bookings
-import ./helpers { answer, invited, joined, march_5, signed_in, ticking_dog }
+import ./helpers {
+  answer, invited, joined, march_5, march_5_is_over, signed_in, ticking_dog, wait_until,
+}
 import ./main { play }
 import ./people
 import ./stays
@@ -84,7 +86,7 @@ test "answers can't be saved once the weekend is over, or the stay is withdrawn"
     expect ann.send(ticking_dog(withdrawn)) fails e and e.kind is :not_found
 
     id = ann.send(Server.stays.ask(march_5, "Ann"))
-    wait(168h)
+    wait_until(march_5_is_over)
     expect ann.send(ticking_dog(id)) fails e and e.message.contains("is over")
   })
 }

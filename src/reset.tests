@@ -37,6 +37,8 @@ test "a mailed link replaces a forgotten password, and works once" with scenario
 
 // ## Invitations that have expired
 
+const week = 168h
+
 fn forgot(name: Str) -> Reply {
   anonymous().post_call(Server.reset.send_link("{name}@example.com"))
 }
@@ -112,7 +114,7 @@ test "an invitee gets in if the invitation is under a week old, or they're a cam
   set_time_limit(5m)
   role = Role.all[each(0..Role.all.size)]
   standing = Standing.all[each(0..Standing.all.size)]
-  age = each(1h, 167h, 169h, 2880h)
+  age = each(1h, week - 1h, week + 1h, 2880h)
   play(() => {
     farmer = signed_in("farmer")
     farmer.send(Server.people.invite("ann", "ann@example.com", :camper))
@@ -133,13 +135,13 @@ test "an invitee gets in if the invitation is under a week old, or they're a cam
     if standing is :enabled_again { farmer.send(Server.people.set_disabled(anns_id, false)) }
     wait(age)
 
-    // 5–7 March is over 159 hours after a scene starts.
+    // Only the first of those ages comes before 5–7 March is over.
     is_coming =
       standing is :booked | :enabled_again or (standing is :booked_for_march and age == 1h)
     is_booked_camper = role is :camper and is_coming
 
     // Disabling someone ends their invitation.
-    is_fresh = age < 168h and standing is not (:disabled | :enabled_again)
+    is_fresh = age < week and standing is not (:disabled | :enabled_again)
     expect join_refusal("ann").contains("Forgot your password?") == is_booked_camper
     expect gets_in("ann") == (is_booked_camper or is_fresh)
   })
@@ -190,10 +192,10 @@ test "the farm's own invitation counts toward the ten minutes, and its link stil
 test "a link that's asked for in an invitation's last minutes lasts a week more" with scenarios {
   play(() => {
     book_ann()
-    wait(168h - 2m)
+    wait(week - 2m)
     since = checkpoint()
     _ = forgot("ann")
-    wait(167h)
+    wait(week - 1h)
     expect anonymous()
       .send(Server.reset.set_password(mailed_code("ann", since), "a-password")) succeeds
   })

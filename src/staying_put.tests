@@ -1,14 +1,14 @@
 // Keeping everyone on the pitch that they've been told.
 import calls { Seen }
-import server/scenarios { TestClient, checkpoint, kill, start, wait }
+import server/scenarios { TestClient, checkpoint, kill, start }
 import ../share/answers { Answers }
 import ../share/calendar { Friday }
 import ../share/pitches { Pitch, all_pitches }
 import ./bookings
 import ./helpers {
   Trio, answer, book, confirm_on, confirmed_trio, confirming, farmer_with_row, invited,
-  keeping_everyone, march_12, march_5, minds_dogs, needs_hook_up, pins, promising, race, shown_to,
-  suggested, taking_back, ticking, told, trios_mail, with_dog,
+  keeping_everyone, march_12, march_5, march_5_is_over, minds_dogs, needs_hook_up, pins, promising,
+  race, shown_to, suggested, taking_back, ticking, told, trios_mail, wait_until, with_dog,
 }
 import ./main { play }
 import ./plans
@@ -88,9 +88,9 @@ test "a press is refused from a camper or once it's over, and leaves other weeke
     farmer.send(Server.plans.keep_everyone(march_12))
     expect weekend(farmer, march_5) == first and weekend(farmer, march_12) == second
 
-    wait(158h)  // until just after 11 on Sunday night
+    wait_until(march_5_is_over - 1h)
     if each(true, false) { farmer.send(keeping_everyone()) }
-    wait(1h)
+    wait_until(march_5_is_over)
     expect farmer.send(keeping_everyone()) fails e
       and e.message == "That weekend is over, so it can't be changed."
     expect weekend(farmer, march_12) == second

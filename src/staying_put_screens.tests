@@ -5,8 +5,9 @@ import server/scenarios { becomes_true, checkpoint, wait }
 import ../share/answers { Answers }
 import ./bookings
 import ./helpers {
-  Trio, answer, book, confirm_on, confirmed_trio, invited, march_12, minds_dogs, needs_hook_up,
-  on_the_map, open_plan, pins, pitch_of, ticking, told, trios_mail, with_dog,
+  Trio, answer, book, confirm_on, confirmed_trio, invited, march_12, march_5_is_over, minds_dogs,
+  needs_hook_up, on_the_map, open_plan, pins, pitch_of, ticking, told, trios_mail, wait_until,
+  with_dog,
 }
 import ./main { play }
 import ./plans
@@ -125,10 +126,10 @@ test "there's no button without a confirmed plan, or once the weekend is over" {
     expect unconfirmed.is_visible("Confirm this plan") and not unconfirmed.is_visible(keep)
     unconfirmed.close()
 
-    wait(158h)  // until just after 11 on Sunday night
+    wait_until(march_5_is_over - 1h)
     older = open_plan(farmer)
     older.set_network(:offline)
-    wait(1h)
+    wait_until(march_5_is_over)
     older.click(keep)
     older.set_network(:ok)
     expect becomes_true(

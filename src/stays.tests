@@ -1,9 +1,10 @@
 import test_tabs { css, open_tab }
-import server/scenarios { TestClient, checkpoint, move_clock, wait }
+import server/scenarios { TestClient, wait }
 import ./bookings
 import ./guest_book
 import ./helpers {
-  friday_on, invited, join_by_form, joined, july_2, march_12, march_5, moment, signed_in,
+  friday_on, invited, join_by_form, joined, july_2, march_12, march_5, march_5_is_over, moment,
+  set_clock, signed_in, wait_until,
 }
 import ./main { play }
 import ./plans
@@ -54,7 +55,7 @@ test "a stay that's over is listed last, and can't be withdrawn" {
   play(() => {
     ann = joined("ann")
     for friday in [march_5, march_12] { _ = ann.send(Server.stays.ask(friday, "Ann")) }
-    wait(168h)
+    wait_until(march_5_is_over)
     listed = ann.send(Server.stays.mine())
     expect listed.map(stay => (stay.friday, stay.is_over)) == [(march_12, false), (march_5, true)]
     expect ann.send(Server.stays.withdraw(Seen.of(listed[1]))) fails e
@@ -74,10 +75,6 @@ test "a camper can't open or withdraw someone else's stay" {
 
 // ## A stay that has begun
 
-fn set_clock(to: Str) {
-  move_clock(Duration.from_ms(moment(to).ms() - checkpoint().at))
-}
-
 fn withdraw_only_stay(camper: TestClient) {
   camper.send(Server.stays.withdraw(Seen.of(camper.send(Server.stays.mine())[0])))
 }
@@ -88,17 +85,17 @@ fn guests(farmer: TestClient) -> List<(Text, Status)> {
 
 test "from the start of Saturday in Wales, only the farm cancels a booked stay" {
   play(() => {
-    set_clock("2027-07-02T22:00:00Z")
+    set_clock(moment("2027-07-02T22:00:00Z"))
     (farmer, ann, bo, di) = (signed_in("farmer"), joined("ann"), joined("bo"), joined("di"))
     for name in ["Ann", "Bo"] {
       _ = farmer.send(Server.bookings.add(july_2, name, "{name}@example.com"))
     }
 
     _ = di.send(Server.stays.ask(july_2, "Di"))
-    set_clock("2027-07-02T22:59:00Z")
+    set_clock(moment("2027-07-02T22:59:00Z"))
     withdraw_only_stay(ann)
 
-    set_clock("2027-07-02T23:00:00Z")
+    set_clock(moment("2027-07-02T23:00:00Z"))
     expect withdraw_only_stay(bo) fails e and e.message == speak_to_the_farm
     withdraw_only_stay(di)
     expect guests(farmer) == [("Bo", :booked)]
@@ -115,7 +112,7 @@ test "on Sunday, a booked stay's page says to speak to the farm, and the others 
   status: Status = each(:asked, :booked, :canceled)
   role: Role = each(:camper, :helper)
   play(() => {
-    set_clock("2027-07-04T12:00:00Z")
+    set_clock(moment("2027-07-04T12:00:00Z"))
     (farmer, (bo, _)) = (signed_in("farmer"), invited("bo", role))
     id = bo.send(Server.stays.ask(july_2, "Bo"))
     if status is :booked { farmer.send(Server.bookings.accept(id)) }
@@ -128,7 +125,7 @@ test "on Sunday, a booked stay's page says to speak to the farm, and the others 
       == (status is :booked)
 
     // By Monday, the farm can't cancel it either.
-    set_clock("2027-07-04T23:00:00Z")
+    set_clock(moment("2027-07-04T23:00:00Z"))
     tab.reload()
     expect tab.is_visible("2–4 July 2027") and not tab.is_visible(speak_to_the_farm)
   })
@@ -137,12 +134,12 @@ test "on Sunday, a booked stay's page says to speak to the farm, and the others 
 test "a press on Friday's screen is refused in the same words on Saturday" with test_tabs {
   is_refreshed_meanwhile = each(false, true)
   play(() => {
-    set_clock("2027-07-02T22:55:00Z")
+    set_clock(moment("2027-07-02T22:55:00Z"))
     (farmer, bo) = (signed_in("farmer"), joined("bo"))
     id = farmer.send(Server.bookings.add(july_2, "Bo", "bo@example.com")).id
     tab = bo.open_tab("/stays/{id}")
     tab.click("Cancel this stay")
-    set_clock("2027-07-02T23:00:00Z")
+    set_clock(moment("2027-07-02T23:00:00Z"))
     if is_refreshed_meanwhile {
       farmer.send(Server.plans.set_pin(id, 1))
       wait(15s)

@@ -1,8 +1,10 @@
 import test_tabs { css }
-import server/scenarios
+import server/scenarios { checkpoint }
+import ../share/answers { Answers }
 import ./bookings
 import ./helpers {
-  farmer_with_features, farmer_with_row, invited, joined, march_5, signed_in, ticking, unticking,
+  book_camper, confirm_on, farmer_with_features, farmer_with_row, invited, joined, mail_to, march_5,
+  march_5_is_over, open_plan, set_sign, signed_in, ticking, unticking, wait_until,
 }
 import ./main { play }
 
@@ -82,5 +84,21 @@ test "neither a helper nor a camper can change the field" with test_tabs {
       expect client.send(Server.field.set_adjoining(all_borders[0], true)) fails e
         and e.kind is :forbidden
     }
+  })
+}
+
+test "renaming a pitch renames it in a past weekend too, and mails nobody" with test_tabs {
+  play(() => {
+    farmer = signed_in("farmer")
+    (ann, id) = book_camper(farmer, "Ann", Answers {})
+    confirm_on(farmer, [id], [1])
+    wait_until(march_5_is_over)
+    since = checkpoint()
+    set_sign(farmer, 1, Sign { name: "Oak" })
+    expect mail_to("ann", since).is_empty()
+    expect open_plan(farmer).texts(css(".confirmed")) == ["Confirmed: Oak"]
+    expect farmer.open_tab("/guest-book").texts(css("tbody tr > *"))
+      == ["Ann", "5–7 March 2027", "ann@example.com", "Booked", "Oak"]
+    expect ann.open_tab("/").is_visible("Ann · Pitch 1, Oak")
   })
 }

@@ -17,7 +17,7 @@ import ../share/joining { anyone_may_join }
 import ../share/pitches { Pitch, all_borders }
 import ./account
 import ./bookings
-import ./field
+import ./field { Sign }
 import ./people
 import ./planning { Suggestion }
 import ./plans
@@ -196,6 +196,11 @@ pub fn ticking(pitch: Pitch, feature: Feature) -> ExportCall<()> {
 
 pub fn unticking(pitch: Pitch, feature: Feature) -> ExportCall<()> {
   Server.field.set_feature(PitchFeature { pitch, feature }, false)
+}
+
+pub fn set_sign(farmer: TestClient, pitch: Pitch, sign: Sign) {
+  shown = farmer.send(Server.field.ground()).signs[pitch - 1]
+  _ = farmer.send(Server.field.set_sign(pitch, Edit.of(shown, sign)))
 }
 
 // ## Bookings and answers

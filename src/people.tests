@@ -1,13 +1,16 @@
-import test_tabs
+import test_tabs { css }
 import server/scenarios { PeerResponse, anonymous, becomes_true, checkpoint, set_peer, start, wait }
 import ./bookings
 import ./guest_book
 import ./helpers {
-  confirming, id_of, inbox_now, invited, mail_to, mailed_code, march_12, march_5, signed_in,
-  with_mail_deferred,
+  book, book_camper, confirm_on, confirming, farmer_with_row, id_of, inbox_now, invited, mail_to,
+  mailed_code, march_12, march_5, march_5_is_over, minds_dogs, open_plan, signed_in, wait_until,
+  with_dog, with_mail_deferred,
 }
 import ./main { play }
 import ./people
+import ./plans
+import ./questionnaire
 import ./reset
 
 test "a farmer invites someone as a helper, demotes them, and disables them"
@@ -207,5 +210,37 @@ test "a helper can invite a camper again, but not a farmer, or someone who has a
     huw.send(Server.people.invite_again(id_of(huw, "bo")))
     expect huw.send(Server.people.invite_again(id_of(huw, "fay"))) fails e and e.kind is :forbidden
     expect huw.send(Server.people.invite_again(anns_id)) fails e and e.code == "taken"
+  })
+}
+
+test "a disabled camper's answers still count, and are theirs again once they're enabled"
+    with scenarios, test_tabs {
+  play(() => {
+    farmer = farmer_with_row()
+    (_, anns_id) = book_camper(farmer, "Ann", with_dog)
+    farmer.send(Server.plans.set_pin(anns_id, 1))
+    farmer.send(Server.plans.set_pin(book(farmer, "Bo", minds_dogs), 2))
+    office = farmer.open_tab("/people")
+    for control in ["Change ann@example.com", "Disable"] { office.click(control) }
+    expect anonymous().send(Server.account.sign_in("ann@example.com", "a-password")) fails _
+    expect open_plan(farmer).texts(css(".clashes li")) == ["Bo would mind a dog from Ann"]
+
+    for control in ["Change ann@example.com", "Enable"] { office.click(control) }
+    expect signed_in("ann").send(Server.questionnaire.saved(anns_id)) == with_dog
+  })
+}
+
+test "deleting an unused invitation after the stay leaves the stay in the guest book"
+    with scenarios, test_tabs {
+  play(() => {
+    farmer = signed_in("farmer")
+    id = farmer.send(Server.bookings.add(march_5, "Cy", "cy@example.com")).id
+    confirm_on(farmer, [id], [1])
+    wait_until(march_5_is_over)
+    office = farmer.open_tab("/people")
+    for control in ["Change cy@example.com", "Delete"] { office.click(control) }
+    expect office.texts(css(".list small")) == ["farmer@example.com"]
+    office.click("Guest book")
+    expect office.texts(css("tbody tr > *")) == ["Cy", "5–7 March 2027", "", "Booked", "Derwen"]
   })
 }

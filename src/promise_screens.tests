@@ -5,7 +5,7 @@ import ../share/answers { Answers }
 import ./helpers {
   Pair, answer, book, book_camper, both_promised, confirming, evans_promised, farmer_with_features,
   invited, joined, mail_to, march_5, march_5_is_over, needs_hook_up, on_the_map, open_plan,
-  pitch_of, promising, suggested, unticking, wait_until,
+  pitch_of, promising, shown_to, suggested, taking_back, ticking, told, unticking, wait_until,
 }
 import ./main { play }
 import ./plans
@@ -184,5 +184,21 @@ test "a request's needs are judged together, and against the pins and the room t
     for _ in 0..3 { _ = book(farmer, "By phone", Answers {}) }
     full = "Their needs couldn't be promised while the field is full"
     expect open_plan(farmer).texts(css(".prospect")) == [full, full]
+  })
+}
+
+test "the farm is asked to look again once a confirmed clash can be avoided" {
+  play(() => {
+    Pair { farmer, ann, anns_id, .. } = both_promised()
+    farmer.send(confirming(farmer))
+    expect told(farmer) == [1, 2] and shown_to(farmer).clashes.size == 1
+    farmer.send(each(taking_back(anns_id, :hook_up), ticking(3, :hook_up)))
+
+    tab = farmer.open_tab("/weekends")
+    expect tab.texts(css(".badge")) == ["Needs another look"]
+    tab.click("5–7 March 2027")
+    expect tab.is_visible("No clashes")
+    expect tab.texts(css(".changes li")) == ["Ann would move from Nant to Bryn"]
+    expect pitch_of(ann) == 2
   })
 }

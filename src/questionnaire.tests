@@ -3,10 +3,12 @@ import test_tabs { css }
 import server/scenarios
 import ./bookings
 import ./helpers {
-  answer, invited, joined, march_5, march_5_is_over, signed_in, ticking_dog, wait_until,
+  answer, confirming, invited, joined, march_5, march_5_is_over, needs_hook_up, promising,
+  signed_in, ticking, ticking_dog, wait_until, with_dog,
 }
 import ./main { play }
 import ./people
+import ./plans
 import ./stays
 import ./weekends
 
@@ -128,5 +130,22 @@ test "ticks that aren't saved yet are still there after a look at the other stay
     tab = ann.open_tab("/stays/{ann.send(Server.stays.ask(march_5, "Ann"))}")
     for control in ["Bring a dog", "All your stays", "5–7 March 2027"] { tab.click(control) }
     expect tab.is_checked("Bring a dog")
+  })
+}
+
+test "a helper can book, promise, pin and confirm their own stay, and nobody else answers for it"
+    with test_tabs {
+  play(() => {
+    (farmer, (huw, _)) = (signed_in("farmer"), invited("huw", :helper))
+    farmer.send(ticking(4, :hook_up))
+    id = huw.send(Server.bookings.add(march_5, "Huw", "huw@example.com")).id
+    answer(huw, id, needs_hook_up)
+    huw.send(promising(id, :hook_up))
+    huw.send(Server.plans.set_pin(id, 4))
+    huw.send(confirming(huw))
+    expect huw.open_tab("/stays/{id}").texts(css(".signpost, .needs .badge"))
+      == ["Pitch 4 · Dôl", "Promised"]
+    expect farmer.send(Server.questionnaire.save(id, Edit.of(needs_hook_up, with_dog))) fails e
+      and e.message == "Only Huw can change their answers."
   })
 }

@@ -1,12 +1,14 @@
 import calls { Seen }
 import server/scenarios { TestClient, checkpoint, kill, start, wait }
 import ../share/answers { Answers }
+import ../share/features { Feature }
 import ../share/pitches { Pitch }
 import ./bookings
+import ./field { Sign }
 import ./helpers {
   FullField, Mail, Pair, answer, book_camper, confirming, evans_promised, farmer_with_features,
   full_field, inbox, invited, joined, mail_to, march_12, march_5, needs_hook_up, promising, race,
-  saved_doubles, signed_in, taking_back, with_mail_deferred, with_new_password,
+  saved_doubles, set_sign, signed_in, taking_back, ticking, with_mail_deferred, with_new_password,
 }
 import ./main { play }
 import ./plans
@@ -272,5 +274,26 @@ test "of two campers who are promised the last hook-up at once, only the one who
     (winner, loser) = if statuses[0] == 200 { ("ann", "bo") } else { ("bo", "ann") }
     expect inbox(winner, since).map(about_promises) == [hook_up_promised]
     expect inbox(loser, since).is_empty()
+  })
+}
+
+test "a mail gives the pitch, its directions and every promise, in the questionnaire's order" {
+  play(() => {
+    farmer = signed_in("farmer")
+    set_sign(farmer, 1, Sign { name: "Derwen", directions: "Past the gate." })
+    for feature in Feature.all { farmer.send(ticking(1, feature)) }
+    (_, id) = book_camper(farmer, "Ann", Answers { needs: Feature.all.list() })
+    since = checkpoint()
+    for need in [Feature.van_room, :level_ground, :hook_up] { farmer.send(promising(id, need)) }
+    farmer.send(confirming(farmer))
+
+    newest = inbox("ann", since).last() else panic("no mail came")
+    expect newest.subject == "Your stay at Five Pitches, 5–7 March 2027"
+    expect newest.lines() == [
+      "You're on pitch 1, Derwen.",
+      "Past the gate.",
+      "For this stay, we promise you an electric hook-up and level ground and room for a van.",
+    ]
+    expect newest.body.trim().ends_with("\nhttps://app.example/stays/{id}")
   })
 }

@@ -1,12 +1,13 @@
-// What someone has entered survives a slip, whichever form it's in.
+// What someone has entered survives a slip, whichever form it's in, and how much they may enter.
 import test_tabs { BrowserTab, css }
 import server/scenarios
 import ../share/answers { Answers }
 import ./bookings
-import ./helpers { answer, joined, march_5, sign_in_by_form, signed_in }
+import ./helpers { answer, joined, march_5, open_plan, sign_in_by_form, signed_in }
 import ./main { play }
 import ./questionnaire
 import ./stays
+import ./weekends
 
 with scenarios, test_tabs
 
@@ -94,5 +95,36 @@ test "a click beside a dialog loses nothing that was typed in it" {
     make_slip(tab, :click_outside)
     open_dialog(tab, button)
     expect tab.value(label) == "Half typed"
+  })
+}
+
+// ## The longest texts
+
+// Each "ŵ" takes two bytes, so a limit that counted bytes would refuse these.
+fn save_longest(tab: BrowserTab, label: Str, limit: Size, button: Str, refusal: Str) {
+  tab.type(label, "ŵ".repeat(limit + 1))
+  tab.click(button)
+  expect tab.is_visible(refusal)
+  tab.type(label, "ŵ".repeat(limit))
+  tab.click(button)
+}
+
+test "a name, a note and directions are saved up to their limits, and refused with one more" {
+  play(() => {
+    farmer = signed_in("farmer")
+    tab = open_plan(farmer)
+    tab.click("Add a booking")
+    save_longest(tab, "Party's name", 40, "Book them in", "Enter a name of up to 40 characters.")
+    tab.click("Answer for {"ŵ".repeat(40)}")
+    note_label = "Anything else the farm should know?"
+    save_longest(tab, note_label, 300, "Save answers", "Keep the note to 300 characters.")
+    tab.visit("/field")
+    tab.click("Edit Bryn")
+    save_longest(tab, "How to find it", 200, "Save", "Keep the directions to 200 characters.")
+
+    weekend = farmer.send(Server.weekends.one(march_5))
+    expect weekend.parties.map(party => party.name) == ["ŵ".repeat(40)]
+    expect weekend.parties[0].answers?.note == "ŵ".repeat(300)
+    expect weekend.ground.signs[2].directions == "ŵ".repeat(200)
   })
 }

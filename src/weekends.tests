@@ -1,7 +1,7 @@
 import test_tabs { css }
-import server/scenarios
+import server/scenarios { checkpoint }
 import ./bookings
-import ./helpers { answer, friday_on, joined, march_5, signed_in }
+import ./helpers { answer, friday_on, full_field, joined, mail_to, march_5, open_plan, signed_in }
 import ./main { play }
 import ./stays
 
@@ -60,5 +60,23 @@ test "a request waits while the field is full, and can be accepted or declined" 
     expect tab.texts(css(".party h3")) == ["Party 1", "Party 3", "Party 4", "Party 5", "Ann"]
     expect ann.open_tab("/").is_visible("You're booked")
     expect bo.open_tab("/").is_visible("Canceled by the farm")
+  })
+}
+
+test "a cancellation lets the farm accept a waiting request, and its camper isn't told"
+    with test_tabs {
+  play(() => {
+    (farmer, flo) = (full_field().farmer, joined("flo"))
+    since = checkpoint()
+    _ = flo.send(Server.stays.ask(march_5, "Flo"))
+    tab = open_plan(farmer)
+    requests = css("section:last-of-type :is(h2, h3)")
+    expect tab.texts(requests) == ["Waiting for a cancellation", "Flo"]
+    expect not tab.is_visible("Accept Flo")
+
+    for button in ["Cancel Bo", "Yes, cancel"] { tab.click(button) }
+    expect tab.texts(requests) == ["Asking to come", "Flo"] and tab.is_visible("Accept Flo")
+    expect mail_to("flo", since).is_empty()
+    expect flo.open_tab("/").is_visible("Waiting for the farm")
   })
 }

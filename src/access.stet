@@ -2,7 +2,6 @@
 // test the user themselves.
 import calls
 import server/backend { Staff, User }
-import server/members { Member }
 import server/private_rows
 import ../share/answers { Answers }
 import ../share/calendar { Friday }
@@ -11,14 +10,6 @@ import ./state { Booking, State }
 
 pub fn is_staff(user: User) -> Bool { user.role >= Role.helper.rank() }
 pub fn is_farmer(user: User) -> Bool { user.role >= Role.farmer.rank() }
-
-// Otherwise a booked camper could be locked out, and nobody else can answer for them.
-pub fn may_renew_invitation(db: State, member: Member, now: Moment) -> Bool {
-  member.invited
-    and not member.disabled
-    and member.role == Role.camper.rank()
-    and db.has_coming_booking(member.id, now)
-}
 
 // The user's own bookings, each with its id.
 pub fn own_bookings(db: State, user: User) -> List<(Text, Booking)> {

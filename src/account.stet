@@ -22,9 +22,6 @@ export query me(user: User, db: State) -> Me {
   }
 }
 
-const ask_for_a_link = "You're already booked in. "
-  + `For a link to choose a password, press Back, and then "Forgot your password?".`
-
 // The page calls this twice: the first call mails a code, and the second brings it. Without that, a
 // stranger could take someone's address, and be given their records by staff who go by it. The
 // function that's passed last runs in the transaction that adds the user. It can refuse them or
@@ -43,12 +40,7 @@ export mutation join(
   backend.sign_up_with_code(edit session, email, password, code, database, (draft, user) => {
     draft.state.names.insert(user.id, name)
   }) catch CallError(refusal) {
-    // Only the address's owner is refused as invited, since that takes the code.
-    if refusal.code == "invited" and invitations.renewer(email) is not none {
-      fail CallError { ..refusal, message: ask_for_a_link }
-    }
-
-    fail refusal
+    fail invitations.with_advice(refusal, email)
   }
 }
 

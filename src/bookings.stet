@@ -7,7 +7,6 @@ import ../share/pitches { pitch_count }
 import ./access
 import ./account_mail
 import ./invitations
-import ./roles { Role }
 import ./season
 import ./state { Booking, PartyName, State, Status }
 import ./stay_mail
@@ -40,7 +39,9 @@ NewBooking is backend.Change {
     claim if succeeds {
       match db.bookings.row(result.id)?.camper_id {
         none => @email is none
-        some(owner) => any account_for(_, _, _, _, _) returned account { account == owner }
+        some(owner) => any invitations.account_to_book(_, _, _, _, _) returned account {
+          account == owner
+        }
       }
     }
 
@@ -56,7 +57,7 @@ NewBooking is backend.Change {
 
     season.check_open(@friday, tx.now)
     camper_id = if @email is some(email) {
-      account_for(staff, edit db, edit tx, unicode.trim(email), @name)
+      invitations.account_to_book(staff, edit db, edit tx, unicode.trim(email), @name)
     } else {
       none
     }
@@ -82,21 +83,6 @@ NewBooking is backend.Change {
     stay_mail.queue(edit tx, id, booking)
     Added { id, asked_as: none }
   }
-}
-
-// A camper who has yet to accept an invitation is sent another, since theirs may have expired.
-fn account_for(staff: Staff, edit db: State, edit tx: Tx, email: Str, name: PartyName) -> Text {
-  if tx.members.by_name(email) is some(known) {
-    if known.disabled {
-      fail calls.invalid("That person's account is disabled.", field: "email")
-    }
-
-    if not known.invited or known.role != Role.camper.rank() { return known.id }
-  }
-
-  member = invitations.send(staff, edit db, edit tx, email)
-  if not db.names.has(member.id) { db.names.insert(member.id, name) }
-  member.id
 }
 
 fn check_has_room(db: State, friday: Friday) {

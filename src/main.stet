@@ -24,10 +24,10 @@ import ./state { database }
 // Only access.answers_of can look inside a party's saved answers.
 claim never uses private_rows.read_as except [access.answers_of]
 
-// A mail gets its address from the account as it's sent. So only people.withdraw removes one, and
-// that claims to lose no mail.
-claim never uses members.withdraw_invitation except [people.withdraw]
-claim never uses members.remove_account except [people.withdraw]
+// A mail gets its address from the account as it's sent. So only invitations.withdraw removes one,
+// and that claims to lose no mail.
+claim never uses members.withdraw_invitation except [invitations.withdraw]
+claim never uses members.remove_account except [invitations.withdraw]
 
 // Only the farm sends an invitation, and only invitations.renew brings one back without it.
 claim never uses password_reset.invite except [invitations.send]

@@ -1,3 +1,4 @@
+import calls { Seen }
 import test_tabs { css }
 import server/scenarios { PeerResponse, anonymous, becomes_true, checkpoint, set_peer, start, wait }
 import ./bookings
@@ -75,7 +76,7 @@ test "an invitation can't be deleted while its booking stands" with scenarios {
     booking_id = farmer.send(Server.bookings.add(march_5, "Ann", "ann@example.com")).id
     deleting = Server.people.withdraw(id_of(farmer, "ann"))
     expect farmer.send(deleting) fails e and e.message == "They have a booking. Cancel that first."
-    farmer.send(Server.bookings.cancel(booking_id, calls.Seen.of(:booked)))
+    farmer.send(Server.bookings.cancel(booking_id, Seen.of(:booked)))
     wait(1m)  // for her mail to go
     farmer.send(deleting)
   })
@@ -87,7 +88,7 @@ test "a canceled camper whose mail is deferred is still told, though the farm pr
     (farmer, since) = (signed_in("farmer"), checkpoint())
     id = farmer.send(Server.bookings.add(march_5, "Cy", "cy@example.com")).id
     farmer.send(confirming(farmer))
-    with_mail_deferred(() => farmer.send(Server.bookings.cancel(id, calls.Seen.of(:booked))))
+    with_mail_deferred(() => farmer.send(Server.bookings.cancel(id, Seen.of(:booked))))
     office = farmer.open_tab("/people")
     for control in ["Change cy@example.com", "Delete"] { office.click(control) }
     refusal = office.screen()
@@ -117,9 +118,7 @@ test "however the relay fails, Delete waits until a canceled camper's mail has g
     wait(1m)
     (deleting, since) = (Server.people.withdraw(id_of(farmer, "cy")), checkpoint())
     set_peer("smtp", trouble)
-    for id in ids {
-      farmer.send(Server.bookings.cancel(id, calls.Seen.of(:booked)))
-    }
+    for id in ids { farmer.send(Server.bookings.cancel(id, Seen.of(:booked))) }
 
     wait(lasts)
     set_peer("smtp", :ok)
@@ -143,7 +142,7 @@ test "Delete isn't held up by a mail that has been given up, or by someone else'
     wait(1m)
     (trouble, until_given_up): (PeerResponse, Duration) = each((:status(550), 1m), (:down, 73h))
     set_peer("smtp", trouble)
-    farmer.send(Server.bookings.cancel(id, calls.Seen.of(:booked)))
+    farmer.send(Server.bookings.cancel(id, Seen.of(:booked)))
     wait(until_given_up)
     set_peer("smtp", :status(451))
     _ = farmer.send(Server.bookings.add(march_5, "Bo", "bo@example.com"))

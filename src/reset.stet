@@ -8,12 +8,7 @@ import ./state { database }
 // This succeeds whether or not the address has an account, so it can't be used to look for members.
 export mutation send_link(edit session: Session, email: Text) by anyone {
   account_mail.check_can_send()
-
-  // `request` never outlasts the invitation, so a booked camper's is renewed instead. It's still
-  // called, for nobody, since its limit on requests has to be the same for every address.
-  renewer = invitations.renewer(email)
-  backend_password_reset.request(session, if renewer is none { email } else { "" }, database)
-  invitations.ask_to_renew(renewer)
+  invitations.ask_for_link(session, email)
 }
 
 // A link works once. This signs the member out everywhere, and doesn't sign them in.

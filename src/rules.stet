@@ -17,9 +17,8 @@ pub fn only_own_name(before: State, after: State, tx: Tx) -> Bool {
 
 pub fn only_farm_invites(before: State, after: State, tx: Tx) -> Bool {
   is_by_staff(tx) or after.invited_at.all_changes(before.invited_at, (id, _, new_row) => {
-    new_row == tx.now
-      and before.has_coming_booking(id, tx.now)
-      and not before.was_just_invited(id, tx.now)
+    is_too_soon = before.invited_at.get(id) is some(last) and last <= tx.now < last + 10m
+    new_row == tx.now and before.has_coming_booking(id, tx.now) and not is_too_soon
   })
 }
 

@@ -156,11 +156,6 @@ pub fn State.has_coming_booking(self, camper_id: Str, now: Moment) -> Bool {
     .any(((_, booking)) => booking.status is :booked and not season.is_over(booking.friday, now))
 }
 
-// A time that's still to come doesn't count, so a clock that was fast locks nobody out.
-pub fn State.was_just_invited(self, user_id: Str, now: Moment) -> Bool {
-  @invited_at.get(user_id) is some(last) and last <= now < last + 10m
-}
-
 // What this booking's party last saved. Only claims can use it, and code asks `access.answers_of`.
 pub spec fn State.saved_answers(self, id: Str) -> Answers? {
   stored = try @answers.row(id)

@@ -167,8 +167,8 @@ const reading_no_bookings = """
   live
   """
 
-// These look at whether an address is booked, but use ports, so they have no proof. reset.tests
-// shows that only the address's owner can tell.
+// These look at whether an address is booked, but use ports, so they have no proof.
+// invitations.tests shows that only the address's owner can tell.
 const tested_private = "account/join reset/send_link"
 
 test "no export that a camper can call is left out of the proof of privacy" with scenarios {

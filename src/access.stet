@@ -25,6 +25,10 @@ pub fn own_bookings(db: State, user: User) -> List<(Text, Booking)> {
   db.bookings.all_with_key(it => it.camper, user.id).to_list()
 }
 
+pub fn own_bookings_on(db: State, user: User, friday: Friday) -> List<(Text, Booking)> {
+  db.bookings_of(user.id, friday)
+}
+
 pub fn own_booking(db: State, user: User, id: Str) -> Booking {
   claim if succeeds { result.camper_id == user.id }
 
@@ -45,18 +49,7 @@ pub fn requests_on(db: State, _staff: Staff, friday: Friday) -> List<(Text, Book
 }
 
 pub fn booked_on(db: State, _staff: Staff, friday: Friday) -> List<(Text, Booking)> {
-  claim result.all_distinct(row => row.0)
-  claim every (id, booking) in result {
-    db.bookings.row(id) == booking and db.is_booked(id, friday)
-  }
-
-  claim every id: Text {
-    if db.is_booked(id, friday) {
-      any row in result { row.0 == id }
-    }
-  }
-
-  db.bookings.all_with_key(it => it.booked, friday).to_list()
+  db.booked_on(friday)
 }
 
 pub fn booking_to_answer(db: State, user: User, id: Str) -> Booking {

@@ -62,7 +62,7 @@ pub fn can_keep(db: State, friday: Friday) -> Bool {
   claim if result { is_keepable(db, friday) }
   claim if is_valid(db) and is_keepable(db, friday) { result }
 
-  booked = booked_on(db, friday)
+  booked = db.booked_on(friday)
   parties = parties_of(booked)
   proof placing.placed_if_keepable(db, friday, booked, parties)
   proof placing.keepable_if_placed(db, friday, booked, parties)
@@ -71,7 +71,7 @@ pub fn can_keep(db: State, friday: Friday) -> Bool {
 
 // Whether one more party could be booked, and then promised all of these needs.
 pub fn could_add(db: State, friday: Friday, needs: [Feature]) -> Bool {
-  has_arrangement(db, parties_of(booked_on(db, friday)) + [Party { promises: needs.list() }])
+  has_arrangement(db, parties_of(db.booked_on(friday)) + [Party { promises: needs.list() }])
 }
 
 // The earliest weekend that isn't over, and has promises that can't all be kept.
@@ -94,10 +94,6 @@ pub fn first_broken(db: State, now: Moment) -> Friday? {
     .map(booking => booking.friday)
     .filter(friday => not can_keep(db, friday))
     .min()
-}
-
-fn booked_on(db: State, friday: Friday) -> List<(Text, Booking)> {
-  db.bookings.all_with_key(it => it.booked, friday).to_list()
 }
 
 fn parties_of(booked: [(Text, Booking)]) -> List<Party> {

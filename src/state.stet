@@ -88,6 +88,20 @@ pub type State {
 
 pub State is store.Tables
 
+// The parties that are booked for the weekend, in the order that they came, each with its id.
+pub fn State.booked_on(self, friday: Friday) -> List<(Text, Booking)> {
+  claim result.all_distinct(row => row.0)
+  claim every (id, booking) in result { @bookings.row(id) == booking and @is_booked(id, friday) }
+
+  claim every id: Text {
+    if @is_booked(id, friday) {
+      any row in result { row.0 == id }
+    }
+  }
+
+  @bookings.all_with_key(it => it.booked, friday).to_list()
+}
+
 pub fn State.booked_count(self, friday: Friday) -> Int {
   claim result == min(@booked_ids(friday).size, 1 << 50)
 

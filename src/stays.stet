@@ -145,8 +145,8 @@ export mutation ask(
   name: PartyName,
 ) -> Text {
   season.check_open(friday, tx.now)
-  has_asked = access.own_bookings(db, user)
-    .any(((_, other)) => { other.friday == friday and other.status != :canceled })
+  has_asked =
+    access.own_bookings_on(db, user, friday).any(((_, other)) => other.status is not :canceled)
   if has_asked {
     fail calls.invalid("That weekend is already among your stays.", field: "friday")
   }

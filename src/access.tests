@@ -5,7 +5,7 @@ import server/two_worlds
 import ../share/features { Feature }
 import ../share/pitches { Pitch }
 import ./bookings
-import ./field { Sign }
+import ./field
 import ./helpers {
   FullField, Pair, answer, confirming, evans_promised, farmer_with_features, full_field, invited,
   joined, march_12, march_5, promising, signed_in, taking_back, ticking,
@@ -14,6 +14,7 @@ import ./main { play }
 import ./people
 import ./plans
 import ./reset
+import ./state { Sign }
 import ./stays
 import ./weekends
 

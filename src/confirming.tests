@@ -5,13 +5,14 @@ import server/scenarios { becomes_true, wait }
 import ../share/answers { Answers }
 import ../share/pitches { Border }
 import ./bookings
-import ./field { Sign }
+import ./field
 import ./helpers {
   FullField, anns_answers, answer, book, confirming, farmer_with_row, full_field, march_5,
   march_5_is_over, on_the_map, open_plan, pitch_of, signed_in, wait_until,
 }
 import ./main { play }
 import ./plans
+import ./state { Sign }
 import ./weekends
 
 with scenarios, test_tabs

@@ -7,9 +7,7 @@ import ../share/pitches { Border, Pitch, all_borders, all_pitches, pitch_count }
 import ./keeping
 import ./roles { Role }
 import ./rules
-import ./state { Directions, PitchName, State }
-
-pub data Sign { name: PitchName, directions: Directions = "" }
+import ./state { PitchName, Sign, State }
 
 // `signs` has one for each pitch, in order.
 pub data Ground { signs: List<Sign>, borders: List<Border>, features: List<PitchFeature> }
@@ -25,12 +23,9 @@ table first_name(pitch: Pitch) -> PitchName {
 }
 
 pub fn sign_of(db: State, pitch: Pitch) -> Sign {
-  claim if db.signs.row(pitch) is some(row) {
-    result.name == row.name and result.directions == row.directions
-  }
+  claim if db.signs.row(pitch) is some(row) { result == row }
 
-  saved = db.signs.get(pitch) else return Sign { name: first_name(pitch) }
-  Sign { name: saved.name, directions: saved.directions }
+  db.signs.get(pitch) else Sign { name: first_name(pitch) }
 }
 
 export query ground(_staff: Staff, db: State) -> Ground {
@@ -41,10 +36,11 @@ export query ground(_staff: Staff, db: State) -> Ground {
   }
 }
 
+// allow(mass-assignment): The farmer is meant to set every part of a sign.
 export mutation set_sign(staff: Staff, edit db: State, pitch: Pitch, change: Edit<Sign>) -> Sign {
   roles.check_at_least(staff.role, :farmer)
   sign = change.over(sign_of(db, pitch))
-  db.signs.put(pitch, state.Sign { name: sign.name, directions: sign.directions })
+  db.signs.put(pitch, sign)
   sign
 }
 

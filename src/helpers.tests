@@ -17,14 +17,14 @@ import ../share/joining { anyone_may_join }
 import ../share/pitches { Pitch, all_borders }
 import ./account
 import ./bookings
-import ./field { Sign }
+import ./field
 import ./people
 import ./planning { Suggestion }
 import ./plans
 import ./questionnaire
 import ./reset
 import ./roles { Role }
-import ./state { PartyName }
+import ./state { PartyName, Sign }
 import ./stays
 import ./weekends
 

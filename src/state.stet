@@ -27,7 +27,11 @@ pub type PitchName = Text
 
 pub type Directions = Text where it.char_count() <= 200, "Keep the directions to 200 characters."
 
-pub data Sign { name: PitchName, directions: Directions }
+pub data Sign { name: PitchName, directions: Directions = "" }
+
+// The whole of it is for the farmer to set and the pitch's camper to see, so it's sent as it's
+// saved.
+pub Sign is Json
 
 // Only a party that's booked holds one of its weekend's five places.
 pub type Status = asked | booked | canceled

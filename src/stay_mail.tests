@@ -4,7 +4,6 @@ import ../share/answers { Answers }
 import ../share/features { Feature }
 import ../share/pitches { Pitch }
 import ./bookings
-import ./field { Sign }
 import ./helpers {
   FullField, Mail, Pair, answer, book_camper, confirming, evans_promised, farmer_with_features,
   full_field, inbox, invited, joined, mail_to, march_12, march_5, needs_hook_up, promising, race,
@@ -12,6 +11,7 @@ import ./helpers {
 }
 import ./main { play }
 import ./plans
+import ./state { Sign }
 import ./weekends
 
 with scenarios

@@ -6,9 +6,9 @@ import ../share/canceling { speak_to_the_farm }
 import ../share/features { Feature, PitchFeature, has_all }
 import ../share/pitches { Pitch }
 import ./access
-import ./field { Sign }
+import ./field
 import ./season
-import ./state { Booking, PartyName, State, Status }
+import ./state { Booking, PartyName, Sign, State, Status }
 import ./validity { is_valid }
 
 pub data OwnPitch { number: Pitch, sign: Sign }
@@ -156,6 +156,7 @@ export mutation ask(
   id
 }
 
+// allow(mass-assignment): `seen` is only compared with the stay as it stands.
 export mutation withdraw(user: User, edit db: State, edit tx: Tx, seen: Seen<Stay>) {
   claim succeeds
     == (one(user, old db, old tx.now, seen.value.id) returns current

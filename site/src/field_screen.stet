@@ -5,7 +5,8 @@ import widgets/dialog
 import ../../share/features { Feature, PitchFeature }
 import ../../share/pitches { Border, Pitch, adjoin, all_borders, all_pitches }
 import ../../src/account
-import ../../src/field { Ground, Sign }
+import ../../src/field { Ground }
+import ../../src/state { Sign }
 import ./field_map { FieldMap, OnBorder, OnPitch, Tent, pitch_name }
 import ./layout { Field, Shell }
 

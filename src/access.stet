@@ -2,6 +2,7 @@
 // test the user themselves.
 import calls
 import server/backend { Staff, User }
+import server/members { Member }
 import server/private_rows
 import ../share/answers { Answers }
 import ../share/calendar { Friday }
@@ -10,6 +11,23 @@ import ./state { Booking, State }
 
 pub fn is_staff(user: User) -> Bool { user.role >= Role.helper.rank() }
 pub fn is_farmer(user: User) -> Bool { user.role >= Role.farmer.rank() }
+
+// Only the farmer changes the field, and gives out roles.
+pub fn check_farmer(staff: Staff) {
+  if not is_farmer(User.of_staff(staff)) { fail calls.forbidden("Only a farmer can do that.") }
+}
+
+pub fn check_may_invite(staff: Staff, role: Role) {
+  if role is not :camper { check_farmer(staff) }
+}
+
+// Staff can change the accounts of a lower rank, and farmers can also change each other's. This is
+// for the page to go by, since Stet's `members` refuses the change itself.
+pub fn may_change_account(staff: Staff, member: Member) -> Bool {
+  is_another_farmer =
+    is_farmer(User.of_staff(staff)) and member.role == staff.role and member.id != staff.id
+  member.role < staff.role or is_another_farmer
+}
 
 // The user's own bookings, each with its id.
 pub fn own_bookings(db: State, user: User) -> List<(Text, Booking)> {

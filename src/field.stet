@@ -4,6 +4,7 @@ import server/backend { Staff, Tx }
 import ../share/calendar { weekend_name }
 import ../share/features { PitchFeature }
 import ../share/pitches { Border, Pitch, all_borders, all_pitches, pitch_count }
+import ./access
 import ./keeping
 import ./roles { Role }
 import ./rules
@@ -38,7 +39,7 @@ export query ground(_staff: Staff, db: State) -> Ground {
 
 // allow(mass-assignment): The farmer is meant to set every part of a sign.
 export mutation set_sign(staff: Staff, edit db: State, pitch: Pitch, change: Edit<Sign>) -> Sign {
-  roles.check_at_least(staff.role, :farmer)
+  access.check_farmer(staff)
   sign = change.over(sign_of(db, pitch))
   db.signs.put(pitch, sign)
   sign
@@ -54,7 +55,7 @@ export mutation set_adjoining(staff: Staff, edit db: State, border: Border, adjo
     }
   }
 
-  roles.check_at_least(staff.role, :farmer)
+  access.check_farmer(staff)
   db.borders =
     all_borders.filter(other => if other == border { adjoins } else { db.borders.has(other) })
 }
@@ -76,7 +77,7 @@ export mutation set_feature(
   claim identical(db, State { ..old db, features: db.features })
   claim if succeeds { rules.weekends_stay_keepable(old db, db, old tx.now) }
 
-  roles.check_at_least(staff.role, :farmer)
+  access.check_farmer(staff)
   db.features.retain(other => other != item)
   if is_there {
     db.features.push(item)

@@ -18,6 +18,7 @@ import server/jobs
 import server/members { Member }
 import server/password_reset
 import server/rules { no_caller }
+import ./access
 import ./roles { Role }
 import ./state { PartyName, State, UserName, database }
 import ./stay_mail
@@ -35,7 +36,7 @@ pub data Invitation { name: UserName, email: Text, role: Role }
 
 pub Invitation is backend.Change {
   fn save(self, staff: Staff, edit db: State, edit tx: Tx) {
-    if @role is not :camper { roles.check_at_least(staff.role, :farmer) }
+    access.check_may_invite(staff, @role)
     member = send(staff, edit db, edit tx, @email)
     members.set_role(edit tx, member.id, @role.rank(), members.as_staff(staff), database)
     db.names.put(member.id, @name)

@@ -7,6 +7,7 @@
 // invitations.stet says who is sent one.
 import server/backend { After, Staff, Tx }
 import server/members
+import ./access
 import ./account { UserName }
 import ./account_mail
 import ./invitations { Invitation, Reminder }
@@ -43,8 +44,7 @@ export query list(staff: Staff) -> List<Person> {
     role: roles.with_rank(member.role),
     is_invited: member.invited,
     is_disabled: member.disabled,
-    may_change: member.role < staff.role
-      or (member.role == staff.role and staff.role >= Role.farmer.rank() and member.id != staff.id),
+    may_change: access.may_change_account(staff, member),
   })
 }
 
@@ -65,7 +65,7 @@ export mutation withdraw(staff: Staff, edit db: State, edit tx: Tx, id: Text) {
 }
 
 export mutation set_role(staff: Staff, edit _db: State, edit tx: Tx, id: Text, role: Role) {
-  roles.check_at_least(staff.role, :farmer)
+  access.check_farmer(staff)
   members.set_role(edit tx, id, role.rank(), members.as_staff(staff), database)
 }
 

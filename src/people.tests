@@ -102,3 +102,18 @@ test "a disabled camper's answers still count, and are theirs again once they're
     expect signed_in("ann").send(Server.questionnaire.saved(anns_id)) == with_dog
   })
 }
+
+test "the list says that an account may be changed just when a change to it is accepted"
+    with scenarios {
+  role: Role = each(:helper, :farmer)
+  play(() => {
+    (me, _) = invited("me", role)
+    for other in Role.all { _ = invited("another-{other.name}", other) }
+    everyone = me.send(Server.people.list())
+    expect everyone.count(person => person.may_change) == if role is :farmer { 4 } else { 1 }
+    for person in everyone {
+      reply = me.post_call(Server.people.set_disabled(person.id, true))
+      expect (reply.status() == 200) == person.may_change
+    }
+  })
+}

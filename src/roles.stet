@@ -1,6 +1,5 @@
 // Each account has one role, which is saved as its rank (`user.role`). An export that takes `Staff`
 // in place of `User` refuses anyone whose rank is below a helper's.
-import calls
 
 pub type Role = camper | helper | farmer
 
@@ -17,8 +16,4 @@ claim 0 == Role.camper.rank() and Role.camper.rank() < Role.helper.rank() < Role
 
 pub fn with_rank(rank: Int) -> Role {
   Role.all.filter(role => role.rank() <= rank).max_by(role => role.rank()) else :camper
-}
-
-pub fn check_at_least(rank: Int, least: Role) {
-  if rank < least.rank() { fail calls.forbidden("Only a {least.name} can do that.") }
 }

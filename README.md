@@ -85,7 +85,7 @@ Run `stet prove --thorough`, and then `stet test --thorough --scripts`, which ne
 
 NOTES.md has the rules in plain words.
 
-- src/ is the server. Start with state.stet and rules.stet for the data, access.stet for who sees what, and arranging.stet for the search. planning.stet joins the search to the bookings, keeping.stet says whether pins and promises can be kept, and plans.stet pins, keeps everyone in place, promises and confirms. stay_mail.stet writes to campers, and invitations.stet sends and renews invitations. Most claims are on the functions that they describe, and the longer proofs are in validity.stet, placing.stet and privacy.stet.
+- src/ is the server. Start with state.stet and rules.stet for the data, access.stet for who sees what, and pitch_search.stet for the search. suggestions.stet joins the search to the bookings, feasibility.stet says whether pins and promises can be kept, and plans.stet pins, keeps everyone in place, promises and confirms. stay_mail.stet writes to campers, and invitations.stet sends and renews invitations. Most claims are on the functions that they describe, and the longer proofs are in validity.stet, feasibility_proofs.stet and privacy.stet.
 - site/src/ is the page, which starts in app.stet. share/ has the types that both sides use.
 - The page uses Stet's look, data table, dialogs, menus, toasts and icons. It leaves out extra/sortable, since a pin isn't a reordering and a menu can show each choice's clashes. Weekends are picked from a plain select and not a combobox, since they're in order and nobody types one. The map fits a phone, so it doesn't need extra/zoomable.
 

@@ -5,7 +5,7 @@ import ../share/calendar { weekend_name }
 import ../share/features { PitchFeature }
 import ../share/pitches { Border, Pitch, all_borders, all_pitches, pitch_count }
 import ./access
-import ./keeping
+import ./feasibility
 import ./roles { Role }
 import ./rules
 import ./state { PitchName, Sign, State }
@@ -81,11 +81,11 @@ export mutation set_feature(
   db.features.retain(other => other != item)
   if is_there {
     db.features.push(item)
-  } else if keeping.first_broken(db, tx.now) is some(friday) {
+  } else if feasibility.first_broken(db, tx.now) is some(friday) {
     fail calls.invalid(
       "Without that, the pins and promises for {weekend_name(friday)} couldn't all be kept."
     )
   }
 
-  proof keeping.asking_no_more_is_safe(old db, db)
+  proof feasibility.asking_no_more_is_safe(old db, db)
 }

@@ -19,13 +19,13 @@ import ./account
 import ./bookings
 import ./field
 import ./people
-import ./planning { Suggestion }
 import ./plans
 import ./questionnaire
 import ./reset
 import ./roles { Role }
 import ./state { PartyName, Sign }
 import ./stays
+import ./suggestions { Suggestion }
 import ./weekends
 
 // ## Dates and the clock

@@ -5,12 +5,12 @@ import ../share/calendar { Friday }
 import ../share/features { Feature, pitch_has }
 import ../share/pitches { Pitch }
 import ./access
-import ./keeping
-import ./planning
+import ./feasibility
 import ./rules
 import ./season
 import ./state { Booking, Plan, State }
 import ./stay_mail
+import ./suggestions
 import ./validity { is_valid }
 
 // A `pin` of none unpins the party.
@@ -30,8 +30,8 @@ export mutation set_pin(staff: Staff, edit db: State, edit tx: Tx, id: Text, pin
 
   if pin is some(pitch) { check_free_to_pin(db, id, booking.friday, pitch) }
   db.bookings.put(id, Booking { ..booking, pin })
-  proof keeping.asking_no_more_is_safe(old db, db)
-  if pin is not none and not keeping.can_keep(db, booking.friday) {
+  proof feasibility.asking_no_more_is_safe(old db, db)
+  if pin is not none and not feasibility.can_keep(db, booking.friday) {
     fail calls.invalid(
       "No arrangement could put {booking.name} there and keep every pin and promise."
     )
@@ -93,8 +93,8 @@ export mutation keep_everyone(staff: Staff, edit db: State, edit tx: Tx, friday:
   if repinned.is_empty() { return }
   for (_, booking) in repinned { check_no_newcomer_has_pin(db, booking) }
   put_all(edit db, repinned)
-  proof keeping.asking_no_more_is_safe(old db, db)
-  if not keeping.can_keep(db, friday) {
+  proof feasibility.asking_no_more_is_safe(old db, db)
+  if not feasibility.can_keep(db, friday) {
     fail calls.invalid("No arrangement could keep everyone where they are and keep every promise.")
   }
 }
@@ -219,8 +219,8 @@ export mutation set_promise(
   promises =
     Feature.all.filter(it => if it == need { is_promised } else { booking.promises.has(it) })
   db.bookings.put(id, Booking { ..booking, promises })
-  proof keeping.asking_no_more_is_safe(old db, db)
-  if is_promised and not keeping.can_keep(db, booking.friday) {
+  proof feasibility.asking_no_more_is_safe(old db, db)
+  if is_promised and not feasibility.can_keep(db, booking.friday) {
     fail calls.invalid(
       "No arrangement could give {booking.name} {need.phrase} and keep every pin and promise."
     )
@@ -258,7 +258,7 @@ export mutation confirm(
   claim succeeds
     == (not season.is_over(friday, old tx.now)
       and not seen.value.places.is_empty()
-      and seen.value == planning.suggested_plan(old db, staff, friday))
+      and seen.value == suggestions.suggested_plan(old db, staff, friday))
 
   // Each party gets the pitch that the farmer saw it on, and no other weekend is touched.
   claim if succeeds {
@@ -276,7 +276,7 @@ export mutation confirm(
   claim identical(db, State { ..old db, plans: db.plans })
 
   season.check_not_over(friday, tx.now)
-  plan = planning.suggested_plan(db, staff, friday)
+  plan = suggestions.suggested_plan(db, staff, friday)
     else fail calls.invalid("No plan keeps all of that weekend's pins and promises.")
   seen.check_unchanged(
     plan,

@@ -4,7 +4,7 @@ import server/saved_state { Tx }
 import ../share/calendar { Friday }
 import ../share/features { Feature, has_all }
 import ../share/pitches { pitch_count }
-import ./keeping
+import ./feasibility
 import ./roles { Role }
 import ./season
 import ./state { Booking, Place, State }
@@ -51,7 +51,7 @@ fn has_no_new_promise(old_row: Booking?, booking: Booking) -> Bool {
   booking.promises.all(promise => old_row is some(was) and was.promises.has(promise))
 }
 
-pub fn bookings_stay_put(before: State, after: State) -> Bool {
+pub fn bookings_keep_weekend_and_camper(before: State, after: State) -> Bool {
   after.bookings.all_changes(before.bookings, (_, old_row, new_row) => {
     old_row is none
       or new_row is none
@@ -195,10 +195,10 @@ pub fn begun_stays_are_kept(before: State, after: State, tx: Tx) -> Bool {
 // Only a new pin, a new promise or a pitch that loses something can leave a weekend unable to keep
 // them all.
 pub fn promises_can_be_kept(before: State, after: State, now: Moment) -> Bool {
-  field_allows = loses_no_feature(before, after) or keeping.first_broken(after, now) is none
+  field_allows = loses_no_feature(before, after) or feasibility.first_broken(after, now) is none
   field_allows and after.bookings.all_changes(before.bookings, (_, old_row, new_row) => {
     booking = new_row else return true
-    asks_nothing_new(old_row, booking) or keeping.can_keep(after, booking.friday)
+    asks_nothing_new(old_row, booking) or feasibility.can_keep(after, booking.friday)
   })
 }
 
@@ -215,8 +215,8 @@ pub fn asks_nothing_new(old_row: Booking?, booking: Booking) -> Bool {
 // What `promises_can_be_kept` is for, said of every weekend and not just those that it tests.
 pub spec fn weekends_stay_keepable(before: State, after: State, now: Moment) -> Bool {
   every friday: Friday {
-    if keeping.is_keepable(before, friday) and not season.is_over(friday, now) {
-      keeping.is_keepable(after, friday)
+    if feasibility.is_keepable(before, friday) and not season.is_over(friday, now) {
+      feasibility.is_keepable(after, friday)
     }
   }
 }

@@ -9,7 +9,7 @@ import ../share/answers { Answers }
 import ../share/calendar { Friday }
 import ../share/features { Feature, PitchFeature }
 import ../share/pitches { Border, Pitch }
-import ./keeping
+import ./feasibility
 import ./roles { Role }
 import ./rules
 import ./season
@@ -29,8 +29,7 @@ pub type Directions = Text where it.char_count() <= 200, "Keep the directions to
 
 pub data Sign { name: PitchName, directions: Directions = "" }
 
-// The whole of it is for the farmer to set and the pitch's camper to see, so it's sent as it's
-// saved.
+// All of it is for the farmer to set and the pitch's camper to see, so it's sent as it's saved.
 pub Sign is Json
 
 // Only a party that's booked holds one of its weekend's five places.
@@ -279,11 +278,11 @@ pub State is saved_state.Stored {
       tx.keeps_rule("only the farm decides", rules.only_staff_decide(before, after, tx))
     proved require staff_decide
 
-    stay_put = tx.keeps_rule(
+    not_moved = tx.keeps_rule(
       "a booking keeps its weekend and its camper",
-      rules.bookings_stay_put(before, after),
+      rules.bookings_keep_weekend_and_camper(before, after),
     )
-    proved require stay_put
+    proved require not_moved
 
     decisions_stand =
       tx.keeps_rule("a booking isn't reopened", rules.decisions_stand(before, after))
@@ -336,7 +335,7 @@ pub State is saved_state.Stored {
 
     // These are proved but never run, since a rule can't try every weekend, or look inside answers.
     if not tx.skips_proof {
-      proof keeping.asking_no_more_is_safe(before, after)
+      proof feasibility.asking_no_more_is_safe(before, after)
       proved require rules.weekends_stay_keepable(before, after, tx.now)
       proved require rules.only_needs_are_promised(before, after)
     }

@@ -4,15 +4,16 @@ import ../share/answers { Answers }
 import ../share/calendar { Friday }
 import ../share/features { Feature }
 import ./access
+import ./feasibility
 import ./field { Ground }
-import ./keeping
-import ./planning { Progress, Suggestion }
 import ./season
 import ./state { Booking, State, Status }
 import ./stays
+import ./suggestions { Progress, Suggestion }
 
-// `could_promise_all` is none unless this is a request with needs, for a weekend that isn't over.
-pub data Party {
+// What the farm is shown of a party. `could_promise_all` is none unless this is a request with
+// needs, for a weekend that isn't over.
+pub data PartyDetails {
   key id: Text,
   name: Text,
   status: Status,
@@ -28,8 +29,8 @@ pub data Party {
 pub data Weekend {
   friday: Friday,
   is_over: Bool,
-  parties: List<Party>,
-  requests: List<Party>,
+  parties: List<PartyDetails>,
+  requests: List<PartyDetails>,
   ground: Ground,
   suggestion: Suggestion?,
 }
@@ -39,11 +40,11 @@ export query one(staff: Staff, db: State, now: Now, friday: Friday) -> Weekend {
   claim succeeds and result.friday == friday and result.ground.borders == db.borders
   claim succeeds
     and (result.suggestion is none)
-      == (season.is_over(friday, now) or planning.suggested_plan(db, staff, friday) is none)
+      == (season.is_over(friday, now) or suggestions.suggested_plan(db, staff, friday) is none)
   claim succeeds
     and if result.suggestion is some(shown) {
-      planning.suggested_plan(db, staff, friday) is some(plan)
-        and shown == planning.suggestion(db, staff, friday, plan)
+      suggestions.suggested_plan(db, staff, friday) is some(plan)
+        and shown == suggestions.suggestion(db, staff, friday, plan)
         and result.parties.size == shown.spots.size
         and every i, party in result.parties { party.id == shown.spots[i].id }
     }
@@ -57,7 +58,7 @@ export query one(staff: Staff, db: State, now: Now, friday: Friday) -> Weekend {
     and every party in result.parties { db.bookings.row(party.id)?.promises == party.promises }
 
   is_over = season.is_over(friday, now)
-  suggested = if is_over { none } else { planning.suggested_plan(db, staff, friday) }
+  suggested = if is_over { none } else { suggestions.suggested_plan(db, staff, friday) }
   Weekend {
     friday,
     is_over,
@@ -65,18 +66,18 @@ export query one(staff: Staff, db: State, now: Now, friday: Friday) -> Weekend {
     requests: access.requests_on(db, staff, friday).map(((id, it)) => {
       var party = describe(db, staff, id, it)
       if not is_over and party.answers is some(answers) and not answers.needs.is_empty() {
-        party.could_promise_all = keeping.could_add(db, friday, answers.needs)
+        party.could_promise_all = feasibility.could_add(db, friday, answers.needs)
       }
 
       party
     }),
     ground: field.ground(staff, db),
-    suggestion: suggested.map(plan => planning.suggestion(db, staff, friday, plan)),
+    suggestion: suggested.map(plan => suggestions.suggestion(db, staff, friday, plan)),
   }
 }
 
-fn describe(db: State, staff: Staff, id: Str, booking: Booking) -> Party {
-  Party {
+fn describe(db: State, staff: Staff, id: Str, booking: Booking) -> PartyDetails {
+  PartyDetails {
     id,
     name: booking.name,
     status: booking.status,
@@ -116,8 +117,8 @@ fn overview(db: State, staff: Staff, friday: Friday) -> Overview {
     booked: booked.size,
     answered: booked.count(((id, _)) => db.answers.has(id)),
     requests: access.requests_on(db, staff, friday).size,
-    progress: match planning.suggested_plan(db, staff, friday) {
-      some(plan) => planning.progress(db, friday, plan)
+    progress: match suggestions.suggested_plan(db, staff, friday) {
+      some(plan) => suggestions.progress(db, friday, plan)
 
       // The field was changed once this weekend was over, and then the clock was set back.
       none => :outdated

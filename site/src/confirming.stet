@@ -1,8 +1,8 @@
 // The button that confirms a plan, and what the farmer should know before pressing it.
 import calls
 import locale
-import ../../src/planning { Spot, Suggestion }
 import ../../src/plans
+import ../../src/suggestions { Spot, Suggestion }
 import ../../src/weekends { Weekend }
 import ./field_map { pitch_name }
 

@@ -1,8 +1,8 @@
 // The button that pins everyone to their confirmed pitch, and what pressing it would lead to.
 import icons { Icon }
 import ../../share/calendar { Friday }
-import ../../src/planning { Spot, Suggestion }
 import ../../src/plans
+import ../../src/suggestions { Spot, Suggestion }
 import ./plan_map { count_of_clashes }
 
 pub view KeepButton(friday: Friday, suggestion: Suggestion) {

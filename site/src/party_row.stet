@@ -3,8 +3,8 @@ import calls
 import widgets/dialog
 import ../../share/features { Feature }
 import ../../src/bookings
-import ../../src/planning { Offer }
-import ../../src/weekends { Party }
+import ../../src/suggestions { Offer }
+import ../../src/weekends { PartyDetails }
 import ./answers_form { AnswersForm }
 import ./needs { NeedList, NeedRow }
 import ./promise_button { PromiseButton }
@@ -12,7 +12,7 @@ import ./things { ThingList }
 
 // Its children go before the party's name.
 pub view PartyRow(
-  party: Party,
+  party: PartyDetails,
   offers: [Offer] = [],
   is_over: Bool = false,
   may_accept: Bool = false,
@@ -69,7 +69,7 @@ table prospect(could_promise_all: Bool, has_room: Bool) -> Str {
   false | false => "Their needs couldn't be promised while the field is full"
 }
 
-view Needs(party: Party, needs: [Feature], offers: [Offer], is_over: Bool) {
+view Needs(party: PartyDetails, needs: [Feature], offers: [Offer], is_over: Bool) {
   <dl class="needed">
     <dt>"Needs"</dt>
     <dd>
@@ -86,7 +86,7 @@ view Needs(party: Party, needs: [Feature], offers: [Offer], is_over: Bool) {
   </dl>
 }
 
-view AnswerButton(party: Party) {
+view AnswerButton(party: PartyDetails) {
   var is_open = false
 
   <button class="small" aria-label="Answer for {party.name}" on.click={@is_open = true}>
@@ -105,7 +105,7 @@ view AnswerButton(party: Party) {
   }
 }
 
-view CancelButton(party: Party) {
+view CancelButton(party: PartyDetails) {
   live decision = calls.deciding_on(party.status)
   live verb = if party.status is :asked { "Decline" } else { "Cancel" }
 

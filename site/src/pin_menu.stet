@@ -2,8 +2,8 @@
 import icons { Icon }
 import widgets/menus
 import ../../src/field { Ground }
-import ../../src/planning { Choice, Spot }
 import ../../src/plans
+import ../../src/suggestions { Choice, Spot }
 import ./field_map { pitch_name }
 import ./plan_map { count_of_clashes }
 

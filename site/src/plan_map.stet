@@ -2,7 +2,7 @@
 import icons { Icon }
 import ../../share/pitches { Border, Pitch, adjoin, all_pitches }
 import ../../src/field { Ground }
-import ../../src/planning { Suggestion }
+import ../../src/suggestions { Suggestion }
 import ./field_map { FieldMap, OnBorder, OnPitch, Tent, pitch_name }
 import ./pin_menu { PinMenu }
 

@@ -1,5 +1,5 @@
 // What a suggestion comes to, in words.
-import ../../src/planning { Suggestion }
+import ../../src/suggestions { Suggestion }
 import ./plan_map { count_of_clashes }
 import ./things { FeatureIcon, ThingIcon }
 

@@ -1,12 +1,12 @@
 // The button that makes or takes back a promise, and what making it would lead to.
 import widgets/dialog
 import ../../share/features { Feature }
-import ../../src/planning { Offer }
 import ../../src/plans
-import ../../src/weekends { Party }
+import ../../src/suggestions { Offer }
+import ../../src/weekends { PartyDetails }
 import ./plan_map { count_of_clashes }
 
-pub view PromiseButton(party: Party, need: Feature, offers: [Offer]) {
+pub view PromiseButton(party: PartyDetails, need: Feature, offers: [Offer]) {
   live is_promised = party.promises.has(need)
   live fewest_clashes = offers.first_where(offer => offer.need == need)?.fewest_clashes
 

@@ -2,15 +2,15 @@
 import ../share/calendar { Friday }
 import ../share/features { Feature, has_all }
 import ../share/pitches { Pitch }
-import ./arranging { Party }
-import ./placing
+import ./feasibility_proofs
+import ./pitch_search { Party }
 import ./rules
 import ./season
 import ./state { Booking, State }
 import ./validity { is_valid }
 
 // The weekend's parties that have a pin or a promise can each have a pitch that keeps them.
-// placing.stet shows that the others then fit in.
+// feasibility_proofs.stet shows that the others then fit in.
 pub spec fn is_keepable(db: State, friday: Friday) -> Bool {
   any places: List<(Text, Pitch)> { keeps_all(db, friday, places) }
 }
@@ -64,8 +64,8 @@ pub fn can_keep(db: State, friday: Friday) -> Bool {
 
   booked = db.booked_on(friday)
   parties = parties_of(booked)
-  proof placing.placed_if_keepable(db, friday, booked, parties)
-  proof placing.keepable_if_placed(db, friday, booked, parties)
+  proof feasibility_proofs.placed_if_keepable(db, friday, booked, parties)
+  proof feasibility_proofs.keepable_if_placed(db, friday, booked, parties)
   has_arrangement(db, parties)
 }
 
@@ -101,5 +101,5 @@ fn parties_of(booked: [(Text, Booking)]) -> List<Party> {
 }
 
 fn has_arrangement(db: State, parties: [Party]) -> Bool {
-  not arranging.allowed_arrangements(db.features, parties).is_empty()
+  not pitch_search.allowed_arrangements(db.features, parties).is_empty()
 }

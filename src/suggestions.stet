@@ -5,9 +5,9 @@ import ../share/calendar { Friday }
 import ../share/features { Feature, has_all, lacking, pitch_has }
 import ../share/pitches { Pitch, all_pitches }
 import ./access
-import ./arranging { Clash, Party }
-import ./keeping
-import ./placing
+import ./feasibility
+import ./feasibility_proofs
+import ./pitch_search { Clash, Party }
 import ./rules
 import ./state { Booking, Place, Plan, State }
 import ./validity { is_valid }
@@ -69,7 +69,7 @@ spec fn pitches_in(plan: Plan) -> [Pitch] { plan.places.map(place => place.pitch
 
 // Gives none only if no arrangement keeps the weekend's pins and promises.
 pub fn suggested_plan(db: State, staff: Staff, friday: Friday) -> Plan? {
-  claim if is_valid(db) and keeping.is_keepable(db, friday) { result is not none }
+  claim if is_valid(db) and feasibility.is_keepable(db, friday) { result is not none }
   claim if result is some(plan) {
     plan.borders == db.borders
       and plan.places.size == db.booked_count(friday)
@@ -96,13 +96,13 @@ pub fn suggested_plan(db: State, staff: Staff, friday: Friday) -> Plan? {
   }
 
   claim if result is some(plan) {
-    arranging.is_best(db.borders, db.features, parties_in(db, plan), pitches_in(plan))
+    pitch_search.is_best(db.borders, db.features, parties_in(db, plan), pitches_in(plan))
   }
 
   booked = access.booked_on(db, staff, friday)
   parties = parties_for(db, staff, booked)
-  proof placing.placed_if_keepable(db, friday, booked, parties)
-  best = try arranging.suggest(db.borders, db.features, parties)
+  proof feasibility_proofs.placed_if_keepable(db, friday, booked, parties)
+  best = try pitch_search.suggest(db.borders, db.features, parties)
   places = List.filled_by(booked.size, i => {
     (booking_id, booking) = booked[i]
     Place { booking_id, revision: booking.revision, pitch: best[i] }
@@ -149,8 +149,12 @@ pub fn suggestion(db: State, staff: Staff, friday: Friday, plan: Plan) -> Sugges
   claim every i, spot in result.spots { shows(db, spot, result.plan.places[i]) }
   claim result.clashes.all_distinct(clash => clash)
   claim every clash: Clash {
-    result.clashes.has(clash)
-      == arranging.is_clash(db.borders, parties_in(db, result.plan), pitches_in(result.plan), clash)
+    result.clashes.has(clash) == pitch_search.is_clash(
+      db.borders,
+      parties_in(db, result.plan),
+      pitches_in(result.plan),
+      clash,
+    )
   }
 
   // The needs that are listed as unmet are just those that each party's pitch doesn't have.
@@ -185,8 +189,8 @@ pub fn suggestion(db: State, staff: Staff, friday: Friday, plan: Plan) -> Sugges
     spots: List.filled_by(booked.size, i => {
       spot_for(db, booked[i].1, plan.places[i], parties, i)
     }),
-    clashes: arranging.clashes(db.borders, parties, plan.places.map(place => place.pitch)),
-    arrangements_tried: arranging.allowed_arrangements(db.features, parties).size,
+    clashes: pitch_search.clashes(db.borders, parties, plan.places.map(place => place.pitch)),
+    arrangements_tried: pitch_search.allowed_arrangements(db.features, parties).size,
     fewest_if_unpinned: fewest_clashes(db, parties.map(it => Party { ..it, pin: none })),
     fewest_if_kept: fewest_clashes(db, parties.map(it => Party {
       ..it,
@@ -247,6 +251,6 @@ fn promise_offers(db: State, parties: [Party], place: Size) -> List<Offer> {
 }
 
 fn fewest_clashes(db: State, parties: [Party]) -> Int? {
-  best = try arranging.suggest(db.borders, db.features, parties)
-  arranging.clashes(db.borders, parties, best).size
+  best = try pitch_search.suggest(db.borders, db.features, parties)
+  pitch_search.clashes(db.borders, parties, best).size
 }

@@ -4,7 +4,7 @@ import ../share/answers { Answers, Thing }
 import ../share/features { Feature, PitchFeature, has_all, pitch_has }
 import ../share/pitches { Border, Pitch, adjoin, all_pitches }
 
-// `confirmed` is the pitch that the party has already been told is theirs.
+// All that the search knows of a party. `confirmed` is the pitch that it has already been told of.
 pub data Party {
   answers: Answers = Answers {},
   pin: Pitch? = none,

@@ -2,8 +2,8 @@
 // It shows one way to do it, in which each of the others in turn takes a pitch that nobody has yet.
 import ../share/calendar { Friday }
 import ../share/pitches { Pitch, all_pitches, pitch_count }
-import ./arranging { Party, is_allowed }
-import ./keeping { is_keepable, keeps, keeps_all }
+import ./feasibility { is_keepable, keeps, keeps_all }
+import ./pitch_search { Party, is_allowed }
 import ./state { Booking, State }
 import ./validity { is_valid }
 

@@ -1,128 +1,106 @@
-// Confirming a plan through the page.
-import calls { Edit }
-import test_tabs { css }
-import server/scenarios { becomes_true, wait }
+// Confirming a plan, and when that is refused.
+import calls { Edit, Seen }
+import server/scenarios { kill, start }
 import ../share/answers { Answers }
 import ../share/pitches { Border }
 import ./bookings
 import ./field
 import ./helpers {
-  FullField, anns_answers, answer, book, confirming, farmer_with_row, full_field, march_5,
-  march_5_is_over, on_the_map, open_plan, pitch_of, signed_in, wait_until,
+  FullField, anns_answers, answer, book, confirming, full_field, march_12, march_5, march_5_is_over,
+  pitch_of, race, shown_to, signed_in, wait_until,
 }
 import ./main { play }
 import ./plans
-import ./state { Sign }
-import ./weekends
+import ./questionnaire
+import ./stays
 
-with scenarios, test_tabs
+with scenarios
 
-test "a camper's page shows their pitch once it's confirmed, and nothing of the others" {
+test "a camper has no pitch until it's confirmed, and then keeps it until the next plan is" {
   play(() => {
     FullField { farmer, ann, ids } = full_field()
-    farmer.send(Server.plans.set_pin(ids[0], 4))
-    sign = Sign { name: "Dôl", directions: "Left at the barn." }
-    _ = farmer.send(Server.field.set_sign(4, Edit.of(Sign { name: "Dôl" }, sign)))
-    (office, phone) = (open_plan(farmer), ann.open_tab("/stays/{ids[0]}"))
-    expect phone.is_visible("You're booked") and not phone.screen().contains("Dôl")
-    office.set_network(each(:ok, :lost_request(1), :lost_reply(1)))
-    office.click("Confirm this plan")
-    wait(45s)
-    expect office.is_visible("Confirmed. Campers can see their pitches.")
-    expect phone.is_visible("Pitch 4 · Dôl") and not phone.screen().contains("Cy")
-    expect phone.screen().contains("Left at the barn.")
-    phone.click("All your stays")
-    expect phone.is_visible("Ann · Pitch 4, Dôl")
-    phone.visit("/weekends/{march_5}")
-    expect phone.is_visible("You don't have permission to do that.")
+    expect pitch_of(ann) is none
+    farmer.send(confirming(farmer))
+    farmer.send(Server.plans.set_pin(ids[0], 3))
+    answer(ann, ids[0], Answers {})
+    kill()
+    start([])
+    expect pitch_of(ann) == 1 and shown_to(farmer).progress is :outdated
+    farmer.send(confirming(farmer))
+    expect pitch_of(ann) == 3 and shown_to(farmer).progress is :confirmed
+    farmer.send(Server.bookings.cancel(ids[0], Seen.of(:booked)))
+    expect pitch_of(ann) is none and shown_to(farmer).progress is :confirmed
   })
 }
 
-test "a press that new answers overtake on the way is refused" {
+test "a plan is refused if answers changed after it was shown, even if they were changed back" {
   play(() => {
     FullField { farmer, ann, ids } = full_field()
-    tab = open_plan(farmer)
-    tab.set_network(:late_request(2s))
-    tab.click("Confirm this plan")
-    answer(ann, ids[0], Answers {})
-    expect becomes_true(15s, () => tab.screen().contains("Ann changed their answers after"))
+    stale = confirming(farmer)
+    answer(ann, ids[0], each(Answers {}, Answers { ..anns_answers, note: "Two dogs." }))
+    if each(false, true) { answer(ann, ids[0], anns_answers) }
+    expect farmer.send(stale) fails e
+      and e.message == "Ann changed their answers after this plan was shown. Look it over again."
     expect pitch_of(ann) is none
   })
 }
 
-test "if new answers arrive while the farmer is looking, the next press is stopped" {
+test "a party's first answers count as a change, but the same ones again don't" {
   play(() => {
-    FullField { farmer, ann, ids } = full_field()
-    tab = open_plan(farmer)
-    answer(ann, ids[0], Answers { ..anns_answers, note: "Two dogs now." })
-    expect becomes_true(15s, () => tab.screen().contains("Two dogs now."))
-    tab.click("Confirm this plan")
-    expect tab.screen().contains("has changed since") and pitch_of(ann) is none
-    tab.click("Confirm this plan")
-    expect pitch_of(ann) == 1
+    farmer = signed_in("farmer")
+    id = farmer.send(Server.bookings.add(march_5, "Bo", none)).id
+    before_any = confirming(farmer)
+    answer(farmer, id, Answers { brings: [:dog, :music] })
+    expect farmer.post_call(before_any).contains("Bo changed their answers")
+    after_first = confirming(farmer)
+    answer(farmer, id, Answers { brings: [:music, :dog, :dog] })
+    farmer.send(after_first)
   })
 }
 
-test "the farmer's own pin doesn't stop their next press" {
+test "a plan is refused once the bookings, the field or the pins have left it behind" {
+  play(() => {
+    FullField { farmer, ann, ids } = full_field()
+    var stale = confirming(farmer)
+    ann.send(Server.stays.withdraw(Seen.of(ann.send(Server.stays.one(ids[0])))))
+    expect farmer.post_call(stale).contains("The bookings changed")
+    stale = confirming(farmer)
+    _ = book(farmer, "Flo", Answers {})
+    expect farmer.post_call(stale).contains("The bookings changed")
+    stale = confirming(farmer)
+    farmer.send(Server.plans.set_pin(ids[1], 3))
+    expect farmer.post_call(stale).contains("The suggestion changed")
+    stale = confirming(farmer)
+    farmer.send(Server.field.set_adjoining(Border { low: 1, high: 5 }, true))
+    expect farmer.post_call(stale).contains("The field changed")
+  })
+}
+
+test "a plan is refused from a camper, if it's forged or for another weekend, or if it's too late" {
   play(() => {
     FullField { farmer, ann, .. } = full_field()
-    tab = open_plan(farmer)
-    tab.click("Pin Ann")
-    tab.click(css("[role=menu] span", text: "Pin to Bryn"))
-    tab.click("Confirm this plan")
-    expect pitch_of(ann) == 3
+    var plan = shown_to(farmer).plan
+    expect ann.send(confirming(farmer)) fails e and e.kind is :forbidden
+    expect farmer.send(Server.plans.confirm(march_12, Seen.of(plan))) fails e
+      and e.code == "changed_elsewhere"
+    (plan.places[0].pitch, plan.places[1].pitch) = (5, 1)
+    expect farmer.send(Server.plans.confirm(march_5, Seen.of(plan))) fails e
+      and e.code == "changed_elsewhere"
+    late = confirming(farmer)
+    wait_until(march_5_is_over)
+    expect signed_in("farmer").post_call(late).contains("is over")
   })
 }
 
-test "the farmer is told who has changed their answers, and who would move" {
+test "if answers change just as a plan is confirmed, it's either refused or marked as outdated" {
   play(() => {
     FullField { farmer, ann, ids } = full_field()
-    tab = farmer.open_tab("/weekends")
-    expect tab.texts(css(".badge")) == ["To confirm"]
-    farmer.send(confirming(farmer))
-    expect becomes_true(15s, () => tab.texts(css(".badge")) == ["Confirmed"])
-
-    // Now only Di can be beside Ed, so Ed has to go at one end of the row.
-    answer(ann, ids[0], Answers { minds: [:children] })
-    expect becomes_true(15s, () => tab.texts(css(".badge")) == ["Needs another look"])
-    tab.click("5–7 March 2027")
-    expect tab.texts(css(".changes li")) == [
-      "Ann changed their answers",
-      "Ann would move from Derwen to Bryn",
-      "Di would move from Bryn to Nant",
-      "Ed would move from Nant to Derwen",
-    ]
-  })
-}
-
-test "a latecomer is fitted in without moving anyone" {
-  play(() => {
-    farmer = farmer_with_row()
-    id = book(farmer, "Bo", Answers {})
-    farmer.send(Server.plans.set_pin(id, 2))
-    farmer.send(confirming(farmer))
-    farmer.send(Server.plans.set_pin(id, none))
-    farmer.send(Server.field.set_adjoining(Border { low: 2, high: 4 }, true))
-    _ = farmer.send(Server.bookings.add(march_5, "Cy", none))
-
-    tab = open_plan(farmer)
-    expect on_the_map(tab) == ["Empty", "Bo", "Empty", "Empty", "Cy"]
-    expect tab.texts(css(".changes li"))
-      == ["Different pitches adjoin", "Cy booked, and would go on Perllan"]
-    expect tab.is_visible("There are no answers yet from Cy, so no clashes are counted for them.")
-  })
-}
-
-test "a past weekend shows where each party was, and has no buttons" {
-  play(() => {
-    FullField { farmer, ids, .. } = full_field()
-    farmer.send(confirming(farmer))
-    farmer.send(Server.plans.set_pin(ids[0], 3))
-    wait_until(march_5_is_over)
-    tab = open_plan(signed_in("farmer"))
-    expect tab.texts(css(".confirmed"))
-      == ["Derwen", "Perllan", "Dôl", "Bryn", "Nant"].map(name => "Confirmed: {name}")
-    expect tab.count(css("main button")) == 0
-    expect signed_in("farmer").send(Server.weekends.one(march_5)).suggestion is none
+    call = confirming(farmer)
+    change = Server.questionnaire.save(ids[0], Edit.of(anns_answers, Answers {}))
+    statuses = race(farmer.new_call(call), ann.new_call(change))
+    was_confirmed = statuses[0] == 200
+    expect statuses[1] == 200
+    expect shown_to(farmer).progress == if was_confirmed { :outdated } else { :unconfirmed }
+    expect (pitch_of(ann) == 1) == was_confirmed
   })
 }

@@ -1,4 +1,4 @@
-// What each rule in `State.rules` means. They compare the State before and after one change.
+// What each rule in state/rule_list.stet means. They compare the State before and after one change.
 // `old_row` is none for a row that's being added, and `new_row` for one that's being removed.
 import server/saved_state { Tx }
 import ../share/calendar { Friday }

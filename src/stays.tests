@@ -22,6 +22,18 @@ test "a new camper has no stays, and a sign-out clears every tab" with test_tabs
   })
 }
 
+test "the farm is shown its own stays only at their address, even while its weekends can't load"
+    with test_tabs {
+  play(() => {
+    tab = signed_in("farmer").open_tab("/stays")
+    expect tab.title() == "Your stays" and tab.is_visible("Come for a weekend")
+    tab.set_network(:offline)
+    tab.click("Five Pitches")
+    wait(2s)
+    expect tab.address() == "/weekends" and not tab.is_visible("Come for a weekend")
+  })
+}
+
 test "a camper asks for two weekends, but not for one twice, and withdraws one" with test_tabs {
   play(() => {
     tab = joined("ann").open_tab("/")

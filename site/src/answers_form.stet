@@ -22,15 +22,26 @@ pub view AnswersForm(id: Str, saved: Answers?, is_closed: Bool = false, on.saved
   >
     <fieldset disabled={is_closed}>
       <legend>"What are you bringing?"</legend>
-      <Ticks verb="Bring" ticked={edit @draft.brings}/>
+      <ThingTicks verb="Bring" ticked={edit @draft.brings}/>
     </fieldset>
     <fieldset class="minds" disabled={is_closed}>
       <legend>"What would bother you next door?"</legend>
-      <Ticks verb="Mind" ticked={edit @draft.minds}/>
+      <ThingTicks verb="Mind" ticked={edit @draft.minds}/>
     </fieldset>
     <fieldset disabled={is_closed}>
       <legend>"What do you need from your pitch?"</legend>
-      <NeedTicks ticked={edit @draft.needs}/>
+      <Ticks choices={Feature.all}>
+        view tick(need) {
+          <input
+            type="checkbox"
+            aria-label="Need {need.phrase}"
+            value={need}
+            checked={edit @draft.needs}
+          />
+          <FeatureIcon feature={need}/>
+          {need.label}
+        }
+      </Ticks>
     </fieldset>
     <div>
       <label>
@@ -48,31 +59,24 @@ pub view AnswersForm(id: Str, saved: Answers?, is_closed: Bool = false, on.saved
   </form>
 }
 
-view Ticks(verb: Str, edit ticked: Draft<List<Thing>>) {
-  <div class="ticks">
-    for thing in Thing.all {
-      <label class="tick">
-        <input
-          type="checkbox"
-          aria-label="{verb} {thing.phrase}"
-          value={thing}
-          checked={edit @ticked}
-        />
-        <ThingIcon thing={thing}/>
-        {thing.label}
-      </label>
+view ThingTicks(verb: Str, edit ticked: Draft<List<Thing>>) {
+  <Ticks choices={Thing.all}>
+    view tick(thing) {
+      <input
+        type="checkbox"
+        aria-label="{verb} {thing.phrase}"
+        value={thing}
+        checked={edit @ticked}
+      />
+      <ThingIcon thing={thing}/>
+      {thing.label}
     }
-  </div>
+  </Ticks>
 }
 
-view NeedTicks(edit ticked: Draft<List<Feature>>) {
+// A tile for each choice. Its caller draws the box, since a generic view can't take a list's draft.
+view Ticks<T: Copy + Owned>(choices: [T], tick: view(T)) {
   <div class="ticks">
-    for need in Feature.all {
-      <label class="tick">
-        <input type="checkbox" aria-label="Need {need.phrase}" value={need} checked={edit @ticked}/>
-        <FeatureIcon feature={need}/>
-        {need.label}
-      </label>
-    }
+    for i, choice in choices key i { <label class="tick">tick(choice)</label> }
   </div>
 }

@@ -7,45 +7,40 @@ import ./booking_form { WeekendSelect }
 import ./layout { Field, Shell }
 import ./stay_stage
 
-view HomeScreen() at "/" in Shell {
+view HomeScreen() at "/" in OwnStays {
   live me = await Server.account.me()
-  live my_stays = await Server.stays.mine()
-  live fridays = await Server.stays.open_weekends()
 
   // The farm starts at its weekends instead.
   task redirect {
     if @me.is_staff { router.replace("/weekends") }
   }
-
-  if not @me.is_staff {
-    <Stays my_stays={@my_stays} fridays={@fridays} usual_name={@me.name}/>
-  }
 }
 
 // A helper or a farmer can be booked too, and then only they can answer for their party.
-view StaysScreen() at "/stays" in Shell {
+view StaysScreen() at "/stays" in OwnStays { <title>"Your stays"</title> }
+
+// What both screens show. It's their layout, since a plain view can't await a query.
+view OwnStays(children: view()) in Shell {
   live me = await Server.account.me()
   live my_stays = await Server.stays.mine()
   live fridays = await Server.stays.open_weekends()
+  live is_home = not router.shown_url().starts_with("/stays")
 
-  <title>"Your stays"</title>
-  <Stays my_stays={@my_stays} fridays={@fridays} usual_name={@me.name}/>
-}
-
-view Stays(my_stays: [Stay], fridays: [Friday], usual_name: Str) {
-  <div class="stack letter">
+  children()
+  if @me.is_staff and @is_home { return }
+  <div class="stack letter" key={@is_home}>
     <hgroup class="banner light">
       <h1>"Your stays"</h1>
       <p>"Five pitches, one field, and neighbors who suit you."</p>
     </hgroup>
     <div class="halves">
       <ul class="tiles">
-        if my_stays.all(stay => stay.is_over) {
+        if @my_stays.all(stay => stay.is_over) {
           <li class="empty">"You have no stays coming up."</li>
         }
-        for stay in my_stays { <StayTile stay={stay}/> }
+        for stay in @my_stays { <StayTile stay={stay}/> }
       </ul>
-      <AskForm fridays={fridays} usual_name={usual_name}/>
+      <AskForm fridays={@fridays} usual_name={@me.name}/>
     </div>
   </div>
 }

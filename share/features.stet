@@ -8,9 +8,6 @@ pub table Feature | label: Str         | phrase: Str {
   van_room        | "Room for a van"   | "room for a van"
 }
 
-// A camper's page and their mail both say this while their pitch lacks something promised.
-pub const pitch_warning = "Your pitch may change, so that we can keep our promise."
-
 // One thing that one pitch has.
 pub data PitchFeature { pitch: Pitch, feature: Feature }
 

@@ -4,7 +4,7 @@ import server/jobs
 import server/mail
 import server/saved_state { Tx }
 import ../share/calendar { Friday, weekend_name }
-import ../share/features { pitch_warning }
+import ../share/sentences { pitch_warning }
 import ./account_mail
 import ./mail_settings { Mailer }
 import ./state { Booking, State, database }

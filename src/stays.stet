@@ -2,9 +2,9 @@
 import calls { Seen }
 import server/backend { Now, Tx, User }
 import ../share/calendar { Friday }
-import ../share/canceling { speak_to_the_farm }
 import ../share/features { Feature, PitchFeature, has_all }
 import ../share/pitches { Pitch }
+import ../share/sentences { speak_to_the_farm }
 import ./access
 import ./field
 import ./season

@@ -2,9 +2,10 @@
 import icons { Icon }
 import widgets/dialog
 import widgets/toasts
-import ../../share/calendar { Friday, weekend_name }
+import ../../share/calendar { Friday }
 import ../../src/bookings { Added }
 import ./layout { Field }
+import ./weekend_select { WeekendSelect }
 
 pub view AddBooking(fridays: [Friday], ...button) {
   var is_open = false
@@ -47,17 +48,4 @@ fn announce(added: Added) {
   } else {
     toasts.show("They're booked in.", kind: :success)
   }
-}
-
-pub view WeekendSelect(fridays: [Friday]) {
-  <div>
-    <label>
-      "Weekend"
-      <select name="friday">
-        for friday in fridays key friday {
-          <option value="{friday}">{weekend_name(friday)}</option>
-        }
-      </select>
-    </label>
-  </div>
 }

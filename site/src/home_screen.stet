@@ -3,9 +3,9 @@ import router
 import ../../share/calendar { Friday, weekend_name }
 import ../../src/account
 import ../../src/stays { Stay }
-import ./booking_form { WeekendSelect }
 import ./layout { Field, Shell }
 import ./stay_stage
+import ./weekend_select { WeekendSelect }
 
 view HomeScreen() at "/" in OwnStays {
   live me = await Server.account.me()

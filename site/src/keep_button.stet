@@ -3,7 +3,7 @@ import icons { Icon }
 import ../../share/calendar { Friday }
 import ../../src/plans
 import ../../src/suggestions { Spot, Suggestion }
-import ./plan_map { count_of_clashes }
+import ./clash_count { count_of_clashes }
 
 pub view KeepButton(friday: Friday, suggestion: Suggestion) {
   if not suggestion.spots.any(is_left_to_pin) { return }

@@ -4,8 +4,8 @@ import widgets/menus
 import ../../src/field { Ground }
 import ../../src/plans
 import ../../src/suggestions { Choice, Spot }
+import ./clash_count { count_of_clashes }
 import ./field_map { pitch_name }
-import ./plan_map { count_of_clashes }
 
 pub view PinMenu(ground: Ground, spot: Spot, all_spots: [Spot]) {
   <menus.Menu

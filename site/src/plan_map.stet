@@ -3,12 +3,9 @@ import icons { Icon }
 import ../../share/pitches { Border, Pitch, adjoin, all_pitches }
 import ../../src/field { Ground }
 import ../../src/suggestions { Suggestion }
+import ./clash_count { count_of_clashes }
 import ./field_map { FieldMap, OnBorder, OnPitch, Tent, pitch_name }
 import ./pin_menu { PinMenu }
-
-pub fn count_of_clashes(count: Int) -> Text {
-  if count == 0 { "No clashes" } else { count.with_noun("clash", "clashes") }
-}
 
 fn clashes_across(suggestion: Suggestion, border: Border) -> Int {
   spots = suggestion.spots

@@ -1,6 +1,6 @@
 // What a suggestion comes to, in words.
 import ../../src/suggestions { Suggestion }
-import ./plan_map { count_of_clashes }
+import ./clash_count { count_of_clashes }
 import ./things { FeatureIcon, ThingIcon }
 
 pub view PlanSummary(suggestion: Suggestion, children: view()) {

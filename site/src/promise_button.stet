@@ -4,7 +4,7 @@ import ../../share/features { Feature }
 import ../../src/plans
 import ../../src/suggestions { Offer }
 import ../../src/weekends { PartyDetails }
-import ./plan_map { count_of_clashes }
+import ./clash_count { count_of_clashes }
 
 pub view PromiseButton(party: PartyDetails, need: Feature, offers: [Offer]) {
   live is_promised = party.promises.has(need)

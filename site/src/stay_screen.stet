@@ -3,8 +3,8 @@ import calls
 import router
 import widgets/dialog
 import ../../share/calendar { weekend_name }
-import ../../share/canceling { speak_to_the_farm }
 import ../../share/features { Feature }
+import ../../share/sentences { speak_to_the_farm }
 import ../../src/questionnaire
 import ../../src/stays { Stay }
 import ./answers_form { AnswersForm }

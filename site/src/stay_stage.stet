@@ -1,5 +1,5 @@
 // How far along a stay is, in a camper's words.
-import ../../share/features { pitch_warning }
+import ../../share/sentences { pitch_warning }
 import ../../src/stays { Stay }
 
 pub table Stage | tone: Literal | title: Str                | detail: Str {

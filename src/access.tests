@@ -184,15 +184,14 @@ test "no export that a camper can call is left out of the proof of privacy" with
   })
 }
 
-// List what a lower role may use after `except`, so that a route that's added later is refused too.
+// A helper may use only what follows `except`, so a new route here is taken to be the farmer's.
 const only_for_farmers = """
   /_calls/people/* /_calls/field/* except /_calls/people/list /_calls/people/invite
   /_calls/people/invite_again /_calls/people/withdraw /_calls/people/set_disabled
   /_calls/field/ground
   """
 
-// This is called for each of two users, on one server. If the test can't make an export work, it
-// prints a line to add here, and a release waits for that.
+// This is called for each of two campers, on one server, and gives each export rows to act on.
 fn set_up_users(name: Str) -> Customer {
   (user, signed_out, farmer) = (joined(name), joined("old-{name}"), farmer_with_features())
   expect signed_out.post("/_calls/sign_out", "").status() == 204

@@ -13,7 +13,6 @@ import server/scenarios {
 import ../share/answers { Answers }
 import ../share/calendar { Friday }
 import ../share/features { Feature, PitchFeature }
-import ../share/joining { anyone_may_join }
 import ../share/pitches { Pitch, all_borders }
 import ./account
 import ./bookings
@@ -62,7 +61,6 @@ pub fn signed_in(name: Str) -> TestClient {
 }
 
 pub fn joined(name: Str) -> TestClient {
-  if not anyone_may_join { return invited(name).0 }
   since = checkpoint()
   _ = post_join(name, none)
   as_user(name).with_login(post_join(name, mailed_code(name, since)))
@@ -86,11 +84,6 @@ pub fn id_of(staff: TestClient, name: Str) -> Text {
 }
 
 pub fn join_by_form(tab: BrowserTab, name: Str) {
-  if not anyone_may_join {
-    _ = invited(name)
-    return sign_in_by_form(tab, name, "a-password")
-  }
-
   tab.click("Create an account")
   tab.type("Email", "{name}@example.com")
   tab.type("Name", name)

@@ -2,8 +2,7 @@
 import server/scenarios
 import ./helpers { joined }  // so that stet eval has it
 
-// Starts the server and runs a scene. Put any settings that the server needs here, as in "LIMIT=5".
-// `files` are what its disk starts with.
+// Starts the server and runs a scene. `files` are what its disk starts with.
 pub fn play(files: [(Str, [u8])] = [], scene: fn()) {
   settings: [Str] = [
     "ADMIN_EMAIL=farmer@example.com",

@@ -8,11 +8,11 @@
 import server/backend { After, Staff, Tx }
 import server/members
 import ./access
-import ./account { UserName }
+import ./account
 import ./account_mail
 import ./invitations { Invitation, Reminder }
 import ./roles { Role }
-import ./state { database, State }
+import ./state { State, UserName, database }
 
 // If the role went to whoever joined first, a stranger could take over a new server. If no farmer
 // can sign in, a new ADMIN_EMAIL adds another, who can then disable the old ones.

@@ -3,7 +3,7 @@
 
 pub type Role = camper | helper | farmer
 
-// The gap is for roles that you add later, since a saved rank can't change its meaning.
+// Ranks are saved with the accounts, so these numbers can't change.
 pub table Role.rank(self) -> Int {
   :camper => 0
   :helper => 1

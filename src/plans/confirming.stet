@@ -27,6 +27,12 @@ export mutation confirm(
     }
   }
 
+  // No pitch is given twice, and no party is given two.
+  claim if succeeds {
+    seen.value.places.all_distinct(place => place.pitch)
+      and seen.value.places.all_distinct(place => place.booking_id)
+  }
+
   // Nobody is given a pitch that lacks something that they've been promised.
   claim if succeeds {
     every place in seen.value.places {

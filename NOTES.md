@@ -64,7 +64,7 @@ Suggestions, pins and promises:
 - Among arrangements with equally few clashes, the suggestion moves the fewest parties from a confirmed pitch, then leaves the fewest needs unmet, and then the fewest side by side. It lists each unmet need by party, until the weekend is over.
 - Only a pin holds a party in place. So a suggestion on Saturday can move a party whose tent is up.
 - A party that hasn't answered is taken to bring, mind and need nothing. The farm is warned, and can still confirm.
-- The farm is asked to look again, on the weekend and in the list, whenever the confirmed plan is no longer the one that's suggested. That includes new answers, a confirmed pitch that lacks something promised, and fewer clashes after a tick on a pitch or a promise taken back. The weekend says what has changed, and who lacks what.
+- The farm is asked to look again, on the weekend and in the list, whenever the suggestion no longer agrees with the confirmed plan. That includes new answers, a confirmed pitch that lacks something promised, and fewer clashes after a tick on a pitch or a promise taken back. The weekend says what has changed, and who lacks what.
 - The farm promises one need at a time, and first sees how many clashes there would be, or that it can't be done. The camper and the farm see each saved need as promised or not, even once the weekend is over.
 - A waiting request with needs shows the farm whether they could all be promised together, leaving other requests aside. While the weekend is full, they couldn't. Accepting promises nothing.
 - A promise, a pin or unticking something on a pitch is refused if a weekend that isn't over would then have no arrangement. Unticking names the earliest such weekend.
@@ -75,7 +75,7 @@ Suggestions, pins and promises:
 
 Mail and invitations:
 
-- A camper is mailed when they're booked, declined or canceled, when a confirmed plan gives them a new pitch, and when the farm makes a promise or takes one back. A refusal or a change to the field mails nobody. The farm is mailed nothing: requests and changes show on its Weekends screen.
+- A camper is mailed when they're booked, declined or canceled, when a confirmed plan gives them a new pitch, and when the farm makes a promise or takes one back. A change to the field mails nobody, and a refusal changes and mails nothing. The farm is mailed nothing: requests and changes show on its Weekends screen.
 - Every mail about a booked stay says what's promised when it's sent, even if that's nothing. Each camper's mails are sent one at a time, so the newest about a stay says how it stands.
 - An invitation lasts a week, and the farm can send another from People, which ends the old link. Disabling someone ends their link, but a cancellation or a change of role doesn't.
 - "Forgot your password?" mails an invited camper a new invitation however old the last is, if they're then booked for a weekend that isn't over and aren't disabled. That lasts a week and ends the old link, and "Create an account" points them to it once they've given its code. Anyone else's invitation is mailed again that way only within its week. Nothing is sent within ten minutes of the last invitation, whoever asked for it, and the reply is the same for every address.

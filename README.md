@@ -1,93 +1,108 @@
 # Five Pitches, Good Neighbors
 
-A web app for a small Welsh campsite. Each party ticks what it brings, what would bother it next door, and whether it needs a hook-up, level ground or room for a van. The app tries every way of putting a weekend's parties on the five pitches, and draws the one with the fewest clashes on a map. The farmer can pin a party in place or promise it a need, and sees beforehand what each pin or promise would cost. Once the plan is confirmed, each camper is told their own pitch, and one button pins everyone to the pitch they've been told.
+This is a web app for a Welsh farm with five camping pitches. It suggests who should camp beside whom.
+
+Each party that's booked for a weekend ticks what it brings, such as a dog or a campfire, and what it would mind next door. A clash is one thing that a party brings and a party next door minds. The app tries every way of putting the parties on the pitches, and draws the one with the fewest clashes on a map. When the farm confirms that plan, each camper is told their own pitch, and nothing about anyone else. "The farm" means the farmer and any helpers.
 
 ## Starting it
 
+You need Stet, and Node 22.15 or later. Run this in the project's folder:
+
     ADMIN_EMAIL=you@example.com ADMIN_PASSWORD=a-long-password stet run --watch
 
-That needs Node 22.15 or later. Open http://127.0.0.1:8081 and sign in with those details, which are the farmer's. Tick which pitches adjoin and what each has under Field, and then add bookings under Weekends. To be a camper, create an account in another browser. `stet run` prints the mail that it would send, with the code to join.
+Then open http://127.0.0.1:8081, and sign in with that address and password, which are the farmer's. Run this way, the app prints each mail instead of sending it.
+
+## Planning a weekend
+
+A new field has five pitches with Welsh names. None of them adjoin yet, and none has anything ticked.
+
+1. Open **Field**. On the map, tick 1–2, 2–3, 3–4 and 4–5, which puts the pitches in a row. In the list, tick **Electric hook-up** under Derwen.
+2. Open **Weekends**, and then the first weekend.
+3. For each party in the table below, press **Add a booking**, type its name, leave the email blank, and press **Book them in**.
+4. Beside each party, press **Answers**, tick its boxes, and press **Save answers**.
+
+   | Party | Brings | Minds | Needs |
+   |-|-|-|-|
+   | Evans | Dog | | Electric hook-up |
+   | Jones | Early start | Dog | |
+   | Patel | Campfire | Early start | |
+   | Price | | Dog, Campfire | |
+
+5. The page now says "No clashes", and the map has the parties on these pitches.
+
+   | 1 · Derwen | 2 · Nant | 3 · Bryn | 4 · Dôl | 5 · Perllan |
+   |-|-|-|-|-|
+   | Evans | Patel | Empty | Jones | Price |
+
+6. Press **Confirm this plan**. The page says "Confirmed. Campers can see their pitches."
+
+If anyone's answers change before you press Confirm, the press is refused. If they change afterward, everyone keeps their pitch, and the weekend is marked "Needs another look".
+
+There are three ways to steer the suggestion, and each shows beforehand how many clashes it would lead to.
+
+- **Pin** holds a party on the pitch that you choose.
+- **Promise** guarantees a party one of its needs, which are an electric hook-up, level ground and room for a van. A need that isn't promised gives way to avoid a clash.
+- **Keep everyone where they are** pins every party to the pitch that's confirmed for it.
+
+Campers can also answer for themselves. If you give an email address with a booking, its owner is mailed, and is invited if they have no account. A camper can also create an account and ask for a weekend, which you then accept or decline. To try that, use another browser, and take the code to join from the printed mail. Under **People**, the farmer can invite helpers. A helper or a farmer who is booked answers under **Your stays**.
+
+## Limits that a farmer will meet
+
+- **The farm isn't told when a mail is rejected or given up.** A mail is given up if the mail relay rejects it, or after three days of failing. So a booking with a mistyped address holds its place, and only shows as unanswered.
+- **A camper's own cancellation leaves no trace.** Their booking and answers are deleted, and neither the weekend nor the guest book says who left.
+- **A promise that a camper ends by unticking the need isn't mailed.** Their newest mail may still name it.
+- **A second booking for an invited address ends the first link.** Until they've chosen a password, only the link in their newest invitation works.
+- **A disabled account's requests stay, and can be accepted.** Its bookings and answers still count too, though its owner can't sign in and nobody else can answer for them.
+- A party's name can have 40 characters and its note 300. A pitch's name can have 20, and its directions 200.
 
 ## What's proved
 
-"The farm" is the farmer and any helpers.
+Stet proves these for every input.
 
-The suggestion:
+- **The suggestion is the best one.** Each booked party has a pitch to itself, every pin and promise is kept, and no arrangement that keeps them has fewer clashes. The weekend's page is sent that arrangement, and each of its clashes once.
+- **There's always a suggestion until the weekend is over,** since no change leaves pins and promises that can't all be kept. This assumes that the clock isn't set back into a weekend that was over.
+- **Only the current suggestion can be confirmed,** so nobody's answers have changed since it was drawn up. It always can be, unless it's empty or its weekend is over. A weekend's page is told "Confirmed" only if each party has been given the pitch shown, on its present answers.
+- **An accepted press of "Keep everyone where they are" pins each party to its own confirmed pitch,** changes nothing else, and mails nobody.
+- **A promise is only for a need that a booked party has ticked,** and a plan keeps every promise when it's confirmed. If a confirmed pitch comes to lack something promised before the weekend is over, the camper's page is sent a warning, and any mail that's written then ends with it.
+- **A weekend has at most five parties booked,** and no two are pinned or confirmed on one pitch. No account is given a second place on a weekend, though doubles in older data stay until they're canceled. Booking a camper who has asked keeps their answers.
+- **Nobody can remove a booked stay once its Saturday has come,** and only the farm can cancel it. A past weekend's bookings, answers and plan never change.
+- **A camper is told nothing about another party** when they list, open, ask for or withdraw a stay, or read or save answers. Their own pitch is chosen from everyone's answers, so it can still hint at those.
+- **Only a camper and the farm can read that camper's answers,** and only the camper can change them. Only the farm accepts, pins, promises and confirms, and only the farmer changes the field.
+- **No mail about a weekend opens with "Sorry" to a camper who is booked for it** when the mail is written. An invitation can't be deleted while a mail about its camper's stays is found to be waiting. A camper's way of renewing an invitation never brings back a helper's, a farmer's or a disabled account's.
 
-- **It's the best one.** Each booked party has a pitch to itself, and every pin and promise is kept. No arrangement that keeps them has fewer clashes, going by the saved answers and field. A party that hasn't answered counts as bringing and minding nothing.
-- **There's always one, until the weekend is over.** No change leaves such a weekend with pins and promises that can't all be kept. This assumes that the clock isn't set back into a weekend that was over.
-- **A weekend's page is sent the facts of that suggestion:** who is on which pitch, each clash once, each unmet need, and each booked party's saved answers and promises. A past weekend is sent no suggestion.
-- **That page is told "Confirmed" only if** every party has been given the pitch shown, and neither their answers nor which pitches adjoin differ from when it was confirmed.
+The proofs stop at the server's queries and mutations and the text of a stay's mail. They trust Stet's store, its sign-in and how it carries calls, and they say nothing of a call that panics or of how long a reply takes.
 
-Confirming, pins and promises:
-
-- **Only the current suggestion can be confirmed,** so nobody's answers have changed since it was drawn up. It always can be, unless it's empty or its weekend is over. Each party then has its pitch in that plan, and nothing else that's saved about any weekend changes.
-- **A plan keeps every promise when it's confirmed.** A later promise, or unticking something on a pitch, can leave a confirmed pitch without what's promised until the farm confirms again.
-- **"Keep everyone where they are" pins each party to its own confirmed pitch, and nowhere else.** An accepted press pins everyone that weekend who has such a pitch, changes nothing else, and mails nobody. A press with nothing left to pin is accepted and changes nothing. Once the weekend is over, every press is refused.
-- **A promise is only for a need that a booked party has ticked.** It ends with that tick or that booking. Saving answers never makes a promise, and keeps those whose needs stay ticked.
-- **Making a promise or taking one back changes only that promise,** and ticking what a pitch has changes only that tick. So neither moves a confirmed party. Repeating a promise, or taking back one that isn't there, changes and mails nothing.
-- **An accepted pin is saved as it was sent,** and so is a change to which pitches adjoin.
-
-Bookings and answers:
-
-- **A weekend has at most five parties booked.** No two are pinned to one pitch, or confirmed on one.
-- **No account is given a second place on a weekend,** or a new booking while it has a request or a place for it. Doubles in older data are left as they are, and a booking with no address is never seen as a double.
-- **Booking a camper who has asked changes only their request's status.** It keeps its name and answers, so the suggestion counts them, and the reply has that name.
-- **Adding, accepting, canceling or pinning one party** leaves every other party's booking and pin as they were.
-- **A camper can withdraw a stay just when** it's their own, is as they saw it, isn't over, and isn't a booked one whose Saturday has come.
-- **From Saturday on, nobody can remove a stay while it's booked,** and only the farm can cancel it. If the farm does, its camper can then remove it, which takes it out of the guest book.
-- **A canceled booking is never reopened,** or canceled again.
-- **Saving answers keeps the ticks and the note that were sent,** and changes nobody else's. It's accepted just when it comes from whoever answers for that party, the booking isn't canceled or over, and the form is up to date.
-- **A past weekend's bookings, answers and plan never change.** Its pitches can still be renamed, and deleting an invitation still takes the address off its bookings.
-
-What a camper is told:
-
-- **A mail about a weekend never opens with "Sorry" to a camper who is booked for it,** and links to a booking of theirs that stands. For anyone else, a mail about a declined or canceled booking is the "Sorry". That goes by the bookings as they are when its text is written, which is at each try.
-- **A pitch that lacks something promised comes with a warning, until the weekend is over.** A camper's page is sent the warning just when that's so, and any mail that's written then ends with it. That other mails leave it out is only tested.
-- **An invitation can't be deleted while a mail about its camper's stays is waiting,** and nothing else removes an account. Finding the mails that are waiting is only tested.
-- **Renewing an invitation without the farm never brings back a helper's or a farmer's,** or a disabled account's. That Stet's own password reset doesn't either is only tested.
-
-Who can see and do what:
-
-- **A camper is sent all of their own stays, and no others.** Each has its saved promises, and its confirmed pitch if it's booked and has one.
-- **A camper is told nothing about another party** when they list, open, ask for or withdraw a stay, or read or save answers. Each reply and refusal depends on their own stays, and not on anyone else's bookings or answers, on any pin, or on what each pitch has, beyond whether each of their stays has that warning. Their own pitch is chosen from everyone's answers, so it can still hint at those.
-- **Only a camper and the farm can read that camper's answers.** Only the camper can change them, and a camper can change no booking but their own.
-- **Only the farm accepts, pins, promises and confirms,** and only the farmer changes the field.
-
-Beneath these, every change is proved to keep the rules in src/rules.stet, and to leave the tables valid as src/validity.stet defines. For example, no change that saves a plan also alters anything that the plan rests on.
-
-The proofs stop at the server's queries and mutations and the text of a stay's mail, so they don't cover what the page draws or how a mail is addressed and sent. They trust Stet's store, its sign-in and how it carries calls to and from the page. They say nothing of a call that panics, as when the store fails, or of how long a reply takes. The proof of privacy covers only the calls that src/privacy.stet lists, and a test fails at any new one outside the farm's own files.
-
-## What's checked at run time
-
-- That the rows which a new release starts with are valid. It doesn't start if they aren't.
-- That whoever a suggestion is worked out for may read everyone's answers.
+Two more things are checked as the program runs. A release doesn't start unless its saved rows are valid, and a suggestion is only worked out for someone who may read everyone's answers.
 
 ## What's only tested
 
-- How ties are broken, what each pin or promise would cost, whether a request's needs could be promised, how many arrangements were tried, and the list of what has changed since a plan was confirmed, including who lacks what.
-- The figure beside "Keep everyone where they are", and that a press with something to pin is refused only if another party's pin or a promise is in the way. Both are compared with a plain search.
-- When a weekend's Saturday starts, when it's over, and which ones are open. The proofs take that as given.
-- Finding the account that an address belongs to, and that only a farmer gives out roles. The proofs go by the account and its role.
-- That a valid request, booking, pin, promise, tick on a pitch or cancellation by the farm is accepted, what each refusal says, and that the same ticks in another order aren't a change.
-- That the other routes, such as those for accounts and the farm's own, tell a camper nothing about another party.
-- That nothing but Confirm saves a plan. The rules would allow another mutation for the farm that did only that.
-- The rest of what a weekend's page is sent: the confirmed pitch beside each party, each pitch's name and what it has, the requests, and a past weekend's list of parties.
-- The list of weekends, including which it marks as confirmed, and that the guest book lists every saved booking.
-- That older data with doubles still opens, and can be planned and canceled, and that data from before needs opens with its plan still confirmed.
-- That a booked camper gets a working link by "Forgot your password?", at most once in ten minutes, and that its reply is the same for every address.
-- All of the page, including the guest book's search, and that it draws what it's sent and sends back the plan that it showed.
-- The rest of the mail and the accounts, and stale screens, people acting at once, lost replies and crashes.
+- The whole page is only tested, including that it draws what it's sent and sends back the plan that it showed. One test follows the example above.
+- So is the rest of what the farm is shown, such as the cost of a pin or a promise, what has changed since a plan was confirmed, the list of weekends and the guest book. How ties are broken and the figure beside "Keep everyone where they are" are compared with a plain search.
+- The proofs take some things as given, which only tests check. Those are when a weekend opens, reaches Saturday and ends, which account an address belongs to, which mails are waiting, and that only a farmer gives out roles.
+- Tests show that a valid request, booking, pin, promise, press of that button or cancellation by the farm is accepted, what each refusal says, and that nothing but Confirm saves a plan.
+- Accounts, invitations and the sending of mail are otherwise only tested. That includes that their calls tell a camper nothing about another party, and that Stet's own password reset brings back no expired invitation.
+- Tests also cover older data, stale screens, people acting at once, lost replies and crashes.
 
-Run `stet prove --thorough`, and then `stet test --thorough --scripts`, which needs Python 3 and Chromium. After changing a saved type, run `stet accept`.
+To check all of this, run `stet prove --thorough`, and then `stet test --thorough --scripts`, which needs Python 3 and Chromium.
 
 ## Reading the code
 
-NOTES.md has the rules in plain words.
+NOTES.md has the rules in plain words, and AGENTS.md says how to work here. The server is in src/, the page is in site/src/ and starts in app.stet, and share/ has what both use. Most claims are on the functions that they describe.
 
-- src/ is the server. Start with state.stet and rules.stet for the data, access.stet for who sees what, and pitch_search.stet for the search. suggestions.stet joins the search to the bookings, feasibility.stet says whether pins and promises can be kept, and plans.stet pins, keeps everyone in place, promises and confirms. stay_mail.stet writes to campers, and invitations.stet sends and renews invitations. Most claims are on the functions that they describe, and the longer proofs are in validity.stet, feasibility_proofs.stet and privacy.stet.
-- site/src/ is the page, which starts in app.stet. share/ has the types that both sides use.
-- The page uses Stet's look, data table, dialogs, menus, toasts and icons. It leaves out extra/sortable, since a pin isn't a reordering and a menu can show each choice's clashes. Weekends are picked from a plain select and not a combobox, since they're in order and nobody types one. The map fits a phone, so it doesn't need extra/zoomable.
+| In src/ | What's there |
+|-|-|
+| state.stet and state/ | The saved types, their lookups, the store's settings and its list of rules |
+| rules.stet, validity.stet | What each of those rules means, and what's always true of the tables |
+| access.stet, privacy.stet | Who may see and do what, and the proof that a camper learns nothing of others |
+| pitch_search.stet | The search for the arrangement with the fewest clashes |
+| suggestions.stet | A weekend's suggestion, made from its bookings by that search |
+| feasibility.stet, feasibility_proofs.stet | Whether a weekend's pins and promises can all be kept |
+| plans/ | Pinning, "Keep everyone where they are", promising and confirming |
+| bookings.stet, stays.stet | A booking as the farm handles it, and as its camper does |
+| invitations.stet, stay_mail.stet | Who is mailed a link and when, and the mail about a stay |
+| helpers.tests | What the tests share |
+
+The page uses Stet's look, data table, dialogs, menus, toasts and icons. It leaves out extra/sortable, since a pin isn't a reordering and a menu can show each choice's clashes. Weekends are picked from a plain select and not a combobox, since they're in order and nobody types one. The map fits a phone, so it doesn't need extra/zoomable.
 
 ## Putting it online
 Stet's pages are experimental, and `stet doc KNOWN.pages` lists their known bugs.

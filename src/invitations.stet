@@ -7,9 +7,10 @@
 //     The farm books an address             A new or still invited camper         account_to_book
 //     Someone asks "Forgot your password?"  Anyone with a password, an invitee    ask_for_link
 //                                           within their week, and a booked
-//                                           camper at any time
+//                                           camper even after it
 //
-// A disabled account is sent nothing. The mail's words are in account_mail.stet.
+// A disabled account is sent nothing, and asking sends nothing within ten minutes of the last link.
+// The mail's words are in account_mail.stet.
 import calls { CallError }
 import unicode
 import server/backend { Session, Staff, Tx }
